@@ -1,0 +1,131 @@
+// The four premiums, and which of them are paid when a minute earns several.
+import json { Json }
+
+pub table Premium | label: Str {
+  night           | "Night"
+  weekend         | "Weekend"
+  holiday         | "Holiday"
+  overtime        | "Overtime"
+}
+
+pub table Pair     | first: Premium | second: Premium {
+  night_weekend    | :night         | :weekend
+  night_holiday    | :night         | :holiday
+  weekend_holiday  | :weekend       | :holiday
+  night_overtime   | :night         | :overtime
+  weekend_overtime | :weekend       | :overtime
+  holiday_overtime | :holiday       | :overtime
+}
+
+// A percentage of the hourly wage.
+pub type Percent = Decimal(2)
+pub type Rate = Percent where 0 <= it <= 1000, "Enter a percentage from 0 to 1000."
+
+// A set of premiums.
+pub data Premiums {
+  night: Bool = false,
+  weekend: Bool = false,
+  holiday: Bool = false,
+  overtime: Bool = false,
+}
+
+pub fn Premiums.has(self, premium: Premium) -> Bool {
+  match premium {
+    :night => @night
+    :weekend => @weekend
+    :holiday => @holiday
+    :overtime => @overtime
+  }
+}
+
+pub fn Premiums.plus(self, premium: Premium) -> Premiums {
+  claim every other: Premium { result.has(other) == (other == premium or @has(other)) }
+
+  match premium {
+    :night => Premiums { ..self, night: true }
+    :weekend => Premiums { ..self, weekend: true }
+    :holiday => Premiums { ..self, holiday: true }
+    :overtime => Premiums { ..self, overtime: true }
+  }
+}
+
+pub fn Premiums.list(self) -> List<Premium> { Premium.all.filter(premium => @has(premium)) }
+
+// What each premium is worth, and whether each pair competes or adds together. The arrays are in
+// the order of the tables above.
+pub data Terms { rates: [Rate; 4], is_competing: [Bool; 6] }
+pub Terms is Json
+
+pub fn Terms.rate(self, premium: Premium) -> Rate { @rates[Int(premium)] }
+
+pub fn Terms.competes(self, pair: Pair) -> Bool { @is_competing[Int(pair)] }
+
+pub fn Terms.are_rivals(self, a: Premium, b: Premium) -> Bool {
+  claim every pair: Pair {
+    if (a, b) == (pair.first, pair.second) or (b, a) == (pair.first, pair.second) {
+      result == @competes(pair)
+    }
+  }
+
+  claim if a == b { not result }
+
+  pair: Pair = match (a, b) {
+    (:night, :weekend) | (:weekend, :night) => :night_weekend
+    (:night, :holiday) | (:holiday, :night) => :night_holiday
+    (:weekend, :holiday) | (:holiday, :weekend) => :weekend_holiday
+    (:night, :overtime) | (:overtime, :night) => :night_overtime
+    (:weekend, :overtime) | (:overtime, :weekend) => :weekend_overtime
+    (:holiday, :overtime) | (:overtime, :holiday) => :holiday_overtime
+    else => return false
+  }
+
+  @competes(pair)
+}
+
+// The premiums that are paid, out of those that a minute has earned. They're taken from the highest
+// down, and each is paid unless it competes with one that already is. Of two equal rivals, the
+// earlier in the table is paid.
+pub fn Terms.paid(self, earned: Premiums) -> Premiums {
+  claim every premium: Premium {
+    if result.has(premium) { earned.has(premium) }
+  }
+
+  // Two premiums that compete are never both paid.
+  claim every a: Premium {
+    every b: Premium {
+      if result.has(a) and result.has(b) { not @are_rivals(a, b) }
+    }
+  }
+
+  // A premium is only ever lost to a rival that's paid, and is at least as high.
+  claim every lost: Premium {
+    if earned.has(lost) and not result.has(lost) { @is_beaten(lost, result) }
+  }
+
+  var paid = Premiums {}
+  ranked = Premium.all.sorted_by(premium => -@rate(premium).units)
+  for premium in ranked {
+    has_rival = Premium.all.any(other => paid.has(other) and @are_rivals(premium, other))
+    if earned.has(premium) and not has_rival { paid = paid.plus(premium) }
+  }
+
+  paid
+}
+
+spec fn Terms.is_beaten(self, lost: Premium, paid: Premiums) -> Bool {
+  any rival: Premium {
+    paid.has(rival) and @are_rivals(lost, rival) and @rate(rival) >= @rate(lost)
+  }
+}
+
+// What these premiums add to the wage together. They add up, and never compound.
+pub fn Terms.uplift(self, paid: Premiums) -> Percent {
+  claim 0 <= result <= 4000
+
+  Premium.all.sum(premium => if paid.has(premium) { @rate(premium) } else { 0 })
+}
+
+// Whatever the terms, competing never leaves a worker with less than the best premium they earned.
+pub proof fn best_premium_is_a_floor(terms: Terms, earned: Premiums, premium: Premium) {
+  claim if earned.has(premium) { terms.uplift(terms.paid(earned)) >= terms.rate(premium) }
+}
