@@ -1,0 +1,78 @@
+// A pay chart: the bands that are painted over the week, the premiums' terms and the overtime
+// threshold.
+import json { Json }
+import ./clock { DaySlot, WeekSlot, Weekday, slots_a_day, slots_a_week }
+import ./premiums { Premium, Premiums, Terms }
+
+// The premiums that are earned by the hour of the week. Each has a layer of its own.
+pub table Band | premium: Premium {
+  night        | :night
+  weekend      | :weekend
+  holiday      | :holiday
+}
+
+pub type Hours = Decimal(2)
+pub type Threshold = Hours where 0 <= it <= 168, "Enter from 0 to 168 hours."
+
+// Whether each half hour of the week is painted.
+pub type Layer = [Bool; slots_a_week]
+
+pub data Chart { layers: [Layer; 3], terms: Terms, overtime_after: Threshold }
+pub Chart is Json
+
+pub fn Chart.blank(terms: Terms, overtime_after: Threshold) -> Chart {
+  Chart { layers: [[false; slots_a_week]; 3], terms, overtime_after }
+}
+
+pub fn Chart.is_painted(self, band: Band, slot: WeekSlot) -> Bool { @layers[Int(band)][slot] }
+
+pub fn Chart.bands_at(self, slot: WeekSlot) -> Premiums {
+  Premiums {
+    night: @is_painted(:night, slot),
+    weekend: @is_painted(:weekend, slot),
+    holiday: @is_painted(:holiday, slot),
+  }
+}
+
+// The threshold to the nearest minute, so that 37.33 hours is 37 hours and 20 minutes.
+pub fn Chart.overtime_minutes(self) -> Int { (@overtime_after.units * 60 + 50) / 100 }
+
+// The same hours on each of several days. They may run on past midnight, and Sunday's then run into
+// Monday.
+pub data Stroke {
+  band: Band,
+  days: List<Weekday>,
+  first: DaySlot,
+  length: Int where 1 <= it <= slots_a_day,
+  is_erasing: Bool = false,
+}
+
+pub fn Stroke.covers(self, slot: WeekSlot) -> Bool {
+  @days.any(day => (slot + slots_a_week - (day * slots_a_day + @first)) % slots_a_week < @length)
+}
+
+pub fn Chart.paint(edit self, stroke: Stroke) {
+  // A stroke changes the half hours that it covers, in its own layer, and nothing else.
+  claim every band: Band {
+    every slot: WeekSlot {
+      is_hit = band == stroke.band and stroke.covers(slot)
+      @is_painted(band, slot)
+        == if is_hit { not stroke.is_erasing } else { (old self).is_painted(band, slot) }
+    }
+  }
+
+  claim @terms == old @terms and @overtime_after == old @overtime_after
+
+  before = @layers[Int(stroke.band)]
+  var layer = before
+  for slot in 0..slots_a_week {
+    invariant every other: WeekSlot {
+      layer[other]
+        == if other < slot and stroke.covers(other) { not stroke.is_erasing } else { before[other] }
+    }
+
+    if stroke.covers(slot) { layer[slot] = not stroke.is_erasing }
+  }
+
+  @layers[Int(stroke.band)] = layer
+}
