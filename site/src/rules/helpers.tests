@@ -1,5 +1,10 @@
 import time
-import ./clock { Minute, midnight_of }
+import ./chart { Chart, Hours, Stroke }
+import ./clock { Minute, midnight_of, week_of }
+import ./money { Wage }
+import ./premiums { Pair, Terms }
+import ./rota { Rota, Shift }
+import ./slices { Rules }
 
 // Reads a time such as "2027-03-29 22:00".
 pub fn at(text: Str) -> Minute {
@@ -8,4 +13,65 @@ pub fn at(text: Str) -> Minute {
   hour = text[11..13].to_int() else panic("that's an hour")
   minute = text[14..].to_int() else panic("that's a minute")
   midnight + hour * 60 + minute
+}
+
+// Nights are 22:00 to 06:00 at 25%, weekends are Saturday and Sunday at 50%, and Monday is a
+// holiday at 100%. Overtime is 40% after 40 hours.
+pub fn plain_chart(competing: [Pair] = []) -> Chart {
+  var chart = Chart.blank(Terms { rates: [25, 50, 100, 40], is_competing: [false; 6] }, 40)
+  for pair in competing { chart.terms.is_competing[Int(pair)] = true }
+  chart.paint(Stroke { band: :night, days: [0, 1, 2, 3, 4, 5, 6], first: 44, length: 16 })
+  chart.paint(Stroke { band: :weekend, days: [5, 6], first: 0, length: 48 })
+  chart.paint(Stroke { band: :holiday, days: [0], first: 0, length: 48 })
+  chart
+}
+
+// Each shift is its start, its length in minutes and its unpaid minutes.
+pub fn rota_of(shifts: [(Str, Int, Int)], wage: Wage = 20) -> Rota {
+  var rota = Rota()
+  for index, (start, length, unpaid) in shifts {
+    rota.add(Shift(index + 1, at(start), at(start) + length, unpaid, wage)) catch _ {
+      panic("the shifts are apart")
+    }
+  }
+
+  rota
+}
+
+// These are small enough for a generated test to make shifts and bands that meet.
+pub data SomeShift {
+  rest: Int where 0 <= it <= 2500,
+  length: Int where 1 <= it <= 1440,
+  unpaid: Int where 0 <= it <= 90,
+  is_senior: Bool,
+}
+
+pub data SomeRules {
+  strokes: [Stroke; 5],
+  terms: Terms,
+  overtime_after: Hours where 0 <= it <= 30,
+  is_holiday_week: [Bool; 3],
+}
+
+// The first shift is near a Sunday's midnight.
+pub fn generated_rota(shifts: [SomeShift]) -> Rota {
+  var rota = Rota(), end = at("2027-04-03 20:00")
+  for index, shift in shifts[..min(shifts.size, 8)] {
+    start = end + shift.rest
+    end = start + shift.length
+    wage: Wage = if shift.is_senior { 31.07 } else { 17.33 }
+    rota.add(Shift(index + 1, start, end, shift.unpaid % shift.length, wage)) catch _ {
+      panic("the shifts are apart")
+    }
+  }
+
+  rota
+}
+
+pub fn generated_rules(given: SomeRules) -> Rules {
+  var chart = Chart { ..plain_chart(), terms: given.terms, overtime_after: given.overtime_after }
+  for stroke in given.strokes { chart.paint(stroke) }
+  first_week = week_of(at("2027-03-29 00:00"))
+  weeks = [0, 1, 2].filter(week => given.is_holiday_week[week]).map(week => first_week + week)
+  Rules { chart, holiday_weeks: weeks }
 }

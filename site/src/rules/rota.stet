@@ -37,6 +37,15 @@ pub fn Shift.paid_between(self, from: Minute, to: Minute) -> Int {
   max(before_break, 0) + max(after_break, 0)
 }
 
+// The overtime rule rests on `paid_between`, so this pins it down a minute at a time.
+pub proof fn counts_each_paid_minute(shift: Shift, from: Minute, to: Minute, next: Minute) {
+  claim shift.paid_between(from, from) == 0
+  claim if from <= to and next == to + 1 {
+    shift.paid_between(from, next)
+      == shift.paid_between(from, to) + (if shift.pays(to) { 1 } else { 0 })
+  }
+}
+
 pub fn are_apart(a: Shift, b: Shift) -> Bool { a.end <= b.start or b.end <= a.start }
 
 // The shift would have overlapped the one on this line.

@@ -1,0 +1,175 @@
+// Cuts a worker's shifts wherever what they earn changes: at the edge of a band, at the overtime
+// threshold, around a break, and at every midnight.
+import ./chart { Chart }
+import ./clock { Minute, minutes_a_day, minutes_a_slot, minutes_a_week, slot_of, week_of }
+import ./money { Wage }
+import ./premiums { Premiums }
+import ./rota { Rota, Shift }
+
+// A chart, and the weeks in which its holiday layer counts. A holiday doesn't come round every week
+// as a weekend does.
+pub data Rules { chart: Chart, holiday_weeks: List<Int> }
+
+// A stretch of paid time within one day, all of which earns the same premiums. `line` says which
+// shift it's from.
+pub data Slice { line: Int, key start: Minute, end: Minute, wage: Wage, earned: Premiums }
+  where start < end <= start + minutes_a_day
+
+pub fn Slice.minutes(self) -> Int { @end - @start }
+
+pub spec fn Slice.holds(self, minute: Int) -> Bool { @start <= minute < @end }
+
+// What one minute earns, said without any slices.
+spec fn due_at(rules: Rules, rota: Rota, minute: Minute) -> Premiums {
+  slot = minute % minutes_a_week / minutes_a_slot
+  monday = minute - minute % minutes_a_week
+  Premiums {
+    night: rules.chart.is_painted(:night, slot),
+    weekend: rules.chart.is_painted(:weekend, slot),
+    holiday: rules.chart.is_painted(:holiday, slot)
+      and rules.holiday_weeks.has(minute / minutes_a_week),
+    overtime: rota.paid_between(monday, minute) >= rules.chart.overtime_minutes(),
+  }
+}
+
+spec fn Slice.is_right(self, rules: Rules, rota: Rota) -> Bool {
+  @start / minutes_a_day == (@end - 1) / minutes_a_day and every minute: Minute {
+    if @holds(minute) { @earned == due_at(rules, rota, minute) }
+  }
+}
+
+pub fn slice(rules: Rules, rota: Rota) -> List<Slice> {
+  // Every paid minute is in exactly one slice, and no other minute is in any.
+  claim every minute: Int {
+    is_paid = any shift in rota.shifts { shift.pays(minute) }
+    result.count(piece => piece.holds(minute)) == if is_paid { 1 } else { 0 }
+  }
+
+  claim result.sum(piece => piece.minutes()) == rota.paid_minutes()
+
+  // No slice crosses midnight, and each has the premiums that every one of its minutes has earned.
+  claim every piece in result { piece.is_right(rules, rota) }
+
+  // Each has the wage of the shift that it's from.
+  claim every piece in result {
+    any shift in rota.shifts {
+      shift.pays(piece.start) and (shift.line, shift.wage) == (piece.line, piece.wage)
+    }
+  }
+
+  var slices = List<Slice>()
+  for index, shift in rota.shifts {
+    invariant every minute: Int {
+      is_paid = any done in rota.shifts[..index] { done.pays(minute) }
+      slices.count(piece => piece.holds(minute)) == if is_paid { 1 } else { 0 }
+    }
+
+    slices.append(slice_stretch(rules, rota, index, shift.start, shift.break_start))
+    slices.append(slice_stretch(rules, rota, index, shift.break_end, shift.end))
+  }
+
+  slices
+}
+
+// Whether from..to is within the shift at this index, and clear of its break.
+spec fn is_stretch(rota: Rota, index: Int, from: Minute, to: Minute) -> Bool {
+  shift = rota.shifts.get(index) else return false
+  (shift.start <= from <= to <= shift.break_start) or (shift.break_end <= from <= to <= shift.end)
+}
+
+fn slice_stretch(rules: Rules, rota: Rota, index: Int, from: Minute, to: Minute) -> List<Slice> {
+  proved require is_stretch(rota, index, from, to)
+  claim every minute: Int {
+    result.count(piece => piece.holds(minute)) == if from <= minute < to { 1 } else { 0 }
+  }
+
+  claim result.sum(piece => piece.minutes()) == to - from
+  claim every piece in result { piece.is_right(rules, rota) }
+  claim every piece in result {
+    from <= piece.start < to
+      and (rota.shifts[index].line, rota.shifts[index].wage) == (piece.line, piece.wage)
+  }
+
+  var slices = List<Slice>(), start = from
+  while start < to {
+    invariant from <= start <= to
+    invariant every minute: Int {
+      slices.count(piece => piece.holds(minute)) == if from <= minute < start { 1 } else { 0 }
+    }
+
+    invariant slices.sum(piece => piece.minutes()) == start - from
+
+    piece = first_slice(rules, rota, index, start, to)
+    start = piece.end
+    slices.push(piece)
+  }
+
+  slices
+}
+
+// The longest slice that begins at `start` and ends by `limit`.
+fn first_slice(rules: Rules, rota: Rota, index: Int, start: Minute, limit: Minute) -> Slice {
+  proved require is_stretch(rota, index, start, limit) and start < limit
+  claim result.start == start and result.end <= limit
+  claim result.is_right(rules, rota)
+  claim (result.line, result.wage) == (rota.shifts[index].line, rota.shifts[index].wage)
+
+  monday = start - start % minutes_a_week
+  until_overtime = rules.chart.overtime_minutes() - rota.paid_between(monday, start)
+  next_midnight = start - start % minutes_a_day + minutes_a_day
+  var end: Minute = min(limit, next_midnight)
+  if 0 < until_overtime < end - start { end = start + until_overtime }
+  end = rules.end_of_bands(start, end)
+
+  earned = Premiums { ..rules.bands_at(start), overtime: until_overtime <= 0 }
+  prove every minute: Minute {
+    if start <= minute < end { earned == due_at(rules, rota, minute) }
+  } by {
+    if start <= minute < end { hours_mount_up(rota, index, monday, start, minute) }
+  }
+
+  shift = rota.shifts[index]
+  Slice { line: shift.line, start, end, wage: shift.wage, earned }
+}
+
+pub fn Rules.bands_at(self, minute: Minute) -> Premiums {
+  painted = @chart.bands_at(slot_of(minute))
+  Premiums { ..painted, holiday: painted.holiday and @holiday_weeks.has(week_of(minute)) }
+}
+
+// The first minute after `start` that's in other bands, or `limit` if that comes first.
+fn Rules.end_of_bands(self, start: Minute, limit: Minute) -> Minute {
+  proved require start < limit
+  claim start < result <= limit
+  claim every minute: Minute {
+    if start <= minute < result { @bands_at(minute) == @bands_at(start) }
+  }
+
+  claim result == limit or @bands_at(result) != @bands_at(start)
+
+  bands = @bands_at(start)
+  var edge = start - start % minutes_a_slot + minutes_a_slot
+  while edge < limit and @bands_at(edge) == bands {
+    invariant edge > start and edge % minutes_a_slot == 0
+    invariant every minute: Minute {
+      if start <= minute < edge { @bands_at(minute) == bands }
+    }
+
+    edge += minutes_a_slot
+  }
+
+  min(edge, limit)
+}
+
+// While one shift is being worked, no other adds to the week's hours.
+proof fn hours_mount_up(rota: Rota, index: Int, monday: Minute, start: Minute, minute: Minute) {
+  require monday <= start and is_stretch(rota, index, start, minute)
+  claim rota.paid_between(monday, minute) == rota.paid_between(monday, start) + (minute - start)
+
+  sum_differs_at(
+    rota.shifts,
+    index,
+    shift => shift.paid_between(monday, start),
+    shift => shift.paid_between(monday, minute),
+  )
+}
