@@ -1,0 +1,73 @@
+// Reads the dates, times and numbers in a timesheet's cells, as spreadsheets and people write them.
+import json { Json }
+import time
+import ./clock { minutes_a_day }
+import ./money { Money, Wage }
+
+pub table DateOrder | label: Str {
+  day_first         | "Day first"
+  month_first       | "Month first"
+}
+
+pub DateOrder is Json
+
+// Whether a date is written like 03/04/2027, and so can't be read without knowing its order.
+pub fn needs_order(cell: Str) -> Bool { date_parts(cell) is some([_, _, year]) and year.size == 4 }
+
+fn date_parts(cell: Str) -> List<Text>? {
+  parts = cell.replace("/", "-").replace(".", "-").split('-').list().map(part => Text(part))
+  if parts.size == 3 { parts } else { none }
+}
+
+// Reads 2027-04-03, or 03/04/2027 if its order is known.
+pub fn read_date(cell: Str, order: DateOrder?) -> time.Date? {
+  parts = try date_parts(cell)
+  (a, b, c) = (try read_digits(parts[0]), try read_digits(parts[1]), try read_digits(parts[2]))
+  if parts[0].size == 4 { return time.Date.of(a, b, c) }
+  if parts[2].size != 4 { return none }
+  match try order {
+    :day_first => time.Date.of(c, b, a)
+    :month_first => time.Date.of(c, a, b)
+  }
+}
+
+// Reads 6:00, 06:00:00, 0600, 6pm or 6:30 PM as minutes since midnight. It takes 24:00 too.
+pub fn read_time(cell: Str) -> Int? {
+  text = cell.lower_ascii()
+  if text.strip_suffix("am") is some(rest) { return read_half_day(rest.trim()) }
+  if text.strip_suffix("pm") is some(rest) { return (try read_half_day(rest.trim())) + 12 * 60 }
+  read_clock(
+    if text.size == 4 and read_digits(text) is not none { "{text[..2]}:{text[2..]}" } else { text }
+  )
+}
+
+fn read_half_day(text: Str) -> Int? {
+  minutes = try read_clock(if text.has(':') { text } else { "{text}:00" })
+  if 60 <= minutes < 13 * 60 { minutes % (12 * 60) } else { none }
+}
+
+fn read_clock(text: Str) -> Int? {
+  (hours, some(rest)) = text.cut(':') else return none
+  (minutes, seconds) = rest.cut(':')
+  if minutes.size != 2 or (seconds else "00") != "00" { return none }
+  (hour, minute) = (try read_digits(hours), try read_digits(minutes))
+  if minute < 60 and hour * 60 + minute <= minutes_a_day { hour * 60 + minute } else { none }
+}
+
+// Reads 22.50, $22.50 or 22,50.
+pub fn read_wage(cell: Str) -> Wage? {
+  number = (cell.strip_prefix("$") else cell).trim().replace(",", ".")
+
+  // 1,200 could be twelve hundred, so it mustn't pass as 1.20.
+  if (number.cut('.').1 else "").size > 2 { return none }
+  Wage.of(try Money.read(number))
+}
+
+// Reads 30 or 0:30 as minutes. A blank is no break.
+pub fn read_break(cell: Str) -> Int? {
+  if cell.is_empty() { 0 } else if cell.has(':') { read_clock(cell) } else { read_digits(cell) }
+}
+
+fn read_digits(text: Str) -> Int? {
+  if text.size <= 4 { Int(try text.parse_digits(10)) } else { none }
+}
