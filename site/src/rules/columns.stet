@@ -1,0 +1,51 @@
+// Splits a timesheet's lines into cells, and works out from a heading which cell holds what.
+import csv
+import unicode
+
+// Without a heading, the cells are taken to be in this order.
+pub table Column | label: Str | other_names: Str {
+  worker         | "worker"   | "name, employee, staff, person"
+  date           | "date"     | "day, shift date, start date"
+  start          | "start"    | "from, in, start time, time in, clock in"
+  end            | "end"      | "to, out, finish, end time, time out, clock out"
+  wage           | "rate"     | "wage, hourly rate, hourly wage, base rate, pay rate"
+  unpaid         | "break"    | "unpaid, unpaid break, break minutes, lunch"
+}
+
+// The column that each of a line's cells is in, or none for a cell that isn't used.
+pub type Layout = List<Column?>
+
+pub fn usual_layout() -> Layout { Column.all.map(column => some(column)) }
+
+// Each line has its own separator, so rows from a spreadsheet can be pasted under typed ones.
+// Returns none if the line's quotes don't pair up.
+pub fn split_cells(line: Str) -> List<Text>? {
+  separator: csv.Separator = if line.has('\t') { '\t' } else if line.has(';') { ';' } else { ',' }
+  rows = csv.rows(line, separator) catch _ { return none }
+  rows.flat_map(row => row.map(cell => Text(unicode.trim(cell))))
+}
+
+// Returns none unless these cells are a heading, which they are if they name the start and the end.
+pub fn read_heading(cells: [Text]) -> Layout? {
+  var layout: Layout = []
+  for cell in cells {
+    column = column_named(cell)
+    layout.push(if layout.has(column) { none } else { column })
+  }
+
+  if layout.has(:start) and layout.has(:end) { layout } else { none }
+}
+
+// Anything in brackets is ignored, as in "Break (min)".
+fn column_named(cell: Str) -> Column? {
+  name = cell.cut('(').0.trim().lower_ascii()
+  Column.all.first_where(column => {
+    name == column.label or column.other_names.split(',').any(other => other.trim() == name)
+  })
+}
+
+// A line that stops short has blanks in the rest of its columns.
+pub fn cell_in(column: Column, layout: Layout, cells: [Text]) -> Text {
+  position = layout.find(column) else return ""
+  cells.get(position) else ""
+}

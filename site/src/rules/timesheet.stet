@@ -1,0 +1,150 @@
+// Reads a pasted timesheet. Each line becomes a shift or a problem, unless it's blank or a heading,
+// so nothing is dropped in silence.
+import unicode
+import ./cells { DateOrder, needs_order, read_break, read_date, read_time, read_wage }
+import ./clock { Minute, midnight_of, minutes_a_day, week_of }
+import ./columns { Column, Layout, cell_in, read_heading, split_cells, usual_layout }
+import ./money { Wage }
+import ./rota { Rota, Shift }
+
+pub data Worker { key name: Text, rota: Rota }
+
+// Why a line wasn't priced.
+pub data Problem { key line: Int, message: Text }
+
+pub data Timesheet {
+  workers: List<Worker> = [],
+  problems: List<Problem> = [],
+  unused_columns: List<Text> = [],
+  needs_date_order: Bool = false,
+}
+
+pub fn Timesheet.shift_count(self) -> Int { @workers.sum(worker => worker.rota.shifts.size) }
+
+// The weeks that any shift reaches into, in order.
+pub fn Timesheet.weeks(self) -> List<Int> {
+  var weeks = List<Int>()
+  for worker in @workers {
+    for shift in worker.rota.shifts {
+      for week in week_of(shift.start)..=week_of(shift.end - 1) {
+        if not weeks.has(week) { weeks.push(week) }
+      }
+    }
+  }
+
+  weeks.sorted()
+}
+
+data Refusal { message: Text }
+
+// The maps' keys are names with their case folded, so that "ana" and "Ana" are one worker.
+type Reader {
+  order: DateOrder?,
+  layout: Layout = usual_layout(),
+  workers: Map<Text, Worker> = Map(),
+  last_wages: Map<Text, Wage> = Map(),
+  sheet: Timesheet = Timesheet {},
+}
+
+pub fn read_timesheet(text: Str, order: DateOrder?) -> Timesheet {
+  var reader = Reader { order }
+  for index, line in text.lines() {
+    reader.read_line(index + 1, line) catch refusal {
+      reader.sheet.problems.push(Problem { line: index + 1, message: refusal.message })
+    }
+  }
+
+  Timesheet { ..reader.sheet, workers: reader.workers.values() }
+}
+
+fn Reader.read_line(edit self, line: Int, text: Str) {
+  cells = split_cells(text) else fail Refusal { message: "A quotation mark is out of place." }
+  if cells.all(cell => cell.is_empty()) { return }
+  if read_heading(cells) is some(layout) { return @use_heading(layout, cells) }
+  if cells[min(@layout.size, cells.size)..].any(cell => not cell.is_empty()) {
+    fail Refusal {
+      message: "It has more than {@layout.size} cells. Put a name with a comma in quotes.",
+    }
+  }
+
+  @add_shift(line, cells)
+}
+
+fn Reader.use_heading(edit self, layout: Layout, cells: [Text]) {
+  @layout = layout
+  for position, cell in cells {
+    is_unused = layout[position] is none and not cell.is_empty()
+    if is_unused and not @sheet.unused_columns.has(cell) { @sheet.unused_columns.push(cell) }
+  }
+}
+
+fn Reader.add_shift(edit self, line: Int, cells: [Text]) {
+  name = @filled(:worker, cells)
+  id = unicode.name_key(name)
+
+  // The wage is noted before the rest is read, so a mistake there can't leave an older wage to be
+  // used for the lines below.
+  wage = @note_wage(id, cell_in(:wage, @layout, cells))
+  if needs_order(cell_in(:date, @layout, cells)) { @sheet.needs_date_order = true }
+  (start, end) = @read_span(cells)
+  break_cell = cell_in(:unpaid, @layout, cells)
+  unpaid = read_break(break_cell) else fail unreadable(break_cell, "a break in minutes, such as 30")
+  if unpaid >= end - start {
+    fail Refusal { message: "The break takes up the whole shift." }
+  }
+
+  edit worker = @workers.get_or_insert(id, Worker { name, rota: Rota() })
+  worker.rota.add(Shift(line, start, end, unpaid, wage)) catch overlap {
+    fail Refusal { message: "It overlaps {name}'s shift on line {overlap.line}." }
+  }
+}
+
+// A blank stands for the wage that this worker was last given.
+fn Reader.note_wage(edit self, id: Str, cell: Str) -> Wage {
+  if cell.is_empty() { return @last_wages.get(id) else fail missing(:wage) }
+  wage = read_wage(cell) else {
+    _ = @last_wages.swap_remove(id)
+    fail unreadable(cell, "an hourly rate, such as 22.50")
+  }
+
+  @last_wages[id] = wage
+  wage
+}
+
+// An end that's before the start is on the next day.
+fn Reader.read_span(self, cells: [Text]) -> (Minute, Minute) {
+  midnight = @read_midnight(@filled(:date, cells))
+  start = read_clock_cell(@filled(:start, cells))
+  end = read_clock_cell(@filled(:end, cells))
+  length = if end < start { end + minutes_a_day - start } else { end - start }
+  if length == 0 {
+    fail Refusal { message: "It starts and ends at the same time." }
+  }
+
+  (midnight + start, midnight + start + length)
+}
+
+fn Reader.read_midnight(self, cell: Str) -> Minute {
+  if @order is none and needs_order(cell) {
+    fail Refusal { message: "Choose whether the day or the month comes first in “{cell}”." }
+  }
+
+  date = read_date(cell, @order) else fail unreadable(cell, "a date, such as 2027-03-29")
+  midnight_of(date) else fail unreadable(cell, "a date from 1970 to 2999")
+}
+
+fn read_clock_cell(cell: Str) -> Int {
+  read_time(cell) else fail unreadable(cell, "a time, such as 22:00")
+}
+
+fn Reader.filled(self, column: Column, cells: [Text]) -> Text {
+  cell = cell_in(column, @layout, cells)
+  if cell.is_empty() { fail missing(column) }
+  cell
+}
+
+fn missing(column: Column) -> Refusal { Refusal { message: "The {column.label} is missing." } }
+
+fn unreadable(cell: Str, wanted: Str) -> Refusal {
+  Refusal { message: "“{cell.first_bytes(40)}” isn't {wanted}." }
+}

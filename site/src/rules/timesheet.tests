@@ -1,0 +1,99 @@
+import ./clock { day_text, span_text }
+import ./helpers { at }
+
+fn described(text: Str, order: DateOrder? = none) -> List<Text> {
+  read_timesheet(text, order).workers.flat_map(worker => worker.rota.shifts.map(shift => {
+    when = "{day_text(shift.start)} {span_text(shift.start, shift.end)}"
+    "{worker.name} {when} {shift.paid_minutes()} {shift.wage}"
+  }))
+}
+
+fn problems(text: Str) -> List<Text> {
+  read_timesheet(text, none).problems.map(problem => "{problem.line}: {problem.message}")
+}
+
+test "commas, tabs and semicolons can be mixed, and a blank rate is the worker's last" {
+  lines = [
+    "Ana, 2027-04-04, 22:00, 06:00, 20, 30",
+    "",
+    "\"Bo, Jr\",2027-03-29,00:00,24:00,18",
+    "ANA\t2027-03-29\t6am\t2pm",
+    "Ana;2027-03-30;16:00;00:00;21,50;",
+  ]
+  expect described(lines.join("\r\n")) == [
+    "Ana Mon 29 Mar 06:00–14:00 480 20.00",
+    "Ana Tue 30 Mar 16:00–24:00 480 21.50",
+    "Ana Sun 4 Apr 22:00–06:00 450 20.00",
+    "Bo, Jr Mon 29 Mar 00:00–24:00 1440 18.00",
+  ]
+}
+
+test "a heading gives the columns' order, and those that aren't used are named" {
+  text =
+    "Date,Dept,Employee,Break (min),Clock in,Clock out,Wage\n2027-03-29,Press,Ana,45,6:00,14:00,20"
+  expect described(text) == ["Ana Mon 29 Mar 06:00–14:00 435 20.00"]
+  expect read_timesheet(text, none).unused_columns == ["Dept"]
+}
+
+test "each line that can't be priced says why" {
+  lines = [
+    "Ana,2027-03-29,22:00,06:00,20",
+    "Ana,2027-03-30,05:00,09:00",
+    "Bo,2027-03-29,06:00,14:00",
+    "Bo,2027-02-30,06:00,14:00,20",
+    "Bo,0207-03-29,06:00,14:00,20",
+    "Bo,2027-03-29,06:00,06:00,20",
+    "Bo,2027-03-29,06:00,25:00,20",
+    "Bo,2027-03-29,06:00,07:00,20,60",
+    "Lee, Bo,2027-03-29,06:00,07:00,20,5",
+    "\"Bo,2027-03-29,06:00,07:00,20",
+    ",2027-03-29,06:00,07:00,20",
+  ]
+  expect problems(lines.join("\n")) == [
+    "2: It overlaps Ana's shift on line 1.",
+    "3: The rate is missing.",
+    "4: “2027-02-30” isn't a date, such as 2027-03-29.",
+    "5: “0207-03-29” isn't a date from 1970 to 2999.",
+    "6: It starts and ends at the same time.",
+    "7: “25:00” isn't a time, such as 22:00.",
+    "8: The break takes up the whole shift.",
+    "9: It has more than 6 cells. Put a name with a comma in quotes.",
+    "10: A quotation mark is out of place.",
+    "11: The worker is missing.",
+  ]
+  expect described(lines.join("\n")).size == 1
+}
+
+test "a mistyped raise doesn't leave the lines below it on the old rate" {
+  text = "Ana,2027-03-29,6:00,7:00,20\nAna,2027-03-30,6:00,7:00,2x\nAna,2027-03-31,6:00,7:00"
+  expect problems(text)
+    == ["2: “2x” isn't an hourly rate, such as 22.50.", "3: The rate is missing."]
+}
+
+test "a date that could be two days isn't guessed" {
+  text = "Ana,03/04/2027,06:00,07:00,20"
+  expect problems(text) == ["1: Choose whether the day or the month comes first in “03/04/2027”."]
+  expect described(text, order: :day_first) == ["Ana Sat 3 Apr 06:00–07:00 60 20.00"]
+  expect described(text, order: :month_first) == ["Ana Thu 4 Mar 06:00–07:00 60 20.00"]
+}
+
+test "a Sunday night reaches into the next week, unless it ends at midnight" {
+  week = week_of(at("2027-04-04 12:00"))
+  expect read_timesheet("Ana,2027-04-04,22:00,00:01,20", none).weeks() == [week, week + 1]
+  expect read_timesheet("Ana,2027-04-04,22:00,00:00,20", none).weeks() == [week]
+}
+
+data SomeLine { is_ana: Bool, day: u8, times: [u8; 2], unpaid: u8, junk: Text? }
+
+test "every line is either a shift or a problem" (given: [SomeLine]) {
+  lines = given.map(it => {
+    (start, end) = (Int(it.times[0] % 26), Int(it.times[1] % 26))
+    wage = (it.junk else "20").replace("\n", "")
+    "{if it.is_ana { "Ana" } else { "Bo" }},2999-12-{28 + it.day % 5},{start}:00,{end}:00,{wage},{it.unpaid}"
+  })
+
+  sheet = read_timesheet(lines.join("\n"), none)
+  priced = sheet.workers.flat_map(worker => worker.rota.shifts.map(shift => shift.line))
+  seen = priced + sheet.problems.map(problem => problem.line)
+  expect seen.sorted() == List.filled_by(lines.size, index => index + 1)
+}
