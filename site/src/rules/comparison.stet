@@ -1,0 +1,62 @@
+// Prices every worker under both charts.
+import fields
+import ./money { Money }
+import ./payslip { payslip }
+import ./slices { Rules }
+import ./timesheet { Worker }
+
+pub data Outcome { name: Text, minutes: Int, current: Money, proposed: Money, difference: Money }
+pub Outcome is fields.Fields
+
+pub data Comparison { outcomes: List<Outcome>, current: Money, proposed: Money }
+
+pub fn Comparison.difference(self) -> Money { @proposed - @current }
+
+pub fn Comparison.gainers(self) -> List<Outcome> { @outcomes.filter(it => it.difference > 0) }
+
+pub fn Comparison.losers(self) -> List<Outcome> { @outcomes.filter(it => it.difference < 0) }
+
+pub fn compare(current: Rules, proposed: Rules, workers: [Worker]) -> Comparison {
+  // Each worker is listed with the totals of their two payslips.
+  claim result.outcomes.size == workers.size
+  claim every index, outcome in result.outcomes {
+    outcome.name == workers[index].name
+      and outcome.current == payslip(current, workers[index].rota).total
+      and outcome.proposed == payslip(proposed, workers[index].rota).total
+      and outcome.difference.units == outcome.proposed.units - outcome.current.units
+  }
+
+  // The workers' figures add up to the factory's, to the cent.
+  claim result.current.units == result.outcomes.sum(it => it.current.units)
+  claim result.proposed.units == result.outcomes.sum(it => it.proposed.units)
+  claim result.proposed.units - result.current.units
+    == result.outcomes.sum(it => it.difference.units)
+
+  var comparison = Comparison { outcomes: [], current: 0, proposed: 0 }
+  for worker in workers {
+    outcome = outcome_for(current, proposed, worker)
+    comparison.current += outcome.current
+    comparison.proposed += outcome.proposed
+    comparison.outcomes.push(outcome)
+  }
+
+  comparison
+}
+
+fn outcome_for(current: Rules, proposed: Rules, worker: Worker) -> Outcome {
+  (before, after) = (payslip(current, worker.rota).total, payslip(proposed, worker.rota).total)
+  Outcome {
+    name: worker.name,
+    minutes: worker.rota.paid_minutes(),
+    current: before,
+    proposed: after,
+    difference: after - before,
+  }
+}
+
+// For example, "+2.5%". It's blank if there was no pay to compare with.
+pub fn share_text(difference: Money, whole: Money) -> Text {
+  if whole == 0 { return "" }
+  share = F64(difference.units.abs()) * 100.0 / F64(whole.units)
+  "{if difference > 0 { "+" } else if difference < 0 { "−" } else { "" }}{share.to_fixed(1)}%"
+}

@@ -1,0 +1,39 @@
+// What a first visit shows: a made-up factory in Easter week, with a proposal that helps some of
+// its workers and costs others.
+import ./chart { Chart, Stroke }
+import ./clock { Weekday }
+import ./plan { Plan }
+import ./premiums { Pair, Premium, Terms }
+
+const timesheet: Str = embed "sample.csv"
+const every_day: List<Weekday> = [0, 1, 2, 3, 4, 5, 6]
+
+// The week of Monday, 29 March 2027.
+const easter_week = 2987
+
+pub fn sample_plan() -> Plan {
+  Plan { current: current(), proposed: proposed(), holiday_weeks: [easter_week], timesheet }
+}
+
+fn current() -> Chart {
+  var chart = Chart.blank(Terms { rates: [25, 50, 100, 50], is_competing: [false; 6] }, 40)
+  for pair in [Pair.weekend_holiday, Pair.weekend_overtime, Pair.holiday_overtime] {
+    chart.terms.is_competing[Int(pair)] = true
+  }
+
+  chart.paint(Stroke { band: :night, days: every_day, first: 44, length: 16 })
+  chart.paint(Stroke { band: :weekend, days: [5, 6], first: 0, length: 48 })
+  chart.paint(Stroke { band: :holiday, days: [0], first: 0, length: 48 })
+  chart
+}
+
+// Nights begin earlier and pay more, and overtime begins sooner. In return, Saturday morning is no
+// longer the weekend, and nights stop adding to weekends.
+fn proposed() -> Chart {
+  var chart = Chart { ..current(), overtime_after: 38 }
+  chart.terms.rates[Int(Premium.night)] = 30
+  chart.terms.is_competing[Int(Pair.night_weekend)] = true
+  chart.paint(Stroke { band: :night, days: every_day, first: 40, length: 4 })
+  chart.paint(Stroke { band: :weekend, days: [5], first: 0, length: 24, is_erasing: true })
+  chart
+}
