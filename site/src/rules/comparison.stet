@@ -58,5 +58,6 @@ fn outcome_for(current: Rules, proposed: Rules, worker: Worker) -> Outcome {
 pub fn share_text(difference: Money, whole: Money) -> Text {
   if whole == 0 { return "" }
   share = F64(difference.units.abs()) * 100.0 / F64(whole.units)
+  if 0.0 < share < 0.05 { return "<0.1%" }
   "{if difference > 0 { "+" } else if difference < 0 { "−" } else { "" }}{share.to_fixed(1)}%"
 }

@@ -17,4 +17,4 @@ test "each worker's difference is the proposed pay less the current" {
 }
 
 expect [share_text(8, 200), share_text(-40, 280), share_text(0, 5)] == ["+4.0%", "−14.3%", "0.0%"]
-expect share_text(0, 0) == ""
+expect [share_text(0, 0), share_text(-1, 9000)] == ["", "<0.1%"]

@@ -1,0 +1,54 @@
+// The table of each worker's difference.
+import extra/data_table { column }
+import ../rules/clock { length_text }
+import ../rules/comparison { Outcome, share_text }
+import ../rules/money { money_text }
+import ../workspace
+import ./parts { Difference, percent }
+
+pub view Outcomes() {
+  live columns = [
+    column("name", "Worker"),
+    column("minutes", "Paid time", searchable: false),
+    column("current", "Current"),
+    column("proposed", "Proposed"),
+    column("difference", "Difference"),
+    column("share", "Of their pay", has_data: false),
+  ]
+  live outcomes = workspace.comparison.outcomes
+  live table = data_table.table(@outcomes, it => it.name, @columns, default_sort: "-difference")
+  live largest = @outcomes.map(it => it.difference.units.abs()).max() else 0
+
+  <data_table.DataTable
+    table={@table}
+    label="Workers"
+    class="outcomes"
+    empty="Paste a timesheet to see who gains or loses."
+  >
+    view cell(outcome, field) {
+      match field {
+        "name" => "{outcome.name}"
+        "minutes" => "{length_text(outcome.minutes)}"
+        "current" => "{money_text(outcome.current)}"
+        "proposed" => "{money_text(outcome.proposed)}"
+        "difference" => <strong><Difference amount={outcome.difference}/></strong>
+        else => <Balance outcome={outcome} largest={@largest}/>
+      }
+    }
+  </data_table.DataTable>
+}
+
+// A bar to the right for a gain, or to the left for a loss. The largest fills its half.
+view Balance(outcome: Outcome, largest: Int) {
+  width = percent(outcome.difference.units.abs(), 2 * largest)
+
+  <span class="balance">
+    <span class="share">{share_text(outcome.difference, outcome.current)}</span>
+    <span class="axis">
+      <span
+        class={if outcome.difference < 0 { "bar loss" } else { "bar gain" }}
+        style.width="{width}%"
+      ></span>
+    </span>
+  </span>
+}

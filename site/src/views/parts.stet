@@ -1,0 +1,12 @@
+// Small pieces that several views draw.
+import ../rules/money { Money, change_text }
+
+// A difference in pay, with its sign and its color.
+pub view Difference(amount: Money) {
+  <span class.gain={amount > 0} class.loss={amount < 0}>{change_text(amount)}</span>
+}
+
+// How far `part` is through `whole`, for a width or a position in CSS.
+pub fn percent(part: Int, whole: Int) -> F64 {
+  if whole == 0 { 0.0 } else { F64(part) * 100.0 / F64(whole) }
+}

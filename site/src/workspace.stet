@@ -1,0 +1,15 @@
+// The page's state: the plan, and all that follows from it.
+import ./rules/comparison { compare }
+import ./rules/sample { sample_plan }
+import ./rules/timesheet { read_timesheet }
+
+pub var plan = sample_plan()
+
+// Each part of the plan is a value of its own, so that painting doesn't read the timesheet again.
+pub live timesheet_text = @plan.timesheet
+pub live date_order = @plan.date_order
+pub live current = @plan.rules(:current)
+pub live proposed = @plan.rules(:proposed)
+
+pub live timesheet = read_timesheet(@timesheet_text, @date_order)
+pub live comparison = compare(@current, @proposed, @timesheet.workers)
