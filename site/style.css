@@ -26,6 +26,7 @@ body { background: var(--paper); font-variant-numeric: tabular-nums }
 }
 
 .panel {
+  --background: var(--card);
   display: grid;
   grid-template-columns: minmax(0, 1fr);
   align-content: start;

@@ -1,3 +1,4 @@
+import ./views/chart_editor { ChartEditor }
 import ./views/outcomes { Outcomes }
 import ./views/summary { Summary }
 
@@ -11,6 +12,7 @@ view Page() {
       </hgroup>
     </header>
     <Summary/>
+    <ChartEditor/>
     <section class="panel">
       <h2>"Who gains or loses"</h2>
       <Outcomes/>

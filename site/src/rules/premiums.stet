@@ -129,3 +129,27 @@ pub fn Terms.uplift(self, paid: Premiums) -> Percent {
 pub proof fn best_premium_is_a_floor(terms: Terms, earned: Premiums, premium: Premium) {
   claim if earned.has(premium) { terms.uplift(terms.paid(earned)) >= terms.rate(premium) }
 }
+
+// For example, "25%" or "12.5%".
+pub fn percent_text(percent: Percent) -> Text { "{short_text(percent)}%" }
+
+// Leaves off the zeros that end a number such as 37.50.
+pub fn short_text(number: Percent) -> Text {
+  text = number.text()
+  text.strip_suffix(".00") else text.strip_suffix("0") else text
+}
+
+// For example, "Night + Weekend".
+pub fn Premiums.label(self) -> Text {
+  names = @list().map(premium => Text(premium.label))
+  if names.is_empty() { "Plain time" } else { names.join(" + ") }
+}
+
+// Says what's paid and what it has replaced, as in "Weekend +50%, replacing Night".
+pub fn Terms.explain(self, earned: Premiums) -> Text {
+  paid = @paid(earned)
+  if paid == Premiums {} { return paid.label() }
+  lost = earned.list().filter(premium => not paid.has(premium)).map(it => Text(it.label))
+  replacing = if lost.is_empty() { "" } else { ", replacing {lost.join(" and ")}" }
+  "{paid.label()} +{percent_text(@uplift(paid))}{replacing}"
+}

@@ -34,3 +34,10 @@ test "a rival that wasn't earned replaces nothing" {
   expect terms.paid(Premiums { night: true }).list() == [:night]
   expect terms.paid(Premiums {}).list() == []
 }
+
+test "a minute's pay is explained" {
+  terms = terms_with([12.5, 50, 100, 50], [:weekend_holiday])
+  expect terms.explain(all_but_overtime) == "Night + Holiday +112.5%, replacing Weekend"
+  expect terms.explain(Premiums { weekend: true }) == "Weekend +50%"
+  expect terms.explain(Premiums {}) == "Plain time"
+}

@@ -1,5 +1,6 @@
 // Small pieces that several views draw.
 import ../rules/money { Money, change_text }
+import ../rules/premiums { Premiums }
 
 // A difference in pay, with its sign and its color.
 pub view Difference(amount: Money) {
@@ -9,4 +10,13 @@ pub view Difference(amount: Money) {
 // How far `part` is through `whole`, for a width or a position in CSS.
 pub fn percent(part: Int, whole: Int) -> F64 {
   if whole == 0 { 0.0 } else { F64(part) * 100.0 / F64(whole) }
+}
+
+// Fills its parent with a stripe for each premium that was earned. One that isn't paid is hatched.
+pub view Stripes(earned: Premiums, paid: Premiums) {
+  <span class="stripes">
+    for premium in earned.list() key premium {
+      <span class="stripe premium-{premium.name}" class.replaced={not paid.has(premium)}></span>
+    }
+  </span>
 }

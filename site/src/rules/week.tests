@@ -1,0 +1,13 @@
+import ./helpers { plain_chart, rota_of }
+
+test "a day is drawn as runs of the same bands, with gaps where nothing is painted" {
+  runs = blocks_on(plain_chart(), 1).map(it => (it.first, it.length, it.bands.list()))
+  expect runs == [(0, 12, [:night]), (44, 4, [:night])]
+  expect blocks_on(plain_chart(), 6).map(it => it.length) == [12, 32, 4]
+}
+
+test "a Sunday night is counted into Monday morning" {
+  rota = rota_of([("2027-04-04 23:20", 70, 0)])
+  counts = shifts_by_slot([Worker { name: "Ana", rota }])
+  expect [counts[334], counts[335], counts[0]] == [1, 1, 1] and counts.sum() == 3
+}

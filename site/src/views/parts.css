@@ -1,0 +1,7 @@
+.stripes { position: absolute; inset: 0; display: flex; flex-direction: column; background: var(--plain) }
+.stripe { flex: 1; background: var(--paint) }
+
+.stripe.replaced {
+  flex: 0 0 0.375rem;
+  background: repeating-linear-gradient(135deg, var(--paint) 0 2px, var(--card) 2px 5px);
+}
