@@ -16,3 +16,24 @@ pub fn blocks(tab: BrowserTab, day: Int) -> List<Text> {
   for index, rate in tab.texts(css("{block} b")) { described.push("{rate} {times[index]}") }
   described
 }
+
+// The middle of a half hour, in pixels from the week's top left corner.
+pub fn place_of(tab: BrowserTab, day: Int, hour: F64) -> (F64, F64) {
+  box = tab.bounding_box(css(".hours"))
+  (box.width * (hour + 0.25) / 24.0, box.height * (F64(day) + 0.5) / 7.0)
+}
+
+pub fn point_at_hour(tab: BrowserTab, day: Int, hour: F64) {
+  (x, y) = place_of(tab, day, hour)
+  tab.point_at(css(".hours"), x, y)
+}
+
+// Drags from one day and hour to another.
+pub fn drag_over(tab: BrowserTab, from: (Int, F64), to: (Int, F64)) {
+  point_at_hour(tab, from.0, from.1)
+  tab.pointer_down()
+  point_at_hour(tab, to.0, to.1)
+  tab.pointer_up()
+}
+
+pub const sample_totals: List<Text> = ["$12,340.65", "$12,339.15"]

@@ -1,5 +1,7 @@
 // The page's state: the plan, and all that follows from it.
+import ./rules/chart { Chart }
 import ./rules/comparison { compare }
+import ./rules/plan { Side }
 import ./rules/sample { sample_plan }
 import ./rules/timesheet { read_timesheet }
 
@@ -13,3 +15,5 @@ pub live proposed = @plan.rules(:proposed)
 
 pub live timesheet = read_timesheet(@timesheet_text, @date_order)
 pub live comparison = compare(@current, @proposed, @timesheet.workers)
+
+pub fn change_chart(side: Side, make_change: fn(edit Chart)) { make_change(edit @plan.chart(side)) }

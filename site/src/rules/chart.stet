@@ -47,6 +47,18 @@ pub data Stroke {
   is_erasing: Bool = false,
 }
 
+// One half hour, as a place on the picture of the week.
+pub data Cell { day: Weekday, slot: DaySlot }
+
+pub fn Cell.in_week(self) -> WeekSlot { @day * slots_a_day + @slot }
+
+// The stroke that fills the rectangle with these two corners.
+pub fn Stroke.between(a: Cell, b: Cell, band: Band, is_erasing: Bool) -> Stroke {
+  var days = List<Weekday>()
+  for day in min(a.day, b.day)..=max(a.day, b.day) { days.push(day) }
+  Stroke { band, days, first: min(a.slot, b.slot), length: (a.slot - b.slot).abs() + 1, is_erasing }
+}
+
 pub fn Stroke.covers(self, slot: WeekSlot) -> Bool {
   @days.any(day => (slot + slots_a_week - (day * slots_a_day + @first)) % slots_a_week < @length)
 }

@@ -42,6 +42,11 @@ pub fn span_text(start: Int, end: Int) -> Text {
   "{time_text(start)}–{if end % minutes_a_day == 0 { "24:00" } else { time_text(end) }}"
 }
 
+// The times of a run of half hours.
+pub fn slots_text(first: Int, length: Int) -> Text {
+  span_text(first * minutes_a_slot, (first + length) * minutes_a_slot)
+}
+
 pub fn date_of(minute: Minute) -> time.Date {
   time.Date.from_day_number(minute / minutes_a_day - days_before_1970)
 }

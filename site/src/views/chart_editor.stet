@@ -1,6 +1,8 @@
 // The two charts, one at a time.
+import icons { Icon }
 import widgets/tabs
 import ../painter
+import ../rules/chart { Band }
 import ../rules/plan { Side }
 import ./week_grid { WeekGrid }
 
@@ -18,9 +20,29 @@ pub view ChartEditor() {
     <tabs.Panel id="charts">
       <div class="editor">
         <div class="canvas">
+          <Brushes/>
           <WeekGrid/>
         </div>
       </div>
     </tabs.Panel>
   </section>
+}
+
+view Brushes() {
+  <div class="brushes" role="group" aria-label="Layer to paint">
+    for band in Band.all key band {
+      <button
+        class="brush premium-{band.name}"
+        aria-pressed={painter.band == band}
+        on.click={painter.pick(band)}
+      >
+        match band {
+          :night => <Icon name={icons.moon}/>
+          :weekend => <Icon name={icons.sun}/>
+          :holiday => <Icon name={icons.party_popper}/>
+        }
+        {band.premium.label}
+      </button>
+    }
+  </div>
 }

@@ -10,7 +10,12 @@
 .ruler span { padding: 0 0 0.25rem 0.25rem; border-left: 1px solid var(--border) }
 .day-names, .hours { grid-row: 2; display: grid; grid-template-rows: repeat(7, 3.625rem) }
 .day-names span { padding-top: 0.6875rem; color: var(--foreground); font-weight: 600 }
-.hours { position: relative }
+
+/* A finger that sets off up or down scrolls the page, and one that sets off sideways paints. */
+.hours { position: relative; cursor: crosshair; touch-action: pan-y pinch-zoom }
+.marquee { position: absolute; margin-top: -2px; border: 2px solid var(--foreground); border-radius: 5px; pointer-events: none }
+.readout { min-height: 1.5em; font-weight: 500 }
+
 .day { display: grid; grid-template-rows: 2.5rem 0.8125rem; gap: 1px; pointer-events: none }
 
 .blocks {
@@ -54,4 +59,5 @@
 @media (width < 44rem) {
   .ruler span { font-size: 0.625rem; padding-left: 0.125rem }
   .crew span { border: 0 }
+  .readout { min-height: 3em }
 }

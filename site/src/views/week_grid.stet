@@ -1,15 +1,15 @@
 // The week as seven rows of half hours, with a chart's bands painted on them.
 import ../painter
-import ../rules/chart { Chart }
-import ../rules/clock { Weekday, day_names, minutes_a_slot, slots_a_day, span_text }
+import ../rules/chart { Cell, Chart }
+import ../rules/clock { Weekday, day_names, slots_a_day, slots_text }
 import ../rules/premiums { percent_text }
 import ../rules/week { blocks_on, shifts_by_slot, uplift_at }
 import ../workspace
 import ./parts { Stripes, percent }
 
-pub view WeekGrid() {
-  live crew = shifts_by_slot(workspace.timesheet.workers)
+live crew = shifts_by_slot(workspace.timesheet.workers)
 
+pub view WeekGrid() {
   <div class="week">
     <div class="ruler" aria-hidden="true">
       for hour in 0..24 by 3 { <span>"{hour.zero_pad(2)}:00"</span> }
@@ -17,16 +17,81 @@ pub view WeekGrid() {
     <div class="day-names" aria-hidden="true">
       for day in 0..7 { <span>{day_names[day]}</span> }
     </div>
-    <div class="hours">
+    <div
+      class="hours"
+      tabindex="0"
+      role="application"
+      aria-label="The week. Arrow keys move, and Space starts or ends a stroke."
+      on.pointerdown={if event.button == 0 { painter.press(cell_under(event), event.id) }}
+      on.pointermove={painter.point_at(cell_under(event), event.id)}
+      on.pointerup={painter.release(event.id)}
+      on.pointercancel={painter.leave()}
+      on.pointerleave={painter.stop_pointing()}
+      on.keydown={use_key(event)}
+      on.blur={painter.leave()}
+    >
       for day in 0..7 {
         <div class="day" data-day={day}>
-          <Blocks chart={painter.chart} day={day}/>
+          <Blocks chart={painter.preview} day={day}/>
           <Crew crew={@crew} day={day}/>
         </div>
       }
+      <Marquee/>
     </div>
   </div>
+  <p class="readout" role="status">{@readout}</p>
   <Legend/>
+}
+
+// A pointer that has been dragged off the week is taken to be at its edge.
+fn cell_under(event: PointerEvent) -> Cell {
+  Cell {
+    day: (event.y * 7.0 / event.height).floor().to_int_clamped(0, 6),
+    slot: (event.x * F64(slots_a_day) / event.width).floor().to_int_clamped(0, slots_a_day - 1),
+  }
+}
+
+fn use_key(event: KeyEvent) {
+  match event.key {
+    "ArrowLeft" => painter.step(0, -1)
+    "ArrowRight" => painter.step(0, 1)
+    "ArrowUp" => painter.step(-1, 0)
+    "ArrowDown" => painter.step(1, 0)
+    " " | "Enter" => if not event.repeat { painter.start_or_finish() }
+    "Escape" => painter.cancel()
+    else => return
+  }
+
+  event.prevent_default()
+}
+
+// Outlines the stroke that's being made, or else the half hour under the cursor.
+view Marquee() {
+  area = painter.area else return
+
+  <div
+    class="marquee"
+    style.left="{percent(area.first, slots_a_day)}%"
+    style.width="{percent(area.length, slots_a_day)}%"
+    style.top="{percent(area.days[0], 7)}%"
+    style.height="{percent(area.days.size, 7)}%"
+  ></div>
+}
+
+live readout = describe_cursor()
+
+fn describe_cursor() -> Text {
+  layer = painter.band.premium.label
+  area = painter.area else return "Drag to paint {layer} hours. Start on one of them to erase."
+  (first, last) = (day_names[area.days[0]], day_names[area.days[area.days.size - 1]])
+  when = "{if first == last { Text(first) } else { "{first}–{last}" }} {slots_text(area.first, area.length)}"
+  if painter.is_stroking {
+    return "{if area.is_erasing { "Erasing" } else { "Painting" }} {layer}: {when}"
+  }
+
+  slot = area.days[0] * slots_a_day + area.first
+  pay = painter.chart.terms.explain(painter.chart.bands_at(slot))
+  "{when}: {pay}. {@crew[slot].with_noun("shift", "shifts")} at work."
 }
 
 view Blocks(chart: Chart, day: Weekday) {
@@ -40,9 +105,7 @@ view Blocks(chart: Chart, day: Weekday) {
       >
         <Stripes earned={block.bands} paid={paid}/>
         <b>"+{percent_text(chart.terms.uplift(paid))}"</b>
-        <small>
-          {span_text(block.first * minutes_a_slot, (block.first + block.length) * minutes_a_slot)}
-        </small>
+        <small>{slots_text(block.first, block.length)}</small>
       </div>
     }
   </div>
