@@ -6,10 +6,10 @@ with test_tabs
 
 test "the first screen has the sample factory's totals" {
   tab = open_tab("/")
-  expect totals(tab) == ["$12,340.65", "$12,339.15"]
+  expect totals(tab) == ["$12,340.65", "$12,351.39"]
   expect tab.texts(css(".summary dd")) == [
     "$12,340.65", "52 shifts, 424h 45m paid",
-    "$12,339.15", "−$1.50 (<0.1%)",
+    "$12,351.39", "+$10.74 (+0.1%)",
     "5 of 12", "Most: Grace Liu, +$79.62",
     "5 of 12", "Most: Dev Patel, −$100.03",
   ]
@@ -18,7 +18,7 @@ test "the first screen has the sample factory's totals" {
 test "workers are listed from the largest gain to the largest loss" {
   tab = open_tab("/")
   expect column_texts(tab, ".outcomes", 5) == [
-    "+$79.62", "+$69.75", "+$53.04", "+$32.87", "+$28.10", "$0.00",
+    "+$79.62", "+$69.75", "+$65.28", "+$32.87", "+$28.10", "$0.00",
     "$0.00", "−$21.43", "−$33.76", "−$49.16", "−$60.50", "−$100.03",
   ]
   expect tab.texts(css(".outcomes tbody tr:last-child td"))

@@ -36,4 +36,4 @@ pub fn drag_over(tab: BrowserTab, from: (Int, F64), to: (Int, F64)) {
   tab.pointer_up()
 }
 
-pub const sample_totals: List<Text> = ["$12,340.65", "$12,339.15"]
+pub const sample_totals: List<Text> = ["$12,340.65", "$12,351.39"]

@@ -15,7 +15,7 @@ test "a drag paints the chosen layer on the chart that's showing, and pay follow
 
   // Ben gets half of $22.00 for that hour, and Hugo half of $19.60 for the 37 minutes before his
   // break. Ben's week is still under the threshold.
-  expect totals(tab) == ["$12,340.65", "$12,356.19"]
+  expect totals(tab) == ["$12,340.65", "$12,368.43"]
   tab.click("Current chart")
   expect blocks(tab, 5)[1] == "+50% 06:00–22:00"
 }

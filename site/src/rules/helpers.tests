@@ -2,7 +2,7 @@ import time
 import ./chart { Chart, Hours, Stroke }
 import ./clock { Minute, midnight_of, week_of }
 import ./money { Wage }
-import ./premiums { Pair, Terms }
+import ./premiums { Pair, Premium, Terms }
 import ./rota { Rota, Shift }
 import ./slices { Rules }
 
@@ -74,4 +74,18 @@ pub fn generated_rules(given: SomeRules) -> Rules {
   first_week = week_of(at("2027-03-29 00:00"))
   weeks = [0, 1, 2].filter(week => given.is_holiday_week[week]).map(week => first_week + week)
   Rules { chart, holiday_weeks: weeks }
+}
+
+// A plain model of competing: pick the highest premium, strike out its rivals and go on with the
+// rest. If several are the highest, it tries each.
+pub fn model_paid(terms: Terms, earned: [Premium]) -> List<Premium> {
+  top = earned.map(premium => terms.rate(premium).units).max() else return []
+  choices = earned.filter(premium => terms.rate(premium).units == top).map(best => {
+    pairs = Pair.all.filter(pair => terms.competes(pair) and [pair.first, pair.second].has(best))
+    left =
+      earned.filter(it => it != best and not pairs.any(pair => [pair.first, pair.second].has(it)))
+    ([best] + model_paid(terms, left)).sorted_by(premium => Int(premium))
+  })
+
+  choices.min_by(paid => -paid.sum(premium => terms.rate(premium).units)) else []
 }

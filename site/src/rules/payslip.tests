@@ -1,6 +1,8 @@
 import ./chart { Band }
-import ./helpers { SomeRules, SomeShift, generated_rota, generated_rules, plain_chart, rota_of }
-import ./premiums { Pair, Premium }
+import ./helpers {
+  SomeRules, SomeShift, generated_rota, generated_rules, model_paid, plain_chart, rota_of,
+}
+import ./premiums { Premium }
 
 fn figures(slip: Payslip) -> List<(Int, Percent, Money)> {
   slip.lines.map(line => (line.minutes, line.uplift, line.pay))
@@ -27,17 +29,6 @@ test "pay is rounded once for a line, and not for each slice" {
 expect rounded_pay(30, 10.01, 0) == 5.01
 expect rounded_pay(10_080, 100_000, 4000) == 688_800_000
 expect payslip(Rules { chart: plain_chart(), holiday_weeks: [] }, Rota()).total == 0
-
-// Picks the best premium that's left, and strikes out its rivals, until none is left.
-fn model_paid(terms: Terms, earned: [Premium]) -> List<Premium> {
-  best = earned.min_by(premium => -terms.rate(premium).units) else return []
-  left = earned.filter(
-    other => other != best and not Pair.all.any(pair => {
-      terms.competes(pair) and [pair.first, pair.second].all(it => it == best or it == other)
-    })
-  )
-  [best] + model_paid(terms, left)
-}
 
 // Walks through the shifts a minute at a time, with no slices.
 fn model_total(rules: Rules, rota: Rota) -> Int {

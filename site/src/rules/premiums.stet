@@ -29,6 +29,13 @@ pub data Premiums {
   overtime: Bool = false,
 }
 
+// All sixteen sets, beginning with those that have the earliest premiums.
+pub const every_set: List<Premiums> = List.filled_by(16, n => {
+  Premiums { night: n & 8 == 0, weekend: n & 4 == 0, holiday: n & 2 == 0, overtime: n & 1 == 0 }
+})
+
+claim every set: Premiums { every_set.has(set) }
+
 pub fn Premiums.has(self, premium: Premium) -> Bool {
   match premium {
     :night => @night
@@ -82,9 +89,7 @@ pub fn Terms.are_rivals(self, a: Premium, b: Premium) -> Bool {
   @competes(pair)
 }
 
-// The premiums that are paid, out of those that a minute has earned. They're taken from the highest
-// down, and each is paid unless it competes with one that already is. Of two equal rivals, the
-// earlier in the table is paid.
+// The premiums that are paid, out of those that a minute has earned.
 pub fn Terms.paid(self, earned: Premiums) -> Premiums {
   claim every premium: Premium {
     if result.has(premium) { earned.has(premium) }
@@ -99,23 +104,58 @@ pub fn Terms.paid(self, earned: Premiums) -> Premiums {
 
   // A premium is only ever lost to a rival that's paid, and is at least as high.
   claim every lost: Premium {
-    if earned.has(lost) and not result.has(lost) { @is_beaten(lost, result) }
+    if earned.has(lost) and not result.has(lost) {
+      any rival: Premium {
+        result.has(rival) and @are_rivals(lost, rival) and @rate(rival) >= @rate(lost)
+      }
+    }
   }
+
+  // Equal rivals can leave a choice, which never goes against the worker.
+  claim every other in every_set {
+    if @allows(other, earned) { @uplift(other) <= @uplift(result) }
+  }
+
+  var best = @highest_first(earned)
+  if best == earned { return best }
+  for index, other in every_set {
+    invariant @allows(best, earned)
+    invariant every tried in every_set[..index] {
+      if @allows(tried, earned) { @uplift(tried) <= @uplift(best) }
+    }
+
+    if @allows(other, earned) and @uplift(other) > @uplift(best) { best = other }
+  }
+
+  best
+}
+
+// Takes the premiums from the highest down, and skips each that competes with one already taken.
+fn Terms.highest_first(self, earned: Premiums) -> Premiums {
+  claim @allows(result, earned)
 
   var paid = Premiums {}
   ranked = Premium.all.sorted_by(premium => -@rate(premium).units)
   for premium in ranked {
-    has_rival = Premium.all.any(other => paid.has(other) and @are_rivals(premium, other))
-    if earned.has(premium) and not has_rival { paid = paid.plus(premium) }
+    if earned.has(premium) and not @has_rival(premium, paid) { paid = paid.plus(premium) }
   }
 
   paid
 }
 
-spec fn Terms.is_beaten(self, lost: Premium, paid: Premiums) -> Bool {
-  any rival: Premium {
-    paid.has(rival) and @are_rivals(lost, rival) and @rate(rival) >= @rate(lost)
-  }
+// Whether paying these would keep the rule that only the highest of rivals applies.
+fn Terms.allows(self, paid: Premiums, earned: Premiums) -> Bool {
+  Premium.all.all(premium => {
+    if paid.has(premium) {
+      earned.has(premium) and not @has_rival(premium, paid)
+    } else {
+      not earned.has(premium) or @has_rival(premium, paid, at_least: @rate(premium))
+    }
+  })
+}
+
+fn Terms.has_rival(self, premium: Premium, paid: Premiums, at_least: Rate = 0) -> Bool {
+  Premium.all.any(it => paid.has(it) and @are_rivals(premium, it) and @rate(it) >= at_least)
 }
 
 // What these premiums add to the wage together. They add up, and never compound.

@@ -1,3 +1,5 @@
+import ./helpers { model_paid }
+
 const all_but_overtime = Premiums { night: true, weekend: true, holiday: true }
 
 fn terms_with(rates: [Rate; 4], competing: [Pair]) -> Terms {
@@ -40,4 +42,21 @@ test "a minute's pay is explained" {
   expect terms.explain(all_but_overtime) == "Night + Holiday +112.5%, replacing Weekend"
   expect terms.explain(Premiums { weekend: true }) == "Weekend +50%"
   expect terms.explain(Premiums {}) == "Plain time"
+}
+
+test "a tie is settled in the way that pays more" {
+  terms = terms_with([30, 50, 100, 50], [:night_weekend, :weekend_overtime])
+  earned = Premiums { night: true, weekend: true, overtime: true }
+  expect terms.paid(earned).list() == [:night, :overtime]
+}
+
+type Step = Int where 0 <= it <= 2
+
+// There are few rates here, so that most sets have ties.
+test "what's paid agrees with a plain model" (steps: [Step; 4], is_competing: [Bool; 6]) {
+  var terms = Terms { rates: [0; 4], is_competing }
+  for index, step in steps { terms.rates[index] = Percent.units(step * 2500) }
+  for earned in every_set {
+    expect terms.paid(earned).list() == model_paid(terms, earned.list())
+  }
 }
