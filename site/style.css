@@ -37,7 +37,7 @@ body { background: var(--paper); font-variant-numeric: tabular-nums }
   background: var(--card);
 }
 
-.panel h2 { font-size: 1.25rem }
+.panel p { margin: 0 }
 
 /* Whatever stands for a premium takes its color from one of these. */
 .premium-night { --paint: var(--night) }
@@ -47,3 +47,5 @@ body { background: var(--paper); font-variant-numeric: tabular-nums }
 
 .gain { color: var(--gain) }
 .loss { color: var(--loss) }
+
+.swatch { display: inline-block; flex: none; width: 0.75rem; height: 0.75rem; border-radius: 3px; background: var(--paint) }

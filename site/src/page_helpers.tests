@@ -37,3 +37,8 @@ pub fn drag_over(tab: BrowserTab, from: (Int, F64), to: (Int, F64)) {
 }
 
 pub const sample_totals: List<Text> = ["$12,340.65", "$12,351.39"]
+
+pub fn enter(tab: BrowserTab, field: Str, text: Str) {
+  tab.type(field, text)
+  tab.press("enter")
+}

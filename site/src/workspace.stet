@@ -14,6 +14,12 @@ pub live current = @plan.rules(:current)
 pub live proposed = @plan.rules(:proposed)
 
 pub live timesheet = read_timesheet(@timesheet_text, @date_order)
+pub live weeks = @timesheet.weeks()
 pub live comparison = compare(@current, @proposed, @timesheet.workers)
 
 pub fn change_chart(side: Side, make_change: fn(edit Chart)) { make_change(edit @plan.chart(side)) }
+
+pub fn set_holiday_week(week: Int, has_holiday: Bool) {
+  @plan.holiday_weeks.retain(other => other != week)
+  if has_holiday { @plan.holiday_weeks.push(week) }
+}

@@ -1,7 +1,7 @@
 // What a picture of the week shows. It leaves out overtime, which depends on the worker.
 import ./chart { Chart }
 import ./clock { DaySlot, WeekSlot, Weekday, minutes_a_slot, slot_of, slots_a_day, slots_a_week }
-import ./premiums { Percent, Premiums }
+import ./premiums { Percent, Premium, Premiums, every_set }
 import ./timesheet { Worker }
 
 // A run of half hours in one day that are all in the same bands.
@@ -37,4 +37,24 @@ pub fn shifts_by_slot(workers: [Worker]) -> List<Int> {
   }
 
   counts
+}
+
+// A case where earning one more premium lowers pay, because it replaces two that add up to more.
+pub data Setback { before: Premiums, added: Premium }
+
+// Finds a setback among the bands that are painted together, with or without overtime.
+pub fn find_setback(chart: Chart) -> Setback? {
+  painted = Set.of(List.filled_by(slots_a_week, slot => chart.bands_at(slot)))
+  terms = chart.terms
+  for before in every_set {
+    for added in Premium.all {
+      after = before.plus(added)
+      is_lower = terms.uplift(terms.paid(after)) < terms.uplift(terms.paid(before))
+      if is_lower and painted.has(Premiums { ..after, overtime: false }) {
+        return Setback { before, added }
+      }
+    }
+  }
+
+  none
 }

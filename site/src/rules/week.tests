@@ -11,3 +11,14 @@ test "a Sunday night is counted into Monday morning" {
   counts = shifts_by_slot([Worker { name: "Ana", rota }])
   expect [counts[334], counts[335], counts[0]] == [1, 1, 1] and counts.sum() == 3
 }
+
+test "a premium that replaces two which add up to more is a setback" {
+  var chart = plain_chart([:night_weekend, :weekend_overtime])
+  expect find_setback(chart)
+    == Setback { before: Premiums { night: true, overtime: true }, added: :weekend }
+  expect find_setback(plain_chart([:night_weekend])) is none
+
+  // It can't happen to anyone once no night is at the weekend.
+  chart.layers[0] = [false; slots_a_week]
+  expect find_setback(chart) is none
+}
