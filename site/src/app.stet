@@ -1,15 +1,38 @@
+import widgets/shortcuts { Command }
+import widgets/toasts
 import ./views/chart_editor { ChartEditor }
 import ./views/outcomes { Outcomes }
 import ./views/summary { Summary }
+import ./views/toolbar { Toolbar }
+import ./workspace
+
+type Shortcut = undo | redo
+
+const commands: List<Command<Shortcut>> = [
+  Command { id: :undo, label: "Undo", keys: "mod+z" },
+  Command { id: :redo, label: "Redo", keys: "mod+shift+z" },
+  Command { id: :redo, label: "Redo", keys: "mod+y" },
+]
 
 view Page() {
-  <main class="page">
+  var listener = shortcuts.Listener()
+
+  fn use_key(key: KeyEvent) {
+    shortcut = @listener.press(key, commands) else return
+    match shortcut {
+      :undo => workspace.undo_change()
+      :redo => workspace.redo_change()
+    }
+  }
+
+  <main class="page" on.keydown={use_key(event)}>
     <header class="masthead">
       <img src="/icon.svg" alt="" width="40" height="40"/>
       <hgroup>
         <h1>"Pay Premium Week"</h1>
         <p>"Paint the hours that pay extra, and see who gains or loses."</p>
       </hgroup>
+      <Toolbar/>
     </header>
     <Summary/>
     <ChartEditor/>
@@ -17,5 +40,6 @@ view Page() {
       <h2>"Who gains or loses"</h2>
       <Outcomes/>
     </section>
+    <toasts.ToastList/>
   </main>
 }

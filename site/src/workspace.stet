@@ -1,11 +1,20 @@
-// The page's state: the plan, and all that follows from it.
+// The page's state: the plan, which is kept in the browser, and all that follows from it.
+import storage
+import extra/undo
 import ./rules/chart { Chart }
 import ./rules/comparison { compare }
-import ./rules/plan { Side }
+import ./rules/plan { Plan, Side }
 import ./rules/sample { sample_plan }
 import ./rules/timesheet { read_timesheet }
 
-pub var plan = sample_plan()
+var history = undo.History<Plan>.new(max_steps: 200)
+
+// Undoing past another tab's change would erase its work.
+live saved = storage.slot("plan", sample_plan(), on.outside_change: @history.clear())
+
+pub live plan = @saved.value
+pub live can_undo = @history.can_undo()
+pub live can_redo = @history.can_redo()
 
 // Each part of the plan is a value of its own, so that painting doesn't read the timesheet again.
 pub live timesheet_text = @plan.timesheet
@@ -17,9 +26,30 @@ pub live timesheet = read_timesheet(@timesheet_text, @date_order)
 pub live weeks = @timesheet.weeks()
 pub live comparison = compare(@current, @proposed, @timesheet.workers)
 
-pub fn change_chart(side: Side, make_change: fn(edit Chart)) { make_change(edit @plan.chart(side)) }
+// Makes a change that can be undone.
+pub fn change(make_change: fn(edit Plan)) {
+  var next = copy @plan
+  @history.change(edit next, make_change)
+  if next != @plan { @saved.set(next) }
+}
+
+pub fn undo_change() {
+  var next = copy @plan
+  if @history.undo(edit next) { @saved.set(next) }
+}
+
+pub fn redo_change() {
+  var next = copy @plan
+  if @history.redo(edit next) { @saved.set(next) }
+}
+
+pub fn change_chart(side: Side, make_change: fn(edit Chart)) {
+  change(it => make_change(edit it.chart(side)))
+}
 
 pub fn set_holiday_week(week: Int, has_holiday: Bool) {
-  @plan.holiday_weeks.retain(other => other != week)
-  if has_holiday { @plan.holiday_weeks.push(week) }
+  change(it => {
+    it.holiday_weeks.retain(other => other != week)
+    if has_holiday { it.holiday_weeks.push(week) }
+  })
 }

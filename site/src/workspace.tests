@@ -1,0 +1,78 @@
+import test_tabs { css, open_tab }
+import ./page_helpers { enter, sample_totals, totals }
+
+with test_tabs
+
+test "changes are undone and redone one at a time, by button or by key" {
+  tab = open_tab("/")
+  expect tab.is_disabled("Undo") and tab.is_disabled("Redo")
+  enter(tab, "Night rate", "40")
+  after_rate = totals(tab)
+  tab.click("Night & Weekend: Add")
+  tab.click("Night & Weekend: Add")
+  tab.press("ctrl+z")
+  expect totals(tab) == after_rate
+  tab.click("Undo")
+  expect totals(tab) == sample_totals and tab.value("Night rate") == "30.00"
+  expect tab.is_disabled("Undo")
+  tab.click("Redo")
+  expect totals(tab) == after_rate and after_rate != sample_totals
+}
+
+test "the plan is still there after a reload" {
+  tab = open_tab("/")
+  enter(tab, "Night rate", "40")
+  changed = totals(tab)
+  tab.reload()
+  expect tab.value("Night rate") == "40.00" and totals(tab) == changed
+}
+
+test "two tabs share the plan, and neither can undo the other's work" {
+  (first, second) = (open_tab("/"), open_tab("/"))
+  enter(first, "Night rate", "40")
+  enter(second, "Weekend rate", "45")
+  expect (second.value("Night rate"), first.value("Weekend rate")) == ("40.00", "45.00")
+  expect totals(first) == totals(second)
+  expect first.is_disabled("Undo") and second.is_enabled("Undo")
+}
+
+test "the page goes on working when nothing can be saved" {
+  tab = open_tab("/")
+  tab.set_storage_full(true)
+  enter(tab, "Night rate", "40")
+  enter(tab, "Weekend rate", "45")
+  tab.click("Current chart")
+  tab.click("Proposed chart")
+  expect (tab.value("Night rate"), tab.value("Weekend rate")) == ("40.00", "45.00")
+}
+
+test "a damaged save gives way to the sample" {
+  tab = open_tab("/")
+  tab.store(:local, "plan", `{"current": 1}`)
+  tab.reload()
+  expect totals(tab) == sample_totals
+}
+
+test "each way of starting over does what it says, and can be undone" {
+  tab = open_tab("/")
+  (choice, expected) = each(
+    ("Copy the current chart to the proposal", "$12,340.65"),
+    ("Make the proposal the current chart", "$12,351.39"),
+  )
+  tab.click("Start over")
+  tab.click(choice)
+  expect totals(tab) == [expected, expected]
+  expect tab.texts(css(".summary .figure"))[2..] == ["0 of 12", "0 of 12"]
+  tab.click("Undo")
+  expect totals(tab) == sample_totals
+}
+
+test "wiping a chart leaves the other, and the sample can be brought back" {
+  tab = open_tab("/")
+  tab.click("Start over")
+  tab.click("Wipe the paint off the proposed chart")
+  expect tab.count(css(".block")) == 0 and totals(tab)[0] == sample_totals[0]
+  tab.click("Start over")
+  tab.click("Go back to the sample factory")
+  expect totals(tab) == sample_totals
+}
