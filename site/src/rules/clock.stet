@@ -19,6 +19,7 @@ pub type Weekday = Int where 0 <= it < 7
 pub type DaySlot = Int where 0 <= it < slots_a_day
 pub type WeekSlot = Int where 0 <= it < slots_a_week
 
+pub const every_day: List<Weekday> = [0, 1, 2, 3, 4, 5, 6]
 pub const day_names: [Str; 7] = ["Mon", "Tue", "Wed", "Thu", "Fri", "Sat", "Sun"]
 
 pub fn week_of(minute: Minute) -> Int { minute / minutes_a_week }

@@ -1,12 +1,11 @@
 // What a first visit shows: a made-up factory in Easter week, with a proposal that helps some of
 // its workers and costs others.
 import ./chart { Chart, Stroke }
-import ./clock { Weekday }
+import ./clock { every_day }
 import ./plan { Plan }
 import ./premiums { Pair, Premium, Terms }
 
 const timesheet: Str = embed "sample.csv"
-const every_day: List<Weekday> = [0, 1, 2, 3, 4, 5, 6]
 
 // The week of Monday, 29 March 2027.
 const easter_week = 2987

@@ -6,6 +6,7 @@ import ../rules/chart { Band }
 import ../rules/clock { week_text }
 import ../rules/plan { Side }
 import ../workspace
+import ./hours_form { HoursButton }
 import ./terms_form { TermsForm }
 import ./week_grid { WeekGrid }
 
@@ -23,7 +24,10 @@ pub view ChartEditor() {
     <tabs.Panel id="charts">
       <div class="editor">
         <div class="canvas">
-          <Brushes/>
+          <div class="row">
+            <Brushes/>
+            <HoursButton/>
+          </div>
           <WeekGrid/>
           <HolidayWeeks/>
         </div>
