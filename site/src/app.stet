@@ -1,8 +1,9 @@
 import widgets/shortcuts { Command }
 import widgets/toasts
 import ./views/chart_editor { ChartEditor }
-import ./views/outcomes { Outcomes }
+import ./views/reports { Reports }
 import ./views/summary { Summary }
+import ./views/timesheet_editor { ProblemsNotice }
 import ./views/toolbar { Toolbar }
 import ./workspace
 
@@ -35,11 +36,9 @@ view Page() {
       <Toolbar/>
     </header>
     <Summary/>
+    <ProblemsNotice/>
     <ChartEditor/>
-    <section class="panel">
-      <h2>"Who gains or loses"</h2>
-      <Outcomes/>
-    </section>
+    <Reports/>
     <toasts.ToastList/>
   </main>
 }

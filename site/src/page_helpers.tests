@@ -1,4 +1,4 @@
-import test_tabs { BrowserTab, css }
+import test_tabs { BrowserTab, css, open_tab }
 
 // The factory's pay under the current chart and the proposed one.
 pub fn totals(tab: BrowserTab) -> List<Text> { tab.texts(css(".summary .figure"))[..2] }
@@ -41,4 +41,12 @@ pub const sample_totals: List<Text> = ["$12,340.65", "$12,351.39"]
 pub fn enter(tab: BrowserTab, field: Str, text: Str) {
   tab.type(field, text)
   tab.press("enter")
+}
+
+// Opens the page with these lines in place of the sample's timesheet.
+pub fn open_with_shifts(lines: [Str]) -> BrowserTab {
+  tab = open_tab("/")
+  tab.click("Paste shifts")
+  tab.type("Shifts", lines.join("\n"))
+  tab
 }

@@ -8,9 +8,10 @@ import ./rules/sample { sample_plan }
 import ./rules/timesheet { read_timesheet }
 
 var history = undo.History<Plan>.new(max_steps: 200)
+var is_typing = false
 
 // Undoing past another tab's change would erase its work.
-live saved = storage.slot("plan", sample_plan(), on.outside_change: @history.clear())
+live saved = storage.slot("plan", sample_plan(), on.outside_change: forget_history())
 
 pub live plan = @saved.value
 pub live can_undo = @history.can_undo()
@@ -26,21 +27,31 @@ pub live timesheet = read_timesheet(@timesheet_text, @date_order)
 pub live weeks = @timesheet.weeks()
 pub live comparison = compare(@current, @proposed, @timesheet.workers)
 
+fn forget_history() {
+  @history.clear()
+  stop_typing()
+}
+
+fn save(next: Plan) {
+  stop_typing()
+  if next != @plan { @saved.set(next) }
+}
+
 // Makes a change that can be undone.
 pub fn change(make_change: fn(edit Plan)) {
   var next = copy @plan
   @history.change(edit next, make_change)
-  if next != @plan { @saved.set(next) }
+  save(next)
 }
 
 pub fn undo_change() {
   var next = copy @plan
-  if @history.undo(edit next) { @saved.set(next) }
+  if @history.undo(edit next) { save(next) }
 }
 
 pub fn redo_change() {
   var next = copy @plan
-  if @history.redo(edit next) { @saved.set(next) }
+  if @history.redo(edit next) { save(next) }
 }
 
 pub fn change_chart(side: Side, make_change: fn(edit Chart)) {
@@ -53,3 +64,12 @@ pub fn set_holiday_week(week: Int, has_holiday: Bool) {
     if has_holiday { it.holiday_weeks.push(week) }
   })
 }
+
+// A run of typing is one step to undo.
+pub fn type_timesheet(text: Str) {
+  if not @is_typing { @history.record(@plan) }
+  @is_typing = true
+  @saved.set(Plan { ..@plan, timesheet: text })
+}
+
+pub fn stop_typing() { @is_typing = false }

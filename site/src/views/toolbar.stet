@@ -3,6 +3,7 @@ import icons { Icon }
 import widgets/menus { Menu, MenuItem }
 import widgets/toasts
 import ../painter
+import ../results
 import ../rules/plan { Plan }
 import ../rules/sample { sample_plan }
 import ../workspace
@@ -24,6 +25,9 @@ pub view Toolbar() {
       </MenuItem>
       <MenuItem on.click={load_sample()}>"Go back to the sample factory"</MenuItem>
     </Menu>
+    <button class="primary" on.click={results.edit_timesheet()}>
+      <Icon name={icons.clipboard_paste}/>"Paste shifts"
+    </button>
   </div>
 }
 

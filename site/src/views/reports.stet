@@ -1,0 +1,19 @@
+// The tabs under the chart.
+import widgets/tabs
+import ../results { Report }
+import ./outcomes { Outcomes }
+import ./timesheet_editor { TimesheetEditor }
+
+pub view Reports() {
+  <section id="results" class="panel" aria-label="Results">
+    <tabs.Tabs id="reports" aria-label="Report" items={Report.all} selected={results.report} on.select={results.show(value)}>
+      view label(report) { "{report.label}" }
+    </tabs.Tabs>
+    <tabs.Panel id="reports">
+      match results.report {
+        :workers => <Outcomes/>
+        :timesheet => <TimesheetEditor/>
+      }
+    </tabs.Panel>
+  </section>
+}

@@ -1,0 +1,141 @@
+// Where shifts are pasted, with what's wrong with any of them.
+import icons { Icon }
+import uploads
+import extra/code_view { CodeField, Mark }
+import widgets/toasts
+import ../results
+import ../rules/cells { DateOrder }
+import ../rules/timesheet { Problem }
+import ../workspace
+
+// A wrong file can have thousands of problems, and the first few say enough.
+const most_problems_listed = 20
+
+pub view TimesheetEditor() {
+  <div class="timesheet">
+    <uploads.DropZone class="entry" on.files={for file in value { open_file(file) }}>
+      <TimesheetField/>
+    </uploads.DropZone>
+    <div class="stack">
+      <div class="row">
+        <uploads.FileButton
+          accept=".csv,.tsv,.txt"
+          multiple={false}
+          on.files={for file in value { open_file(file) }}
+        >
+          <Icon name={icons.upload}/>"Open a CSV file"
+        </uploads.FileButton>
+        <button disabled={workspace.timesheet_text.is_empty()} on.click={clear()}>"Clear"</button>
+      </div>
+      if workspace.timesheet.needs_date_order { <DateOrderChoice/> }
+      <Reading/>
+      <Guide/>
+    </div>
+  </div>
+}
+
+view TimesheetField() {
+  var text = workspace.timesheet_text
+  live marks = mark_lines(workspace.timesheet_text, workspace.timesheet.problems)
+
+  // Undo, a file or another tab can change the timesheet from outside the field.
+  task follow_plan {
+    restart on workspace.timesheet_text
+
+    @text = workspace.timesheet_text
+  }
+
+  <CodeField
+    id="timesheet"
+    aria-label="Shifts"
+    placeholder="Ana Silva, 2027-03-29, 22:00, 06:00, 24.50, 30"
+    indent={"\t"}
+    marks={@marks}
+    value={edit @text}
+    on.input={workspace.type_timesheet(@text)}
+    on.blur={workspace.stop_typing()}
+  />
+}
+
+fn mark_lines(text: Str, problems: [Problem]) -> List<Mark> {
+  lines = text.lines()
+  problems.map(it => Mark { line: it.line, start: 0, end: lines[it.line - 1].size })
+}
+
+fn clear() {
+  workspace.change(it => it.timesheet = "")
+  Window.focus("timesheet")
+}
+
+action open_file(file: File) {
+  queue if running
+
+  text = await Files.read_text(file) else return toasts.show(
+    "That file isn't UTF-8 text. Save it as “CSV UTF-8”, or paste its rows.",
+    kind: :error,
+  )
+
+  workspace.change(it => it.timesheet = text.replace("\r\n", "\n").replace("\r", "\n"))
+}
+
+view DateOrderChoice() {
+  <div class="row">
+    "Dates like 03/04/2027 have the"
+    <div class="segmented">
+      for order in DateOrder.all key order {
+        <button
+          aria-pressed={workspace.date_order == order}
+          on.click={workspace.change(it => it.date_order = order)}
+        >
+          {order.label}
+        </button>
+      }
+    </div>
+  </div>
+}
+
+view Reading() {
+  sheet = workspace.timesheet
+  unlisted = sheet.problems.size - most_problems_listed
+
+  <p class="reading" role="status">
+    "Read {sheet.shift_count().with_noun("shift", "shifts")} for {sheet.workers.size.with_noun("worker", "workers")}."
+    if not sheet.unused_columns.is_empty() {
+      " These columns aren't used: {sheet.unused_columns.join(", ")}."
+    }
+  </p>
+  if sheet.problems.is_empty() { return }
+  <ul class="problems">
+    for problem in sheet.problems[..min(sheet.problems.size, most_problems_listed)] {
+      <li><b>"Line {problem.line}: "</b>{problem.message}</li>
+    }
+    if unlisted > 0 { <li>"And {unlisted} more."</li> }
+  </ul>
+}
+
+view Guide() {
+  <ul class="guide">
+    <li>
+      "Each line is a shift: "
+      <b>"worker, date, start, end, hourly rate, unpaid break in minutes"</b>
+      ". Rows from a spreadsheet paste as they are."
+    </li>
+    <li>"With a heading, the columns can be in any order."</li>
+    <li>"An end that's before the start is on the next day."</li>
+    <li>"A break is taken from the middle of its shift. To put it elsewhere, write two lines."</li>
+    <li>"A blank rate is that worker's last one above."</li>
+    <li>"The timesheet is kept in this browser, and isn't sent anywhere."</li>
+  </ul>
+}
+
+// This goes beside the totals, since they leave out the lines that have problems.
+pub view ProblemsNotice() {
+  count = workspace.timesheet.problems.size
+
+  if count == 0 { return }
+
+  <p class="alert warning left-out">
+    <span>"These totals leave out {count.with_noun("line", "lines")} of the timesheet."</span>
+    <button class="link" on.click={results.edit_timesheet()}>"See why"</button>
+  </p>
+}

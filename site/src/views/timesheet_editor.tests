@@ -1,0 +1,70 @@
+import test_tabs { css, open_tab }
+import ../page_helpers { open_with_shifts, sample_totals, totals }
+
+with test_tabs
+
+// This is a Tuesday, from 20:00 to 23:00. It pays $20 + $20 + $25 now, and 3 × $26 if changed.
+const evening = "Ana, 2027-03-30, 20:00, 23:00, 20"
+const evening_totals: List<Text> = ["$65.00", "$78.00"]
+
+test "pasted shifts are priced at once, and kept" {
+  tab = open_tab("/")
+  tab.click("Paste shifts")
+  expect tab.is_focused("Shifts")
+  tab.click("Clear")
+  expect totals(tab) == ["$0.00", "$0.00"] and tab.value("Shifts") == ""
+  tab.paste("Shifts", "Ana\t2027-03-30\t20:00\t23:00\t20\n")
+  expect totals(tab) == evening_totals and tab.is_visible("Read 1 shift for 1 worker.")
+  tab.reload()
+  expect totals(tab) == evening_totals
+}
+
+test "a line that can't be priced is listed, and the totals say that they leave it out" {
+  notice = "These totals leave out 2 lines of the timesheet."
+  tab = open_with_shifts([evening, "", "Ana, 2027-03-30, 22:00, 23:30", "nonsense"])
+  expect totals(tab) == evening_totals and tab.is_visible(notice)
+  tab.click("Who gains or loses")
+  tab.click("See why")
+  expect tab.texts(css(".problems li"))
+    == ["Line 3: It overlaps Ana's shift on line 1.", "Line 4: The rate is missing."]
+  tab.type("Shifts", evening)
+  expect not tab.is_visible(notice)
+}
+
+test "a run of typing is undone in one step, and the field follows" {
+  tab = open_with_shifts(["Ana"])
+  tab.type("Shifts", evening)
+  tab.click("Undo")
+  expect totals(tab) == sample_totals and tab.value("Shifts").starts_with("Worker, Date")
+  tab.click("Redo")
+  expect tab.value("Shifts") == evening
+}
+
+test "the page asks which way round a date is" {
+  tab = open_with_shifts(["Ana, 03/04/2027, 13:00, 14:00, 20"])
+  expect totals(tab)[0] == "$0.00"
+  tab.click("Day first")
+  expect totals(tab)[0] == "$30.00"
+  tab.click("Month first")
+  expect totals(tab)[0] == "$20.00"
+}
+
+test "a dropped file replaces the timesheet, unless it isn't text" {
+  tab = open_with_shifts([])
+  tab.add_file(
+    "week.csv",
+    "text/csv",
+    "\u{feff}Name,Dept,Date,In,Out,Rate\rAna,3,2027-03-30,8pm,11pm,20\r".bytes,
+  )
+  tab.add_file("week.xlsx", "application/zip", [0x50, 0x4b, 0xff, 0xfe])
+  tab.drop_files(css(".drop-zone"), ["week.csv"])
+  expect tab.is_visible("Read 1 shift for 1 worker. These columns aren't used: Dept.")
+  tab.drop_files(css(".drop-zone"), ["week.xlsx"])
+  expect tab.has_text(css(".toast"), "isn't UTF-8 text") and totals(tab) == evening_totals
+}
+
+test "with no shifts, the table says what to do" {
+  tab = open_with_shifts([])
+  tab.click("Who gains or loses")
+  expect tab.is_visible("Paste a timesheet to see who gains or loses.")
+}
