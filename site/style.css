@@ -26,7 +26,6 @@ body { background: var(--paper); font-variant-numeric: tabular-nums }
 }
 
 .panel {
-  --background: var(--card);
   display: grid;
   grid-template-columns: minmax(0, 1fr);
   align-content: start;
@@ -49,3 +48,5 @@ body { background: var(--paper); font-variant-numeric: tabular-nums }
 .loss { color: var(--loss) }
 
 .swatch { display: inline-block; flex: none; width: 0.75rem; height: 0.75rem; border-radius: 3px; background: var(--paint) }
+
+.panel tr { --row-background: var(--card) }

@@ -1,4 +1,5 @@
-// Which of the reports under the chart is open.
+// Which of the reports under the chart is open, and whose payslips are.
+import ./workspace
 
 pub table Report | label: Str {
   workers        | "Who gains or loses"
@@ -6,6 +7,13 @@ pub table Report | label: Str {
 }
 
 pub var report = Report.workers
+var worker_name: Text? = none
+
+pub live worker = workspace.timesheet.workers.first_where(it => it.name == @worker_name)
+
+pub fn open_worker(name: Str) { @worker_name = name }
+
+pub fn close_worker() { @worker_name = none }
 
 pub fn show(chosen: Report) { @report = chosen }
 

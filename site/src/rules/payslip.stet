@@ -1,5 +1,6 @@
 // Prices a worker's slices. Those that are paid alike in a week share a line, and each line is
 // rounded once, so it makes no difference how many slices its minutes came in.
+import fields
 import ./clock { week_of }
 import ./money { Money, Wage }
 import ./premiums { Percent, Premiums, Terms }
@@ -10,6 +11,7 @@ import ./slices { Rules, Slice, slice }
 pub data Heading { week: Int, wage: Wage, paid: Premiums }
 
 pub data PayLine { key heading: Heading, minutes: Int, uplift: Percent, pay: Money }
+pub PayLine is fields.Fields
 
 pub type Payslip { pub readonly lines: List<PayLine>, pub readonly total: Money }
   claim @total.units == @lines.sum(line => line.pay.units)

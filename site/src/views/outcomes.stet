@@ -4,7 +4,7 @@ import ../rules/clock { length_text }
 import ../rules/comparison { Outcome, share_text }
 import ../rules/money { money_text }
 import ../workspace
-import ./parts { Difference, percent }
+import ./parts { Difference, WorkerButton, percent }
 
 pub view Outcomes() {
   live columns = [
@@ -27,7 +27,7 @@ pub view Outcomes() {
   >
     view cell(outcome, field) {
       match field {
-        "name" => "{outcome.name}"
+        "name" => <WorkerButton name={outcome.name}/>
         "minutes" => "{length_text(outcome.minutes)}"
         "current" => "{money_text(outcome.current)}"
         "proposed" => "{money_text(outcome.proposed)}"

@@ -2,6 +2,7 @@
 .stripe { flex: 1; background: var(--paint) }
 
 .stripe.replaced {
-  flex: 0 0 0.375rem;
+  order: -1;
+  flex: 0 0 0.3125rem;
   background: repeating-linear-gradient(135deg, var(--paint) 0 2px, var(--card) 2px 5px);
 }

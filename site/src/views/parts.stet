@@ -1,4 +1,5 @@
 // Small pieces that several views draw.
+import ../results
 import ../rules/money { Money, change_text }
 import ../rules/premiums { Premiums }
 
@@ -19,4 +20,9 @@ pub view Stripes(earned: Premiums, paid: Premiums) {
       <span class="stripe premium-{premium.name}" class.replaced={not paid.has(premium)}></span>
     }
   </span>
+}
+
+// Opens a worker's payslips. In a table, it takes a click anywhere on its row.
+pub view WorkerButton(name: Str) {
+  <button class="link row-link" on.click={results.open_worker(name)}>{name}</button>
 }

@@ -3,6 +3,7 @@ import widgets/tabs
 import ../results { Report }
 import ./outcomes { Outcomes }
 import ./timesheet_editor { TimesheetEditor }
+import ./worker_dialog { WorkerDialog }
 
 pub view Reports() {
   <section id="results" class="panel" aria-label="Results">
@@ -16,4 +17,5 @@ pub view Reports() {
       }
     </tabs.Panel>
   </section>
+  if results.worker is some(worker) { <WorkerDialog key={worker.name} worker={worker}/> }
 }

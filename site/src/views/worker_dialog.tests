@@ -1,0 +1,38 @@
+import test_tabs { css, open_tab }
+import ../page_helpers { column_texts, open_with_shifts }
+
+with test_tabs
+
+test "a Sunday night is sliced across the end of the week, and its lines add up" {
+  tab = open_with_shifts(["Ana, 2027-04-04, 19:00, 07:00, 20.01, 60"])
+  tab.click("Who gains or loses")
+  tab.click("Ana")
+
+  // The break is from 00:30 to 01:30. The lines are worth 90.045, 70.035, 20.01 and 125.0625.
+  expect column_texts(tab, ".payslip.current", 1) == ["29 Mar", "29 Mar", "5 Apr", "5 Apr"]
+  expect column_texts(tab, ".payslip.current", 2)
+    == ["Weekend +50%", "Night + Weekend +75%", "Plain time", "Night +25%"]
+  expect column_texts(tab, ".payslip.current", 3) == ["3h", "2h", "1h", "5h"]
+  expect column_texts(tab, ".payslip.current", 5) == ["$90.05", "$70.04", "$20.01", "$125.06"]
+  expect column_texts(tab, ".payslip.proposed", 5) == ["$150.08", "$20.01", "$130.07"]
+  expect tab.texts(css(".total b")) == ["$305.16", "$300.16"]
+  expect tab.texts(css(".verdict")) == ["−$5.00 under the proposal, for 11h"]
+
+  expect tab.count(css(".track.current .slice")) == 5
+  tab.click("20:00–24:00: Weekend +50%, replacing Night")
+  expect tab.texts(css(".working"))
+    == ["20:00–24:00: Weekend +50%, replacing Night. 4h at $20.01 an hour comes to $120.0600."]
+}
+
+test "slices are drawn to scale, and overtime starts within a shift" {
+  tab = open_tab("/")
+  tab.click("Femi Adeyemi")
+
+  // Three days of 10h 15m leave 7h 15m until 38 hours, and Friday's break is 45 minutes.
+  overtime = tab.bounding_box("14:00–17:00: Overtime +50%")
+  track = tab.bounding_box(css(".shift:nth-last-child(2) .track.proposed"))
+  expect ((overtime.x - track.x) / track.width - 8.0 / 11.0).abs() < 0.005
+  expect (overtime.width / track.width - 3.0 / 11.0).abs() < 0.005
+  tab.press("escape")
+  expect tab.count(css("dialog")) == 0 and tab.is_focused("Femi Adeyemi")
+}
