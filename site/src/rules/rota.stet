@@ -80,3 +80,7 @@ pub fn Rota.paid_between(self, from: Minute, to: Minute) -> Int {
 }
 
 pub fn Rota.paid_minutes(self) -> Int { @shifts.sum(shift => shift.paid_minutes()) }
+
+pub fn Rota.keeping(self, is_kept: pure fn(Shift) -> Bool) -> Rota {
+  Rota { shifts: @shifts.filter(is_kept) }
+}

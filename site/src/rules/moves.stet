@@ -1,0 +1,71 @@
+// Finds the shifts whose pay changes sharply if they start a little earlier or later. A moved shift
+// keeps its length, so the change comes from the premiums and not from more or less work.
+import ./clock { minutes_a_week, week_of }
+import ./money { Money }
+import ./payslip { payslip }
+import ./rota { Rota, Shift }
+import ./slices { Rules }
+
+// Shifts are moved a quarter of an hour at a time, up to a reach.
+pub const step = 15
+pub type Reach = Int where step <= it <= 60
+
+// What happens to a worker's payslip if a shift starts this many minutes later. Earlier is
+// negative.
+pub data Move { key minutes: Int, change: Money }
+
+// Leaves out any move that would run into another of the worker's shifts.
+pub fn try_moves(rules: Rules, rota: Rota, shift: Shift, reach: Reach) -> List<Move> {
+  others = neighbors(rota, shift, reach)
+  unmoved = pay_with(rules, others, shift) else panic("a rota's shifts are apart")
+  var moves = List<Move>()
+  for steps in -(reach / step)..=reach / step {
+    if steps == 0 { continue }
+    pay = pay_with(rules, copy others, moved(shift, steps * step)) else continue
+    moves.push(Move { minutes: steps * step, change: pay - unmoved })
+  }
+
+  moves
+}
+
+// The move with the largest effect either way. Of equals, it's the shortest, and then the earlier.
+pub fn sharpest(moves: [Move]) -> Move? {
+  claim (result is none) == moves.is_empty()
+  claim if result is some(best) {
+    moves.has(best) and every other in moves { other.change.units.abs() <= best.change.units.abs() }
+  }
+
+  moves.min_by(it => (-it.change.units.abs(), it.minutes.abs()))
+}
+
+fn moved(shift: Shift, minutes: Int) -> Shift {
+  claim result.start == shift.start + minutes
+  claim every minute: Int { result.pays(minute + minutes) == shift.pays(minute) }
+
+  Shift {
+    ..shift,
+    start: shift.start + minutes,
+    break_start: shift.break_start + minutes,
+    break_end: shift.break_end + minutes,
+    end: shift.end + minutes,
+  }
+}
+
+// The other shifts in the weeks that a move could touch. Overtime and rounding both go by the week,
+// so the rest of a long timesheet needn't be priced again.
+fn neighbors(rota: Rota, shift: Shift, reach: Reach) -> Rota {
+  from = week_of(shift.start - reach) * minutes_a_week
+  to = (week_of(shift.end + reach) + 1) * minutes_a_week
+  rota.keeping(other => other != shift and other.end > from and other.start < to)
+}
+
+// Returns none if the shift overlaps one of the others.
+fn pay_with(rules: Rules, take others: Rota, shift: Shift) -> Money? {
+  others.add(shift) catch _ { return none }
+  payslip(rules, others).total
+}
+
+// For example, "30 min earlier".
+pub fn Move.text(self) -> Text {
+  "{@minutes.abs()} min {if @minutes < 0 { "earlier" } else { "later" }}"
+}

@@ -1,0 +1,54 @@
+import ./chart { Chart }
+import ./helpers { SomeRules, SomeShift, generated_rota, generated_rules, plain_chart, rota_of }
+
+fn changes(chart: Chart, rota: Rota, index: Int) -> List<(Int, Money)> {
+  moves = try_moves(Rules { chart, holiday_weeks: [] }, rota, rota.shifts[index], 30)
+  moves.map(it => (it.minutes, it.change))
+}
+
+test "a shift that ends as the night begins only gains by starting later" {
+  rota = rota_of([("2027-03-30 14:00", 480, 0)])
+  expect changes(plain_chart(), rota, 0) == [(-30, 0), (-15, 0), (15, 1.25), (30, 2.50)]
+}
+
+test "a move into the next shift isn't tried" {
+  rota = rota_of([("2027-03-30 06:00", 240, 0), ("2027-03-30 10:15", 240, 0)])
+  expect changes(plain_chart(), rota, 0) == [(-30, 2.50), (-15, 1.25), (15, 0)]
+}
+
+test "moving minutes over the end of the week changes the overtime on a later shift" {
+  chart = Chart.blank(plain_chart().terms, 10)
+  rota = rota_of([("2027-04-04 20:00", 240, 0), ("2027-04-08 08:00", 600, 0)])
+  expect changes(chart, rota, 0) == [(-30, 0), (-15, 0), (15, 2), (30, 4)]
+}
+
+test "the sharpest move may be a loss, and is the shortest of its size" {
+  moves = [
+    Move { minutes: -30, change: -5 },
+    Move { minutes: -15, change: -5 },
+    Move { minutes: 15, change: 4 },
+  ]
+  expect sharpest(moves)?.text() == "15 min earlier"
+}
+
+test "a move's change is what pricing the whole rota again gives" (
+  given: SomeRules,
+  shifts: [SomeShift],
+) {
+  set_time_limit(120s)
+  (rules, rota) = (generated_rules(given), generated_rota(shifts))
+  for shift in rota.shifts {
+    expected = [-60, -45, -30, -15, 15, 30, 45, 60].filter_map(minutes => {
+      var whole = Rota()
+      for other in rota.shifts {
+        whole.add(if other == shift { moved(other, minutes) } else { other }) catch _ {
+          return none
+        }
+      }
+
+      some(Move { minutes, change: payslip(rules, whole).total - payslip(rules, rota).total })
+    })
+
+    expect try_moves(rules, rota, shift, 60) == expected
+  }
+}
