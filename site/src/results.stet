@@ -3,6 +3,7 @@ import ./workspace
 
 pub table Report | label: Str {
   workers        | "Who gains or loses"
+  sharp | "Sharp shifts"
   timesheet      | "Timesheet"
 }
 

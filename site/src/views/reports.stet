@@ -2,6 +2,7 @@
 import widgets/tabs
 import ../results { Report }
 import ./outcomes { Outcomes }
+import ./sharp_shifts { SharpShifts }
 import ./timesheet_editor { TimesheetEditor }
 import ./worker_dialog { WorkerDialog }
 
@@ -13,6 +14,7 @@ pub view Reports() {
     <tabs.Panel id="reports">
       match results.report {
         :workers => <Outcomes/>
+        :sharp => <SharpShifts/>
         :timesheet => <TimesheetEditor/>
       }
     </tabs.Panel>

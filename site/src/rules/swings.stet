@@ -1,0 +1,31 @@
+// Each shift's moves under both charts, as the rows of a report.
+import fields
+import ./money { Money }
+import ./moves { Move, Reach, sharpest, try_moves }
+import ./rota { Shift }
+import ./slices { Rules }
+import ./timesheet { Worker }
+
+// `size` is the most that any of the moves gains or loses.
+pub data Swing { moves: List<Move>, size: Money }
+
+pub data ShiftSwings { name: Text, shift: Shift, current: Swing, proposed: Swing }
+pub ShiftSwings is fields.Fields
+
+pub fn ShiftSwings.size(self) -> Money { max(@current.size, @proposed.size) }
+
+// Returns every shift, the sharpest first.
+pub fn find_swings(current: Rules, proposed: Rules, workers: [Worker], reach: Reach) -> List<ShiftSwings> {
+  rows = workers.flat_map(worker => worker.rota.shifts.map(shift => ShiftSwings {
+    name: worker.name,
+    shift,
+    current: swing_of(try_moves(current, worker.rota, shift, reach)),
+    proposed: swing_of(try_moves(proposed, worker.rota, shift, reach)),
+  }))
+
+  rows.sorted_by(row => -row.size().units)
+}
+
+fn swing_of(moves: [Move]) -> Swing {
+  Swing { moves, size: sharpest(moves)?.change.abs() else 0 }
+}
