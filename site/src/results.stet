@@ -3,6 +3,7 @@ import ./workspace
 
 pub table Report | label: Str {
   workers        | "Who gains or loses"
+  changes | "What each change costs"
   sharp | "Sharp shifts"
   timesheet      | "Timesheet"
 }

@@ -17,6 +17,8 @@ pub table Pair     | first: Premium | second: Premium {
   holiday_overtime | :holiday       | :overtime
 }
 
+pub fn Pair.label(self) -> Text { "{@first.label} & {@second.label}" }
+
 // A percentage of the hourly wage.
 pub type Percent = Decimal(2)
 pub type Rate = Percent where 0 <= it <= 1000, "Enter a percentage from 0 to 1000."
@@ -173,8 +175,8 @@ pub proof fn best_premium_is_a_floor(terms: Terms, earned: Premiums, premium: Pr
 // For example, "25%" or "12.5%".
 pub fn percent_text(percent: Percent) -> Text { "{short_text(percent)}%" }
 
-// Leaves off the zeros that end a number such as 37.50.
-pub fn short_text(number: Percent) -> Text {
+// Leaves off the zeros that end a number of two places, such as 37.50.
+pub fn short_text<D: Decimal>(number: D) -> Text {
   text = number.text()
   text.strip_suffix(".00") else text.strip_suffix("0") else text
 }

@@ -1,6 +1,7 @@
 // The tabs under the chart.
 import widgets/tabs
 import ../results { Report }
+import ./change_list { ChangeList }
 import ./outcomes { Outcomes }
 import ./sharp_shifts { SharpShifts }
 import ./timesheet_editor { TimesheetEditor }
@@ -14,6 +15,7 @@ pub view Reports() {
     <tabs.Panel id="reports">
       match results.report {
         :workers => <Outcomes/>
+        :changes => <ChangeList/>
         :sharp => <SharpShifts/>
         :timesheet => <TimesheetEditor/>
       }

@@ -59,7 +59,6 @@ view ThresholdField() {
 
 view PairChoice(pair: Pair) {
   live competes = painter.chart.terms.competes(pair)
-  live names = "{pair.first.label} & {pair.second.label}"
 
   fn choose(is_competing: Bool) {
     painter.change_chart(it => it.terms.is_competing[Int(pair)] = is_competing)
@@ -71,12 +70,12 @@ view PairChoice(pair: Pair) {
         <i class="swatch premium-{pair.first.name}"></i>
         <i class="swatch premium-{pair.second.name}"></i>
       </span>
-      {@names}
+      {pair.label()}
     </span>
     <div class="segmented">
       <button
         class="small"
-        aria-label="{@names}: Add"
+        aria-label="{pair.label()}: Add"
         aria-pressed={not @competes}
         on.click={choose(false)}
       >
@@ -84,7 +83,7 @@ view PairChoice(pair: Pair) {
       </button>
       <button
         class="small"
-        aria-label="{@names}: Highest"
+        aria-label="{pair.label()}: Highest"
         aria-pressed={@competes}
         on.click={choose(true)}
       >

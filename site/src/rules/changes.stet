@@ -1,0 +1,105 @@
+// Takes a proposal apart into its changes, and prices each on top of those before it. That way
+// their costs add up to the whole difference, even though they affect one another.
+import fields
+import ./chart { Band, Chart }
+import ./clock { length_text, minutes_a_slot, slots_a_week }
+import ./money { Money }
+import ./payslip { payslip }
+import ./premiums { Pair, Premium, percent_text, short_text }
+import ./slices { Rules }
+import ./timesheet { Worker }
+
+// One thing in which two charts can differ.
+pub type Setting = hours(Band) | rate(Premium) | threshold | pairing(Pair)
+
+const settings: List<Setting> = Band.all.map(band => Setting.hours(band))
+  + Premium.all.map(premium => Setting.rate(premium))
+  + [Setting.threshold]
+  + Pair.all.map(pair => Setting.pairing(pair))
+
+pub data Change {
+  setting: Setting,
+  title: Text,
+  detail: Text,
+  cost: Money,
+  gainers: Int,
+  losers: Int,
+}
+
+pub Change is fields.Fields
+
+pub fn copy_setting(edit chart: Chart, setting: Setting, source: Chart) {
+  match setting {
+    :hours(band) => chart.layers[Int(band)] = source.layers[Int(band)]
+    :rate(premium) => chart.terms.rates[Int(premium)] = source.terms.rate(premium)
+    :threshold => chart.overtime_after = source.overtime_after
+    :pairing(pair) => chart.terms.is_competing[Int(pair)] = source.terms.competes(pair)
+  }
+}
+
+pub fn list_changes(current: Rules, proposed: Chart, workers: [Worker]) -> List<Change> {
+  var changes = List<Change>(), rules = copy current
+  var pay = totals(rules, workers)
+  for setting in settings {
+    before = copy rules.chart
+    copy_setting(edit rules.chart, setting, proposed)
+    if rules.chart == before { continue }
+    new_pay = totals(rules, workers)
+    gains = List.filled_by(workers.size, index => new_pay[index] - pay[index])
+    changes.push(Change {
+      setting,
+      title: setting.title(),
+      detail: setting.detail(before, proposed),
+      cost: gains.sum(gain => gain),
+      gainers: gains.count(gain => gain > 0),
+      losers: gains.count(gain => gain < 0),
+    })
+
+    pay = new_pay
+  }
+
+  changes
+}
+
+fn totals(rules: Rules, workers: [Worker]) -> List<Money> {
+  workers.map(worker => payslip(rules, worker.rota).total)
+}
+
+fn Setting.title(self) -> Text {
+  match self {
+    :hours(band) => "{band.premium.label} hours"
+    :rate(premium) => "{premium.label} rate"
+    :threshold => "Overtime threshold"
+    :pairing(pair) => pair.label()
+  }
+}
+
+fn Setting.detail(self, before: Chart, after: Chart) -> Text {
+  match self {
+    :hours(band) => hours_detail(band, before, after)
+    :rate(premium) =>
+      "{percent_text(before.terms.rate(premium))} → {percent_text(after.terms.rate(premium))}"
+    :threshold =>
+      "{short_text(before.overtime_after)} → {short_text(after.overtime_after)} hours a week"
+    :pairing(pair) => if after.terms.competes(pair) {
+      "Added → highest only"
+    } else {
+      "Highest only → added"
+    }
+  }
+}
+
+// For example, "14h added, 2h taken away".
+fn hours_detail(band: Band, before: Chart, after: Chart) -> Text {
+  var added = 0, removed = 0
+  for slot in 0..slots_a_week {
+    (was_painted, is_painted) = (before.is_painted(band, slot), after.is_painted(band, slot))
+    if is_painted and not was_painted { added += minutes_a_slot }
+    if was_painted and not is_painted { removed += minutes_a_slot }
+  }
+
+  var parts = List<Text>()
+  if added > 0 { parts.push("{length_text(added)} added") }
+  if removed > 0 { parts.push("{length_text(removed)} taken away") }
+  parts.join(", ")
+}
