@@ -1,7 +1,11 @@
 // The table of each worker's difference.
+import browser
+import icons { Icon }
 import extra/data_table { column }
+import widgets/menus { Menu, MenuItem }
 import ../rules/clock { length_text }
 import ../rules/comparison { Outcome, share_text }
+import ../rules/exports { differences_csv, pay_lines_csv }
 import ../rules/money { money_text }
 import ../workspace
 import ./parts { Difference, WorkerButton, percent }
@@ -25,6 +29,7 @@ pub view Outcomes() {
     class="outcomes"
     empty="Paste a timesheet to see who gains or loses."
   >
+    view buttons() { <Downloads/> }
     view cell(outcome, field) {
       match field {
         "name" => <WorkerButton name={outcome.name}/>
@@ -36,6 +41,24 @@ pub view Outcomes() {
       }
     }
   </data_table.DataTable>
+}
+
+view Downloads() {
+  fn save_differences() {
+    Files.download(File([differences_csv(workspace.comparison)], "differences.csv"))
+  }
+
+  fn save_pay_lines() {
+    Files.download(
+      File([pay_lines_csv(workspace.plan, workspace.timesheet.workers)], "pay-lines.csv")
+    )
+  }
+
+  <Menu disabled={workspace.timesheet.workers.is_empty()}>
+    view label() { <Icon name={icons.download}/>"Download" }
+    <MenuItem on.click={save_differences()}>"Every worker's difference (CSV)"</MenuItem>
+    <MenuItem on.click={save_pay_lines()}>"Every payslip line (CSV)"</MenuItem>
+  </Menu>
 }
 
 // A bar to the right for a gain, or to the left for a loss. The largest fills its half.
