@@ -50,3 +50,10 @@ body { background: var(--paper); font-variant-numeric: tabular-nums }
 .swatch { display: inline-block; flex: none; width: 0.75rem; height: 0.75rem; border-radius: 3px; background: var(--paint) }
 
 .panel tr { --row-background: var(--card) }
+.panel [role="tablist"] { flex-wrap: wrap; row-gap: 0; margin-top: -0.375rem }
+.panel [role="tab"] { font-size: 1rem; font-weight: 600 }
+.panel .segmented [aria-pressed="true"] { background: var(--foreground); color: var(--card) }
+
+@media (width < 44rem) {
+  .panel [role="tab"] { font-size: 0.875rem }
+}

@@ -25,3 +25,17 @@ test "workers are listed from the largest gain to the largest loss" {
     == ["Dev Patel", "33h 45m", "$1,331.55", "$1,231.52", "−$100.03", "−7.5%"]
   expect tab.attribute(css(".outcomes tbody tr:last-child .bar.loss"), "style") == "width: 50%;"
 }
+
+test "every report and a payslip fit a phone" {
+  set_time_limit(120s)
+  tab = open_tab("/")
+  tab.resize(360, 740)
+  for report in ["What each change costs", "Sharp shifts", "Timesheet", "Who gains or loses"] {
+    tab.click(report)
+    expect not tab.overflows_horizontally(css("html"))
+  }
+
+  tab.click("Dev Patel")
+  expect not tab.overflows_horizontally(css("dialog"))
+  expect tab.bounding_boxes(css(".payslip td")).all(cell => cell.x + cell.width < 360.0)
+}

@@ -3,8 +3,8 @@ import ./workspace
 
 pub table Report | label: Str {
   workers        | "Who gains or loses"
-  changes | "What each change costs"
-  sharp | "Sharp shifts"
+  changes        | "What each change costs"
+  sharp          | "Sharp shifts"
   timesheet      | "Timesheet"
 }
 

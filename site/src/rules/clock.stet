@@ -52,10 +52,15 @@ pub fn date_of(minute: Minute) -> time.Date {
   time.Date.from_day_number(minute / minutes_a_day - days_before_1970)
 }
 
+// For example, "29 Mar".
+pub fn date_text(minute: Minute) -> Text {
+  date = date_of(minute)
+  "{date.day} {time.month_names[date.month - 1][..3]}"
+}
+
 // For example, "Mon 29 Mar".
 pub fn day_text(minute: Minute) -> Text {
-  date = date_of(minute)
-  "{day_names[minute / minutes_a_day % 7]} {date.day} {time.month_names[date.month - 1][..3]}"
+  "{day_names[minute / minutes_a_day % 7]} {date_text(minute)}"
 }
 
 // For example, "Mon 29 Mar 2027", which is the day that the week begins.

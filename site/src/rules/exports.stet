@@ -22,7 +22,9 @@ pub fn pay_lines_csv(plan: Plan, workers: [Worker]) -> Text {
   for side in Side.all {
     rules = plan.rules(side)
     for worker in workers {
-      for line in payslip(rules, worker.rota).lines { file.write_row(line_cells(worker, side, line)) }
+      for line in payslip(rules, worker.rota).lines {
+        file.write_row(line_cells(worker, side, line))
+      }
     }
   }
 

@@ -15,7 +15,12 @@ pub ShiftSwings is fields.Fields
 pub fn ShiftSwings.size(self) -> Money { max(@current.size, @proposed.size) }
 
 // Returns every shift, the sharpest first.
-pub fn find_swings(current: Rules, proposed: Rules, workers: [Worker], reach: Reach) -> List<ShiftSwings> {
+pub fn find_swings(
+  current: Rules,
+  proposed: Rules,
+  workers: [Worker],
+  reach: Reach,
+) -> List<ShiftSwings> {
   rows = workers.flat_map(worker => worker.rota.shifts.map(shift => ShiftSwings {
     name: worker.name,
     shift,
@@ -26,6 +31,4 @@ pub fn find_swings(current: Rules, proposed: Rules, workers: [Worker], reach: Re
   rows.sorted_by(row => -row.size().units)
 }
 
-fn swing_of(moves: [Move]) -> Swing {
-  Swing { moves, size: sharpest(moves)?.change.abs() else 0 }
-}
+fn swing_of(moves: [Move]) -> Swing { Swing { moves, size: sharpest(moves)?.change.abs() else 0 } }

@@ -13,10 +13,10 @@ import ./parts { Difference, WorkerButton, percent }
 pub view Outcomes() {
   live columns = [
     column("name", "Worker"),
-    column("minutes", "Paid time", searchable: false),
+    column("minutes", "Paid time", cell_class: "wide-only", searchable: false),
     column("current", "Current"),
     column("proposed", "Proposed"),
-    column("difference", "Difference"),
+    column("difference", "Difference", cell_class: "card-top"),
     column("share", "Of their pay", has_data: false),
   ]
   live outcomes = workspace.comparison.outcomes

@@ -12,3 +12,4 @@ h3 { margin: 0 0 0.25rem; font-size: 1rem }
 .swatch { margin-right: 2px; vertical-align: -1px }
 .label { margin-left: 0.25rem }
 .total { display: flex; justify-content: space-between; margin: auto 0 0; padding-top: 0.625rem; font-weight: 600 }
+.paid-as { display: grid }

@@ -9,7 +9,13 @@ import ./worker_dialog { WorkerDialog }
 
 pub view Reports() {
   <section id="results" class="panel" aria-label="Results">
-    <tabs.Tabs id="reports" aria-label="Report" items={Report.all} selected={results.report} on.select={results.show(value)}>
+    <tabs.Tabs
+      id="reports"
+      aria-label="Report"
+      items={Report.all}
+      selected={results.report}
+      on.select={results.show(value)}
+    >
       view label(report) { "{report.label}" }
     </tabs.Tabs>
     <tabs.Panel id="reports">

@@ -9,12 +9,22 @@ import ../rules/sample { sample_plan }
 import ../workspace
 
 pub view Toolbar() {
-  <div class="row">
-    <button class="ghost" disabled={not workspace.can_undo} on.click={workspace.undo_change()}>
-      <Icon name={icons.undo_2}/>"Undo"
+  <div class="toolbar">
+    <button
+      class="ghost"
+      aria-label="Undo"
+      disabled={not workspace.can_undo}
+      on.click={workspace.undo_change()}
+    >
+      <Icon name={icons.undo_2}/><span class="wide-only">"Undo"</span>
     </button>
-    <button class="ghost" disabled={not workspace.can_redo} on.click={workspace.redo_change()}>
-      <Icon name={icons.redo_2}/>"Redo"
+    <button
+      class="ghost"
+      aria-label="Redo"
+      disabled={not workspace.can_redo}
+      on.click={workspace.redo_change()}
+    >
+      <Icon name={icons.redo_2}/><span class="wide-only">"Redo"</span>
     </button>
     <Menu class="ghost">
       view label() { <Icon name={icons.rotate_ccw}/>"Start over" }

@@ -9,12 +9,16 @@ test "a Sunday night is sliced across the end of the week, and its lines add up"
   tab.click("Ana")
 
   // The break is from 00:30 to 01:30. The lines are worth 90.045, 70.035, 20.01 and 125.0625.
-  expect column_texts(tab, ".payslip.current", 1) == ["29 Mar", "29 Mar", "5 Apr", "5 Apr"]
-  expect column_texts(tab, ".payslip.current", 2)
+  expect tab.texts(css(".payslip.current .premiums"))
     == ["Weekend +50%", "Night + Weekend +75%", "Plain time", "Night +25%"]
-  expect column_texts(tab, ".payslip.current", 3) == ["3h", "2h", "1h", "5h"]
-  expect column_texts(tab, ".payslip.current", 5) == ["$90.05", "$70.04", "$20.01", "$125.06"]
-  expect column_texts(tab, ".payslip.proposed", 5) == ["$150.08", "$20.01", "$130.07"]
+  expect tab.texts(css(".payslip.current .paid-as small")) == [
+    "3h at $20.01, week of 29 Mar",
+    "2h at $20.01, week of 29 Mar",
+    "1h at $20.01, week of 5 Apr",
+    "5h at $20.01, week of 5 Apr",
+  ]
+  expect column_texts(tab, ".payslip.current", 2) == ["$90.05", "$70.04", "$20.01", "$125.06"]
+  expect column_texts(tab, ".payslip.proposed", 2) == ["$150.08", "$20.01", "$130.07"]
   expect tab.texts(css(".total b")) == ["$305.16", "$300.16"]
   expect tab.texts(css(".verdict")) == ["−$5.00 under the proposal, for 11h"]
 
