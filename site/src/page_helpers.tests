@@ -47,6 +47,7 @@ pub fn enter(tab: BrowserTab, field: Str, text: Str) {
 pub fn open_with_shifts(lines: [Str]) -> BrowserTab {
   tab = open_tab("/")
   tab.click("Paste shifts")
-  tab.type("Shifts", lines.join("\n"))
+  tab.click("Clear")
+  if not lines.is_empty() { tab.paste("Shifts", lines.join("\n")) }
   tab
 }

@@ -5,13 +5,13 @@ import ./clock { every_day }
 import ./plan { Plan }
 import ./premiums { Pair, Premium, Terms }
 
-const timesheet: Str = embed "sample.csv"
+pub const sample_shifts: Str = embed "sample.csv"
 
 // The week of Monday, 29 March 2027.
 const easter_week = 2987
 
 pub fn sample_plan() -> Plan {
-  Plan { current: current(), proposed: proposed(), holiday_weeks: [easter_week], timesheet }
+  Plan { current: current(), proposed: proposed(), holiday_weeks: [easter_week], timesheet: sample_shifts }
 }
 
 fn current() -> Chart {

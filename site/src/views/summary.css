@@ -17,3 +17,5 @@ dd.figure { color: var(--foreground); font: 600 clamp(1.25rem, 3vw, 1.625rem) / 
 @media (width < 44rem) {
   .summary { grid-template-columns: repeat(2, minmax(0, 1fr)) }
 }
+
+.badge { margin: -0.25rem 0 -0.25rem 0.5rem }

@@ -21,7 +21,8 @@
   overflow-wrap: anywhere;
 }
 
-.left-out { display: flex; flex-wrap: wrap; gap: 0.5rem; margin: 0 }
+.notice { display: flex; flex-wrap: wrap; gap: 0.5rem; margin: 0 }
+.sample { grid-column: 1 / -1 }
 
 @media (width >= 64rem) {
   .timesheet { grid-template-columns: minmax(0, 3fr) minmax(0, 2fr) }

@@ -5,6 +5,7 @@ import extra/code_view { CodeField, Mark }
 import widgets/toasts
 import ../results
 import ../rules/cells { DateOrder }
+import ../rules/sample { sample_shifts }
 import ../rules/timesheet { Problem }
 import ../workspace
 
@@ -13,6 +14,7 @@ const most_problems_listed = 20
 
 pub view TimesheetEditor() {
   <div class="timesheet">
+    if workspace.has_sample { <SampleNotice/> }
     <uploads.DropZone class="entry" on.files={for file in value { open_file(file) }}>
       <TimesheetField/>
     </uploads.DropZone>
@@ -32,6 +34,19 @@ pub view TimesheetEditor() {
       <Guide/>
     </div>
   </div>
+}
+
+// Shifts that are pasted under the sample's would otherwise be added up with them unnoticed.
+view SampleNotice() {
+  fn remove_sample() {
+    workspace.change(it => it.timesheet = it.timesheet.replace(sample_shifts, ""))
+    Window.focus("timesheet")
+  }
+
+  <p class="alert notice sample">
+    <span>"The timesheet has the sample factory's made-up shifts in it."</span>
+    <button class="link" on.click={remove_sample()}>"Remove them"</button>
+  </p>
 }
 
 view TimesheetField() {
@@ -134,7 +149,7 @@ pub view ProblemsNotice() {
 
   if count == 0 { return }
 
-  <p class="alert warning left-out">
+  <p class="alert warning notice">
     <span>"These totals leave out {count.with_noun("line", "lines")} of the timesheet."</span>
     <button class="link" on.click={results.edit_timesheet()}>"See why"</button>
   </p>

@@ -32,7 +32,8 @@ test "a line that can't be priced is listed, and the totals say that they leave 
 }
 
 test "a run of typing is undone in one step, and the field follows" {
-  tab = open_with_shifts(["Ana"])
+  tab = open_tab("/")
+  tab.click("Paste shifts")
   tab.type("Shifts", evening)
   tab.click("Undo")
   expect totals(tab) == sample_totals and tab.value("Shifts").starts_with("Worker, Date")
@@ -67,4 +68,13 @@ test "with no shifts, the table says what to do" {
   tab = open_with_shifts([])
   tab.click("Who gains or loses")
   expect tab.is_visible("Paste a timesheet to see who gains or loses.")
+}
+
+test "the sample's shifts are marked as such, and can be removed from above pasted ones" {
+  tab = open_tab("/")
+  tab.click("Paste shifts")
+  tab.paste("Shifts", evening)
+  expect tab.is_visible("Sample shifts") and totals(tab)[0] == "$12,405.65"
+  tab.click("Remove them")
+  expect not tab.is_visible("Sample shifts") and totals(tab) == evening_totals
 }
