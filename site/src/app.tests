@@ -39,3 +39,39 @@ test "every report and a payslip fit a phone" {
   expect not tab.overflows_horizontally(css("dialog"))
   expect tab.bounding_boxes(css(".payslip td")).all(cell => cell.x + cell.width < 360.0)
 }
+
+// 250 workers each work Monday to Friday for four weeks, on one of three eight-hour shifts.
+fn large_timesheet() -> Text {
+  var text = ""
+  for worker in 0..250 {
+    times = ["06:00,14:00", "14:00,22:00", "22:00,06:00"][worker % 3]
+    for day in 0..28 {
+      if day % 7 < 5 {
+        text.add("Worker {worker},2027-02-{(day + 1).zero_pad(2)},{times},20\n")
+      }
+    }
+  }
+
+  text
+}
+
+test "a month's timesheet for a large factory is priced in every report" {
+  set_time_limit(5m)
+  tab = open_tab("/")
+  tab.click("Paste shifts")
+  tab.click("Clear")
+  tab.paste("Shifts", large_timesheet())
+
+  // A week is $800 for 84 workers on mornings and 83 on afternoons, and $1,060 for 83 on nights.
+  expect totals(tab)[0] == "$886,320.00"
+  tab.press("x")
+  expect tab.count(css(".problems li")) == 1
+  tab.click("Who gains or loses")
+  expect tab.count(css(".outcomes tbody tr")) == 25
+  tab.click("Night & Overtime: Highest")
+  expect tab.count(css(".outcomes tbody tr")) == 25
+  tab.click("What each change costs")
+  expect tab.count(css(".changes tbody tr")) == 6
+  tab.click("Sharp shifts")
+  expect tab.has_text(css(".found"), "of 5,000 shifts")
+}
