@@ -57,3 +57,5 @@ body { background: var(--paper); font-variant-numeric: tabular-nums }
 @media (width < 44rem) {
   .panel [role="tab"] { font-size: 0.875rem }
 }
+
+.input:has(:invalid) { border-color: var(--loss); outline-color: var(--loss) }

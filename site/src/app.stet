@@ -35,6 +35,11 @@ view Page() {
       </hgroup>
       <Toolbar/>
     </header>
+    if workspace.is_save_unreadable {
+      <p class="alert warning">
+        "What was saved in this browser couldn't be read, so this is the sample."
+      </p>
+    }
     <Summary/>
     <ProblemsNotice/>
     <ChartEditor/>

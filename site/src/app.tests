@@ -75,3 +75,8 @@ test "a month's timesheet for a large factory is priced in every report" {
   tab.click("Sharp shifts")
   expect tab.has_text(css(".found"), "of 5,000 shifts")
 }
+
+test "random clicking and typing never breaks the page" {
+  set_time_limit(5m)
+  open_tab("/").run_random_steps(80)
+}

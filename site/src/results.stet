@@ -17,6 +17,13 @@ pub fn open_worker(name: Str) { @worker_name = name }
 
 pub fn close_worker() { @worker_name = none }
 
+// Another tab can remove the worker who's open, and they shouldn't pop up again if they come back.
+task forget_missing_worker {
+  run while @worker is none
+
+  close_worker()
+}
+
 pub fn show(chosen: Report) { @report = chosen }
 
 pub action edit_timesheet() {

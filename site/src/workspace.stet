@@ -14,6 +14,7 @@ var is_typing = false
 live saved = storage.slot("plan", sample_plan(), on.outside_change: forget_history())
 
 pub live plan = @saved.value
+pub live is_save_unreadable = @saved.is_unreadable
 pub live can_undo = @history.can_undo()
 pub live can_redo = @history.can_redo()
 

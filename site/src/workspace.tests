@@ -46,10 +46,11 @@ test "the page goes on working when nothing can be saved" {
   expect (tab.value("Night rate"), tab.value("Weekend rate")) == ("40.00", "45.00")
 }
 
-test "a damaged save gives way to the sample" {
+test "a damaged save gives way to the sample, and the page says so" {
   tab = open_tab("/")
   tab.store(:local, "plan", `{"current": 1}`)
   tab.reload()
+  expect tab.has_text(css(".alert"), "couldn't be read")
   expect totals(tab) == sample_totals
 }
 

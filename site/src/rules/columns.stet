@@ -5,7 +5,7 @@ import unicode
 // Without a heading, the cells are taken to be in this order.
 pub table Column | label: Str | other_names: Str {
   worker         | "worker"   | "name, employee, staff, person"
-  date           | "date"     | "day, shift date, start date"
+  date           | "date"     | "shift date, start date, work date"
   start          | "start"    | "from, in, start time, time in, clock in"
   end            | "end"      | "to, out, finish, end time, time out, clock out"
   wage           | "rate"     | "wage, hourly rate, hourly wage, base rate, pay rate"

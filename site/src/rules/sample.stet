@@ -11,7 +11,12 @@ pub const sample_shifts: Str = embed "sample.csv"
 const easter_week = 2987
 
 pub fn sample_plan() -> Plan {
-  Plan { current: current(), proposed: proposed(), holiday_weeks: [easter_week], timesheet: sample_shifts }
+  Plan {
+    current: current(),
+    proposed: proposed(),
+    holiday_weeks: [easter_week],
+    timesheet: sample_shifts,
+  }
 }
 
 fn current() -> Chart {

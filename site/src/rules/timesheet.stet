@@ -61,6 +61,10 @@ fn Reader.read_line(edit self, line: Int, text: Str) {
   cells = split_cells(text) else fail Refusal { message: "A quotation mark is out of place." }
   if cells.all(cell => cell.is_empty()) { return }
   if read_heading(cells) is some(layout) { return @use_heading(layout, cells) }
+  if cells.size == 1 {
+    fail Refusal { message: "Put commas or tabs between its cells." }
+  }
+
   if cells[min(@layout.size, cells.size)..].any(cell => not cell.is_empty()) {
     fail Refusal {
       message: "It has more than {@layout.size} cells. Put a name with a comma in quotes.",

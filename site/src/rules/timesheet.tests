@@ -97,3 +97,8 @@ test "every line is either a shift or a problem" (given: [SomeLine]) {
   seen = priced + sheet.problems.map(problem => problem.line)
   expect seen.sorted() == List.filled_by(lines.size, index => index + 1)
 }
+
+test "a column of day names isn't taken for the dates" {
+  text = "Name,Day,Date,Start,End,Rate\nAna,Mon,2027-03-29,6:00,7:00,20"
+  expect described(text) == ["Ana Mon 29 Mar 06:00–07:00 60 20.00"]
+}

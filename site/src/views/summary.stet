@@ -11,7 +11,9 @@ pub view Summary() {
 
   <dl class="summary">
     <div>
-      <dt>"Current pay" if workspace.has_sample { <span class="badge">"Sample shifts"</span> }</dt>
+      <dt>
+        "Current pay" if workspace.has_sample { <span class="badge">"Sample shifts"</span> }
+      </dt>
       <dd class="figure">{money_text(comparison.current)}</dd>
       <dd>
         "{workspace.timesheet.shift_count().with_noun("shift", "shifts")}, {length_text(minutes)} paid"

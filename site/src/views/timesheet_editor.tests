@@ -25,8 +25,10 @@ test "a line that can't be priced is listed, and the totals say that they leave 
   expect totals(tab) == evening_totals and tab.is_visible(notice)
   tab.click("Who gains or loses")
   tab.click("See why")
-  expect tab.texts(css(".problems li"))
-    == ["Line 3: It overlaps Ana's shift on line 1.", "Line 4: The rate is missing."]
+  expect tab.texts(css(".problems li")) == [
+    "Line 3: It overlaps Ana's shift on line 1.",
+    "Line 4: Put commas or tabs between its cells.",
+  ]
   tab.type("Shifts", evening)
   expect not tab.is_visible(notice)
 }

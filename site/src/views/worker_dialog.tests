@@ -1,4 +1,4 @@
-import test_tabs { css, open_tab }
+import test_tabs { becomes_true, css, open_tab }
 import ../page_helpers { column_texts, open_with_shifts }
 
 with test_tabs
@@ -39,4 +39,14 @@ test "slices are drawn to scale, and overtime starts within a shift" {
   expect (overtime.width / track.width - 3.0 / 11.0).abs() < 0.005
   tab.press("escape")
   expect tab.count(css("dialog")) == 0 and tab.is_focused("Femi Adeyemi")
+}
+
+test "a worker whom another tab removes is closed for good" {
+  first = open_tab("/")
+  first.click("Dev Patel")
+  expect first.count(css("dialog")) == 1
+  second = open_with_shifts([])
+  second.click("Undo")
+  expect becomes_true(1s, () => first.is_visible("Dev Patel"))
+  expect first.count(css("dialog")) == 0
 }
