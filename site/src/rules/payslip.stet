@@ -70,6 +70,11 @@ pub fn price(terms: Terms, slices: [Slice]) -> Payslip {
   claim every line in result.lines { line.minutes == minutes_under(line.heading, terms, slices) }
   claim result.lines.sum(line => line.minutes) == slices.sum(piece => piece.minutes())
 
+  // Minutes that are paid alike are never split over two lines, to be rounded twice.
+  claim every i, a in result.lines {
+    every j, b in result.lines { i == j or a.heading != b.heading }
+  }
+
   // A line's pay is its exact worth, rounded once.
   claim every line in result.lines {
     line.uplift == terms.uplift(line.heading.paid)

@@ -167,6 +167,14 @@ pub fn Terms.uplift(self, paid: Premiums) -> Percent {
   Premium.all.sum(premium => if paid.has(premium) { @rate(premium) } else { 0 })
 }
 
+// Each premium that's paid adds exactly its own rate.
+pub proof fn premiums_add_up(terms: Terms, paid: Premiums, extra: Premium) {
+  claim terms.uplift(Premiums {}) == 0
+  claim if not paid.has(extra) {
+    terms.uplift(paid.plus(extra)).units == terms.uplift(paid).units + terms.rate(extra).units
+  }
+}
+
 // Whatever the terms, competing never leaves a worker with less than the best premium they earned.
 pub proof fn best_premium_is_a_floor(terms: Terms, earned: Premiums, premium: Premium) {
   claim if earned.has(premium) { terms.uplift(terms.paid(earned)) >= terms.rate(premium) }
