@@ -75,14 +75,8 @@ pub fn Chart.paint(edit self, stroke: Stroke) {
 
   claim @terms == old @terms and @overtime_after == old @overtime_after
 
-  before = @layers[Int(stroke.band)]
-  var layer = before
+  var layer = @layers[Int(stroke.band)]
   for slot in 0..slots_a_week {
-    invariant every other: WeekSlot {
-      layer[other]
-        == if other < slot and stroke.covers(other) { not stroke.is_erasing } else { before[other] }
-    }
-
     if stroke.covers(slot) { layer[slot] = not stroke.is_erasing }
   }
 

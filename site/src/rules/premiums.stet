@@ -120,11 +120,8 @@ pub fn Terms.paid(self, earned: Premiums) -> Premiums {
 
   var best = @highest_first(earned)
   if best == earned { return best }
-  for index, other in every_set {
+  for other in every_set {
     invariant @allows(best, earned)
-    invariant every tried in every_set[..index] {
-      if @allows(tried, earned) { @uplift(tried) <= @uplift(best) }
-    }
 
     if @allows(other, earned) and @uplift(other) > @uplift(best) { best = other }
   }

@@ -59,6 +59,7 @@ pub fn slice(rules: Rules, rota: Rota) -> List<Slice> {
 
   var slices = List<Slice>()
   for index, shift in rota.shifts {
+    // Shifts never overlap, so the next one's slices can't hold a minute that's already in one.
     invariant every minute: Int {
       is_paid = any done in rota.shifts[..index] { done.pays(minute) }
       slices.count(piece => piece.holds(minute)) == if is_paid { 1 } else { 0 }
@@ -96,8 +97,6 @@ fn slice_stretch(rules: Rules, rota: Rota, index: Int, from: Minute, to: Minute)
     invariant every minute: Int {
       slices.count(piece => piece.holds(minute)) == if from <= minute < start { 1 } else { 0 }
     }
-
-    invariant slices.sum(piece => piece.minutes()) == start - from
 
     piece = first_slice(rules, rota, index, start, to)
     start = piece.end
@@ -151,9 +150,6 @@ fn Rules.end_of_bands(self, start: Minute, limit: Minute) -> Minute {
   var edge = start - start % minutes_a_slot + minutes_a_slot
   while edge < limit and @bands_at(edge) == bands {
     invariant edge > start and edge % minutes_a_slot == 0
-    invariant every minute: Minute {
-      if start <= minute < edge { @bands_at(minute) == bands }
-    }
 
     edge += minutes_a_slot
   }
@@ -165,11 +161,4 @@ fn Rules.end_of_bands(self, start: Minute, limit: Minute) -> Minute {
 proof fn hours_mount_up(rota: Rota, index: Int, monday: Minute, start: Minute, minute: Minute) {
   require monday <= start and is_stretch(rota, index, start, minute)
   claim rota.paid_between(monday, minute) == rota.paid_between(monday, start) + (minute - start)
-
-  sum_differs_at(
-    rota.shifts,
-    index,
-    shift => shift.paid_between(monday, start),
-    shift => shift.paid_between(monday, minute),
-  )
 }
