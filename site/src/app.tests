@@ -23,6 +23,10 @@ test "workers are listed from the largest gain to the largest loss" {
   ]
   expect tab.texts(css(".outcomes tbody tr:last-child td"))
     == ["Dev Patel", "33h 45m", "$1,331.55", "$1,231.52", "−$100.03", "−7.5%"]
+  expect tab.texts(css(".outcomes strong .gain")).all(text => text.starts_with("+"))
+  expect tab.count(css(".outcomes strong .gain")) == 5
+  expect (tab.attribute(css(".outcomes tbody tr:first-child .bar.gain"), "style")
+    else "").starts_with("width: 39.79")
   expect tab.attribute(css(".outcomes tbody tr:last-child .bar.loss"), "style") == "width: 50%;"
 }
 

@@ -37,6 +37,9 @@ test "a stroke is previewed, and Escape calls it off" {
   point_at_hour(tab, 2, 13.5)
   expect readout(tab) == "Painting Night: Tue–Wed 10:00–14:00"
   expect blocks(tab, 1)[1] == "+30% 10:00–14:00"
+  (week, outline) = (tab.bounding_box(css(".hours")), tab.bounding_box(css(".marquee")))
+  expect ((outline.x - week.x) * 24.0 / week.width).round() == 10.0
+  expect ((outline.y - week.y) * 7.0 / week.height).round() == 1.0
   tab.press("escape")
   tab.pointer_up()
   expect blocks(tab, 1) == plain_weekday and totals(tab) == sample_totals

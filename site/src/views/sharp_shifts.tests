@@ -21,6 +21,9 @@ test "shifts are listed by how much a small move changes their pay" {
   bars = ".sharp tbody tr:first-child > :nth-child(3)"
   expect tab.attribute(css("{bars} svg"), "aria-label")
     == "30 min earlier: +$7.50, 15 min earlier: +$3.75, 15 min later: −$5.00, 30 min later: −$10.00"
+  heights = tab.bounding_boxes(css("{bars} rect")).map(box => box.height)
+  expect heights.map(height => (height * 1000.0 / heights[3]).round())
+    == [750.0, 375.0, 500.0, 1000.0]
   expect tab.attribute(css("{bars} rect:last-child"), "y") == "0"
   expect tab.attribute(css("{bars} rect:nth-child(2)"), "x") == "-26.5"
 }

@@ -77,6 +77,9 @@ fn mark_lines(text: Str, problems: [Problem]) -> List<Mark> {
   problems.map(it => Mark { line: it.line, start: 0, end: lines[it.line - 1].size })
 }
 
+expect mark_lines("a\n\nbad", [Problem { line: 3, message: "" }])
+  == [Mark { line: 3, start: 0, end: 3 }]
+
 fn clear() {
   workspace.change(it => it.timesheet = "")
   Window.focus("timesheet")

@@ -1,5 +1,5 @@
 import test_tabs { css, open_tab }
-import ../page_helpers { blocks }
+import ../page_helpers { blocks, open_with_shifts }
 
 with test_tabs
 
@@ -21,4 +21,13 @@ test "the bars under a day mark the half hours that the proposal changes" {
   expect tab.count(css(".day:nth-child(2) .crew .gain")) == 20
   expect tab.count(css(".day:nth-child(2) .crew .loss")) == 0
   expect tab.count(css(".day:nth-child(6) .crew .loss")) == 28
+}
+
+test "a bar's height is the number of shifts at work, against the busiest half hour" {
+  tab = open_with_shifts(["Ana, 2027-03-30, 00:00, 01:00, 20", "Bo, 2027-03-30, 00:30, 01:00, 20"])
+  heights = [1, 2, 3].filter_map(slot => {
+    tab.attribute(css(".day:nth-child(2) .crew > :nth-child({slot})"), "style")
+  })
+
+  expect heights == ["height: 50%;", "height: 100%;", "height: 0%;"]
 }

@@ -22,7 +22,10 @@ test "a Sunday night is sliced across the end of the week, and its lines add up"
   expect tab.texts(css(".total b")) == ["$305.16", "$300.16"]
   expect tab.texts(css(".verdict")) == ["−$5.00 under the proposal, for 11h"]
 
-  expect tab.count(css(".track.current .slice")) == 5
+  // The half hour before the break is too narrow for a label.
+  expect tab.count(css(".track.current .slice")) == 5 and tab.is_visible("00:00–00:30: Night +25%")
+  expect tab.texts(css(".track.current .slice b")) == ["+50%", "+75%", "+25%", "Plain"]
+  expect tab.texts(css(".track.proposed .slice b")) == ["+50%", "+50%", "+30%", "Plain"]
   tab.click("20:00–24:00: Weekend +50%, replacing Night")
   expect tab.texts(css(".working"))
     == ["20:00–24:00: Weekend +50%, replacing Night. 4h at $20.01 an hour comes to $120.0600."]
