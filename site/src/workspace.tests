@@ -13,7 +13,7 @@ test "changes are undone and redone one at a time, by button or by key" {
   tab.press("ctrl+z")
   expect totals(tab) == after_rate
   tab.click("Undo")
-  expect totals(tab) == sample_totals and tab.value("Night rate") == "30.00"
+  expect totals(tab) == sample_totals and tab.value("Night rate") == "30"
   expect tab.is_disabled("Undo")
   tab.click("Redo")
   expect totals(tab) == after_rate and after_rate != sample_totals
@@ -24,14 +24,14 @@ test "the plan is still there after a reload" {
   enter(tab, "Night rate", "40")
   changed = totals(tab)
   tab.reload()
-  expect tab.value("Night rate") == "40.00" and totals(tab) == changed
+  expect tab.value("Night rate") == "40" and totals(tab) == changed
 }
 
 test "two tabs share the plan, and neither can undo the other's work" {
   (first, second) = (open_tab("/"), open_tab("/"))
   enter(first, "Night rate", "40")
   enter(second, "Weekend rate", "45")
-  expect (second.value("Night rate"), first.value("Weekend rate")) == ("40.00", "45.00")
+  expect (second.value("Night rate"), first.value("Weekend rate")) == ("40", "45")
   expect totals(first) == totals(second)
   expect first.is_disabled("Undo") and second.is_enabled("Undo")
 }
@@ -43,7 +43,7 @@ test "the page goes on working when nothing can be saved" {
   enter(tab, "Weekend rate", "45")
   tab.click("Current chart")
   tab.click("Proposed chart")
-  expect (tab.value("Night rate"), tab.value("Weekend rate")) == ("40.00", "45.00")
+  expect (tab.value("Night rate"), tab.value("Weekend rate")) == ("40", "45")
 }
 
 test "a damaged save gives way to the sample, and the page says so" {

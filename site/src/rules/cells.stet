@@ -54,13 +54,17 @@ fn read_clock(text: Str) -> Int? {
   if minute < 60 and hour * 60 + minute <= minutes_a_day { hour * 60 + minute } else { none }
 }
 
-// Reads 22.50, $22.50 or 22,50.
-pub fn read_wage(cell: Str) -> Wage? {
-  number = (cell.strip_prefix("$") else cell).trim().replace(",", ".")
+// Reads 22.50 or 22,50.
+pub fn read_number<D: Decimal>(text: Str) -> D? {
+  number = text.trim().replace(",", ".")
 
   // 1,200 could be twelve hundred, so it mustn't pass as 1.20.
   if (number.cut('.').1 else "").size > 2 { return none }
-  Wage.of(try Money.read(number))
+  D.read(number)
+}
+
+pub fn read_wage(cell: Str) -> Wage? {
+  Wage.of(try read_number<Money>(cell.strip_prefix("$") else cell))
 }
 
 // Reads 30 or 0:30 as minutes. A blank is no break.

@@ -12,7 +12,7 @@ pub table Band | premium: Premium {
 }
 
 pub type Hours = Decimal(2)
-pub type Threshold = Hours where 0 <= it <= 168, "Enter from 0 to 168 hours."
+pub type Threshold = Hours where 0 <= it <= 168
 
 // Whether each half hour of the week is painted.
 pub type Layer = [Bool; slots_a_week]

@@ -21,7 +21,7 @@ pub fn Pair.label(self) -> Text { "{@first.label} & {@second.label}" }
 
 // A percentage of the hourly wage.
 pub type Percent = Decimal(2)
-pub type Rate = Percent where 0 <= it <= 1000, "Enter a percentage from 0 to 1000."
+pub type Rate = Percent where 0 <= it <= 1000
 
 // A set of premiums.
 pub data Premiums {

@@ -1,7 +1,9 @@
 // The chart's rates, its overtime threshold, and which premiums add together.
+import widgets/toasts
 import ../painter
-import ../rules/chart { Threshold }
-import ../rules/premiums { Pair, Premium, Rate, percent_text }
+import ../rules/cells { read_number }
+import ../rules/chart { Hours, Threshold }
+import ../rules/premiums { Pair, Percent, Premium, Rate, percent_text, short_text }
 import ../rules/week { find_setback }
 
 pub view TermsForm() {
@@ -22,7 +24,9 @@ pub view TermsForm() {
 }
 
 view RateField(premium: Premium) {
-  fn set_rate(rate: Rate) {
+  fn set_rate(text: Str) {
+    rate =
+      read_rate(text) else return toasts.show("Enter a percentage from 0 to 1000.", kind: :error)
     painter.change_chart(it => it.terms.rates[Int(premium)] = rate)
   }
 
@@ -32,7 +36,7 @@ view RateField(premium: Premium) {
       <input
         inputmode="decimal"
         aria-label="{premium.label} rate"
-        value={painter.chart.terms.rate(premium)}
+        value={short_text<Percent>(painter.chart.terms.rate(premium))}
         on.change={set_rate(value)}
       />
       <span>"%"</span>
@@ -40,8 +44,15 @@ view RateField(premium: Premium) {
   </label>
 }
 
+fn read_rate(text: Str) -> Rate? { Rate.of(try read_number<Percent>(text.replace("%", ""))) }
+
+fn read_threshold(text: Str) -> Threshold? { Threshold.of(try read_number<Hours>(text)) }
+
 view ThresholdField() {
-  fn set_threshold(hours: Threshold) { painter.change_chart(it => it.overtime_after = hours) }
+  fn set_threshold(text: Str) {
+    hours = read_threshold(text) else return toasts.show("Enter from 0 to 168 hours.", kind: :error)
+    painter.change_chart(it => it.overtime_after = hours)
+  }
 
   <label>
     "Overtime after"
@@ -49,7 +60,7 @@ view ThresholdField() {
       <input
         inputmode="decimal"
         aria-label="Overtime after, in hours a week"
-        value={painter.chart.overtime_after}
+        value={short_text<Hours>(painter.chart.overtime_after)}
         on.change={set_threshold(value)}
       />
       <span>"hours a week"</span>

@@ -6,22 +6,22 @@ with test_tabs
 test "a rate belongs to the chart that's showing" {
   tab = open_tab("/")
   tab.click("Current chart")
-  enter(tab, "Overtime rate", "60")
+  enter(tab, "Overtime rate", "60%")
 
   // Jonas has 90 minutes of overtime at $23.90, which gains a tenth. So do Femi's 6 hours at $28.10
   // and Kiri's 90 minutes at $20.40, where it now beats the weekend's 50%.
   expect totals(tab) == ["$12,364.15", sample_totals[1]]
   tab.click("Proposed chart")
-  expect tab.value("Overtime rate") == "50.00"
+  expect tab.value("Overtime rate") == "50"
 }
 
 test "a rate that's typed just before changing charts goes to the chart it was typed on" {
   tab = open_tab("/")
   tab.type("Night rate", "35")
   tab.click("Current chart")
-  expect tab.value("Night rate") == "25.00" and totals(tab)[0] == sample_totals[0]
+  expect tab.value("Night rate") == "25" and totals(tab)[0] == sample_totals[0]
   tab.click("Proposed chart")
-  expect tab.value("Night rate") == "35.00"
+  expect tab.value("Night rate") == "35"
 }
 
 test "a rate or a threshold that makes no sense changes nothing" {
@@ -29,8 +29,10 @@ test "a rate or a threshold that makes no sense changes nothing" {
   for text in ["", "lots", "-5", "1001"] {
     enter(tab, "Night rate", text)
     enter(tab, "Overtime after, in hours a week", text)
-    expect totals(tab) == sample_totals
+    expect totals(tab) == sample_totals and tab.value("Night rate") == "30"
   }
+
+  expect tab.screen().contains("Enter from 0 to 168 hours.")
 }
 
 test "raising the threshold takes away overtime" {
