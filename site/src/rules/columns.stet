@@ -1,6 +1,7 @@
 // Splits a timesheet's lines into cells, and works out from a heading which cell holds what.
 import csv
 import unicode
+import ./cells { read_time }
 
 // Without a heading, the cells are taken to be in this order.
 pub table Column | label: Str | other_names: Str {
@@ -25,8 +26,10 @@ pub fn split_cells(line: Str) -> List<Text>? {
   rows.flat_map(row => row.map(cell => Text(unicode.trim(cell))))
 }
 
-// Returns none unless these cells are a heading, which they are if they name the start and the end.
+// Returns none unless these cells are a heading, which names the start and the end. A line with a
+// time in it is a shift, even if a time clock has written "In" and "Out" on it.
 pub fn read_heading(cells: [Text]) -> Layout? {
+  if cells.any(cell => read_time(cell) is not none) { return none }
   var layout: Layout = []
   for cell in cells {
     column = column_named(cell)

@@ -102,3 +102,9 @@ test "a column of day names isn't taken for the dates" {
   text = "Name,Day,Date,Start,End,Rate\nAna,Mon,2027-03-29,6:00,7:00,20"
   expect described(text) == ["Ana Mon 29 Mar 06:00–07:00 60 20.00"]
 }
+
+test "a shift that has a heading's words in it isn't dropped as one" {
+  expect problems("Bo,2999-12-28,0:00,0:00,out,clock in,0").size == 1
+  text = "Name,Date,Punch,Start,Punch,End,Rate\nAna,2027-03-29,IN,6:00,OUT,7:00,20"
+  expect described(text) == ["Ana Mon 29 Mar 06:00–07:00 60 20.00"]
+}
