@@ -83,8 +83,7 @@ live readout = describe_cursor()
 fn describe_cursor() -> Text {
   layer = painter.band.premium.label
   area = painter.area else return "Drag to paint {layer} hours. Start on one of them to erase."
-  (first, last) = (day_names[area.days[0]], day_names[area.days[area.days.size - 1]])
-  when = "{if first == last { Text(first) } else { "{first}–{last}" }} {slots_text(area.first, area.length)}"
+  when = "{days_text(area.days)} {slots_text(area.first, area.length)}"
   if painter.is_stroking {
     return "{if area.is_erasing { "Erasing" } else { "Painting" }} {layer}: {when}"
   }
@@ -92,6 +91,12 @@ fn describe_cursor() -> Text {
   slot = area.days[0] * slots_a_day + area.first
   pay = painter.chart.terms.explain(painter.chart.bands_at(slot))
   "{when}: {pay}. {@crew[slot].with_noun("shift", "shifts")} at work."
+}
+
+// For example, "Tue" or "Tue–Fri".
+fn days_text(days: [Weekday]) -> Text {
+  (first, last) = (day_names[days[0]], day_names[days[days.size - 1]])
+  if first == last { first } else { "{first}–{last}" }
 }
 
 view Blocks(chart: Chart, day: Weekday) {
