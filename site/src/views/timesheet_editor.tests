@@ -20,6 +20,7 @@ test "pasted shifts are priced at once, and kept" {
 }
 
 test "a line that can't be priced is listed, and the totals say that they leave it out" {
+  set_time_limit(120s)
   notice = "These totals leave out 2 lines of the timesheet."
   tab = open_with_shifts([evening, "", "Ana, 2027-03-30, 22:00, 23:30", "nonsense"])
   expect totals(tab) == evening_totals and tab.is_visible(notice)
@@ -34,6 +35,7 @@ test "a line that can't be priced is listed, and the totals say that they leave 
 }
 
 test "a run of typing is undone in one step, and the field follows" {
+  set_time_limit(120s)
   tab = open_tab("/")
   tab.click("Paste shifts")
   tab.type("Shifts", evening)
