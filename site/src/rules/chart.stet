@@ -35,7 +35,12 @@ pub fn Chart.bands_at(self, slot: WeekSlot) -> Premiums {
 }
 
 // The threshold to the nearest minute, so that 37.33 hours is 37 hours and 20 minutes.
-pub fn Chart.overtime_minutes(self) -> Int { (@overtime_after.units * 60 + 50) / 100 }
+pub fn Chart.overtime_minutes(self) -> Int {
+  // Both sides are in hundredths of a minute.
+  claim (result * 100 - @overtime_after.units * 60).abs() < 50
+
+  (@overtime_after.units * 60 + 50) / 100
+}
 
 // The same hours on each of several days. They may run on past midnight, and Sunday's then run into
 // Monday.

@@ -15,14 +15,24 @@ pub data Shift {
 // A timesheet only says how long a break was, so it's put in the middle of the shift.
 pub fn Shift.new(line: Int, start: Minute, end: Minute, unpaid: Int, wage: Wage) -> Shift {
   require 0 <= unpaid < end - start <= minutes_a_day
-  claim result.start == start and result.end == end
+  claim (result.line, result.start, result.end, result.wage) == (line, start, end, wage)
+  claim result.break_end - result.break_start == unpaid
   claim result.paid_minutes() == end - start - unpaid
+
+  // As much is worked after a break as before it. An odd minute goes after.
+  claim if unpaid > 0 {
+    0 <= (end - result.break_end) - (result.break_start - start) <= 1
+  }
 
   break_start = if unpaid == 0 { end } else { start + (end - start - unpaid) / 2 }
   Shift { line, start, break_start, break_end: break_start + unpaid, end, wage }
 }
 
-pub fn Shift.paid_minutes(self) -> Int { (@break_start - @start) + (@end - @break_end) }
+pub fn Shift.paid_minutes(self) -> Int {
+  claim result == @paid_between(@start, @end)
+
+  (@break_start - @start) + (@end - @break_end)
+}
 
 pub spec fn Shift.pays(self, minute: Int) -> Bool {
   @start <= minute < @break_start or @break_end <= minute < @end
@@ -46,7 +56,11 @@ pub proof fn counts_each_paid_minute(shift: Shift, from: Minute, to: Minute, nex
   }
 }
 
-pub fn are_apart(a: Shift, b: Shift) -> Bool { a.end <= b.start or b.end <= a.start }
+pub fn are_apart(a: Shift, b: Shift) -> Bool {
+  claim result == every minute in a.start..a.end { not (b.start <= minute < b.end) }
+
+  a.end <= b.start or b.end <= a.start
+}
 
 // The shift would have overlapped the one on this line.
 pub data Overlap { line: Int }
@@ -57,7 +71,11 @@ pub type Rota { pub readonly shifts: List<Shift> }
     every earlier in 0..later { @shifts[earlier].end <= @shifts[later].start }
   }
 
-pub fn Rota.new() -> Rota { Rota { shifts: [] } }
+pub fn Rota.new() -> Rota {
+  claim result.shifts.is_empty()
+
+  Rota { shifts: [] }
+}
 
 pub fn Rota.add(edit self, shift: Shift) {
   claim succeeds == every other in old @shifts { are_apart(other, shift) }
@@ -77,6 +95,15 @@ pub fn Rota.add(edit self, shift: Shift) {
 
 pub fn Rota.paid_between(self, from: Minute, to: Minute) -> Int {
   @shifts.sum(shift => shift.paid_between(from, to))
+}
+
+// The count toward overtime goes up by one for each minute that any of the shifts pays.
+pub proof fn counts_each_minute_once(rota: Rota, from: Minute, to: Minute, next: Minute) {
+  claim rota.paid_between(from, from) == 0
+  claim if from <= to and next == to + 1 {
+    is_paid = any shift in rota.shifts { shift.pays(to) }
+    rota.paid_between(from, next) == rota.paid_between(from, to) + (if is_paid { 1 } else { 0 })
+  }
 }
 
 pub fn Rota.paid_minutes(self) -> Int { @shifts.sum(shift => shift.paid_minutes()) }

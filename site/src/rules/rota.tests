@@ -13,6 +13,13 @@ test "shifts are put in order, and may touch but not overlap" {
   expect rota.shifts.map(shift => shift.line) == [2, 1]
 }
 
+test "an odd minute is worked after the break, and a shift keeps its line and rate" {
+  start = at("2027-03-29 06:00")
+  shift = Shift(7, start, start + 61, 30, 17.33)
+  expect (shift.break_start - start, shift.break_end - start) == (15, 45)
+  expect (shift.line, shift.wage) == (7, 17.33)
+}
+
 test "a break is in the middle of its shift, and isn't paid" {
   shift = monday_shift(1, "06:00", "14:00", unpaid: 30)
   expect shift.break_start == at("2027-03-29 09:45")
