@@ -39,6 +39,8 @@ pub const every_set: List<Premiums> = List.filled_by(16, n => {
 claim every set: Premiums { every_set.has(set) }
 
 pub fn Premiums.has(self, premium: Premium) -> Bool {
+  claim result == [@night, @weekend, @holiday, @overtime][Int(premium)]
+
   match premium {
     :night => @night
     :weekend => @weekend
@@ -91,31 +93,29 @@ pub fn Terms.are_rivals(self, a: Premium, b: Premium) -> Bool {
   @competes(pair)
 }
 
-// The premiums that are paid, out of those that a minute has earned.
-pub fn Terms.paid(self, earned: Premiums) -> Premiums {
-  claim every premium: Premium {
-    if result.has(premium) { earned.has(premium) }
-  }
-
-  // Two premiums that compete are never both paid.
-  claim every a: Premium {
-    every b: Premium {
-      if result.has(a) and result.has(b) { not @are_rivals(a, b) }
-    }
-  }
-
-  // A premium is only ever lost to a rival that's paid, and is at least as high.
-  claim every lost: Premium {
-    if earned.has(lost) and not result.has(lost) {
+// "Where premiums compete, only the highest applies", in words that the code doesn't use. Nothing
+// is paid that wasn't earned, no two rivals are paid, and a premium is only lost to a paid rival
+// that's at least as high.
+pub spec fn Terms.is_highest_only(self, earned: Premiums, paid: Premiums) -> Bool {
+  every premium: Premium {
+    if paid.has(premium) {
+      earned.has(premium)
+        and every other: Premium { not (paid.has(other) and @are_rivals(premium, other)) }
+    } else if earned.has(premium) {
       any rival: Premium {
-        result.has(rival) and @are_rivals(lost, rival) and @rate(rival) >= @rate(lost)
+        paid.has(rival) and @are_rivals(premium, rival) and @rate(rival) >= @rate(premium)
       }
     }
   }
+}
+
+// The premiums that are paid, out of those that a minute has earned.
+pub fn Terms.paid(self, earned: Premiums) -> Premiums {
+  claim @is_highest_only(earned, result)
 
   // Equal rivals can leave a choice, which never goes against the worker.
   claim every other in every_set {
-    if @allows(other, earned) { @uplift(other) <= @uplift(result) }
+    if @is_highest_only(earned, other) { @uplift(other) <= @uplift(result) }
   }
 
   var best = @highest_first(earned)
@@ -144,6 +144,8 @@ fn Terms.highest_first(self, earned: Premiums) -> Premiums {
 
 // Whether paying these would keep the rule that only the highest of rivals applies.
 fn Terms.allows(self, paid: Premiums, earned: Premiums) -> Bool {
+  claim result == @is_highest_only(earned, paid)
+
   Premium.all.all(premium => {
     if paid.has(premium) {
       earned.has(premium) and not @has_rival(premium, paid)
@@ -175,6 +177,12 @@ pub proof fn premiums_add_up(terms: Terms, paid: Premiums, extra: Premium) {
 // Whatever the terms, competing never leaves a worker with less than the best premium they earned.
 pub proof fn best_premium_is_a_floor(terms: Terms, earned: Premiums, premium: Premium) {
   claim if earned.has(premium) { terms.uplift(terms.paid(earned)) >= terms.rate(premium) }
+}
+
+// A premium that has no rival among those earned is always paid.
+pub proof fn unrivaled_is_paid(terms: Terms, earned: Premiums, premium: Premium) {
+  require every other: Premium { not (earned.has(other) and terms.are_rivals(premium, other)) }
+  claim terms.paid(earned).has(premium) == earned.has(premium)
 }
 
 // For example, "25%" or "12.5%".
