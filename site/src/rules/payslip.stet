@@ -1,7 +1,7 @@
 // Prices a worker's slices. Those that are paid alike in a week share a line, and each line is
 // rounded once, so it makes no difference how many slices its minutes came in.
 import fields
-import ./clock { week_of }
+import ./clock { minutes_a_week, week_of }
 import ./money { Money, Wage }
 import ./premiums { Percent, Premiums, Terms }
 import ./rota { Rota }
@@ -37,16 +37,27 @@ spec fn is_nearest_cent(pay: Money, minutes: Int, wage: Wage, uplift: Percent) -
   -300_000 < excess <= 300_000
 }
 
+// Whether a slice belongs under this heading. It doesn't call `heading_of`, so that a slip there
+// can't pass.
+spec fn Heading.takes(self, terms: Terms, piece: Slice) -> Bool {
+  @week * minutes_a_week <= piece.start < (@week + 1) * minutes_a_week
+    and @wage == piece.wage
+    and @paid == terms.paid(piece.earned)
+}
+
 fn heading_of(terms: Terms, piece: Slice) -> Heading {
+  claim every heading: Heading { heading.takes(terms, piece) == (heading == result) }
+
   Heading { week: week_of(piece.start), wage: piece.wage, paid: terms.paid(piece.earned) }
 }
 
 spec fn minutes_under(heading: Heading, terms: Terms, slices: [Slice]) -> Int {
-  slices.sum(piece => if heading_of(terms, piece) == heading { piece.minutes() } else { 0 })
+  slices.sum(piece => if heading.takes(terms, piece) { piece.end - piece.start } else { 0 })
 }
 
 fn minutes_by_heading(terms: Terms, slices: [Slice]) -> Map<Heading, Size> {
   claim result.values().sum() == slices.sum(piece => piece.minutes())
+  claim every _, minutes in result { minutes > 0 }
   claim every heading: Heading {
     (result.get(heading) else 0) == minutes_under(heading, terms, slices)
   }
@@ -69,6 +80,12 @@ pub fn price(terms: Terms, slices: [Slice]) -> Payslip {
   // twice.
   claim every line in result.lines { line.minutes == minutes_under(line.heading, terms, slices) }
   claim result.lines.sum(line => line.minutes) == slices.sum(piece => piece.minutes())
+
+  // There's a line for each heading that has any minutes, and for no other.
+  claim every heading: Heading {
+    (any line in result.lines { line.heading == heading })
+      == (minutes_under(heading, terms, slices) > 0)
+  }
 
   // Minutes that are paid alike are never split over two lines, to be rounded twice.
   claim every i, a in result.lines {

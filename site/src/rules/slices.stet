@@ -19,8 +19,12 @@ pub fn Slice.minutes(self) -> Int { @end - @start }
 
 pub spec fn Slice.holds(self, minute: Int) -> Bool { @start <= minute < @end }
 
+pub spec fn Slice.is_from(self, shift: Shift) -> Bool {
+  shift.pays(@start) and @end <= shift.end and (@line, @wage) == (shift.line, shift.wage)
+}
+
 // What one minute earns, said without any slices.
-spec fn due_at(rules: Rules, rota: Rota, minute: Minute) -> Premiums {
+pub spec fn due_at(rules: Rules, rota: Rota, minute: Minute) -> Premiums {
   slot = minute % minutes_a_week / minutes_a_slot
   monday = minute - minute % minutes_a_week
   Premiums {
@@ -32,7 +36,7 @@ spec fn due_at(rules: Rules, rota: Rota, minute: Minute) -> Premiums {
   }
 }
 
-spec fn Slice.is_right(self, rules: Rules, rota: Rota) -> Bool {
+pub spec fn Slice.is_right(self, rules: Rules, rota: Rota) -> Bool {
   @start / minutes_a_day == (@end - 1) / minutes_a_day and every minute: Minute {
     if @holds(minute) { @earned == due_at(rules, rota, minute) }
   }
@@ -50,11 +54,9 @@ pub fn slice(rules: Rules, rota: Rota) -> List<Slice> {
   // No slice crosses midnight, and each has the premiums that every one of its minutes has earned.
   claim every piece in result { piece.is_right(rules, rota) }
 
-  // Each has the wage of the shift that it's from.
+  // Each lies within one shift, and has that shift's wage.
   claim every piece in result {
-    any shift in rota.shifts {
-      shift.pays(piece.start) and (shift.line, shift.wage) == (piece.line, piece.wage)
-    }
+    any shift in rota.shifts { piece.is_from(shift) }
   }
 
   var slices = List<Slice>()
@@ -87,7 +89,8 @@ fn slice_stretch(rules: Rules, rota: Rota, index: Int, from: Minute, to: Minute)
   claim result.sum(piece => piece.minutes()) == to - from
   claim every piece in result { piece.is_right(rules, rota) }
   claim every piece in result {
-    from <= piece.start < to
+    from <= piece.start
+      and piece.end <= to
       and (rota.shifts[index].line, rota.shifts[index].wage) == (piece.line, piece.wage)
   }
 
