@@ -1,11 +1,13 @@
 // Prices a worker's slices. Those that are paid alike in a week share a line, and each line is
 // rounded once, so it makes no difference how many slices its minutes came in.
 import fields
-import ./clock { minutes_a_week, week_of }
+import ./clock { Minute, minutes_a_week, week_of }
 import ./money { Money, Wage }
-import ./premiums { Percent, Premiums, Terms }
-import ./rota { Rota }
-import ./slices { Rules, Slice, slice }
+import ./premiums { Pair, Percent, Premiums, Terms }
+import ./rota { Rota, Shift }
+import ./slices { Rules, Slice, due_at, slice }
+
+part proofs/payslip
 
 // What the slices on one line have in common.
 pub data Heading { week: Int, wage: Wage, paid: Premiums }
@@ -107,8 +109,86 @@ pub fn price(terms: Terms, slices: [Slice]) -> Payslip {
   Payslip { lines, total: Money.units(lines.sum(line => line.pay.units)) }
 }
 
+// Whether this minute is worked at the heading's wage, and is due just the heading's premiums.
+spec fn Heading.is_due(self, rules: Rules, rota: Rota, minute: Int) -> Bool {
+  any shift in rota.shifts {
+    shift.pays(minute)
+      and shift.wage == @wage
+      and rules.chart.terms.paid(due_at(rules, rota, minute)) == @paid
+  }
+}
+
+// Counts the minutes of the heading's week that are due under it, with no slices.
+spec fn Heading.minutes_due(self, rules: Rules, rota: Rota) -> Int {
+  monday = @week * minutes_a_week
+  range_list(monday, monday + minutes_a_week).count(minute => @is_due(rules, rota, minute))
+}
+
+spec fn Payslip.has_line_for(self, rules: Rules, rota: Rota, shift: Shift, minute: Minute) -> Bool {
+  any line in @lines {
+    line.heading.week == minute / minutes_a_week
+      and line.heading.wage == shift.wage
+      and rules.chart.terms.is_highest_only(due_at(rules, rota, minute), line.heading.paid)
+  }
+}
+
 pub fn payslip(rules: Rules, rota: Rota) -> Payslip {
+  spec terms = rules.chart.terms
+
+  // Each week, wage and set of premiums that any minute is due has one line, with all such minutes.
+  claim every line in result.lines { line.minutes == line.heading.minutes_due(rules, rota) }
+  claim every heading: Heading {
+    (any line in result.lines { line.heading == heading }) == (heading.minutes_due(rules, rota) > 0)
+  }
+
+  claim every i, a in result.lines {
+    every j, b in result.lines { i == j or a.heading != b.heading }
+  }
+
   claim result.lines.sum(line => line.minutes) == rota.paid_minutes()
 
-  price(rules.chart.terms, slice(rules, rota))
+  // A line's pay is its exact worth at this chart's rates, rounded once.
+  claim every line in result.lines {
+    line.uplift == terms.uplift(line.heading.paid)
+      and is_nearest_cent(line.pay, line.minutes, line.heading.wage, line.uplift)
+  }
+
+  // No minute of work goes unpaid, or is paid at another rate, in another week, or with premiums
+  // that break "only the highest applies".
+  claim every shift in rota.shifts {
+    every minute: Minute {
+      if shift.pays(minute) { result.has_line_for(rules, rota, shift, minute) }
+    }
+  }
+
+  // No line pays two rivals, or less than the plain wage, give or take the rounding.
+  claim every line in result.lines {
+    every pair: Pair {
+      not (terms.competes(pair)
+        and line.heading.paid.has(pair.first)
+        and line.heading.paid.has(pair.second))
+    }
+  }
+
+  claim every line in result.lines {
+    line.pay.units * 60 + 30 > line.minutes * line.heading.wage.units
+  }
+
+  slices = slice(rules, rota)
+  prove every heading: Heading {
+    minutes_under(heading, terms, slices) == heading.minutes_due(rules, rota)
+  } by {
+    slices_hold_what_is_due(rules, rota, slices, heading)
+  }
+
+  slip = price(rules.chart.terms, slices)
+  prove every shift in rota.shifts {
+    every minute: Minute {
+      if shift.pays(minute) { slip.has_line_for(rules, rota, shift, minute) }
+    }
+  } by {
+    if shift.pays(minute) { paid_minute_has_a_line(rules, rota, slip, shift, minute) }
+  }
+
+  slip
 }

@@ -1,0 +1,100 @@
+// Joins the rules about slices to the rules about a payslip's lines.
+part of payslip
+
+// What `slice` claims of its result.
+spec fn are_slices_of(rules: Rules, rota: Rota, slices: [Slice]) -> Bool {
+  are_apart = every minute: Int {
+    is_paid = any shift in rota.shifts { shift.pays(minute) }
+    slices.count(piece => piece.holds(minute)) == Int(is_paid)
+  }
+
+  are_apart and every piece in slices {
+    piece.is_right(rules, rota) and any shift in rota.shifts { piece.is_from(shift) }
+  }
+}
+
+// Think of a table with a row for each slice, and a column for each minute of the heading's week.
+// This is one of its cells.
+spec fn cell(terms: Terms, heading: Heading, piece: Slice, minute: Int) -> Int {
+  Int(heading.takes(terms, piece) and piece.holds(minute))
+}
+
+// The table's rows add up to the slices' minutes, and its columns to the minutes that are due.
+proof fn slices_hold_what_is_due(rules: Rules, rota: Rota, slices: [Slice], heading: Heading) {
+  require are_slices_of(rules, rota, slices)
+  claim minutes_under(heading, rules.chart.terms, slices) == heading.minutes_due(rules, rota)
+
+  terms = rules.chart.terms
+  monday = heading.week * minutes_a_week
+  week = range_list(monday, monday + minutes_a_week)
+  prove every piece in slices {
+    week.sum(minute => cell(terms, heading, piece, minute))
+      == if heading.takes(terms, piece) { piece.end - piece.start } else { 0 }
+  } by {
+    row_adds_up(terms, heading, piece, monday, monday + minutes_a_week)
+  }
+
+  prove every minute in week {
+    slices.sum(piece => cell(terms, heading, piece, minute))
+      == Int(heading.is_due(rules, rota, minute))
+  } by {
+    column_adds_up(rules, rota, slices, heading, minute)
+  }
+
+  sum_by_rows_or_columns(
+    slices,
+    week,
+    (piece, minute) => cell(terms, heading, piece, minute),
+    piece => if heading.takes(terms, piece) { piece.end - piece.start } else { 0 },
+    minute => Int(heading.is_due(rules, rota, minute)),
+  )
+}
+
+proof fn row_adds_up(terms: Terms, heading: Heading, piece: Slice, from: Int, to: Int) {
+  decreases to - from
+  claim range_list(from, to).sum(minute => cell(terms, heading, piece, minute))
+    == if heading.takes(terms, piece) {
+      max(0, min(to, piece.end) - max(from, piece.start))
+    } else {
+      0
+    }
+
+  if from < to { row_adds_up(terms, heading, piece, from, to - 1) }
+}
+
+proof fn column_adds_up(rules: Rules, rota: Rota, slices: [Slice], heading: Heading, minute: Int) {
+  require are_slices_of(rules, rota, slices)
+  require heading.week * minutes_a_week <= minute < (heading.week + 1) * minutes_a_week
+  claim slices.sum(piece => cell(rules.chart.terms, heading, piece, minute))
+    == Int(heading.is_due(rules, rota, minute))
+
+  prove every piece in slices {
+    if piece.holds(minute) {
+      heading.takes(rules.chart.terms, piece) == heading.is_due(rules, rota, minute)
+    }
+  }
+}
+
+proof fn paid_minute_has_a_line(
+  rules: Rules,
+  rota: Rota,
+  slip: Payslip,
+  shift: Shift,
+  minute: Minute,
+) {
+  require rota.shifts.has(shift) and shift.pays(minute)
+  require every heading: Heading {
+    if heading.minutes_due(rules, rota) > 0 {
+      any line in slip.lines { line.heading == heading }
+    }
+  }
+
+  claim slip.has_line_for(rules, rota, shift, minute)
+
+  paid = rules.chart.terms.paid(due_at(rules, rota, minute))
+  heading = Heading { week: minute / minutes_a_week, wage: shift.wage, paid }
+  monday = heading.week * minutes_a_week
+  prove range_list(monday, monday + minutes_a_week)[minute - monday] == minute
+  prove heading.is_due(rules, rota, minute)
+  prove heading.minutes_due(rules, rota) > 0
+}
