@@ -21,6 +21,7 @@ pub fn compare(current: Rules, proposed: Rules, workers: [Worker]) -> Comparison
   claim result.outcomes.size == workers.size
   claim every index, outcome in result.outcomes {
     outcome.name == workers[index].name
+      and outcome.minutes == workers[index].rota.paid_minutes()
       and outcome.current == payslip(current, workers[index].rota).total
       and outcome.proposed == payslip(proposed, workers[index].rota).total
       and outcome.difference.units == outcome.proposed.units - outcome.current.units

@@ -77,7 +77,9 @@ fn minutes_by_heading(terms: Terms, slices: [Slice]) -> Map<Heading, Size> {
   minutes
 }
 
-pub fn price(terms: Terms, slices: [Slice]) -> Payslip {
+// This is private, so that every Payslip comes from `payslip`, and has one chart's slices and
+// terms.
+fn price(terms: Terms, slices: [Slice]) -> Payslip {
   // Each line has all the minutes that are paid its way, and no minute is left off or counted
   // twice.
   claim every line in result.lines { line.minutes == minutes_under(line.heading, terms, slices) }

@@ -27,5 +27,8 @@ pub fn Plan.chart(self, side: Side) -> edit Chart {
 }
 
 pub fn Plan.rules(self, side: Side) -> Rules {
+  claim result.chart == if side == :current { @current } else { @proposed }
+  claim result.holiday_weeks == @holiday_weeks
+
   Rules { chart: @chart(side), holiday_weeks: @holiday_weeks }
 }

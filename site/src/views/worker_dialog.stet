@@ -4,7 +4,7 @@ import widgets/dialog
 import ../results
 import ../rules/clock { day_text, length_text, span_text }
 import ../rules/money { money_text }
-import ../rules/payslip { price }
+import ../rules/payslip { payslip }
 import ../rules/plan { Side }
 import ../rules/premiums { Premiums, Terms, percent_text }
 import ../rules/rota { Rota }
@@ -17,8 +17,8 @@ import ./payslip_table { PayslipTable }
 pub view WorkerDialog(worker: Worker) {
   live current_slices = slice(workspace.current, worker.rota)
   live proposed_slices = slice(workspace.proposed, worker.rota)
-  live current = price(workspace.current.chart.terms, @current_slices)
-  live proposed = price(workspace.proposed.chart.terms, @proposed_slices)
+  live current = payslip(workspace.current, worker.rota)
+  live proposed = payslip(workspace.proposed, worker.rota)
 
   <dialog.Dialog class="worker" aria-label={worker.name} on.close={results.close_worker()}>
     <div class="heading">

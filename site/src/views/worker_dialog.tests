@@ -53,3 +53,16 @@ test "a worker whom another tab removes is closed for good" {
   expect becomes_true(1s, () => first.is_visible("Dev Patel"))
   expect first.count(css("dialog")) == 0
 }
+
+test "every worker's payslips have the totals that the table lists" {
+  set_time_limit(120s)
+  tab = open_tab("/")
+  listed = [1, 3, 4, 5].map(column => column_texts(tab, ".outcomes", column))
+  expect listed[0].size == 12
+  for row, name in listed[0] {
+    tab.click(name)
+    expect tab.texts(css(".total b")) == [listed[1][row], listed[2][row]]
+    expect tab.texts(css(".verdict span")) == [listed[3][row]]
+    tab.click("Close")
+  }
+}
