@@ -1,6 +1,6 @@
-import ./chart { Band }
+import ./chart { Band, Chart, Threshold }
 import ./helpers {
-  SomeRules, SomeShift, generated_rota, generated_rules, model_paid, plain_chart, rota_of,
+  SomeRules, SomeShift, at, generated_rota, generated_rules, model_paid, plain_chart, rota_of,
 }
 import ./premiums { Premium }
 
@@ -30,10 +30,28 @@ expect rounded_pay(30, 10.01, 0) == 5.01
 expect rounded_pay(10_080, 100_000, 4000) == 688_800_000
 expect payslip(Rules { chart: plain_chart(), holiday_weeks: [] }, Rota()).total == 0
 
-// Walks through the shifts a minute at a time, with no slices.
-fn model_total(rules: Rules, rota: Rota) -> Int {
-  (chart, terms) = (rules.chart, rules.chart.terms)
-  var worked = Map<Int, Int>(), exact = Map<(Int, Int, List<Premium>), Int>()
+// Money is in cents, and the uplift in hundredths of a percent.
+data ModelLine { week: Int, wage: Int, paid: List<Premium>, minutes: Int, uplift: Int, pay: Int }
+
+fn in_order(lines: [ModelLine]) -> List<ModelLine> {
+  lines.sorted_by(line => (line.week, line.wage, line.paid.map(premium => Int(premium))))
+}
+
+fn plain_line(line: PayLine) -> ModelLine {
+  ModelLine {
+    week: line.heading.week,
+    wage: line.heading.wage.units,
+    paid: line.heading.paid.list(),
+    minutes: line.minutes,
+    uplift: line.uplift.units,
+    pay: line.pay.units,
+  }
+}
+
+// Walks through the shifts a minute at a time, with no slices and none of the code's helpers.
+fn model_lines(rules: Rules, rota: Rota) -> List<ModelLine> {
+  chart = rules.chart
+  var seconds_worked = Map<Int, Int>(), counts = Map<(Int, Int, List<Premium>), Int>()
   for shift in rota.shifts {
     for minute in shift.start..shift.end {
       if shift.break_start <= minute < shift.break_end { continue }
@@ -42,19 +60,53 @@ fn model_total(rules: Rules, rota: Rota) -> Int {
         .filter(band => chart.layers[Int(band)][minute % 10_080 / 30])
         .filter(band => band != :holiday or rules.holiday_weeks.has(week))
         .map(band => band.premium)
-      worked.get_or_insert(week, 0) += 1
-      if (worked.get(week) else 0) > chart.overtime_minutes() { earned.push(:overtime) }
-      paid = model_paid(terms, earned)
-      rate = 10_000 + paid.sum(premium => terms.rate(premium).units)
-      exact.get_or_insert((week, shift.wage.units, paid), 0) += shift.wage.units * rate
+
+      // A minute is overtime if most of it is past the threshold. 0.01 hours is 36 seconds.
+      before = seconds_worked.get(week) else 0
+      if before + 30 > chart.overtime_after.units * 36 { earned.push(:overtime) }
+      seconds_worked[week] = before + 60
+      counts.get_or_insert((week, shift.wage.units, model_paid(chart.terms, earned)), 0) += 1
     }
   }
 
-  exact.values().sum(parts => (parts + 300_000) / 600_000)
+  counts.map(((week, wage, paid), minutes) => {
+    uplift = paid.sum(premium => chart.terms.rates[Int(premium)].units)
+    parts = minutes * wage * (10_000 + uplift)
+    pay = parts / 600_000 + (if parts % 600_000 >= 300_000 { 1 } else { 0 })
+    ModelLine { week, wage, paid, minutes, uplift, pay }
+  })
 }
 
-test "a payslip agrees with pricing each minute by itself" (given: SomeRules, shifts: [SomeShift]) {
+fn expect_as_modeled(rules: Rules, rota: Rota) {
+  (slip, expected) = (payslip(rules, rota), model_lines(rules, rota))
+  expect in_order(slip.lines.map(plain_line)) == in_order(expected)
+  expect slip.total.units == expected.sum(line => line.pay)
+}
+
+test "a payslip's lines agree with pricing each minute by itself" (
+  given: SomeRules,
+  shifts: [SomeShift],
+) {
   set_time_limit(120s)
-  (rules, rota) = (generated_rules(given), generated_rota(shifts))
-  expect payslip(rules, rota).total.units == model_total(rules, rota)
+  expect_as_modeled(generated_rules(given), generated_rota(shifts))
+}
+
+// Generated rotas are short, so they never come near the longer thresholds.
+test "so do those of a worker who never stops, whatever the threshold" {
+  set_time_limit(120s)
+  overtime_after: Threshold = each(0, 0.01, 37.33, 37.34, 167.99, 168)
+  days = List.filled_by(9, day => "2027-04-{(day + 4).zero_pad(2)} 22:10")
+  rota = rota_of(days.map(start => (start[..], 1440, 0)), wage: 17.33)
+  chart = Chart { ..plain_chart([:weekend_overtime]), overtime_after }
+  expect_as_modeled(Rules { chart, holiday_weeks: [week_of(at("2027-04-12 00:00"))] }, rota)
+}
+
+test "a raise or a new week starts a new line, even between shifts that touch" {
+  var rota = rota_of([("2027-04-04 22:00", 60, 0)])
+  rota.add(Shift(2, at("2027-04-04 23:00"), at("2027-04-05 01:00"), 0, 30))
+  chart = Chart.blank(plain_chart().terms, 40)
+  week = week_of(at("2027-04-04 00:00"))
+  lines = payslip(Rules { chart, holiday_weeks: [] }, rota).lines
+  expect lines.map(line => (line.heading.week - week, line.minutes, line.pay))
+    == [(0, 60, 20), (0, 60, 30), (1, 60, 30)]
 }
