@@ -1,0 +1,235 @@
+// Makes up a timesheet's facts, writes them out in every way that's accepted, and expects to read
+// the same facts back. It shares nothing with the reader, and never parses any text.
+import time
+import ./cells { DateOrder }
+import ./money { Wage }
+import ./timesheet { read_timesheet }
+
+table Separator | text: Str {
+  comma         | ","
+  spaced_comma  | " , "
+  semicolon     | ";"
+  tab           | "\t"
+}
+
+table Person | usual: Str    | shouted: Str {
+  ana        | "Ana"         | "ANA"
+  anabel     | "Anabel"      | "ANABEL"
+  zoe        | "Zoë Lee, Jr" | "ZOË LEE, JR"
+}
+
+// The timesheet's first day. These reach both ends of the calendar, a leap day and a new year.
+table Era | year: Int | month: Int | day: Int {
+  easter  | 2027      | 3          | 27
+  first   | 1970      | 1          | 1
+  leap    | 2028      | 2          | 25
+  winter  | 2026      | 12         | 28
+  last    | 2999      | 12         | 22
+}
+
+table Field | titles: Str {
+  worker    | "Worker/name/Employee/STAFF/Person"
+  date      | "Date/Shift date/start date/Work Date"
+  start     | "Start/From/IN/Start time/Time in/Clock in"
+  end       | "End/To/out/Finish/End time/Time out/Clock out"
+  wage      | "Rate/Wage/Hourly rate ($)/hourly wage/Base rate/Pay rate"
+  unpaid    | "Break/Unpaid/Unpaid break/Break minutes/Lunch (min)"
+  note      | "Note/Day/Dept"
+  remark    | "Remark/Punch"
+}
+
+const usual_fields: List<Field> = [:worker, :date, :start, :end, :wage, :unpaid]
+
+// What a column that isn't used may hold.
+table Note  | text: Str {
+  nothing   | ""
+  punch_in  | "IN"
+  punch_out | "Out"
+  number    | "45"
+  comment   | "late, said \"sorry\""
+}
+
+type DateForm = iso | iso_slashes | year_last | year_last_dots
+type TimeForm = padded | short | with_seconds | digits | half_day | spaced_half_day
+type WageForm = point | dollars | comma | shortest
+type BreakForm = minutes | hours_and_minutes | blank_if_none
+
+data SomeTime { hour: Int where 0 <= it < 24, minute: Int where 0 <= it < 60, form: TimeForm }
+
+data Entry {
+  person: Person,
+  is_shouted: Bool,
+  day: Int where 0 <= it < 10,
+  date_form: DateForm,
+  start: SomeTime,
+  end: SomeTime,
+  ends_at_24: Bool,
+  wage: Wage?,
+  wage_form: WageForm,
+  unpaid: Int where 0 <= it <= 150,
+  break_form: BreakForm,
+  notes: [Note; 2],
+  stops_short: Bool,
+}
+
+// Each field has a rank, which orders the columns, and a choice of title.
+data SomeHeading { ranks: [u8; 8], titles: [u8; 8], has_break: Bool }
+
+// Before each entry there may be a blank line and a new heading.
+data Passage { separator: Separator, blank_cells: u8?, heading: SomeHeading?, entry: Entry }
+
+fn SomeHeading.fields(self) -> List<Field> {
+  Field.all.filter(field => field != :unpaid or @has_break).sorted_by(field => @ranks[Int(field)])
+}
+
+fn SomeHeading.cells(self) -> List<Text> {
+  @fields().map(field => {
+    titles = field.titles.split('/').list()
+    Text(titles[Int(@titles[Int(field)]) % titles.size])
+  })
+}
+
+fn date_cell(date: time.Date, form: DateForm, order: DateOrder?) -> Text {
+  (a, b) = if order == :month_first { (date.month, date.day) } else { (date.day, date.month) }
+  match form {
+    :iso => "{date}"
+    :iso_slashes => "{date.year}/{date.month}/{date.day}"
+    :year_last => "{a.zero_pad(2)}/{b.zero_pad(2)}/{date.year}"
+    :year_last_dots => "{a}.{b}.{date.year}"
+  }
+}
+
+fn SomeTime.cell(self) -> Text {
+  (minute, on_dial) = (@minute.zero_pad(2), (@hour + 11) % 12 + 1)
+  match @form {
+    :padded => "{@hour.zero_pad(2)}:{minute}"
+    :short => "{@hour}:{minute}"
+    :with_seconds => "{@hour.zero_pad(2)}:{minute}:00"
+    :digits => "{@hour.zero_pad(2)}{minute}"
+    :half_day =>
+      "{on_dial}{if @minute > 0 { ":{minute}" } else { "" }}{if @hour < 12 { "am" } else { "pm" }}"
+    :spaced_half_day => "{on_dial}:{minute} {if @hour < 12 { "AM" } else { "PM" }}"
+  }
+}
+
+fn wage_cell(wage: Wage, form: WageForm) -> Text {
+  (dollars, cents) = (wage.units / 100, (wage.units % 100).zero_pad(2))
+  match form {
+    :dollars => "${dollars}.{cents}"
+    :comma => "{dollars},{cents}"
+    :shortest if cents == "00" => "{dollars}"
+    :shortest if cents.ends_with("0") => "{dollars}.{cents[..1]}"
+    else => "{dollars}.{cents}"
+  }
+}
+
+fn Entry.name(self) -> Str {
+  if @is_shouted { @person.shouted } else { @person.usual }
+}
+
+fn Entry.cell(self, field: Field, date: time.Date, order: DateOrder?) -> Text {
+  match field {
+    :worker => @name()
+    :date => date_cell(date, @date_form, order)
+    :start => @start.cell()
+    :end => if @ends_at_24 { "24:00" } else { @end.cell() }
+    :wage => @wage.map(wage => wage_cell(wage, @wage_form)) else ""
+    :unpaid => match @break_form {
+      :hours_and_minutes => "{@unpaid / 60}:{(@unpaid % 60).zero_pad(2)}"
+      :blank_if_none if @unpaid == 0 => ""
+      else => "{@unpaid}"
+    }
+    :note => @notes[0].text
+    :remark => @notes[1].text
+  }
+}
+
+// Quotes a cell only where a spreadsheet would.
+fn joined(cells: [Text], separator: Separator) -> Text {
+  mark = separator.text[separator.text.size / 2]
+  needs_quotes = cells.map(cell => cell.has(mark) or cell.has('"'))
+  gap = if needs_quotes.has(true) and separator == :spaced_comma { "," } else { separator.text }
+  List
+    .filled_by(cells.size, index => {
+      if needs_quotes[index] { "\"{cells[index].replace("\"", "\"\"")}\"" } else { cells[index] }
+    })
+    .join(gap)
+}
+
+data Read { line: Int, name: Text, start: Int, end: Int, wage: Wage, unpaid: Int }
+
+// The lines that have been written, and what should come of them.
+type Writer {
+  first_day: time.Date,
+  order: DateOrder?,
+  fields: List<Field> = usual_fields,
+  lines: List<Text> = [],
+  names: Map<Person, Text> = Map(),
+  wages: Map<Person, Wage> = Map(),
+  shifts: List<Read> = [],
+  refused: List<Int> = [],
+}
+
+fn Writer.write(edit self, passage: Passage) {
+  (entry, separator) = (passage.entry, passage.separator)
+  if passage.blank_cells is some(count) { @lines.push(separator.text.repeat(count % 8)) }
+  if passage.heading is some(heading) {
+    @fields = heading.fields()
+    @lines.push(joined(heading.cells(), separator))
+  }
+
+  date = @first_day.plus_days(entry.day) else panic("that's a date")
+  var cells = @fields.map(field => entry.cell(field, date, @order))
+  while entry.stops_short and cells.last() == "" { _ = cells.pop() }
+  @lines.push(joined(cells, separator))
+  if entry.wage is some(wage) { @wages[entry.person] = wage }
+  match @shift_for(entry, date) {
+    some(shift) => {
+      _ = @names.get_or_insert(entry.person, shift.name)
+      @shifts.push(shift)
+    }
+    none => @refused.push(@lines.size)
+  }
+}
+
+// Returns none if the last line, which has this entry, should be refused.
+fn Writer.shift_for(self, entry: Entry, date: time.Date) -> Read? {
+  if @order is none and entry.date_form is :year_last | :year_last_dots { return none }
+
+  // Minutes count from Monday, 29 December 1969.
+  midnight = (date.day_number() + 3) * 1440
+  start = midnight + entry.start.hour * 60 + entry.start.minute
+  var end = midnight + if entry.ends_at_24 { 1440 } else { entry.end.hour * 60 + entry.end.minute }
+  if end < start { end += 1440 }
+  unpaid = if @fields.has(:unpaid) { entry.unpaid } else { 0 }
+  if end - start <= unpaid { return none }
+
+  name: Text = @names.get(entry.person) else entry.name()
+  if @shifts.any(it => it.name == name and max(it.start, start) < min(it.end, end)) { return none }
+  Read { line: @lines.size, name, start, end, wage: try @wages.get(entry.person), unpaid }
+}
+
+test "each line gives the worker, times, rate and break that were written, or a problem" (
+  era: Era,
+  order: DateOrder?,
+  is_from_windows: Bool,
+  passages: [Passage],
+) {
+  first_day = time.Date.of(era.year, era.month, era.day) else panic("that's a date")
+  var writer = Writer { first_day, order }
+  for passage in passages { writer.write(passage) }
+
+  sheet = read_timesheet(writer.lines.join(if is_from_windows { "\r\n" } else { "\n" }), order)
+  shifts = sheet.workers.flat_map(worker => worker.rota.shifts.map(shift => Read {
+    line: shift.line,
+    name: worker.name,
+    start: shift.start,
+    end: shift.end,
+    wage: shift.wage,
+    unpaid: shift.break_end - shift.break_start,
+  }))
+
+  expect shifts.sorted_by(shift => shift.line) == writer.shifts
+  expect sheet.problems.map(problem => problem.line) == writer.refused
+  expect sheet.workers.map(worker => worker.name) == writer.names.values()
+}
