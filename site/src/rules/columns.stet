@@ -18,11 +18,20 @@ pub type Layout = List<Column?>
 
 pub fn usual_layout() -> Layout { Column.all.map(column => some(column)) }
 
-// Each line has its own separator, so rows from a spreadsheet can be pasted under typed ones.
+// A shift has at least a worker, a date, a start and an end, with this many separators between.
+const fewest_separators = 3
+
+// Each line has its own separator, so rows from a spreadsheet can be pasted under typed ones. A
+// stray tab, or a semicolon in a note, doesn't count.
+fn separator_of(line: Str) -> csv.Separator {
+  if line.bytes.count(byte => byte == '\t') >= fewest_separators { return '\t' }
+  if line.bytes.count(byte => byte == ';') >= fewest_separators { return ';' }
+  if line.has(',') { ',' } else if line.has(';') { ';' } else { '\t' }
+}
+
 // Returns none if the line's quotes don't pair up.
 pub fn split_cells(line: Str) -> List<Text>? {
-  separator: csv.Separator = if line.has('\t') { '\t' } else if line.has(';') { ';' } else { ',' }
-  rows = csv.rows(line, separator) catch _ { return none }
+  rows = csv.rows(line, separator_of(line)) catch _ { return none }
   rows.flat_map(row => row.map(cell => Text(unicode.trim(cell))))
 }
 

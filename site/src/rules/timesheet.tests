@@ -108,3 +108,17 @@ test "a shift that has a heading's words in it isn't dropped as one" {
   text = "Name,Date,Punch,Start,Punch,End,Rate\nAna,2027-03-29,IN,6:00,OUT,7:00,20"
   expect described(text) == ["Ana Mon 29 Mar 06:00–07:00 60 20.00"]
 }
+
+test "a stray tab, or a semicolon in a note, isn't taken for the line's separator" {
+  lines = [
+    "Name,Date,Start,End,Rate,Note",
+    "Ana,2027-03-29,6:00,7:00,20,late; made up",
+    "Ana,2027-03-30,6:00,7:00,25\t",
+    "Ana;2027-03-31;6:00;7:00",
+  ]
+  expect described(lines.join("\n")) == [
+    "Ana Mon 29 Mar 06:00–07:00 60 20.00",
+    "Ana Tue 30 Mar 06:00–07:00 60 25.00",
+    "Ana Wed 31 Mar 06:00–07:00 60 25.00",
+  ]
+}

@@ -47,6 +47,7 @@ table Note  | text: Str {
   punch_out | "Out"
   number    | "45"
   comment   | "late, said \"sorry\""
+  clauses   | "late; made up"
 }
 
 type DateForm = iso | iso_slashes | year_last | year_last_dots
@@ -70,6 +71,7 @@ data Entry {
   break_form: BreakForm,
   notes: [Note; 2],
   stops_short: Bool,
+  has_stray_tab: Bool,
 }
 
 // Each field has a rank, which orders the columns, and a choice of title.
@@ -181,7 +183,10 @@ fn Writer.write(edit self, passage: Passage) {
   date = @first_day.plus_days(entry.day) else panic("that's a date")
   var cells = @fields.map(field => entry.cell(field, date, @order))
   while entry.stops_short and cells.last() == "" { _ = cells.pop() }
-  @lines.push(joined(cells, separator))
+  line = joined(cells, separator)
+
+  // Only a separator may follow a closing quote.
+  @lines.push(if entry.has_stray_tab and not line.ends_with("\"") { "{line}\t" } else { line })
   if entry.wage is some(wage) { @wages[entry.person] = wage }
   match @shift_for(entry, date) {
     some(shift) => {
