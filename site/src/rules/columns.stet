@@ -21,12 +21,12 @@ pub fn usual_layout() -> Layout { Column.all.map(column => some(column)) }
 // A shift has at least a worker, a date, a start and an end, with this many separators between.
 const fewest_separators = 3
 
-// Each line has its own separator, so rows from a spreadsheet can be pasted under typed ones. A
-// stray tab, or a semicolon in a note, doesn't count.
+// Each line has its own separator, so rows from a spreadsheet can be pasted under typed ones. It's
+// the first that the line has enough of, or else the commonest, so a stray tab isn't taken for one.
 fn separator_of(line: Str) -> csv.Separator {
-  if line.bytes.count(byte => byte == '\t') >= fewest_separators { return '\t' }
-  if line.bytes.count(byte => byte == ';') >= fewest_separators { return ';' }
-  if line.has(',') { ',' } else if line.has(';') { ';' } else { '\t' }
+  separators: [csv.Separator; 3] = ['\t', ';', ',']
+  separators.min_by(mark => -min(line.bytes.count(byte => byte == mark), fewest_separators))
+    else ','
 }
 
 // Returns none if the line's quotes don't pair up.
@@ -45,6 +45,9 @@ pub fn read_heading(cells: [Text]) -> Layout? {
     layout.push(if layout.has(column) { none } else { column })
   }
 
+  // A shift whose times were never punched still has its date or its rate.
+  has_figures = cells.any(cell => cell.bytes.first()?.is_digit() == true)
+  if has_figures and not layout.has(:date) { return none }
   if layout.has(:start) and layout.has(:end) { layout } else { none }
 }
 

@@ -58,20 +58,33 @@ pub fn read_timesheet(text: Str, order: DateOrder?) -> Timesheet {
 }
 
 fn Reader.read_line(edit self, line: Int, text: Str) {
-  cells = split_cells(text) else fail Refusal { message: "A quotation mark is out of place." }
+  cells = split_cells(text) else fail @refuse_garbled(text, "A quotation mark is out of place.")
   if cells.all(cell => cell.is_empty()) { return }
   if read_heading(cells) is some(layout) { return @use_heading(layout, cells) }
   if cells.size == 1 {
-    fail Refusal { message: "Put commas or tabs between its cells." }
+    fail @refuse_garbled(text, "Put commas or tabs between its cells.")
   }
 
   if cells[min(@layout.size, cells.size)..].any(cell => not cell.is_empty()) {
-    fail Refusal {
-      message: "It has more than {@layout.size} cells. Put a name with a comma in quotes.",
-    }
+    message = "It has more than {@layout.size} cells. Put a name with a comma in quotes."
+    fail @refuse_garbled(text, message)
   }
 
   @add_shift(line, cells)
+}
+
+// A line whose cells can't be told apart may hold a raise for anyone that it names. So a blank rate
+// below it can't stand for what they were paid above it.
+fn Reader.refuse_garbled(edit self, text: Str, message: Str) -> Refusal {
+  words = spaced_words(unicode.name_key(text))
+  @last_wages.retain((id, _) => not words.contains(spaced_words(id)))
+  Refusal { message }
+}
+
+// Puts one space around each word, so that "ana" isn't found in "anabel".
+fn spaced_words(text: Str) -> Text {
+  plain = text.replace(",", " ").replace(";", " ").replace("\"", " ")
+  " {plain.words().list().join(" ")} "
 }
 
 fn Reader.use_heading(edit self, layout: Layout, cells: [Text]) {

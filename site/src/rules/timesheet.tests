@@ -70,6 +70,18 @@ test "a mistyped raise doesn't leave the lines below it on the old rate" {
     == ["2: “2x” isn't an hourly rate, such as 22.50.", "3: The rate is missing."]
 }
 
+test "nor does a raise on a line that can't be split into its cells" {
+  garbled = each(
+    "Ana,2027-03-30,6:00,7:00,25,0,raise",
+    "\"ANA,2027-03-30,6:00,7:00,25",
+    "Ana 2027-03-30 6:00 7:00 25",
+  )
+  above = "Ana,2027-03-29,6:00,7:00,20\nAn,2027-03-29,6:00,7:00,18"
+  text = "{above}\n{garbled}\nAna,2027-03-31,6:00,7:00\nAn,2027-03-31,6:00,7:00"
+  expect problems(text)[1..] == ["4: The rate is missing."]
+  expect described(text).last() == "An Wed 31 Mar 06:00–07:00 60 18.00"
+}
+
 test "a date that could be two days isn't guessed" {
   text = "Ana,03/04/2027,06:00,07:00,20"
   expect problems(text) == ["1: Choose whether the day or the month comes first in “03/04/2027”."]
@@ -109,6 +121,16 @@ test "a shift that has a heading's words in it isn't dropped as one" {
   expect described(text) == ["Ana Mon 29 Mar 06:00–07:00 60 20.00"]
 }
 
+test "nor is one whose times are missing, though a heading may have a date in it" {
+  lines = [
+    "Name,Date,Punch,Start,Punch,End,Rate,2027-04-01",
+    "Ana,2027-03-29,IN,,OUT,,20",
+    "Ana,2027-03-30,IN,6:00,OUT,7:00,20",
+  ]
+  expect problems(lines.join("\n")) == ["2: The start is missing."]
+  expect described(lines.join("\n")) == ["Ana Tue 30 Mar 06:00–07:00 60 20.00"]
+}
+
 test "a stray tab, or a semicolon in a note, isn't taken for the line's separator" {
   lines = [
     "Name,Date,Start,End,Rate,Note",
@@ -121,4 +143,8 @@ test "a stray tab, or a semicolon in a note, isn't taken for the line's separato
     "Ana Tue 30 Mar 06:00–07:00 60 25.00",
     "Ana Wed 31 Mar 06:00–07:00 60 25.00",
   ]
+}
+
+test "a line that stops too soon is still split at its own separator" {
+  expect problems(`Ana;2027-03-29;"late, sorry"`) == ["1: The rate is missing."]
 }

@@ -55,6 +55,19 @@ type TimeForm = padded | short | with_seconds | digits | half_day | spaced_half_
 type WageForm = point | dollars | comma | shortest
 type BreakForm = minutes | hours_and_minutes | blank_if_none
 
+// A slip that should get its line refused. The last three spoil the whole line, and not one cell.
+type Slip =
+  | no_worker
+  | bad_date
+  | bad_start
+  | bad_end
+  | no_times
+  | bad_wage
+  | bad_break
+  | extra_cell
+  | open_quote
+  | no_separators
+
 data SomeTime { hour: Int where 0 <= it < 24, minute: Int where 0 <= it < 60, form: TimeForm }
 
 data Entry {
@@ -72,6 +85,7 @@ data Entry {
   notes: [Note; 2],
   stops_short: Bool,
   has_stray_tab: Bool,
+  slip: Slip?,
 }
 
 // Each field has a rank, which orders the columns, and a choice of title.
@@ -131,6 +145,13 @@ fn Entry.name(self) -> Str {
 
 fn Entry.cell(self, field: Field, date: time.Date, order: DateOrder?) -> Text {
   match field {
+    :worker if @slip == :no_worker => ""
+    :date if @slip == :bad_date => "{date.year}-02-30"
+    :start if @slip == :bad_start => "6.30"
+    :end if @slip == :bad_end => "24:01"
+    :start | :end if @slip == :no_times => ""
+    :wage if @slip == :bad_wage => "1,200"
+    :unpaid if @slip == :bad_break => "0.5"
     :worker => @name()
     :date => date_cell(date, @date_form, order)
     :start => @start.cell()
@@ -158,6 +179,17 @@ fn joined(cells: [Text], separator: Separator) -> Text {
     .join(gap)
 }
 
+fn Entry.line(self, take cells: List<Text>, separator: Separator) -> Text {
+  if @slip == :extra_cell { cells.push("more") }
+  while @stops_short and cells.last() == "" { _ = cells.pop() }
+  if @slip == :no_separators { return cells.join(" ").replace(",", " ").replace(";", " ") }
+  line = joined(cells, separator)
+  if @slip == :open_quote { return "\"{line}" }
+
+  // Only a separator may follow a closing quote.
+  if @has_stray_tab and not line.ends_with("\"") { "{line}\t" } else { line }
+}
+
 data Read { line: Int, name: Text, start: Int, end: Int, wage: Wage, unpaid: Int }
 
 // The lines that have been written, and what should come of them.
@@ -181,13 +213,16 @@ fn Writer.write(edit self, passage: Passage) {
   }
 
   date = @first_day.plus_days(entry.day) else panic("that's a date")
-  var cells = @fields.map(field => entry.cell(field, date, @order))
-  while entry.stops_short and cells.last() == "" { _ = cells.pop() }
-  line = joined(cells, separator)
+  @lines.push(entry.line(@fields.map(field => entry.cell(field, date, @order)), separator))
 
-  // Only a separator may follow a closing quote.
-  @lines.push(if entry.has_stray_tab and not line.ends_with("\"") { "{line}\t" } else { line })
-  if entry.wage is some(wage) { @wages[entry.person] = wage }
+  // A rate that couldn't be read may have been a raise, so the one before it no longer stands.
+  match entry.slip {
+    some(:no_worker) => {}
+    some(:bad_wage | :extra_cell | :open_quote | :no_separators) =>
+      _ = @wages.swap_remove(entry.person)
+    else => if entry.wage is some(wage) { @wages[entry.person] = wage }
+  }
+
   match @shift_for(entry, date) {
     some(shift) => {
       _ = @names.get_or_insert(entry.person, shift.name)
@@ -199,6 +234,7 @@ fn Writer.write(edit self, passage: Passage) {
 
 // Returns none if the last line, which has this entry, should be refused.
 fn Writer.shift_for(self, entry: Entry, date: time.Date) -> Read? {
+  if entry.slip is some(slip) and (slip != :bad_break or @fields.has(:unpaid)) { return none }
   if @order is none and entry.date_form is :year_last | :year_last_dots { return none }
 
   // Minutes count from Monday, 29 December 1969.
