@@ -46,9 +46,36 @@ type Reader {
   sheet: Timesheet = Timesheet {},
 }
 
+spec fn shifts_from(line: Int, workers: [Worker]) -> Int {
+  workers.sum(worker => worker.rota.shifts.count(shift => shift.line == line))
+}
+
+spec fn is_blank_or_heading(text: Str) -> Bool {
+  cells = split_cells(text) else return false
+  cells.all(cell => cell.is_empty()) or read_heading(cells) is not none
+}
+
+// Lines count from 1.
+spec fn is_entry(line: Int, lines: [Str]) -> Bool {
+  1 <= line <= lines.size and not is_blank_or_heading(lines[line - 1])
+}
+
 pub fn read_timesheet(text: Str, order: DateOrder?) -> Timesheet {
+  // Each line that isn't blank or a heading is one shift or one problem, and nothing else is
+  // either.
+  claim every line: Int {
+    shifts_from(line, result.workers) + result.problems.count(problem => problem.line == line)
+      == Int(is_entry(line, text.lines()))
+  }
+
   var reader = Reader { order }
   for index, line in text.lines() {
+    invariant every number: Int {
+      shifts_from(number, reader.workers.values())
+          + reader.sheet.problems.count(problem => problem.line == number)
+        == Int(number <= index and is_entry(number, text.lines()))
+    }
+
     reader.read_line(index + 1, line) catch refusal {
       reader.sheet.problems.push(Problem { line: index + 1, message: refusal.message })
     }
@@ -58,6 +85,14 @@ pub fn read_timesheet(text: Str, order: DateOrder?) -> Timesheet {
 }
 
 fn Reader.read_line(edit self, line: Int, text: Str) {
+  claim @sheet.problems == old @sheet.problems
+  claim if fails { not is_blank_or_heading(text) }
+  claim every number: Int {
+    is_added = number == line and succeeds and not is_blank_or_heading(text)
+    shifts_from(number, @workers.values())
+      == shifts_from(number, (old @workers).values()) + Int(is_added)
+  }
+
   cells = split_cells(text) else fail @refuse_garbled(text, "A quotation mark is out of place.")
   if cells.all(cell => cell.is_empty()) { return }
   if read_heading(cells) is some(layout) { return @use_heading(layout, cells) }
@@ -96,6 +131,12 @@ fn Reader.use_heading(edit self, layout: Layout, cells: [Text]) {
 }
 
 fn Reader.add_shift(edit self, line: Int, cells: [Text]) {
+  claim @sheet.problems == old @sheet.problems
+  claim every number: Int {
+    shifts_from(number, @workers.values())
+      == shifts_from(number, (old @workers).values()) + Int(number == line and succeeds)
+  }
+
   name = @filled(:worker, cells)
   id = unicode.name_key(name)
 
