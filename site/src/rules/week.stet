@@ -42,19 +42,56 @@ pub fn shifts_by_slot(workers: [Worker]) -> List<Int> {
 // A case where earning one more premium lowers pay, because it replaces two that add up to more.
 pub data Setback { before: Premiums, added: Premium }
 
-// Finds a setback among the bands that are painted together, with or without overtime.
+// Whether a minute could earn just these. Any minute may be overtime, and in a week that isn't
+// ticked, it earns no holiday pay.
+spec fn can_earn(chart: Chart, earned: Premiums) -> Bool {
+  any slot: WeekSlot {
+    earned.night == chart.is_painted(:night, slot)
+      and earned.weekend == chart.is_painted(:weekend, slot)
+      and (chart.is_painted(:holiday, slot) or not earned.holiday)
+  }
+}
+
+spec fn is_setback(chart: Chart, before: Premiums, added: Premium) -> Bool {
+  (terms, after) = (chart.terms, before.plus(added))
+  can_earn(chart, after) and terms.uplift(terms.paid(after)) < terms.uplift(terms.paid(before))
+}
+
+// Finds a setback among the bands that are painted together, with or without overtime and holidays.
 pub fn find_setback(chart: Chart) -> Setback? {
-  painted = Set.of(List.filled_by(slots_a_week, slot => chart.bands_at(slot)))
+  claim if result is some(found) { is_setback(chart, found.before, found.added) }
+  claim if result is none {
+    every before in every_set {
+      every added: Premium { not is_setback(chart, before, added) }
+    }
+  }
+
   terms = chart.terms
-  for before in every_set {
-    for added in Premium.all {
+  for index, before in every_set {
+    invariant every done in every_set[..index] {
+      every added: Premium { not is_setback(chart, done, added) }
+    }
+
+    for place, added in Premium.all {
+      invariant every done in Premium.all[..place] { not is_setback(chart, before, done) }
+
       after = before.plus(added)
       is_lower = terms.uplift(terms.paid(after)) < terms.uplift(terms.paid(before))
-      if is_lower and painted.has(Premiums { ..after, overtime: false }) {
-        return Setback { before, added }
-      }
+      if is_lower and is_painted_together(chart, after) { return Setback { before, added } }
     }
   }
 
   none
+}
+
+fn is_painted_together(chart: Chart, earned: Premiums) -> Bool {
+  claim result == can_earn(chart, earned)
+
+  for slot in 0..slots_a_week {
+    bands = chart.bands_at(slot)
+    is_same = (bands.night, bands.weekend) == (earned.night, earned.weekend)
+    if is_same and (bands.holiday or not earned.holiday) { return true }
+  }
+
+  false
 }

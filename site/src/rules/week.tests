@@ -1,3 +1,4 @@
+import ./chart { Stroke }
 import ./helpers { plain_chart, rota_of }
 
 test "a day is drawn as runs of the same bands, with gaps where nothing is painted" {
@@ -21,4 +22,11 @@ test "a premium that replaces two which add up to more is a setback" {
   // It can't happen to anyone once no night is at the weekend.
   chart.layers[0] = [false; slots_a_week]
   expect find_setback(chart) is none
+}
+
+test "a setback is found under holiday hours, which don't count in every week" {
+  var chart = plain_chart([:night_weekend, :weekend_overtime, :weekend_holiday])
+  chart.paint(Stroke { band: :holiday, days: [5, 6], first: 0, length: 48 })
+  expect find_setback(chart)
+    == Setback { before: Premiums { night: true, overtime: true }, added: :weekend }
 }
