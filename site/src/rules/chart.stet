@@ -59,12 +59,25 @@ pub fn Cell.in_week(self) -> WeekSlot { @day * slots_a_day + @slot }
 
 // The stroke that fills the rectangle with these two corners.
 pub fn Stroke.between(a: Cell, b: Cell, band: Band, is_erasing: Bool) -> Stroke {
+  claim (result.band, result.is_erasing) == (band, is_erasing)
+  claim every cell: Cell {
+    result.covers(cell.in_week())
+      == (min(a.day, b.day) <= cell.day <= max(a.day, b.day)
+        and min(a.slot, b.slot) <= cell.slot <= max(a.slot, b.slot))
+  }
+
   var days = List<Weekday>()
   for day in min(a.day, b.day)..=max(a.day, b.day) { days.push(day) }
   Stroke { band, days, first: min(a.slot, b.slot), length: (a.slot - b.slot).abs() + 1, is_erasing }
 }
 
 pub fn Stroke.covers(self, slot: WeekSlot) -> Bool {
+  // The second case is a stroke that has run on from Sunday into Monday.
+  claim result == any day in @days {
+    from = day * slots_a_day + @first
+    from <= slot < from + @length or from <= slot + slots_a_week < from + @length
+  }
+
   @days.any(day => (slot + slots_a_week - (day * slots_a_day + @first)) % slots_a_week < @length)
 }
 

@@ -39,7 +39,8 @@ pub fn sharpest(moves: [Move]) -> Move? {
 }
 
 fn moved(shift: Shift, minutes: Int) -> Shift {
-  claim result.start == shift.start + minutes
+  claim (result.start, result.end) == (shift.start + minutes, shift.end + minutes)
+  claim (result.line, result.wage) == (shift.line, shift.wage)
   claim every minute: Int { result.pays(minute + minutes) == shift.pays(minute) }
 
   Shift {

@@ -21,6 +21,9 @@ pub fn find_swings(
   workers: [Worker],
   reach: Reach,
 ) -> List<ShiftSwings> {
+  claim result.size == workers.sum(worker => worker.rota.shifts.size)
+  claim every index in 1..result.size { result[index - 1].size() >= result[index].size() }
+
   rows = workers.flat_map(worker => worker.rota.shifts.map(shift => ShiftSwings {
     name: worker.name,
     shift,
@@ -31,4 +34,10 @@ pub fn find_swings(
   rows.sorted_by(row => -row.size().units)
 }
 
-fn swing_of(moves: [Move]) -> Swing { Swing { moves, size: sharpest(moves)?.change.abs() else 0 } }
+fn swing_of(moves: [Move]) -> Swing {
+  claim result.moves == moves
+  claim every move in moves { move.change.units.abs() <= result.size.units }
+  claim result.size == 0 or any move in moves { move.change.units.abs() == result.size.units }
+
+  Swing { moves, size: sharpest(moves)?.change.abs() else 0 }
+}

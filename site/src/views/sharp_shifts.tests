@@ -38,3 +38,16 @@ test "the reach and the least change decide what counts as sharp" {
   tab.type("Least change in pay", "5.01")
   expect tab.is_visible("No shift's pay changes by that much.")
 }
+
+test "a shift that's hemmed in by the worker's others is counted, but never sharp" {
+  tab = open_with_shifts([
+    "Ana, 2027-03-30, 21:00, 22:00, 20",
+    "Ana, 2027-03-30, 22:00, 23:00",
+    "Ana, 2027-03-30, 23:00, 06:00",
+  ])
+  tab.click("Sharp shifts")
+  tab.type("Least change in pay", "0.01")
+  expect tab.has_text(css(".found"), "1 of 3 shifts")
+  expect column_texts(tab, ".sharp", 2) == ["Tue 30 Mar, 23:00–06:00"]
+  expect column_texts(tab, ".sharp", 3) == ["−$2.50 if 30 min later"]
+}
