@@ -28,7 +28,26 @@ pub data Change {
 
 pub Change is fields.Fields
 
+spec fn Setting.is_same_in(self, a: Chart, b: Chart) -> Bool {
+  match self {
+    :hours(band) => a.layers[Int(band)] == b.layers[Int(band)]
+    :rate(premium) => a.terms.rate(premium) == b.terms.rate(premium)
+    :threshold => a.overtime_after == b.overtime_after
+    :pairing(pair) => a.terms.competes(pair) == b.terms.competes(pair)
+  }
+}
+
+// If a chart gains a part that has no Setting, this stops being true.
+proof fn settings_are_complete(a: Chart, b: Chart) {
+  require every setting in settings { setting.is_same_in(a, b) }
+  claim a == b
+}
+
 pub fn copy_setting(edit chart: Chart, setting: Setting, source: Chart) {
+  claim every other: Setting {
+    other.is_same_in(chart, if other == setting { source } else { old chart })
+  }
+
   match setting {
     :hours(band) => chart.layers[Int(band)] = source.layers[Int(band)]
     :rate(premium) => chart.terms.rates[Int(premium)] = source.terms.rate(premium)
@@ -38,9 +57,20 @@ pub fn copy_setting(edit chart: Chart, setting: Setting, source: Chart) {
 }
 
 pub fn list_changes(current: Rules, proposed: Chart, workers: [Worker]) -> List<Change> {
+  // The costs add up to the whole difference, so no setting is left out.
+  claim result.sum(change => change.cost.units)
+    == totals(Rules { ..current, chart: proposed }, workers).sum(it => it.units)
+      - totals(current, workers).sum(it => it.units)
+
   var changes = List<Change>(), rules = copy current
   var pay = totals(rules, workers)
-  for setting in settings {
+  spec first_pay = pay
+  for place, setting in settings {
+    invariant rules.holiday_weeks == current.holiday_weeks and pay == totals(rules, workers)
+    invariant every done in settings[..place] { done.is_same_in(rules.chart, proposed) }
+    invariant changes.sum(change => change.cost.units)
+      == pay.sum(it => it.units) - first_pay.sum(it => it.units)
+
     before = copy rules.chart
     copy_setting(edit rules.chart, setting, proposed)
     if rules.chart == before { continue }
@@ -58,10 +88,14 @@ pub fn list_changes(current: Rules, proposed: Chart, workers: [Worker]) -> List<
     pay = new_pay
   }
 
+  proof settings_are_complete(rules.chart, proposed)
   changes
 }
 
 fn totals(rules: Rules, workers: [Worker]) -> List<Money> {
+  claim result.size == workers.size
+  claim every index, total in result { total == payslip(rules, workers[index].rota).total }
+
   workers.map(worker => payslip(rules, worker.rota).total)
 }
 

@@ -108,7 +108,9 @@ fn price(terms: Terms, slices: [Slice]) -> Payslip {
   })
 
   lines.sort_by(line => (line.heading.week, line.uplift.units, line.heading.wage.units))
-  Payslip { lines, total: Money.units(lines.sum(line => line.pay.units)) }
+  var total: Money = 0
+  for line in lines { total += line.pay }
+  Payslip { lines, total }
 }
 
 // Whether this minute is worked at the heading's wage, and is due just the heading's premiums.
