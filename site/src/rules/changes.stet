@@ -67,6 +67,8 @@ pub fn list_changes(current: Rules, proposed: Chart, workers: [Worker]) -> List<
   spec first_pay = pay
   for place, setting in settings {
     invariant rules.holiday_weeks == current.holiday_weeks and pay == totals(rules, workers)
+
+    // The settings that are done match the proposal's, so in the end the charts are the same.
     invariant every done in settings[..place] { done.is_same_in(rules.chart, proposed) }
     invariant changes.sum(change => change.cost.units)
       == pay.sum(it => it.units) - first_pay.sum(it => it.units)

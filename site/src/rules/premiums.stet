@@ -121,8 +121,6 @@ pub fn Terms.paid(self, earned: Premiums) -> Premiums {
   var best = @highest_first(earned)
   if best == earned { return best }
   for other in every_set {
-    invariant @allows(best, earned)
-
     if @allows(other, earned) and @uplift(other) > @uplift(best) { best = other }
   }
 

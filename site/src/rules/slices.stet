@@ -97,6 +97,8 @@ fn slice_stretch(rules: Rules, rota: Rota, index: Int, from: Minute, to: Minute)
   var slices = List<Slice>(), start = from
   while start < to {
     invariant from <= start <= to
+
+    // The slices so far hold each minute before `start` once.
     invariant every minute: Int {
       slices.count(piece => piece.holds(minute)) == if from <= minute < start { 1 } else { 0 }
     }

@@ -95,6 +95,5 @@ proof fn paid_minute_has_a_line(
   heading = Heading { week: minute / minutes_a_week, wage: shift.wage, paid }
   monday = heading.week * minutes_a_week
   prove range_list(monday, monday + minutes_a_week)[minute - monday] == minute
-  prove heading.is_due(rules, rota, minute)
   prove heading.minutes_due(rules, rota) > 0
 }
