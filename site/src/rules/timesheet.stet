@@ -37,12 +37,15 @@ pub fn Timesheet.weeks(self) -> List<Int> {
 
 data Refusal { message: Text }
 
+// The worker's name is kept as `spaced_words` gives it, since each garbled line looks for them all.
+data LastWage { wage: Wage, name: Text }
+
 // The maps' keys are names with their case folded, so that "ana" and "Ana" are one worker.
 type Reader {
   order: DateOrder?,
   layout: Layout = usual_layout(),
   workers: Map<Text, Worker> = Map(),
-  last_wages: Map<Text, Wage> = Map(),
+  last_wages: Map<Text, LastWage> = Map(),
   sheet: Timesheet = Timesheet {},
 }
 
@@ -112,7 +115,7 @@ fn Reader.read_line(edit self, line: Int, text: Str) {
 // below it can't stand for what they were paid above it.
 fn Reader.refuse_garbled(edit self, text: Str, message: Str) -> Refusal {
   words = spaced_words(unicode.name_key(text))
-  @last_wages.retain((id, _) => not words.contains(spaced_words(id)))
+  @last_wages.retain((_, last) => not words.contains(last.name))
   Refusal { message }
 }
 
@@ -159,13 +162,13 @@ fn Reader.add_shift(edit self, line: Int, cells: [Text]) {
 
 // A blank stands for the wage that this worker was last given.
 fn Reader.note_wage(edit self, id: Str, cell: Str) -> Wage {
-  if cell.is_empty() { return @last_wages.get(id) else fail missing(:wage) }
+  if cell.is_empty() { return @last_wages.get(id)?.wage else fail missing(:wage) }
   wage = read_wage(cell) else {
     _ = @last_wages.swap_remove(id)
     fail unreadable(cell, "an hourly rate, such as 22.50")
   }
 
-  @last_wages[id] = wage
+  @last_wages[id] = LastWage { wage, name: spaced_words(id) }
   wage
 }
 
