@@ -52,3 +52,14 @@ test "a move's change is what pricing the whole rota again gives" (
     expect try_moves(rules, rota, shift, 60) == expected
   }
 }
+
+test "the earliest and latest shifts that can be read can be moved, at the highest pay" {
+  start = each("1970-01-01 00:00", "2999-12-31 24:00")
+  var chart = Chart { ..plain_chart(), overtime_after: 0 }
+  chart.terms.rates = [1000; 4]
+
+  // Both are on a weekday, and a whole day has the same eight hours of night wherever it starts.
+  rota = rota_of([(start, 1440, 0)], wage: 100_000)
+  expect changes(chart, rota, 0) == [(-30, 0), (-15, 0), (15, 0), (30, 0)]
+  expect payslip(Rules { chart, holiday_weeks: [] }, rota).total == 34_400_000
+}
