@@ -54,6 +54,17 @@ test "a damaged save gives way to the sample, and the page says so" {
   expect totals(tab) == sample_totals
 }
 
+test "so does a save whose rate or threshold is out of range" {
+  tab = open_tab("/")
+  (field, too_high) = each(("Night rate", "1000.01"), ("Overtime after, in hours a week", "168.01"))
+  enter(tab, field, "12.34")
+  stored = tab.stored(:local, "plan") else panic("the plan has been saved")
+  tab.store(:local, "plan", stored.replace("12.34", too_high))
+  tab.reload()
+  expect tab.has_text(css(".alert"), "couldn't be read")
+  expect totals(tab) == sample_totals
+}
+
 test "each way of starting over does what it says, and can be undone" {
   tab = open_tab("/")
   (choice, expected) = each(
