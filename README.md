@@ -40,34 +40,62 @@ Check these against your own agreement before relying on the figures.
   shift is moved, in steps of 15 minutes, up to an hour either way.
 - **A timesheet line** that can't be read, or overlaps one above, is listed and left out of the
   totals. Names that differ only in case are one worker.
+- **A blank rate** is that worker's last one above. But if a line that names them has a rate that
+  can't be read, or can't be split into its cells, it may be a raise, so they need a rate again.
+- **A heading** names the start and the end, and has no time in it. If it has other figures, it has
+  to name the date too. Words in brackets are ignored, so `1` under "Break (hours)" is one minute.
 - Bands are painted in half hours. Times are by the wall clock, so a change of the clocks is ignored.
   Money is shown in dollars.
 
 ## The rules that it keeps
 
-These are **proved**, for any chart and any shifts that have been read (site/src/rules):
+These are **proved** for any chart and any shifts. The files are in site/src/rules.
 
-- Every paid minute is in exactly one slice, across midnight and the end of the week, and no unpaid
-  minute is in any. A slice has its shift's hourly rate, and the bands and overtime that each of its
-  minutes has earned (slices.stet). A worker's shifts never overlap (rota.stet).
-- Two premiums that compete are never both paid, and one is only lost to a paid rival that's at least
-  as high. The premiums that are paid add up, and never to less than the best one earned
-  (premiums.stet).
-- A payslip's lines hold all the slices' minutes, once each. A line's pay is its exact worth to the
-  nearest cent, with a half going up, and the lines add up to the total (payslip.stet).
-- Each worker is listed with their two payslips' totals, and the differences add up to the factory's
-  (comparison.stet).
-- A stroke changes nothing outside its own layer (chart.stet).
+- **Lines.** Each line of a timesheet is one shift or one problem, unless it's blank or a heading
+  (timesheet.stet). Telling which lines those are, and what a line's cells say, is only tested.
+- **Shifts.** A shift keeps the times and rate that it's made from, and its break has the given
+  length and is in the middle, to the minute. A worker's shifts never overlap, and one is only
+  refused as an overlap if it shares a minute with another (rota.stet).
+- **Slices.** Every paid minute is in exactly one slice, across midnight and the end of the week,
+  and no unpaid minute is in any. A slice lies within one shift and has its rate, and the bands and
+  overtime that each of its minutes has earned (slices.stet). Overtime begins once the week's paid
+  minutes reach the threshold, taken to the nearest minute (rota.stet, chart.stet).
+- **Premiums.** Two that compete are never both paid, and one is only lost to a paid rival that's at
+  least as high. A tie goes the way that pays most. The premiums that are paid add up, and never to
+  less than the best one earned (premiums.stet).
+- **Payslips,** from the shifts to the total. There's one line for each week, rate and set of paid
+  premiums, with exactly the minutes that are due it. So no paid minute is left off, and no line
+  pays two rivals. A line's pay is its exact worth at that chart's rates, to the nearest cent with a
+  half going up, and the lines add up to the total (payslip.stet). The table, the worker's dialog,
+  the reports and the downloads all get their payslips from this one function.
+- **Differences.** Each worker is listed with their two payslips' totals, and the differences add up
+  to the factory's (comparison.stet). So do the costs of the proposal's changes (changes.stet).
+- **Painting.** A stroke changes just its own half hours, in its own layer, and a drag's are the
+  rectangle between its corners (chart.stet).
+- **The warning.** A case where one more premium lowers pay is found exactly when the chart has one,
+  allowing for overtime at any hour, and for weeks with and without holidays (week.stet).
+
+The proofs stop at the functions that work these out. They take as given the short ones that look up
+a chart's paint, rates and pairs, and say nothing of a call that panics.
 
 These are **only tested**:
 
-- Reading the timesheet, its dates, and turning the threshold into minutes.
-- Which line a slice goes on, and a whole payslip from shifts to total. Generated cases are compared
-  with a model that prices each minute by itself.
-- The sharp shifts, against pricing all of the worker's shifts again, and that the changes' costs add
-  up to the difference.
-- Which half hours a stroke covers, the warning above, and all that the page draws, saves, undoes and
-  downloads. The largest timesheet tried has 5,000 shifts.
+- That a shift has the worker, date, times, rate and break that its line gave, that a good line
+  isn't refused, and that dates fall on the right day of the week. Generated timesheets have
+  headings, slips, and each separator and form of cell, and are compared with the facts that they
+  were written from.
+- What moving a shift does to pay, against pricing all of the worker's shifts again. Picking the
+  largest of those changes, and ranking the shifts by it, is proved.
+- How the difference is shared among the changes, and how many gain or lose by each.
+- That the page passes the right chart and shifts to the rules, and all that it draws, saves, undoes
+  and downloads. The largest timesheet tried has 5,000 shifts.
+
+Every line of a generated payslip is also compared with a model that prices each minute by itself.
+
+These are **checked as the page runs**: that sums of money don't overflow, that a shift lasts at
+most 24 hours and stays within the calendar when it's moved, and that a saved plan's rates and
+threshold are in range. A bad save gives way to the sample. The others would panic, and not give a
+wrong figure.
 
 ## The code
 
