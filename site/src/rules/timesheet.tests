@@ -82,6 +82,19 @@ test "nor does a raise on a line that can't be split into its cells" {
   expect described(text).last() == "An Wed 31 Mar 06:00–07:00 60 18.00"
 }
 
+test "nor is a blank rate filled in past a line whose cells have slipped out of place" {
+  slipped = each(
+    "Ana,2027-03-30,6:00 7:00,20,45",
+    "Ana 2027-03-30,6:00,7:00,25",
+    "Ana2027-03-30,6:00,7:00,25",
+    "Ana,2027-03-30,6:00,7:00,,25.50",
+    "Ana,2027-03-30,6:00,7:00,25\t\t\t",
+  )
+  text = "Ana,2027-03-29,6:00,7:00,20\n{slipped}\nAna,2027-03-31,6:00,7:00"
+  expect described(text) == ["Ana Mon 29 Mar 06:00–07:00 60 20.00"]
+  expect problems(text)[1..] == ["3: The rate is missing."]
+}
+
 test "a date that could be two days isn't guessed" {
   text = "Ana,03/04/2027,06:00,07:00,20"
   expect problems(text) == ["1: Choose whether the day or the month comes first in “03/04/2027”."]
