@@ -96,6 +96,14 @@ fn Reader.read_line(edit self, line: Int, text: Str) {
       == shifts_from(number, (old @workers).values()) + Int(is_added)
   }
 
+  // Nobody is paid at a rate from a line that's left out, or at one that it may have raised.
+  claim if fails {
+    words = spaced_words(unicode.name_key(text))
+    every id, last in @last_wages {
+      (old @last_wages).get(id) == last and not words.contains(last.name)
+    }
+  }
+
   cells = split_cells(text) else fail @refuse_garbled(text, "A quotation mark is out of place.")
   if cells.all(cell => cell.is_empty()) { return }
   if read_heading(cells) is some(layout) { return @use_heading(layout, cells) }
