@@ -40,8 +40,8 @@ Check these against your own agreement before relying on the figures.
   shift is moved, in steps of 15 minutes, up to an hour either way.
 - **A timesheet line** that can't be read, or overlaps one above, is listed and left out of the
   totals. Names that differ only in case are one worker.
-- **A blank rate** is that worker's last one above. But if a line that names them has a rate that
-  can't be read, or can't be split into its cells, it may be a raise, so they need a rate again.
+- **A blank rate** is that worker's last one above. But a line that's left out may be a raise, so
+  anyone that it names needs a rate again.
 - **A heading** names the start and the end, and has no time in it. If it has other figures, it has
   to name the date too. Words in brackets are ignored, so `1` under "Break (hours)" is one minute.
 - Bands are painted in half hours. Times are by the wall clock, so a change of the clocks is ignored.

@@ -37,7 +37,7 @@ pub fn Timesheet.weeks(self) -> List<Int> {
 
 data Refusal { message: Text }
 
-// The worker's name is kept as `spaced_words` gives it, since each garbled line looks for them all.
+// The worker's name is kept as `spaced_words` gives it, since each refused line looks for them all.
 data LastWage { wage: Wage, name: Text }
 
 // The maps' keys are names with their case folded, so that "ana" and "Ana" are one worker.
@@ -104,33 +104,57 @@ fn Reader.read_line(edit self, line: Int, text: Str) {
     }
   }
 
-  cells = split_cells(text) else fail @refuse_garbled(text, "A quotation mark is out of place.")
+  @split_and_read(line, text) catch refusal {
+    @forget_wages(text)
+    fail refusal
+  }
+}
+
+fn Reader.split_and_read(edit self, line: Int, text: Str) {
+  cells = split_cells(text) else fail Refusal { message: "A quotation mark is out of place." }
   if cells.all(cell => cell.is_empty()) { return }
   if read_heading(cells) is some(layout) { return @use_heading(layout, cells) }
   if cells.size == 1 {
-    fail @refuse_garbled(text, "Put commas or tabs between its cells.")
+    fail Refusal { message: "Put commas or tabs between its cells." }
   }
 
   if cells[min(@layout.size, cells.size)..].any(cell => not cell.is_empty()) {
-    message = "It has more than {@layout.size} cells. Put a name with a comma in quotes."
-    fail @refuse_garbled(text, message)
+    fail Refusal {
+      message: "It has more than {@layout.size} cells. Put a name with a comma in quotes.",
+    }
   }
 
   @add_shift(line, cells)
 }
 
-// A line whose cells can't be told apart may hold a raise for anyone that it names. So a blank rate
-// below it can't stand for what they were paid above it.
-fn Reader.refuse_garbled(edit self, text: Str, message: Str) -> Refusal {
+// Any cell of a line that's left out may be in the wrong column, so it may hold a raise for anyone
+// that it names. A blank rate below it can't stand for what they were paid above it.
+fn Reader.forget_wages(edit self, text: Str) {
   words = spaced_words(unicode.name_key(text))
   @last_wages.retain((_, last) => not words.contains(last.name))
-  Refusal { message }
 }
 
-// Puts one space around each word, so that "ana" isn't found in "anabel".
+type CharKind = letter | digit | other
+
+// Puts one space around each run of letters or of digits, so that "ana" is found in "ana2027", but
+// not in "anabel".
 fn spaced_words(text: Str) -> Text {
-  plain = text.replace(",", " ").replace(";", " ").replace("\"", " ")
-  " {plain.words().list().join(" ")} "
+  var words = " ", last = CharKind.other
+  for char in text.chars {
+    kind: CharKind = if char.is_digit() {
+      :digit
+    } else if unicode.is_letter(char) {
+      :letter
+    } else {
+      :other
+    }
+
+    if kind != last and last != :other { words.add(" ") }
+    if kind != :other { words.push_char(char) }
+    last = kind
+  }
+
+  if last == :other { words } else { "{words} " }
 }
 
 fn Reader.use_heading(edit self, layout: Layout, cells: [Text]) {
@@ -143,6 +167,7 @@ fn Reader.use_heading(edit self, layout: Layout, cells: [Text]) {
 
 fn Reader.add_shift(edit self, line: Int, cells: [Text]) {
   claim @sheet.problems == old @sheet.problems
+  claim if fails { identical(@last_wages, old @last_wages) }
   claim every number: Int {
     shifts_from(number, @workers.values())
       == shifts_from(number, (old @workers).values()) + Int(number == line and succeeds)
@@ -150,12 +175,9 @@ fn Reader.add_shift(edit self, line: Int, cells: [Text]) {
 
   name = @filled(:worker, cells)
   id = unicode.name_key(name)
-
-  // The wage is noted before the rest is read, so a mistake there can't leave an older wage to be
-  // used for the lines below.
-  wage = @note_wage(id, cell_in(:wage, @layout, cells))
   if needs_order(cell_in(:date, @layout, cells)) { @sheet.needs_date_order = true }
   (start, end) = @read_span(cells)
+  wage = @wage_for(id, cell_in(:wage, @layout, cells))
   break_cell = cell_in(:unpaid, @layout, cells)
   unpaid = read_break(break_cell) else fail unreadable(break_cell, "a break in minutes, such as 30")
   if unpaid >= end - start {
@@ -166,18 +188,14 @@ fn Reader.add_shift(edit self, line: Int, cells: [Text]) {
   worker.rota.add(Shift(line, start, end, unpaid, wage)) catch overlap {
     fail Refusal { message: "It overlaps {name}'s shift on line {overlap.line}." }
   }
+
+  @last_wages[id] = LastWage { wage, name: spaced_words(id) }
 }
 
 // A blank stands for the wage that this worker was last given.
-fn Reader.note_wage(edit self, id: Str, cell: Str) -> Wage {
+fn Reader.wage_for(self, id: Str, cell: Str) -> Wage {
   if cell.is_empty() { return @last_wages.get(id)?.wage else fail missing(:wage) }
-  wage = read_wage(cell) else {
-    _ = @last_wages.swap_remove(id)
-    fail unreadable(cell, "an hourly rate, such as 22.50")
-  }
-
-  @last_wages[id] = LastWage { wage, name: spaced_words(id) }
-  wage
+  read_wage(cell) else fail unreadable(cell, "an hourly rate, such as 22.50")
 }
 
 // An end that's before the start is on the next day.

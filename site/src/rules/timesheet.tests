@@ -159,5 +159,6 @@ test "a stray tab, or a semicolon in a note, isn't taken for the line's separato
 }
 
 test "a line that stops too soon is still split at its own separator" {
-  expect problems(`Ana;2027-03-29;"late, sorry"`) == ["1: The rate is missing."]
+  expect problems(`Ana;2027-03-29;"late, sorry"`)
+    == ["1: “late, sorry” isn't a time, such as 22:00."]
 }

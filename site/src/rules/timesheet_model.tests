@@ -215,20 +215,17 @@ fn Writer.write(edit self, passage: Passage) {
   date = @first_day.plus_days(entry.day) else panic("that's a date")
   @lines.push(entry.line(@fields.map(field => entry.cell(field, date, @order)), separator))
 
-  // A rate that couldn't be read may have been a raise, so the one before it no longer stands.
-  match entry.slip {
-    some(:no_worker) => {}
-    some(:bad_wage | :extra_cell | :open_quote | :no_separators) =>
-      _ = @wages.swap_remove(entry.person)
-    else => if entry.wage is some(wage) { @wages[entry.person] = wage }
-  }
-
   match @shift_for(entry, date) {
     some(shift) => {
       _ = @names.get_or_insert(entry.person, shift.name)
+      @wages[entry.person] = shift.wage
       @shifts.push(shift)
     }
-    none => @refused.push(@lines.size)
+    none => {
+      // The line may have been a raise, so the rate before it no longer stands.
+      if entry.slip != :no_worker { _ = @wages.swap_remove(entry.person) }
+      @refused.push(@lines.size)
+    }
   }
 }
 
@@ -247,7 +244,8 @@ fn Writer.shift_for(self, entry: Entry, date: time.Date) -> Read? {
 
   name: Text = @names.get(entry.person) else entry.name()
   if @shifts.any(it => it.name == name and max(it.start, start) < min(it.end, end)) { return none }
-  Read { line: @lines.size, name, start, end, wage: try @wages.get(entry.person), unpaid }
+  wage = entry.wage else try @wages.get(entry.person)
+  Read { line: @lines.size, name, start, end, wage, unpaid }
 }
 
 test "each line gives the worker, times, rate and break that were written, or a problem" (
