@@ -144,6 +144,24 @@ test "nor is one whose times are missing, though a heading may have a date in it
   expect described(lines.join("\n")) == ["Ana Tue 30 Mar 06:00–07:00 60 20.00"]
 }
 
+test "nothing is priced under a heading that names a column twice, or leaves out one that's needed" {
+  (heading, cells, fault) = each(
+    ("Name,Date,In,Out,In,Out,Rate", "8:00,12:00,12:30,17:00,20", "names the start twice"),
+    ("Name,Date,In,Out,Rate,Break,Lunch", "8:00,17:00,20,15,30", "names the break twice"),
+    ("Name,Date,Begin,Stop,Break,Rate", "8:00,17:00,30,20", "doesn't name the start"),
+    ("Name,Date,In,Out,Break,Rate,2027", "8:00,17:00,30,20", "has a time in it"),
+  )
+  text = "{heading}\nAna,2027-03-29,{cells}"
+  expect described(text).is_empty()
+  expect problems(text)[0].starts_with("1: This heading {fault}.")
+  expect problems(text)[1..] == ["2: The heading on line 1 has to be mended first."]
+}
+
+test "a shift with no times and no figures isn't dropped as a heading" {
+  text = "Name,Date,Punch,Start,Punch,End,Rate\nAna,Mar 29,IN,,OUT,,$20"
+  expect read_timesheet(text, none).problems.map(problem => problem.line) == [2]
+}
+
 test "a stray tab, or a semicolon in a note, isn't taken for the line's separator" {
   lines = [
     "Name,Date,Start,End,Rate,Note",
