@@ -38,6 +38,16 @@ pub fn split_cells(line: Str) -> List<Text>? {
 // Returns none unless these cells are a heading, which names the start and the end. A line with a
 // time in it is a shift, even if a time clock has written "In" and "Out" on it.
 pub fn read_heading(cells: [Text]) -> Layout? {
+  // A heading is only followed if it places all that a shift needs, and loses no column it names.
+  claim if result is some(columns) {
+    (every needed in [Column.worker, :date, :start, :end] { columns.has(needed) })
+      and every position, cell in cells {
+        every column: Column {
+          (columns.find(column) == position) == (column_named(cell) == column)
+        }
+      }
+  }
+
   if cells.any(cell => read_time(cell) is not none) { return none }
   var layout: Layout = []
   for cell in cells {

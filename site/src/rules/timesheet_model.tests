@@ -88,8 +88,20 @@ data Entry {
   slip: Slip?,
 }
 
+// What leaves a heading's meaning in doubt.
+type Flaw = unknown_title(Needed) | repeated(Used) | has_time
+
+// Places in `usual_fields`.
+type Needed = Int where 0 <= it < 4
+type Used = Int where 0 <= it < 6
+
 // Each field has a rank, which orders the columns, and a choice of title.
-data SomeHeading { ranks: [u8; 8], titles: [u8; 8], has_break: Bool }
+data SomeHeading { ranks: [u8; 8], titles: [u8; 8], has_break: Bool, some_flaw: Flaw, luck: u8 }
+
+// Most headings have none, so that most lines are still read.
+fn SomeHeading.flaw(self) -> Flaw? {
+  if @luck % 5 == 4 { @some_flaw } else { none }
+}
 
 // Before each entry there may be a blank line and a new heading.
 data Passage { separator: Separator, blank_cells: u8?, heading: SomeHeading?, entry: Entry }
@@ -98,11 +110,25 @@ fn SomeHeading.fields(self) -> List<Field> {
   Field.all.filter(field => field != :unpaid or @has_break).sorted_by(field => @ranks[Int(field)])
 }
 
+fn Field.title(self, choice: u8) -> Text {
+  titles = @titles.split('/').list()
+  titles[Int(choice) % titles.size]
+}
+
 fn SomeHeading.cells(self) -> List<Text> {
-  @fields().map(field => {
-    titles = field.titles.split('/').list()
-    Text(titles[Int(@titles[Int(field)]) % titles.size])
-  })
+  var cells = @fields().map(field => field.title(@titles[Int(field)]))
+  match @flaw() {
+    some(:unknown_title(index)) => cells[@place_of(usual_fields[index])] = "Something else"
+    some(:repeated(index)) => cells.append([0, 1].map(n => usual_fields[index].title(u8(n))))
+    some(:has_time) => cells.push("06:00")
+    none => {}
+  }
+
+  cells
+}
+
+fn SomeHeading.place_of(self, field: Field) -> Int {
+  @fields().find(field) else panic("the heading has that field")
 }
 
 fn date_cell(date: time.Date, form: DateForm, order: DateOrder?) -> Text {
@@ -197,6 +223,7 @@ type Writer {
   first_day: time.Date,
   order: DateOrder?,
   fields: List<Field> = usual_fields,
+  is_heading_flawed: Bool = false,
   lines: List<Text> = [],
   names: Map<Person, Text> = Map(),
   wages: Map<Person, Wage> = Map(),
@@ -210,6 +237,8 @@ fn Writer.write(edit self, passage: Passage) {
   if passage.heading is some(heading) {
     @fields = heading.fields()
     @lines.push(joined(heading.cells(), separator))
+    @is_heading_flawed = heading.flaw() is not none
+    if @is_heading_flawed { @refused.push(@lines.size) }
   }
 
   date = @first_day.plus_days(entry.day) else panic("that's a date")
@@ -231,6 +260,7 @@ fn Writer.write(edit self, passage: Passage) {
 
 // Returns none if the last line, which has this entry, should be refused.
 fn Writer.shift_for(self, entry: Entry, date: time.Date) -> Read? {
+  if @is_heading_flawed { return none }
   if entry.slip is some(slip) and (slip != :bad_break or @fields.has(:unpaid)) { return none }
   if @order is none and entry.date_form is :year_last | :year_last_dots { return none }
 
