@@ -42,8 +42,10 @@ Check these against your own agreement before relying on the figures.
   totals. Names that differ only in case are one worker.
 - **A blank rate** is that worker's last one above. But a line that's left out may be a raise, so
   anyone that it names needs a rate again.
-- **A heading** names the start and the end, and has no time in it. If it has other figures, it has
-  to name the date too. Words in brackets are ignored, so `1` under "Break (hours)" is one minute.
+- **A heading** is a line that names two columns or more, with the date among them if it has figures.
+  It has to name the worker, date, start and end, none twice, and have no time in it. If it doesn't,
+  it's listed as a problem, and so are the lines under it. Words in brackets are ignored, so `1`
+  under "Break (hours)" is one minute.
 - Bands are painted in half hours. Times are by the wall clock, so a change of the clocks is ignored.
   Money is shown in dollars.
 

@@ -18,8 +18,9 @@ pub type Layout = List<Column?>
 
 pub fn usual_layout() -> Layout { Column.all.map(column => some(column)) }
 
-// A shift has at least a worker, a date, a start and an end, with this many separators between.
-const fewest_separators = 3
+// Every shift has at least these, with a separator between each two.
+const needed_columns: List<Column> = [:worker, :date, :start, :end]
+const fewest_separators = needed_columns.size - 1
 
 // Each line has its own separator, so rows from a spreadsheet can be pasted under typed ones. It's
 // the first that the line has enough of, or else the commonest, so a stray tab isn't taken for one.
@@ -35,11 +36,13 @@ pub fn split_cells(line: Str) -> List<Text>? {
   rows.flat_map(row => row.map(cell => Text(unicode.trim(cell))))
 }
 
-// Returns none unless these cells are a heading, which names the start and the end. A line with a
-// time in it is a shift, even if a time clock has written "In" and "Out" on it.
+// A heading that could be followed in more than one way, or in none.
+pub data UnclearHeading { message: Text }
+
+// Returns none unless these cells are a heading, which names at least two columns.
 pub fn read_heading(cells: [Text]) -> Layout? {
   // A heading is only followed if it places all that a shift needs, and loses no column it names.
-  claim if result is some(columns) {
+  claim if succeeds and result is some(columns) {
     (every needed in [Column.worker, :date, :start, :end] { columns.has(needed) })
       and every position, cell in cells {
         every column: Column {
@@ -48,26 +51,39 @@ pub fn read_heading(cells: [Text]) -> Layout? {
       }
   }
 
-  if cells.any(cell => read_time(cell) is not none) { return none }
-  var layout: Layout = []
-  for cell in cells {
-    column = column_named(cell)
-    layout.push(if layout.has(column) { none } else { column })
-  }
+  layout = cells.map(column_named)
+  if Column.all.count(column => layout.has(column)) < 2 { return none }
 
-  // A shift whose times were never punched still has its date or its rate.
+  // A time clock may write "In" and "Out" on a shift, which has figures where a heading has "Date".
   has_figures = cells.any(cell => cell.bytes.first()?.is_digit() == true)
   if has_figures and not layout.has(:date) { return none }
-  if layout.has(:start) and layout.has(:end) { layout } else { none }
+
+  if cells.any(cell => read_time(cell) is not none) { fail unclear("has a time in it.") }
+  for position, named in layout {
+    if named is some(column) and layout.find(column) != position {
+      fail unclear("names the {column.label} twice. A line can have only one.")
+    }
+  }
+
+  if needed_columns.first_where(column => not layout.has(column)) is some(column) {
+    fail unclear("doesn't name the {column.label}. Call that column “{column.label}”.")
+  }
+
+  layout
 }
 
-// Anything in brackets is ignored, as in "Break (min)".
-fn column_named(cell: Str) -> Column? {
-  name = cell.cut('(').0.trim().lower_ascii()
-  Column.all.first_where(column => {
-    name == column.label or column.other_names.split(',').any(other => other.trim() == name)
-  })
+fn unclear(fault: Str) -> UnclearHeading { UnclearHeading { message: "This heading {fault}" } }
+
+fn Column.names(self) -> List<Text> {
+  "{@label}, {@other_names}".split(',').list().map(name => Text(name.trim()))
 }
+
+// Every cell of every line is looked up here.
+const columns_by_name: Map<Text, Column> =
+  Map.of(Column.all.flat_map(column => column.names().map(name => (name, column))), pair => pair)
+
+// Anything in brackets is ignored, as in "Break (min)".
+fn column_named(cell: Str) -> Column? { columns_by_name.get(cell.cut('(').0.trim().lower_ascii()) }
 
 // A line that stops short has blanks in the rest of its columns.
 pub fn cell_in(column: Column, layout: Layout, cells: [Text]) -> Text {

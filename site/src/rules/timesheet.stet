@@ -44,6 +44,7 @@ data LastWage { wage: Wage, name: Text }
 type Reader {
   order: DateOrder?,
   layout: Layout = usual_layout(),
+  unclear_heading_line: Int? = none,
   workers: Map<Text, Worker> = Map(),
   last_wages: Map<Text, LastWage> = Map(),
   sheet: Timesheet = Timesheet {},
@@ -53,9 +54,12 @@ spec fn shifts_from(line: Int, workers: [Worker]) -> Int {
   workers.sum(worker => worker.rota.shifts.count(shift => shift.line == line))
 }
 
+// A heading that's unclear doesn't count, since it's listed as a problem.
 spec fn is_blank_or_heading(text: Str) -> Bool {
   cells = split_cells(text) else return false
-  cells.all(cell => cell.is_empty()) or read_heading(cells) is not none
+  if cells.all(cell => cell.is_empty()) { return true }
+  layout = read_heading(cells) catch _ { return false }
+  layout is not none
 }
 
 // Lines count from 1.
@@ -113,7 +117,16 @@ fn Reader.read_line(edit self, line: Int, text: Str) {
 fn Reader.split_and_read(edit self, line: Int, text: Str) {
   cells = split_cells(text) else fail Refusal { message: "A quotation mark is out of place." }
   if cells.all(cell => cell.is_empty()) { return }
-  if read_heading(cells) is some(layout) { return @use_heading(layout, cells) }
+  heading = read_heading(cells) catch unclear {
+    @unclear_heading_line = line
+    fail Refusal { message: unclear.message }
+  }
+
+  if heading is some(layout) { return @use_heading(layout, cells) }
+  if @unclear_heading_line is some(above) {
+    fail Refusal { message: "The heading on line {above} has to be mended first." }
+  }
+
   if cells.size == 1 {
     fail Refusal { message: "Put commas or tabs between its cells." }
   }
@@ -158,7 +171,7 @@ fn spaced_words(text: Str) -> Text {
 }
 
 fn Reader.use_heading(edit self, layout: Layout, cells: [Text]) {
-  @layout = layout
+  (@layout, @unclear_heading_line) = (layout, none)
   for position, cell in cells {
     is_unused = layout[position] is none and not cell.is_empty()
     if is_unused and not @sheet.unused_columns.has(cell) { @sheet.unused_columns.push(cell) }
