@@ -157,6 +157,19 @@ test "nothing is priced under a heading that names a column twice, or leaves out
   expect problems(text)[1..] == ["2: The heading on line 1 has to be mended first."]
 }
 
+test "a break is read in hours if its heading says so" {
+  (cell, paid) = each(("1", 420), ("0.5", 450), ("0.33", 460), ("0:45", 435), ("", 480))
+  expect described("Name,Date,In,Out,Rate,Break (hours)\nAna,2027-03-29,6:00,14:00,20,{cell}")
+    == ["Ana Mon 29 Mar 06:00–14:00 {paid} 20.00"]
+}
+
+test "words in brackets that may change a column's meaning aren't ignored" {
+  titles = each("Rate (per day),Break", "Rate (overtime),Break", "Rate,Break (paid)")
+  text = "Name,Date,In,Out,{titles}\nAna,2027-03-29,6:00,14:00,160,15"
+  expect described(text).is_empty()
+  expect problems(text)[0].starts_with("1: This heading has words in brackets")
+}
+
 test "a shift with no times and no figures isn't dropped as a heading" {
   text = "Name,Date,Punch,Start,Punch,End,Rate\nAna,Mar 29,IN,,OUT,,$20"
   expect read_timesheet(text, none).problems.map(problem => problem.line) == [2]
