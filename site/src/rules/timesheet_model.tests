@@ -30,7 +30,7 @@ table Era | year: Int | month: Int | day: Int {
 table Field | titles: Str {
   worker    | "Worker/name/Employee/STAFF/Person"
   date      | "Date/Shift date/start date/Work Date"
-  start     | "Start/From/IN/Start time/Time in/Clock in"
+  start     | "Start/From/IN/Start time/Time in/Clock in/Start (24h)"
   end       | "End/To/out/Finish/End time/Time out/Clock out"
   wage      | "Rate/Wage/Hourly rate ($)/hourly wage/Base rate/Pay rate"
   unpaid    | "Break/Unpaid/Unpaid break/Break minutes/Lunch (min)"
@@ -89,14 +89,30 @@ data Entry {
 }
 
 // What leaves a heading's meaning in doubt.
-type Flaw = unknown_title(Needed) | repeated(Used) | has_time
+type Flaw = unknown_title(Needed) | repeated(Used) | qualified(Used, Qualifier) | has_time
+
+// No column is sure to mean what it usually does with one of these after its title.
+table Qualifier | text: Str {
+  paid          | " (paid)"
+  daily         | " (per day)"
+  overtime      | "(OT)"
+  planned       | " (planned"
+  afterthought  | " (actual) last week"
+}
 
 // Places in `usual_fields`.
 type Needed = Int where 0 <= it < 4
 type Used = Int where 0 <= it < 6
 
 // Each field has a rank, which orders the columns, and a choice of title.
-data SomeHeading { ranks: [u8; 8], titles: [u8; 8], has_break: Bool, some_flaw: Flaw, luck: u8 }
+data SomeHeading {
+  ranks: [u8; 8],
+  titles: [u8; 8],
+  has_break: Bool,
+  is_break_in_hours: Bool,
+  some_flaw: Flaw,
+  luck: u8,
+}
 
 // Most headings have none, so that most lines are still read.
 fn SomeHeading.flaw(self) -> Flaw? {
@@ -107,7 +123,8 @@ fn SomeHeading.flaw(self) -> Flaw? {
 data Passage { separator: Separator, blank_cells: u8?, heading: SomeHeading?, entry: Entry }
 
 fn SomeHeading.fields(self) -> List<Field> {
-  Field.all.filter(field => field != :unpaid or @has_break).sorted_by(field => @ranks[Int(field)])
+  has_break = @has_break or @flaw() is some(:qualified(_, _))
+  Field.all.filter(field => field != :unpaid or has_break).sorted_by(field => @ranks[Int(field)])
 }
 
 fn Field.title(self, choice: u8) -> Text {
@@ -116,10 +133,19 @@ fn Field.title(self, choice: u8) -> Text {
 }
 
 fn SomeHeading.cells(self) -> List<Text> {
-  var cells = @fields().map(field => field.title(@titles[Int(field)]))
+  var cells = @fields().map(field => {
+    choice = @titles[Int(field)]
+    if field == :unpaid and @is_break_in_hours {
+      Text(["Break (hours)", "Lunch (HRS)", "Unpaid (h)"][choice % 3])
+    } else {
+      field.title(choice)
+    }
+  })
+
   match @flaw() {
     some(:unknown_title(index)) => cells[@place_of(usual_fields[index])] = "Something else"
     some(:repeated(index)) => cells.append([0, 1].map(n => usual_fields[index].title(u8(n))))
+    some(:qualified(index, words)) => cells[@place_of(usual_fields[index])] += words.text
     some(:has_time) => cells.push("06:00")
     none => {}
   }
@@ -169,7 +195,13 @@ fn Entry.name(self) -> Str {
   if @is_shouted { @person.shouted } else { @person.usual }
 }
 
-fn Entry.cell(self, field: Field, date: time.Date, order: DateOrder?) -> Text {
+fn Entry.cell(
+  self,
+  field: Field,
+  date: time.Date,
+  order: DateOrder?,
+  is_break_in_hours: Bool,
+) -> Text {
   match field {
     :worker if @slip == :no_worker => ""
     :date if @slip == :bad_date => "{date.year}-02-30"
@@ -177,7 +209,7 @@ fn Entry.cell(self, field: Field, date: time.Date, order: DateOrder?) -> Text {
     :end if @slip == :bad_end => "24:01"
     :start | :end if @slip == :no_times => ""
     :wage if @slip == :bad_wage => "1,200"
-    :unpaid if @slip == :bad_break => "0.5"
+    :unpaid if @slip == :bad_break => if is_break_in_hours { "-1" } else { "0.5" }
     :worker => @name()
     :date => date_cell(date, @date_form, order)
     :start => @start.cell()
@@ -186,6 +218,7 @@ fn Entry.cell(self, field: Field, date: time.Date, order: DateOrder?) -> Text {
     :unpaid => match @break_form {
       :hours_and_minutes => "{@unpaid / 60}:{(@unpaid % 60).zero_pad(2)}"
       :blank_if_none if @unpaid == 0 => ""
+      _ if is_break_in_hours => (F64(@unpaid) / 60.0).to_fixed(2)
       else => "{@unpaid}"
     }
     :note => @notes[0].text
@@ -223,6 +256,7 @@ type Writer {
   first_day: time.Date,
   order: DateOrder?,
   fields: List<Field> = usual_fields,
+  is_break_in_hours: Bool = false,
   is_heading_flawed: Bool = false,
   lines: List<Text> = [],
   names: Map<Person, Text> = Map(),
@@ -235,14 +269,15 @@ fn Writer.write(edit self, passage: Passage) {
   (entry, separator) = (passage.entry, passage.separator)
   if passage.blank_cells is some(count) { @lines.push(separator.text.repeat(count % 8)) }
   if passage.heading is some(heading) {
-    @fields = heading.fields()
+    (@fields, @is_break_in_hours) = (heading.fields(), heading.is_break_in_hours)
     @lines.push(joined(heading.cells(), separator))
     @is_heading_flawed = heading.flaw() is not none
     if @is_heading_flawed { @refused.push(@lines.size) }
   }
 
   date = @first_day.plus_days(entry.day) else panic("that's a date")
-  @lines.push(entry.line(@fields.map(field => entry.cell(field, date, @order)), separator))
+  cells = @fields.map(field => entry.cell(field, date, @order, @is_break_in_hours))
+  @lines.push(entry.line(cells, separator))
 
   match @shift_for(entry, date) {
     some(shift) => {
