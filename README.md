@@ -44,8 +44,9 @@ Check these against your own agreement before relying on the figures.
   anyone that it names needs a rate again.
 - **A heading** is a line that names two columns or more, with the date among them if it has figures.
   It has to name the worker, date, start and end, none twice, and have no time in it. If it doesn't,
-  it's listed as a problem, and so are the lines under it. Words in brackets are ignored, so `1`
-  under "Break (hours)" is one minute.
+  it's listed as a problem, and so are the lines under it. The same goes for words in brackets that
+  may change a column's meaning, as in "Rate (per day)". A break is in minutes, or in hours under
+  "Break (hours)".
 - Bands are painted in half hours. Times are by the wall clock, so a change of the clocks is ignored.
   Money is shown in dollars.
 

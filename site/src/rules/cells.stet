@@ -1,6 +1,7 @@
 // Reads the dates, times and numbers in a timesheet's cells, as spreadsheets and people write them.
 import json { Json }
 import time
+import ./chart { Hours }
 import ./clock { minutes_a_day }
 import ./money { Money, Wage }
 
@@ -67,9 +68,24 @@ pub fn read_wage(cell: Str) -> Wage? {
   Wage.of(try read_number<Money>(cell.strip_prefix("$") else cell))
 }
 
-// Reads 30 or 0:30 as minutes. A blank is no break.
-pub fn read_break(cell: Str) -> Int? {
-  if cell.is_empty() { 0 } else if cell.has(':') { read_clock(cell) } else { read_digits(cell) }
+pub table BreakUnit | example: Str {
+  minutes           | "30"
+  hours             | "0.5"
+}
+
+type BreakHours = Hours where 0 <= it <= 24
+
+// Reads 0:30, or a number of these units, to the nearest minute. A blank is no break.
+pub fn read_break(cell: Str, unit: BreakUnit) -> Int? {
+  if cell.is_empty() { return 0 }
+  if cell.has(':') { return read_clock(cell) }
+  match unit {
+    :minutes => read_digits(cell)
+    :hours => {
+      hours = try BreakHours.of(try read_number<Hours>(cell))
+      (hours.units * 60 + 50) / 100
+    }
+  }
 }
 
 fn read_digits(text: Str) -> Int? {

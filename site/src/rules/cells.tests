@@ -36,5 +36,6 @@ test "a wage is a positive sum in cents" {
   expect read_wage(each("", "0", "-5", "1,200", "22.505", "100000.01", "lots")) is none
 }
 
-expect ["", "30", "0:45", "1:00"].filter_map(read_break) == [0, 30, 45, 60]
-expect read_break("0.5") is none and read_break("-30") is none
+expect ["", "30", "0:45", "1:00"].filter_map(cell => read_break(cell, :minutes)) == [0, 30, 45, 60]
+expect read_break("0.5", :minutes) is none and read_break("-30", :minutes) is none
+expect ["-1", "30", "0.125"].all(cell => read_break(cell, :hours) is none)

@@ -1,7 +1,7 @@
 // Splits a timesheet's lines into cells, and works out from a heading which cell holds what.
 import csv
 import unicode
-import ./cells { read_time }
+import ./cells { BreakUnit, read_time }
 
 // Without a heading, the cells are taken to be in this order.
 pub table Column | label: Str | other_names: Str {
@@ -13,10 +13,22 @@ pub table Column | label: Str | other_names: Str {
   unpaid         | "break"    | "unpaid, unpaid break, break minutes, lunch"
 }
 
-// The column that each of a line's cells is in, or none for a cell that isn't used.
-pub type Layout = List<Column?>
+// What may be in brackets after a column's name. Anything else, as in "Rate (per day)" or
+// "Break (paid)", may make it another column.
+table known_remarks(column: Column) -> Str {
+  :worker => "full"
+  :date => "yyyy-mm-dd"
+  :start or :end => "24h, hh:mm, actual"
+  :wage => "$, usd, $/h, $/hr, $/hour, per hour, hourly, base"
+  :unpaid => "m, min, mins, minutes, unpaid"
+}
 
-pub fn usual_layout() -> Layout { Column.all.map(column => some(column)) }
+const hour_remarks = "h, hr, hrs, hours, h:mm, hh:mm"
+
+// `columns` has the one that each of a line's cells is in, or none for a cell that isn't used.
+pub data Layout { columns: List<Column?>, break_unit: BreakUnit = :minutes }
+
+pub fn usual_layout() -> Layout { Layout { columns: Column.all.map(column => some(column)) } }
 
 // Every shift has at least these, with a separator between each two.
 const needed_columns: List<Column> = [:worker, :date, :start, :end]
@@ -42,51 +54,69 @@ pub data UnclearHeading { message: Text }
 // Returns none unless these cells are a heading, which names at least two columns.
 pub fn read_heading(cells: [Text]) -> Layout? {
   // A heading is only followed if it places all that a shift needs, and loses no column it names.
-  claim if succeeds and result is some(columns) {
-    (every needed in [Column.worker, :date, :start, :end] { columns.has(needed) })
+  claim if succeeds and result is some(layout) {
+    (every needed in [Column.worker, :date, :start, :end] { layout.columns.has(needed) })
       and every position, cell in cells {
         every column: Column {
-          (columns.find(column) == position) == (column_named(cell) == column)
+          (layout.columns.find(column) == position) == (column_named(cell) == column)
         }
       }
   }
 
-  layout = cells.map(column_named)
-  if Column.all.count(column => layout.has(column)) < 2 { return none }
+  columns = cells.map(column_named)
+  if Column.all.count(column => columns.has(column)) < 2 { return none }
 
   // A time clock may write "In" and "Out" on a shift, which has figures where a heading has "Date".
   has_figures = cells.any(cell => cell.bytes.first()?.is_digit() == true)
-  if has_figures and not layout.has(:date) { return none }
+  if has_figures and not columns.has(:date) { return none }
 
   if cells.any(cell => read_time(cell) is not none) { fail unclear("has a time in it.") }
-  for position, named in layout {
-    if named is some(column) and layout.find(column) != position {
+  for position, named in columns {
+    if named is some(column) and columns.find(column) != position {
       fail unclear("names the {column.label} twice. A line can have only one.")
     }
   }
 
-  if needed_columns.first_where(column => not layout.has(column)) is some(column) {
+  if needed_columns.first_where(column => not columns.has(column)) is some(column) {
     fail unclear("doesn't name the {column.label}. Call that column “{column.label}”.")
   }
 
-  layout
+  Layout { columns, break_unit: read_remarks(cells) }
+}
+
+// Returns the unit that breaks are in, which is all that a remark is allowed to change.
+fn read_remarks(cells: [Text]) -> BreakUnit {
+  var unit = BreakUnit.minutes
+  for cell in cells {
+    column = column_named(cell) else continue
+    rest = cell.cut('(').1 else continue
+    remark = (rest.strip_suffix(")") else rest).trim().lower_ascii()
+    if column == :unpaid and listed(hour_remarks).has(remark) {
+      unit = :hours
+    } else if not listed(known_remarks(column)).has(remark) {
+      advice = "Take them out if they make no difference, or else rename the column."
+      fail unclear("has words in brackets in “{cell.first_bytes(40)}”. {advice}")
+    }
+  }
+
+  unit
 }
 
 fn unclear(fault: Str) -> UnclearHeading { UnclearHeading { message: "This heading {fault}" } }
 
-fn Column.names(self) -> List<Text> {
-  "{@label}, {@other_names}".split(',').list().map(name => Text(name.trim()))
-}
+fn listed(items: Str) -> List<Text> { items.split(',').list().map(item => Text(item.trim())) }
+
+fn Column.names(self) -> List<Text> { listed("{@label}, {@other_names}") }
 
 // Every cell of every line is looked up here.
 const columns_by_name: Map<Text, Column> =
   Map.of(Column.all.flat_map(column => column.names().map(name => (name, column))), pair => pair)
 
-// Anything in brackets is ignored, as in "Break (min)".
+// The name is what comes before any remark, as in "Break (min)".
 fn column_named(cell: Str) -> Column? { columns_by_name.get(cell.cut('(').0.trim().lower_ascii()) }
 
 // A line that stops short has blanks in the rest of its columns.
 pub fn cell_in(column: Column, layout: Layout, cells: [Text]) -> Text {
-  position = layout.find(column) else return ""
+  position = layout.columns.find(column) else return ""
   cells.get(position) else ""
 }

@@ -1,7 +1,7 @@
 // Reads a pasted timesheet. Each line becomes a shift or a problem, unless it's blank or a heading,
 // so nothing is dropped in silence.
 import unicode
-import ./cells { DateOrder, needs_order, read_break, read_date, read_time, read_wage }
+import ./cells { BreakUnit, DateOrder, needs_order, read_break, read_date, read_time, read_wage }
 import ./clock { Minute, midnight_of, minutes_a_day, week_of }
 import ./columns { Column, Layout, cell_in, read_heading, split_cells, usual_layout }
 import ./money { Wage }
@@ -131,9 +131,9 @@ fn Reader.split_and_read(edit self, line: Int, text: Str) {
     fail Refusal { message: "Put commas or tabs between its cells." }
   }
 
-  if cells[min(@layout.size, cells.size)..].any(cell => not cell.is_empty()) {
+  if cells[min(@layout.columns.size, cells.size)..].any(cell => not cell.is_empty()) {
     fail Refusal {
-      message: "It has more than {@layout.size} cells. Put a name with a comma in quotes.",
+      message: "It has more than {@layout.columns.size} cells. Put a name with a comma in quotes.",
     }
   }
 
@@ -173,7 +173,7 @@ fn spaced_words(text: Str) -> Text {
 fn Reader.use_heading(edit self, layout: Layout, cells: [Text]) {
   (@layout, @unclear_heading_line) = (layout, none)
   for position, cell in cells {
-    is_unused = layout[position] is none and not cell.is_empty()
+    is_unused = layout.columns[position] is none and not cell.is_empty()
     if is_unused and not @sheet.unused_columns.has(cell) { @sheet.unused_columns.push(cell) }
   }
 }
@@ -191,8 +191,7 @@ fn Reader.add_shift(edit self, line: Int, cells: [Text]) {
   if needs_order(cell_in(:date, @layout, cells)) { @sheet.needs_date_order = true }
   (start, end) = @read_span(cells)
   wage = @wage_for(id, cell_in(:wage, @layout, cells))
-  break_cell = cell_in(:unpaid, @layout, cells)
-  unpaid = read_break(break_cell) else fail unreadable(break_cell, "a break in minutes, such as 30")
+  unpaid = read_break_cell(cell_in(:unpaid, @layout, cells), @layout.break_unit)
   if unpaid >= end - start {
     fail Refusal { message: "The break takes up the whole shift." }
   }
@@ -235,6 +234,11 @@ fn Reader.read_midnight(self, cell: Str) -> Minute {
 
 fn read_clock_cell(cell: Str) -> Int {
   read_time(cell) else fail unreadable(cell, "a time, such as 22:00")
+}
+
+fn read_break_cell(cell: Str, unit: BreakUnit) -> Int {
+  read_break(cell, unit)
+    else fail unreadable(cell, "a break in {unit.name}, such as {unit.example}")
 }
 
 fn Reader.filled(self, column: Column, cells: [Text]) -> Text {
