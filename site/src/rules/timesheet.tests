@@ -95,6 +95,12 @@ test "nor is a blank rate filled in past a line whose cells have slipped out of 
   expect problems(text)[1..] == ["3: The rate is missing."]
 }
 
+test "names that look the same are one worker, whose hours count toward one overtime" {
+  name = each("Ana  O'Neil", "Ana\u{a0}O'Neil", "Ana O'Neil\u{200b}", "Ana O’Neil")
+  expect described("Ana O'Neil,2027-03-29,6:00,7:00,20\n{name},2027-03-30,6:00,7:00,20")
+    == ["Ana O'Neil Mon 29 Mar 06:00–07:00 60 20.00", "Ana O'Neil Tue 30 Mar 06:00–07:00 60 20.00"]
+}
+
 test "a date that could be two days isn't guessed" {
   text = "Ana,03/04/2027,06:00,07:00,20"
   expect problems(text) == ["1: Choose whether the day or the month comes first in “03/04/2027”."]
