@@ -16,6 +16,23 @@ table Person | usual: Str    | shouted: Str {
   ana        | "Ana"         | "ANA"
   anabel     | "Anabel"      | "ANABEL"
   zoe        | "Zoë Lee, Jr" | "ZOË LEE, JR"
+  oneil      | "Sean O'Neil" | "SEAN O’NEIL"
+}
+
+// Ways to write the space in a name, all of which the page draws alike.
+table Gap     | text: Str {
+  space       | " "
+  doubled     | "  "
+  unbreakable | "\u{a0}"
+  mixed       | " \u{200b}\u{202f}"
+}
+
+// What copying a name may leave in it unseen.
+table Residue | text: Str {
+  nothing     | ""
+  zero_width  | "\u{200b}"
+  direction   | "\u{200e}"
+  soft_hyphen | "\u{ad}"
 }
 
 // The timesheet's first day. These reach both ends of the calendar, a leap day and a new year.
@@ -73,6 +90,8 @@ data SomeTime { hour: Int where 0 <= it < 24, minute: Int where 0 <= it < 60, fo
 data Entry {
   person: Person,
   is_shouted: Bool,
+  gap: Gap,
+  residue: Residue,
   day: Int where 0 <= it < 10,
   date_form: DateForm,
   start: SomeTime,
@@ -191,8 +210,9 @@ fn wage_cell(wage: Wage, form: WageForm) -> Text {
   }
 }
 
-fn Entry.name(self) -> Str {
-  if @is_shouted { @person.shouted } else { @person.usual }
+fn Entry.name(self) -> Text {
+  name = if @is_shouted { @person.shouted } else { @person.usual }
+  "{name[..1]}{@residue.text}{name[1..].replace(" ", @gap.text)}"
 }
 
 fn Entry.cell(
