@@ -39,7 +39,8 @@ Check these against your own agreement before relying on the figures.
 - **A sharp shift** is one whose move changes the worker's pay by at least a chosen amount. The whole
   shift is moved, in steps of 15 minutes, up to an hour either way.
 - **A timesheet line** that can't be read, or overlaps one above, is listed and left out of the
-  totals. Names that differ only in case are one worker.
+  totals. Names that differ only in case, spacing, the curl of an apostrophe or invisible characters
+  are one worker.
 - **A blank rate** is that worker's last one above. But a line that's left out may be a raise, so
   anyone that it names needs a rate again.
 - **A heading** is a line that names two columns or more, with the date among them if it has figures.

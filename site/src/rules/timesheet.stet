@@ -1,10 +1,10 @@
 // Reads a pasted timesheet. Each line becomes a shift or a problem, unless it's blank or a heading,
 // so nothing is dropped in silence.
-import unicode
 import ./cells { BreakUnit, DateOrder, needs_order, read_break, read_date, read_time, read_wage }
 import ./clock { Minute, midnight_of, minutes_a_day, week_of }
 import ./columns { Column, Layout, cell_in, read_heading, split_cells, usual_layout }
 import ./money { Wage }
+import ./names { name_key, spaced_words }
 import ./rota { Rota, Shift }
 
 pub data Worker { key name: Text, rota: Rota }
@@ -40,7 +40,7 @@ data Refusal { message: Text }
 // The worker's name is kept as `spaced_words` gives it, since each refused line looks for them all.
 data LastWage { wage: Wage, name: Text }
 
-// The maps' keys are names with their case folded, so that "ana" and "Ana" are one worker.
+// The maps' keys come from `name_key`, so that "ana" and "Ana" are one worker.
 type Reader {
   order: DateOrder?,
   layout: Layout = usual_layout(),
@@ -102,7 +102,7 @@ fn Reader.read_line(edit self, line: Int, text: Str) {
 
   // Nobody is paid at a rate from a line that's left out, or at one that it may have raised.
   claim if fails {
-    words = spaced_words(unicode.name_key(text))
+    words = spaced_words(name_key(text))
     every id, last in @last_wages {
       (old @last_wages).get(id) == last and not words.contains(last.name)
     }
@@ -143,31 +143,8 @@ fn Reader.split_and_read(edit self, line: Int, text: Str) {
 // Any cell of a line that's left out may be in the wrong column, so it may hold a raise for anyone
 // that it names. A blank rate below it can't stand for what they were paid above it.
 fn Reader.forget_wages(edit self, text: Str) {
-  words = spaced_words(unicode.name_key(text))
+  words = spaced_words(name_key(text))
   @last_wages.retain((_, last) => not words.contains(last.name))
-}
-
-type CharKind = letter | digit | other
-
-// Puts one space around each run of letters or of digits, so that "ana" is found in "ana2027", but
-// not in "anabel".
-fn spaced_words(text: Str) -> Text {
-  var words = " ", last = CharKind.other
-  for char in text.chars {
-    kind: CharKind = if char.is_digit() {
-      :digit
-    } else if unicode.is_letter(char) {
-      :letter
-    } else {
-      :other
-    }
-
-    if kind != last and last != :other { words.add(" ") }
-    if kind != :other { words.push_char(char) }
-    last = kind
-  }
-
-  if last == :other { words } else { "{words} " }
 }
 
 fn Reader.use_heading(edit self, layout: Layout, cells: [Text]) {
@@ -187,7 +164,7 @@ fn Reader.add_shift(edit self, line: Int, cells: [Text]) {
   }
 
   name = @filled(:worker, cells)
-  id = unicode.name_key(name)
+  id = name_key(name)
   if needs_order(cell_in(:date, @layout, cells)) { @sheet.needs_date_order = true }
   (start, end) = @read_span(cells)
   wage = @wage_for(id, cell_in(:wage, @layout, cells))
