@@ -28,6 +28,11 @@ test "commas, tabs and semicolons can be mixed, and a blank rate is the worker's
   ]
 }
 
+test "a quoted cell may have spaces around it, as any other may" {
+  text = "Date, Name, In, Out, Rate\n2027-03-29, \"Lee, Bo\" , 6:00, 7:00, \"24,50\""
+  expect described(text) == ["Lee, Bo Mon 29 Mar 06:00–07:00 60 24.50"]
+}
+
 test "a heading gives the columns' order, and those that aren't used are named" {
   text =
     "Date,Dept,Employee,Break (min),Clock in,Clock out,Wage\n2027-03-29,Press,Ana,45,6:00,14:00,20"

@@ -249,13 +249,13 @@ fn Entry.cell(
 // Quotes a cell only where a spreadsheet would.
 fn joined(cells: [Text], separator: Separator) -> Text {
   mark = separator.text[separator.text.size / 2]
-  needs_quotes = cells.map(cell => cell.has(mark) or cell.has('"'))
-  gap = if needs_quotes.has(true) and separator == :spaced_comma { "," } else { separator.text }
-  List
-    .filled_by(cells.size, index => {
-      if needs_quotes[index] { "\"{cells[index].replace("\"", "\"\"")}\"" } else { cells[index] }
+  cells
+    .map(cell => if cell.has(mark) or cell.has('"') {
+      "\"{cell.replace("\"", "\"\"")}\""
+    } else {
+      cell
     })
-    .join(gap)
+    .join(separator.text)
 }
 
 fn Entry.line(self, take cells: List<Text>, separator: Separator) -> Text {
@@ -264,9 +264,7 @@ fn Entry.line(self, take cells: List<Text>, separator: Separator) -> Text {
   if @slip == :no_separators { return cells.join(" ").replace(",", " ").replace(";", " ") }
   line = joined(cells, separator)
   if @slip == :open_quote { return "\"{line}" }
-
-  // Only a separator may follow a closing quote.
-  if @has_stray_tab and not line.ends_with("\"") { "{line}\t" } else { line }
+  if @has_stray_tab { "{line}\t" } else { line }
 }
 
 data Read { line: Int, name: Text, start: Int, end: Int, wage: Wage, unpaid: Int }
