@@ -16,11 +16,11 @@ pub table Column | label: Str | other_names: Str {
 // What may be in brackets after a column's name. Anything else, as in "Rate (per day)" or
 // "Break (paid)", may make it another column.
 table known_remarks(column: Column) -> Str {
-  :worker => "full"
-  :date => "yyyy-mm-dd"
+  :worker        => "full"
+  :date          => "yyyy-mm-dd"
   :start or :end => "24h, hh:mm, actual"
-  :wage => "$, usd, $/h, $/hr, $/hour, per hour, hourly, base"
-  :unpaid => "m, min, mins, minutes, unpaid"
+  :wage          => "$, usd, $/h, $/hr, $/hour, per hour, hourly, base"
+  :unpaid        => "m, min, mins, minutes, unpaid"
 }
 
 const hour_remarks = "h, hr, hrs, hours, h:mm, hh:mm"
@@ -44,9 +44,16 @@ fn separator_of(line: Str) -> csv.Separator {
 
 // Returns none if the line's quotes don't pair up.
 pub fn split_cells(line: Str) -> List<Text>? {
-  rows = csv.rows(line, separator_of(line)) catch _ { return none }
+  separator = separator_of(line)
+  strict = csv.repair(line, separator, csv.Leniency { trim_around_quotes: true })
+  rows = csv.rows(strict, separator) catch _ { return none }
+
+  // A lone carriage return ends a row there, and two rows' cells mustn't pass as one's.
+  if rows.size > 1 { return none }
   rows.flat_map(row => row.map(cell => Text(unicode.trim(cell))))
 }
+
+expect split_cells("a,b,c\rd,e,f") is none
 
 // A heading that could be followed in more than one way, or in none.
 pub data UnclearHeading { message: Text }
