@@ -141,7 +141,9 @@ view Guide() {
     <li>"With a heading, the columns can be in any order."</li>
     <li>"An end that's before the start is on the next day."</li>
     <li>"A break is taken from the middle of its shift. To put it elsewhere, write two lines."</li>
-    <li>"A blank rate is the one on that worker's last line above, unless that line is left out."</li>
+    <li>
+      "A blank rate is the one on that worker's last line above, unless that line is left out."
+    </li>
     <li>"The timesheet is kept in this browser, and isn't sent anywhere."</li>
   </ul>
 }

@@ -82,3 +82,16 @@ test "the sample's shifts are marked as such, and can be removed from above past
   tab.click("Remove them")
   expect not tab.is_visible("Sample shifts") and totals(tab) == evening_totals
 }
+
+test "they're still marked, and can still be removed, once the sample has been edited" {
+  tab = open_tab("/")
+  tab.click("Paste shifts")
+  tab.press("backspace")
+  expect tab.is_visible("Sample shifts")
+  for _ in 0..3 { tab.press("up") }
+  tab.press("home")
+  tab.paste("Shifts", "{evening}\n")
+  expect tab.is_visible("Sample shifts") and totals(tab)[0] == "$12,405.65"
+  tab.click("Remove them")
+  expect not tab.is_visible("Sample shifts") and totals(tab) == evening_totals
+}
