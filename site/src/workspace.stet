@@ -4,7 +4,7 @@ import extra/undo
 import ./rules/chart { Chart }
 import ./rules/comparison { compare }
 import ./rules/plan { Plan, Side }
-import ./rules/sample { sample_plan, sample_shifts }
+import ./rules/sample { has_sample_shifts, sample_plan }
 import ./rules/timesheet { read_timesheet }
 
 var history = undo.History<Plan>.new(max_steps: 200)
@@ -25,7 +25,7 @@ pub live current = @plan.rules(:current)
 pub live proposed = @plan.rules(:proposed)
 
 pub live timesheet = read_timesheet(@timesheet_text, @date_order)
-pub live has_sample = @timesheet_text.contains(sample_shifts)
+pub live has_sample = has_sample_shifts(@timesheet_text)
 pub live weeks = @timesheet.weeks()
 pub live comparison = compare(@current, @proposed, @timesheet.workers)
 

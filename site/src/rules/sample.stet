@@ -5,7 +5,7 @@ import ./clock { every_day }
 import ./plan { Plan }
 import ./premiums { Pair, Premium, Terms }
 
-pub const sample_shifts: Str = embed "sample.csv"
+const sample_shifts: Str = embed "sample.csv"
 
 // The week of Monday, 29 March 2027.
 const easter_week = 2987
@@ -41,3 +41,7 @@ fn proposed() -> Chart {
   chart.paint(Stroke { band: :weekend, days: [5], first: 0, length: 24, is_erasing: true })
   chart
 }
+
+pub fn has_sample_shifts(timesheet: Str) -> Bool { timesheet.contains(sample_shifts) }
+
+pub fn without_sample_shifts(timesheet: Str) -> Text { timesheet.replace(sample_shifts, "") }

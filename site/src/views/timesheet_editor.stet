@@ -5,7 +5,7 @@ import extra/code_view { CodeField, Mark }
 import widgets/toasts
 import ../results
 import ../rules/cells { DateOrder }
-import ../rules/sample { sample_shifts }
+import ../rules/sample { without_sample_shifts }
 import ../rules/timesheet { Problem }
 import ../workspace
 
@@ -39,7 +39,7 @@ pub view TimesheetEditor() {
 // Shifts that are pasted under the sample's would otherwise be added up with them unnoticed.
 view SampleNotice() {
   fn remove_sample() {
-    workspace.change(it => it.timesheet = it.timesheet.replace(sample_shifts, ""))
+    workspace.change(it => it.timesheet = without_sample_shifts(it.timesheet))
     Window.focus("timesheet")
   }
 
