@@ -42,6 +42,18 @@ fn proposed() -> Chart {
   chart
 }
 
-pub fn has_sample_shifts(timesheet: Str) -> Bool { timesheet.contains(sample_shifts) }
+const sample_heading: Text = sample_shifts.lines()[0]
+const sample_rows: Set<Text> = Set.of(sample_shifts.lines()[1..].map(line => Text(line)))
 
-pub fn without_sample_shifts(timesheet: Str) -> Text { timesheet.replace(sample_shifts, "") }
+// The sample is known line by line, since a paste can land in the middle of it.
+fn is_made_up(line: Str) -> Bool { sample_rows.has(line.trim()) }
+
+pub fn has_sample_shifts(timesheet: Str) -> Bool { timesheet.lines().any(is_made_up) }
+
+// The heading goes too if it's at the top, where it only gives the usual order. Lower down, it may
+// be undoing another heading.
+pub fn without_sample_shifts(timesheet: Str) -> Text {
+  var kept = timesheet.split('\n').list().filter(line => not is_made_up(line))
+  if kept.first()?.trim() == sample_heading { _ = kept.remove(0) }
+  kept.join("\n")
+}

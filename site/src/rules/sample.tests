@@ -35,3 +35,8 @@ test "made-up shifts are found wherever they are, and removing them leaves just 
   left = without_sample_shifts(text)
   expect left.lines().filter(line => not line.is_empty()).map(line => Text(line)) == own
 }
+
+expect without_sample_shifts(sample_shifts) == ""
+
+expect without_sample_shifts("Date,Name,In,Out\n{sample_shifts}")
+  == "Date,Name,In,Out\n{sample_heading}\n"
