@@ -68,6 +68,15 @@ test "a dropped file replaces the timesheet, unless it isn't text" {
   expect tab.has_text(css(".toast"), "isn't UTF-8 text") and totals(tab) == evening_totals
 }
 
+test "of two files that are dropped together, neither is lost without a word" {
+  tab = open_with_shifts([evening])
+  tab.add_file("first.csv", "text/csv", "Bo,2027-03-30,9:00,10:00,20".bytes)
+  tab.add_file("second.csv", "text/csv", "Cy,2027-03-30,9:00,10:00,30".bytes)
+  tab.drop_files(css(".drop-zone"), ["first.csv", "second.csv"])
+  expect tab.value("Shifts") == evening
+  expect tab.has_text(css(".toast"), "Drop one file at a time")
+}
+
 test "with no shifts, the table says what to do" {
   tab = open_with_shifts([])
   tab.click("Who gains or loses")
