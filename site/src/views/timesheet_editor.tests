@@ -77,6 +77,25 @@ test "of two files that are dropped together, neither is lost without a word" {
   expect tab.has_text(css(".toast"), "Drop one file at a time")
 }
 
+test "whatever is dropped, the page says if it's refused or what it has replaced" {
+  set_time_limit(120s)
+  tab = open_with_shifts([evening])
+  files = [("shifts", "Bo,2027-03-30,9:00,10:00,20"), ("letter", "Dear all,"), ("empty", "")]
+  for (name, text) in files { tab.add_file(name, "text/plain", text.bytes) }
+  (first, count) = (each(0..3), each(1..=3))
+  dropped = List.filled_by(count, index => files[(first + index) % 3])
+  tab.drop_files(css(".drop-zone"), dropped.map(file => file.0))
+  if count == 1 {
+    expect tab.value("Shifts") == dropped[0].1
+    expect tab.has_text(css(".toast"), "“{dropped[0].0}” has replaced the timesheet. Undo takes")
+    tab.click("Undo")
+  } else {
+    expect tab.has_text(css(".toast"), "Drop one file at a time")
+  }
+
+  expect tab.value("Shifts") == evening
+}
+
 test "with no shifts, the table says what to do" {
   tab = open_with_shifts([])
   tab.click("Who gains or loses")
