@@ -15,16 +15,12 @@ const most_problems_listed = 20
 pub view TimesheetEditor() {
   <div class="timesheet">
     if workspace.has_sample { <SampleNotice/> }
-    <uploads.DropZone class="entry" on.files={for file in value { open_file(file) }}>
+    <uploads.DropZone class="entry" on.files={open_file(value)}>
       <TimesheetField/>
     </uploads.DropZone>
     <div class="stack">
       <div class="row">
-        <uploads.FileButton
-          accept=".csv,.tsv,.txt"
-          multiple={false}
-          on.files={for file in value { open_file(file) }}
-        >
+        <uploads.FileButton accept=".csv,.tsv,.txt" multiple={false} on.files={open_file(value)}>
           <Icon name={icons.upload}/>"Open a CSV file"
         </uploads.FileButton>
         <button disabled={workspace.timesheet_text.is_empty()} on.click={clear()}>"Clear"</button>
@@ -85,15 +81,25 @@ fn clear() {
   Window.focus("timesheet")
 }
 
-action open_file(file: File) {
+// Files aren't joined, since one with no heading would be read under the other's.
+action open_file(files: List<File>) {
   queue if running
 
+  if files.size > 1 {
+    return toasts.show(
+      "Drop one file at a time. To add more shifts, paste their rows.",
+      kind: :error,
+    )
+  }
+
+  file = files.first() else return
   text = await Files.read_text(file) else return toasts.show(
     "That file isn't UTF-8 text. Save it as “CSV UTF-8”, or paste its rows.",
     kind: :error,
   )
 
   workspace.change(it => it.timesheet = text.replace("\r\n", "\n").replace("\r", "\n"))
+  toasts.show("“{Files.name(file)}” has replaced the timesheet. Undo takes this back.")
 }
 
 view DateOrderChoice() {
