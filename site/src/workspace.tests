@@ -1,4 +1,4 @@
-import test_tabs { css, open_tab }
+import test_tabs { BrowserTab, css, open_tab }
 import ./page_helpers { enter, sample_totals, totals }
 
 with test_tabs
@@ -34,6 +34,22 @@ test "two tabs share the plan, and neither can undo the other's work" {
   expect (second.value("Night rate"), first.value("Weekend rate")) == ("40", "45")
   expect totals(first) == totals(second)
   expect first.is_disabled("Undo") and second.is_enabled("Undo")
+}
+
+// Edits what's saved as another tab would while this one is frozen, and so doesn't hear of it.
+fn change_unheard(tab: BrowserTab, from: Str, to: Str) {
+  stored = tab.stored(:local, "plan") else panic("the plan has been saved")
+  expect stored.contains(from)
+  tab.store(:local, "plan", stored.replace(from, to), is_heard: false)
+}
+
+test "a tab that slept through another's change doesn't erase it" {
+  tab = open_tab("/")
+  enter(tab, "Night rate", "12.34")
+  change_unheard(tab, "12.34", "43.21")
+  enter(tab, "Weekend rate", "45")
+  tab.reload()
+  expect (tab.value("Night rate"), tab.value("Weekend rate")) == ("43.21", "45")
 }
 
 test "the page goes on working when nothing can be saved" {
