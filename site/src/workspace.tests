@@ -52,6 +52,45 @@ test "a tab that slept through another's change doesn't erase it" {
   expect (tab.value("Night rate"), tab.value("Weekend rate")) == ("43.21", "45")
 }
 
+// Each way that the page has of changing a part of the plan.
+const ways_to_change: List<List<Text>> = [
+  ["Undo"],
+  ["Redo"],
+  ["Night & Holiday: Highest"],
+  ["Mon 5 Apr 2027"],
+  ["Set hours", "Erase"],
+  ["What each change costs", "Drop Night hours"],
+  ["Start over", "Copy the current chart to the proposal"],
+  ["Start over", "Make the proposal the current chart"],
+  ["Start over", "Wipe the paint off the proposed chart"],
+]
+
+test "nor does any other change that it makes, or undoing that" {
+  set_time_limit(5m)
+  tab = open_tab("/")
+  for rate in ["40", "41"] { enter(tab, "Night rate", rate) }
+  tab.click("Undo")
+  change_unheard(tab, "Lena Novak", "Lena Horvat")
+  for target in each(ways_to_change) { tab.click(target) }
+  expect tab.stored(:local, "plan")?.contains("Lena Horvat") == true
+  while tab.is_enabled("Undo") { tab.click("Undo") }
+  expect tab.stored(:local, "plan")?.contains("Lena Horvat") == true
+}
+
+test "typing in such a tab is kept too, unless it's over a timesheet that has since changed" {
+  set_time_limit(120s)
+  tab = open_tab("/")
+  enter(tab, "Night rate", "12.34")
+  tab.click("Paste shifts")
+  (from, to, is_kept) = each(("12.34", "43.21", true), ("Lena Novak", "Lena Horvat", false))
+  change_unheard(tab, from, to)
+  tab.paste("Shifts", "Zed")
+  stored = tab.stored(:local, "plan") else panic("the plan has been saved")
+  expect stored.contains(to) and stored.contains("Zed") == is_kept
+  expect tab.value("Shifts").contains("Zed") == is_kept
+  expect tab.has_text(css(".toast"), "Another tab had changed the plan")
+}
+
 test "the page goes on working when nothing can be saved" {
   tab = open_tab("/")
   tab.set_storage_full(true)
