@@ -39,7 +39,7 @@ pub fn pick(chosen: Band) {
   @band = chosen
 }
 
-pub fn change_chart(make_change: fn(edit Chart)) { workspace.change_chart(@side, make_change) }
+pub fn change_chart(make_change: pure fn(edit Chart)) { workspace.change_chart(@side, make_change) }
 
 // A stroke that begins on its own layer's paint erases, and any other paints.
 fn start(cell: Cell, pointer: Int?) {

@@ -1,6 +1,7 @@
 // The page's state: the plan, which is kept in the browser, and all that follows from it.
 import storage
 import extra/undo
+import widgets/toasts
 import ./rules/chart { Chart }
 import ./rules/comparison { compare }
 import ./rules/plan { Plan, Side }
@@ -34,29 +35,53 @@ fn forget_history() {
   stop_typing()
 }
 
-fn save(next: Plan) {
-  stop_typing()
-  if next != @plan { @saved.set(next) }
+// Every save is a change to the newest plan. That isn't the one on show if the browser had frozen
+// this tab while another was used. Returns the plan that was changed.
+fn save(make_change: pure fn(edit Plan)) -> Plan {
+  shown = copy @plan
+  before = @saved.change(it => {
+    newest = copy it
+    make_change(edit it)
+    newest
+  })
+
+  if before != shown {
+    forget_history()
+    toasts.show(
+      "Another tab had changed the plan. This one has caught up, so check your last change."
+    )
+  }
+
+  before
 }
 
-// Makes a change that can be undone.
-pub fn change(make_change: fn(edit Plan)) {
-  var next = copy @plan
-  @history.change(edit next, make_change)
-  save(next)
+// Makes a change that can be undone, and returns whether it made any difference.
+pub fn change(make_change: pure fn(edit Plan)) -> ignorable Bool {
+  stop_typing()
+  before = save(make_change)
+  if @plan == before { return false }
+  @history.record(before)
+  true
 }
 
 pub fn undo_change() {
   var next = copy @plan
-  if @history.undo(edit next) { save(next) }
+  if @history.undo(edit next) { restore(next) }
 }
 
 pub fn redo_change() {
   var next = copy @plan
-  if @history.redo(edit next) { save(next) }
+  if @history.redo(edit next) { restore(next) }
 }
 
-pub fn change_chart(side: Side, make_change: fn(edit Chart)) {
+// A step from the history is a whole plan, so it may only replace the one that it was a step from.
+fn restore(step: Plan) {
+  stop_typing()
+  shown = copy @plan
+  _ = save(it => if it == shown { it = step })
+}
+
+pub fn change_chart(side: Side, make_change: pure fn(edit Chart)) {
   change(it => make_change(edit it.chart(side)))
 }
 
@@ -67,11 +92,14 @@ pub fn set_holiday_week(week: Int, has_holiday: Bool) {
   })
 }
 
-// A run of typing is one step to undo.
+// A run of typing is one step to undo. The text is an edit of the timesheet on show, and so can't
+// replace any other.
 pub fn type_timesheet(text: Str) {
-  if not @is_typing { @history.record(@plan) }
+  shown = copy @timesheet_text
+  before = save(it => if it.timesheet == shown { it.timesheet = text })
+  if @plan == before { return }
+  if not @is_typing { @history.record(before) }
   @is_typing = true
-  @saved.set(Plan { ..@plan, timesheet: text })
 }
 
 pub fn stop_typing() { @is_typing = false }

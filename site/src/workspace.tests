@@ -77,6 +77,14 @@ test "nor does any other change that it makes, or undoing that" {
   expect tab.stored(:local, "plan")?.contains("Lena Horvat") == true
 }
 
+test "if it goes back to the sample, Undo brings back the change that it had missed" {
+  tab = open_tab("/")
+  enter(tab, "Night rate", "12.34")
+  change_unheard(tab, "12.34", "43.21")
+  for target in ["Start over", "Go back to the sample factory", "Undo"] { tab.click(target) }
+  expect tab.value("Night rate") == "43.21"
+}
+
 test "typing in such a tab is kept too, unless it's over a timesheet that has since changed" {
   set_time_limit(120s)
   tab = open_tab("/")
@@ -99,6 +107,13 @@ test "the page goes on working when nothing can be saved" {
   tab.click("Current chart")
   tab.click("Proposed chart")
   expect (tab.value("Night rate"), tab.value("Weekend rate")) == ("40", "45")
+
+  // The older plan that's still saved isn't taken for another tab's change.
+  tab.set_storage_full(false)
+  enter(tab, "Holiday rate", "90")
+  for _ in 0..2 { tab.click("Undo") }
+  tab.reload()
+  expect (tab.value("Night rate"), tab.value("Weekend rate")) == ("40", "50")
 }
 
 test "a damaged save gives way to the sample, and the page says so" {

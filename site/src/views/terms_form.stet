@@ -27,7 +27,8 @@ view RateField(premium: Premium) {
   fn set_rate(text: Str) {
     rate =
       read_rate(text) else return toasts.show("Enter a percentage from 0 to 1000.", kind: :error)
-    painter.change_chart(it => it.terms.rates[Int(premium)] = rate)
+    index = Int(premium)
+    painter.change_chart(it => it.terms.rates[index] = rate)
   }
 
   <label>
@@ -72,7 +73,8 @@ view PairChoice(pair: Pair) {
   live competes = painter.chart.terms.competes(pair)
 
   fn choose(is_competing: Bool) {
-    painter.change_chart(it => it.terms.is_competing[Int(pair)] = is_competing)
+    index = Int(pair)
+    painter.change_chart(it => it.terms.is_competing[index] = is_competing)
   }
 
   <div class="pair">

@@ -42,26 +42,28 @@ pub view Toolbar() {
 }
 
 fn copy_current() {
-  replace_with(Plan { ..workspace.plan, proposed: workspace.plan.current }, "The charts now match.")
+  start_over("The charts now match.", it => it.proposed = it.current)
   painter.show(:proposed)
 }
 
 fn adopt_proposal() {
-  replace_with(Plan { ..workspace.plan, current: workspace.plan.proposed }, "The charts now match.")
+  start_over("The charts now match.", it => it.current = it.proposed)
 }
 
 fn wipe_chart() {
-  var wiped = copy workspace.plan
-  for edit layer in wiped.chart(painter.side).layers { layer.fill(false) }
-  replace_with(wiped, "The {painter.side.name} chart is blank.")
+  side = painter.side
+  start_over("The {side.name} chart is blank.", it => {
+    for edit layer in it.chart(side).layers { layer.fill(false) }
+  })
 }
 
 fn load_sample() {
-  replace_with(sample_plan(), "The sample's charts and timesheet are back.")
+  start_over("The sample's charts and timesheet are back.", it => it = sample_plan())
 }
 
-fn replace_with(next: Plan, news: Str) {
-  if next == workspace.plan { return toasts.show("There was nothing to change.") }
-  workspace.change(it => it = next)
-  toasts.show("{news} Undo takes this back.")
+fn start_over(news: Str, make_change: pure fn(edit Plan)) {
+  is_changed = workspace.change(make_change)
+  toasts.show(
+    if is_changed { "{news} Undo takes this back." } else { "There was nothing to change." }
+  )
 }
