@@ -26,7 +26,7 @@ test "a rate that's typed just before changing charts goes to the chart it was t
 
 test "a rate or a threshold that makes no sense changes nothing" {
   tab = open_tab("/")
-  for text in ["", "lots", "-5", "1001"] {
+  for text in ["", "lots", "-5", "1001", "2%5"] {
     enter(tab, "Night rate", text)
     enter(tab, "Overtime after, in hours a week", text)
     expect totals(tab) == sample_totals and tab.value("Night rate") == "30"
