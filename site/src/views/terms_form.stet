@@ -45,7 +45,9 @@ view RateField(premium: Premium) {
   </label>
 }
 
-fn read_rate(text: Str) -> Rate? { Rate.of(try read_number<Percent>(text.replace("%", ""))) }
+fn read_rate(text: Str) -> Rate? {
+  Rate.of(try read_number<Percent>(text.trim().strip_suffix("%") else text))
+}
 
 fn read_threshold(text: Str) -> Threshold? { Threshold.of(try read_number<Hours>(text)) }
 
