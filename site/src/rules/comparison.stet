@@ -10,7 +10,11 @@ pub Outcome is fields.Fields
 
 pub data Comparison { outcomes: List<Outcome>, current: Money, proposed: Money }
 
-pub fn Comparison.difference(self) -> Money { @proposed - @current }
+pub fn Comparison.difference(self) -> Money {
+  claim @current.units + result.units == @proposed.units
+
+  @proposed - @current
+}
 
 pub fn Comparison.gainers(self) -> List<Outcome> { @outcomes.filter(it => it.difference > 0) }
 

@@ -12,7 +12,13 @@ pub data Swing { moves: List<Move>, size: Money }
 pub data ShiftSwings { name: Text, shift: Shift, current: Swing, proposed: Swing }
 pub ShiftSwings is fields.Fields
 
-pub fn ShiftSwings.size(self) -> Money { max(@current.size, @proposed.size) }
+pub fn ShiftSwings.size(self) -> Money {
+  // A shift that's sharp under just one of the charts is still sharp.
+  claim result >= @current.size and result >= @proposed.size
+  claim result == @current.size or result == @proposed.size
+
+  max(@current.size, @proposed.size)
+}
 
 // Returns every shift, the sharpest first.
 pub fn find_swings(
@@ -23,6 +29,17 @@ pub fn find_swings(
 ) -> List<ShiftSwings> {
   claim result.size == workers.sum(worker => worker.rota.shifts.size)
   claim every index in 1..result.size { result[index - 1].size() >= result[index].size() }
+
+  // Each shift is listed under its worker's name, with its own moves under each chart.
+  claim every worker in workers {
+    every shift in worker.rota.shifts {
+      any row in result {
+        (row.name, row.shift) == (worker.name, shift)
+          and row.current == swing_of(try_moves(current, worker.rota, shift, reach))
+          and row.proposed == swing_of(try_moves(proposed, worker.rota, shift, reach))
+      }
+    }
+  }
 
   rows = workers.flat_map(worker => worker.rota.shifts.map(shift => ShiftSwings {
     name: worker.name,
