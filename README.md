@@ -9,6 +9,26 @@ browser. It's written in Stet, whose pages are experimental, and has only been t
     stet prove          # proves the claims
     stet release        # writes the site to site/dist
 
+## Questions for the owner
+
+The brief doesn't settle these, and each can give a wrong figure. Answer them before a release.
+
+1. **Can holidays differ from week to week?** There's one holiday layer. With Good Friday in one
+   week and Easter Monday in the next, both days are paid as holidays in both weeks. Until holidays
+   have dates, price such weeks one at a time.
+2. **Should a premium ever lower pay?** Weekend at 60% replaces Night and Overtime at 30% + 50%. The
+   page warns of it. The other choice is to pay whichever allowed set comes to most.
+3. **Do the clocks change?** 22:00 to 06:00 is always eight hours, though on two nights a year it's
+   seven or nine. Counting those needs the factory's time zone.
+4. **When is a break taken?** It's put in the middle, which decides the premium that it loses. A
+   shift can be written as two lines instead, but then each half is moved alone as a sharp shift.
+5. **Should a likely slip be refused?** `9:00, 5:00` is a 20-hour shift. Between commas, `24,50` is
+   $24 and a 50-minute break. Two people with one name are one worker, and a misspelled name is
+   another. Each could also be meant, so each is priced as written.
+6. **Should a column with an unknown title stop the pricing?** It isn't used, so a "Meal break" is
+   paid, and an "End date" is ignored. Only the Timesheet tab names such columns, and the downloads
+   mention neither them nor the lines that are left out.
+
 ## Using it
 
 It opens on a made-up factory, whose proposal costs almost nothing but moves pay between people.
@@ -43,11 +63,15 @@ Check these against your own agreement before relying on the figures.
   are one worker.
 - **A blank rate** is that worker's last one above. But a line that's left out may be a raise, so
   anyone that it names needs a rate again.
-- **A heading** is a line that names two columns or more, with the date among them if it has figures.
-  It has to name the worker, date, start and end, none twice, and have no time in it. If it doesn't,
-  it's listed as a problem, and so are the lines under it. The same goes for words in brackets that
-  may change a column's meaning, as in "Rate (per day)". A break is in minutes, or in hours under
-  "Break (hours)".
+- **A heading** is a line that names two columns or more, with the date among them if it has
+  figures. It has to name the worker, date, start and end, none twice, and have no time in it. If it
+  doesn't, it's listed as a problem, and so are the lines under it. The same goes for words in
+  brackets that may change a column's meaning, as in "Rate (per day)". A break is in minutes, or in
+  hours under "Break (hours)".
+- **The picture of the week** is of a holiday week with no overtime. So are the colors of its bars.
+- **A file** replaces the timesheet, and only one is taken at a time.
+- **What's kept** after a reload is the charts, the ticked weeks, the timesheet and its order of
+  dates. Undo's steps and the choice of what counts as sharp aren't.
 - Bands are painted in half hours. Times are by the wall clock, so a change of the clocks is ignored.
   Money is shown in dollars.
 
@@ -57,6 +81,10 @@ These are **proved** for any chart and any shifts. The files are in site/src/rul
 
 - **Lines.** Each line of a timesheet is one shift or one problem, unless it's blank or a heading
   (timesheet.stet). Telling which lines those are, and what a line's cells say, is only tested.
+- **Headings.** One that's followed places the worker, date, start and end, and every column that
+  it names is used (columns.stet). Which titles name a column is only tested.
+- **Blank rates.** A line that's left out gives nobody a rate, and the rate of anyone found in it is
+  forgotten (timesheet.stet). Finding a name in a line is only tested.
 - **Shifts.** A shift keeps the times and rate that it's made from, and its break has the given
   length and is in the middle, to the minute. A worker's shifts never overlap, and one is only
   refused as an overlap if it shares a minute with another (rota.stet).
@@ -88,11 +116,13 @@ These are **only tested**:
   isn't refused, and that dates fall on the right day of the week. Generated timesheets have
   headings, slips, and each separator and form of cell, and are compared with the facts that they
   were written from.
-- What moving a shift does to pay, against pricing all of the worker's shifts again. Picking the
-  largest of those changes, and ranking the shifts by it, is proved.
-- How the difference is shared among the changes, and how many gain or lose by each.
+- What moving a shift does to pay, against pricing all of the worker's shifts again. It's proved
+  that each shift is listed with its moves under each chart, and ranked by the largest of them.
+- How the difference is shared among the changes, and how many gain or lose, by each and in all.
+- Which spellings are one worker, which lines are the sample's, and which weeks can be ticked.
 - That the page passes the right chart and shifts to the rules, and all that it draws, saves, undoes
-  and downloads. The largest timesheet tried has 5,000 shifts.
+  and downloads, including in a tab that missed another's change. The largest timesheet tested has
+  5,000 shifts.
 
 Every line of a generated payslip is also compared with a model that prices each minute by itself.
 
