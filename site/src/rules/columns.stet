@@ -45,7 +45,8 @@ fn separator_of(line: Str) -> csv.Separator {
 // Returns none if the line's quotes don't pair up.
 pub fn split_cells(line: Str) -> List<Text>? {
   separator = separator_of(line)
-  strict = csv.repair(line, separator, csv.Leniency { trim_around_quotes: true })
+  leniency = csv.Leniency { trim_around_quotes: true }
+  strict: Text = if line.has('"') { csv.repair(line, separator, leniency) } else { line }
   rows = csv.rows(strict, separator) catch _ { return none }
 
   // A lone carriage return ends a row there, and two rows' cells mustn't pass as one's.

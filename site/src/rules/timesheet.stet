@@ -178,7 +178,9 @@ fn Reader.add_shift(edit self, line: Int, cells: [Text]) {
     fail Refusal { message: "It overlaps {name}'s shift on line {overlap.line}." }
   }
 
-  @last_wages[id] = LastWage { wage, name: spaced_words(id) }
+  if @last_wages.get(id)?.wage != wage {
+    @last_wages[id] = LastWage { wage, name: spaced_words(id) }
+  }
 }
 
 // A blank stands for the wage that this worker was last given.
