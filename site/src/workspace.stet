@@ -86,10 +86,7 @@ pub fn change_chart(side: Side, make_change: pure fn(edit Chart)) {
 }
 
 pub fn set_holiday_week(week: Int, has_holiday: Bool) {
-  change(it => {
-    it.holiday_weeks.retain(other => other != week)
-    if has_holiday { it.holiday_weeks.push(week) }
-  })
+  change(it => it.set_holiday(week * 7, has_holiday))
 }
 
 // A run of typing is one step to undo. The text is an edit of the timesheet on show, and so can't
