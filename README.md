@@ -13,9 +13,6 @@ browser. It's written in Stet, whose pages are experimental, and has only been t
 
 The brief doesn't settle these, and each can give a wrong figure. Answer them before a release.
 
-1. **Can holidays differ from week to week?** There's one holiday layer. With Good Friday in one
-   week and Easter Monday in the next, both days are paid as holidays in both weeks. Until holidays
-   have dates, price such weeks one at a time.
 2. **Should a premium ever lower pay?** Weekend at 60% replaces Night and Overtime at 30% + 50%. The
    page warns of it. The other choice is to pay whichever allowed set comes to most.
 3. **Do the clocks change?** 22:00 to 06:00 is always eight hours, though on two nights a year it's
@@ -53,7 +50,12 @@ Check these against your own agreement before relying on the figures.
 - **Premiums add, and never compound.** Each is a percentage of the hourly rate. Overtime is a fourth
   premium, which adds or competes like the others.
 - **Overtime** counts paid minutes from Monday 00:00, and starts again then, even within a shift.
-- **Holiday hours** count only in the weeks that are ticked, which are the same for both charts.
+- **A minute earns Holiday** when its half hour is painted Holiday on that chart and its own date is
+  ticked, so hours that run past midnight need the next date ticked too. Both charts share the ticks.
+- **The dates on offer** are those in the weeks that the shifts reach, whose weekday has Holiday paint
+  on either chart. A tick is kept while its date isn't on offer. The page names each painted weekday
+  that has dates on offer and none of them ticked. In a plan that was saved with weeks ticked, each
+  week becomes its seven dates. The sample ticks only 29 March 2027.
 - **A line** on a payslip has all of a worker's minutes in one week at one rate with the same premiums.
 - **A break** is taken from the middle of its shift. A shift lasts at most 24 hours.
 - **A sharp shift** is one whose move changes the worker's pay by at least a chosen amount. The whole
@@ -70,7 +72,7 @@ Check these against your own agreement before relying on the figures.
   hours under "Break (hours)".
 - **The picture of the week** is of a holiday week with no overtime. So are the colors of its bars.
 - **A file** replaces the timesheet, and only one is taken at a time.
-- **What's kept** after a reload is the charts, the ticked weeks, the timesheet and its order of
+- **What's kept** after a reload is the charts, the ticked dates, the timesheet and its order of
   dates. Undo's steps and the choice of what counts as sharp aren't.
 - Bands are painted in half hours. Times are by the wall clock, so a change of the clocks is ignored.
   Money is shown in dollars.

@@ -85,9 +85,7 @@ pub fn change_chart(side: Side, make_change: pure fn(edit Chart)) {
   change(it => make_change(edit it.chart(side)))
 }
 
-pub fn set_holiday_week(week: Int, has_holiday: Bool) {
-  change(it => it.set_holiday(week * 7, has_holiday))
-}
+pub fn set_holiday(day: Int, is_ticked: Bool) { change(it => it.set_holiday(day, is_ticked)) }
 
 // A run of typing is one step to undo. The text is an edit of the timesheet on show, and so can't
 // replace any other.

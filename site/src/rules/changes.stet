@@ -66,7 +66,7 @@ pub fn list_changes(current: Rules, proposed: Chart, workers: [Worker]) -> List<
   var pay = totals(rules, workers)
   spec first_pay = pay
   for place, setting in settings {
-    invariant rules.holiday_weeks == current.holiday_weeks and pay == totals(rules, workers)
+    invariant rules.holiday_days == current.holiday_days and pay == totals(rules, workers)
 
     // The settings that are done match the proposal's, so in the end the charts are the same.
     invariant every done in settings[..place] { done.is_same_in(rules.chart, proposed) }

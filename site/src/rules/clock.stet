@@ -12,7 +12,10 @@ pub const slots_a_week = 7 * slots_a_day
 const days_before_1970 = 3
 
 // This is far enough for any date before the year 3000.
-pub type Minute = Int where 0 <= it <= 600_000_000
+const last_minute = 600_000_000
+
+pub type Minute = Int where 0 <= it <= last_minute
+pub type Week = Int where 0 <= it <= last_minute / minutes_a_week
 
 // Day 0 is Monday. A slot is one of the half hours that a chart is painted in.
 pub type Weekday = Int where 0 <= it < 7
@@ -22,7 +25,20 @@ pub type WeekSlot = Int where 0 <= it < slots_a_week
 pub const every_day: List<Weekday> = [0, 1, 2, 3, 4, 5, 6]
 pub const day_names: [Str; 7] = ["Mon", "Tue", "Wed", "Thu", "Fri", "Sat", "Sun"]
 
+pub const full_day_names: [Str; 7] = [
+  "Monday", "Tuesday", "Wednesday", "Thursday", "Friday", "Saturday", "Sunday",
+]
+
+// Days and weeks count from 0, as minutes do.
+pub fn day_of(minute: Minute) -> Int { minute / minutes_a_day }
+
 pub fn week_of(minute: Minute) -> Int { minute / minutes_a_week }
+
+pub fn days_in(week: Week) -> List<Int> {
+  claim every day: Int { result.has(day) == (week * 7 <= day < week * 7 + 7) }
+
+  List.filled_by(7, weekday => week * 7 + weekday)
+}
 
 pub fn slot_of(minute: Minute) -> WeekSlot { minute / minutes_a_slot % slots_a_week }
 
@@ -63,10 +79,10 @@ pub fn day_text(minute: Minute) -> Text {
   "{day_names[minute / minutes_a_day % 7]} {date_text(minute)}"
 }
 
-// For example, "Mon 29 Mar 2027", which is the day that the week begins.
-pub fn week_text(week: Int) -> Text {
-  monday = week * minutes_a_week
-  "{day_text(monday)} {date_of(monday).year}"
+// For example, "Mon 29 Mar 2027".
+pub fn full_day_text(day: Int) -> Text {
+  midnight = day * minutes_a_day
+  "{day_text(midnight)} {date_of(midnight).year}"
 }
 
 // For example, "7h 30m".

@@ -18,7 +18,7 @@ test "every date keeps its day of the week" (date: time.Date) {
 }
 
 expect day_text(at("2028-02-29 23:59")) == "Tue 29 Feb"
-expect week_text(week_of(at("2027-01-01 12:00"))) == "Mon 28 Dec 2026"
+expect full_day_text(week_of(at("2027-01-01 12:00")) * 7) == "Mon 28 Dec 2026"
 expect span_text(at("2027-03-29 22:05"), at("2027-03-30 00:00")) == "22:05–24:00"
 expect span_text(at("2027-03-29 00:00"), at("2027-03-29 06:30")) == "00:00–06:30"
 expect [length_text(450), length_text(60), length_text(5)] == ["7h 30m", "1h", "5m"]

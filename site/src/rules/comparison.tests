@@ -1,8 +1,8 @@
 import ./helpers { plain_chart, rota_of }
 
 test "each worker's difference is the proposed pay less the current" {
-  current = Rules { chart: plain_chart(), holiday_weeks: [] }
-  var proposed = Rules { chart: plain_chart([:night_weekend]), holiday_weeks: [] }
+  current = Rules { chart: plain_chart(), holiday_days: [] }
+  var proposed = Rules { chart: plain_chart([:night_weekend]), holiday_days: [] }
   proposed.chart.terms.rates[0] = 30
   comparison = compare(current, proposed, [
     Worker { name: "Weeknight", rota: rota_of([("2027-03-30 22:00", 480, 0)]) },

@@ -1,6 +1,6 @@
 import time
 import ./chart { Chart, Hours, Stroke }
-import ./clock { Minute, midnight_of, week_of }
+import ./clock { Minute, day_of, midnight_of }
 import ./money { Wage }
 import ./premiums { Pair, Premium, Terms }
 import ./rota { Rota, Shift }
@@ -50,7 +50,7 @@ pub data SomeRules {
   strokes: [Stroke; 5],
   terms: Terms,
   overtime_after: Hours where 0 <= it <= 30,
-  is_holiday_week: [Bool; 3],
+  is_holiday: [Bool; 21],
 }
 
 // The first shift is near a Sunday's midnight.
@@ -71,9 +71,9 @@ pub fn generated_rota(shifts: [SomeShift]) -> Rota {
 pub fn generated_rules(given: SomeRules) -> Rules {
   var chart = Chart { ..plain_chart(), terms: given.terms, overtime_after: given.overtime_after }
   for stroke in given.strokes { chart.paint(stroke) }
-  first_week = week_of(at("2027-03-29 00:00"))
-  weeks = [0, 1, 2].filter(week => given.is_holiday_week[week]).map(week => first_week + week)
-  Rules { chart, holiday_weeks: weeks }
+  first_day = day_of(at("2027-04-03 00:00"))
+  days = List.filled_by(21, index => first_day + index)
+  Rules { chart, holiday_days: days.filter(day => given.is_holiday[day - first_day]) }
 }
 
 // A plain model of competing: pick the highest premium, strike out its rivals and go on with the

@@ -2,7 +2,7 @@ import ./chart { Chart }
 import ./helpers { SomeRules, SomeShift, generated_rota, generated_rules, plain_chart, rota_of }
 
 fn changes(chart: Chart, rota: Rota, index: Int) -> List<(Int, Money)> {
-  moves = try_moves(Rules { chart, holiday_weeks: [] }, rota, rota.shifts[index], 30)
+  moves = try_moves(Rules { chart, holiday_days: [] }, rota, rota.shifts[index], 30)
   moves.map(it => (it.minutes, it.change))
 }
 
@@ -61,5 +61,5 @@ test "the earliest and latest shifts that can be read can be moved, at the highe
   // Both are on a weekday, and a whole day has the same eight hours of night wherever it starts.
   rota = rota_of([(start, 1440, 0)], wage: 100_000)
   expect changes(chart, rota, 0) == [(-30, 0), (-15, 0), (15, 0), (30, 0)]
-  expect payslip(Rules { chart, holiday_weeks: [] }, rota).total == 34_400_000
+  expect payslip(Rules { chart, holiday_days: [] }, rota).total == 34_400_000
 }

@@ -1,4 +1,5 @@
 import ./chart { Band, Chart, Threshold }
+import ./clock { day_of }
 import ./helpers {
   SomeRules, SomeShift, at, generated_rota, generated_rules, model_paid, plain_chart, rota_of,
 }
@@ -10,11 +11,11 @@ fn figures(slip: Payslip) -> List<(Int, Percent, Money)> {
 
 test "a Friday night is priced with its premiums added, or with the highest alone" {
   rota = rota_of([("2027-04-02 21:00", 600, 0)])
-  added = payslip(Rules { chart: plain_chart(), holiday_weeks: [] }, rota)
+  added = payslip(Rules { chart: plain_chart(), holiday_days: [] }, rota)
   expect figures(added) == [(60, 0, 20), (120, 25, 50), (60, 50, 30), (360, 75, 210)]
   expect added.total == 310
 
-  highest = payslip(Rules { chart: plain_chart([:night_weekend]), holiday_weeks: [] }, rota)
+  highest = payslip(Rules { chart: plain_chart([:night_weekend]), holiday_days: [] }, rota)
   expect figures(highest) == [(60, 0, 20), (120, 25, 50), (420, 50, 210)]
   expect highest.total == 280
 }
@@ -22,13 +23,13 @@ test "a Friday night is priced with its premiums added, or with the highest alon
 test "pay is rounded once for a line, and not for each slice" {
   // A minute is worth 16⅔ cents, so three rounded one at a time would make 51.
   minutes = [("2027-03-30 09:00", 1, 0), ("2027-03-31 09:00", 1, 0), ("2027-04-01 09:00", 1, 0)]
-  slip = payslip(Rules { chart: plain_chart(), holiday_weeks: [] }, rota_of(minutes, wage: 10))
+  slip = payslip(Rules { chart: plain_chart(), holiday_days: [] }, rota_of(minutes, wage: 10))
   expect figures(slip) == [(3, 0, 0.50)]
 }
 
 expect rounded_pay(30, 10.01, 0) == 5.01
 expect rounded_pay(10_080, 100_000, 4000) == 688_800_000
-expect payslip(Rules { chart: plain_chart(), holiday_weeks: [] }, Rota()).total == 0
+expect payslip(Rules { chart: plain_chart(), holiday_days: [] }, Rota()).total == 0
 
 // Money is in cents, and the uplift in hundredths of a percent.
 data ModelLine { week: Int, wage: Int, paid: List<Premium>, minutes: Int, uplift: Int, pay: Int }
@@ -58,7 +59,7 @@ fn model_lines(rules: Rules, rota: Rota) -> List<ModelLine> {
       week = minute / 10_080
       var earned = Band.all
         .filter(band => chart.layers[Int(band)][minute % 10_080 / 30])
-        .filter(band => band != :holiday or rules.holiday_weeks.has(week))
+        .filter(band => band != :holiday or rules.holiday_days.has(minute / 1440))
         .map(band => band.premium)
 
       // A minute is overtime if most of it is past the threshold. 0.01 hours is 36 seconds.
@@ -98,7 +99,7 @@ test "so do those of a worker who never stops, whatever the threshold" {
   days = List.filled_by(9, day => "2027-04-{(day + 4).zero_pad(2)} 22:10")
   rota = rota_of(days.map(start => (start[..], 1440, 0)), wage: 17.33)
   chart = Chart { ..plain_chart([:weekend_overtime]), overtime_after }
-  expect_as_modeled(Rules { chart, holiday_weeks: [week_of(at("2027-04-12 00:00"))] }, rota)
+  expect_as_modeled(Rules { chart, holiday_days: [day_of(at("2027-04-12 00:00"))] }, rota)
 }
 
 test "a raise or a new week starts a new line, even between shifts that touch" {
@@ -106,7 +107,7 @@ test "a raise or a new week starts a new line, even between shifts that touch" {
   rota.add(Shift(2, at("2027-04-04 23:00"), at("2027-04-05 01:00"), 0, 30))
   chart = Chart.blank(plain_chart().terms, 40)
   week = week_of(at("2027-04-04 00:00"))
-  lines = payslip(Rules { chart, holiday_weeks: [] }, rota).lines
+  lines = payslip(Rules { chart, holiday_days: [] }, rota).lines
   expect lines.map(line => (line.heading.week - week, line.minutes, line.pay))
     == [(0, 60, 20), (0, 60, 30), (1, 60, 30)]
 }

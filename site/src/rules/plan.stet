@@ -2,7 +2,7 @@
 import json { Json }
 import ./cells { DateOrder }
 import ./chart { Chart }
-import ./clock { Minute, minutes_a_day, slot_of }
+import ./clock { Minute, Week, days_in, minutes_a_day, minutes_a_week, slot_of }
 import ./slices { Rules }
 
 pub table Side | label: Str {
@@ -13,12 +13,48 @@ pub table Side | label: Str {
 pub data Plan {
   current: Chart,
   proposed: Chart,
+  holiday_days: List<Int>,
+  timesheet: Text,
+  date_order: DateOrder? = none,
+}
+
+pub Plan is Json {
+  is_saved = true
+  version = 2
+  fn upgrade(take old: PlanByWeeks) -> Plan { by_dates(old) }
+}
+
+// The first version of a saved plan, in which whole weeks were ticked.
+data PlanByWeeks {
+  current: Chart,
+  proposed: Chart,
   holiday_weeks: List<Int>,
   timesheet: Text,
   date_order: DateOrder? = none,
 }
 
-pub Plan is Json
+pub PlanByWeeks is Json
+
+fn by_dates(saved: PlanByWeeks) -> Plan {
+  // Every minute is a holiday just as it was, and nothing else changes, so neither does any figure.
+  claim every minute: Minute {
+    result.holiday_days.has(minute / minutes_a_day)
+      == saved.holiday_weeks.has(minute / minutes_a_week)
+  }
+
+  claim (result.current, result.proposed) == (saved.current, saved.proposed)
+  claim (result.timesheet, result.date_order) == (saved.timesheet, saved.date_order)
+
+  // A week that's outside the calendar has no dates.
+  weeks = saved.holiday_weeks.filter_map(week => Week.of(week))
+  Plan {
+    current: saved.current,
+    proposed: saved.proposed,
+    holiday_days: weeks.flat_map(week => days_in(week)),
+    timesheet: saved.timesheet,
+    date_order: saved.date_order,
+  }
+}
 
 pub fn Plan.chart(self, side: Side) -> edit Chart {
   match side {
@@ -29,9 +65,9 @@ pub fn Plan.chart(self, side: Side) -> edit Chart {
 
 pub fn Plan.rules(self, side: Side) -> Rules {
   claim result.chart == if side == :current { @current } else { @proposed }
-  claim result.holiday_weeks == @holiday_weeks
+  claim result.holiday_days == @holiday_days
 
-  Rules { chart: @chart(side), holiday_weeks: @holiday_weeks }
+  Rules { chart: @chart(side), holiday_days: @holiday_days }
 }
 
 pub fn Plan.set_holiday(edit self, day: Int, is_ticked: Bool) {
@@ -48,7 +84,6 @@ pub fn Plan.set_holiday(edit self, day: Int, is_ticked: Bool) {
     }
   }
 
-  week = day / 7
-  @holiday_weeks.retain(other => other != week)
-  if is_ticked { @holiday_weeks.push(week) }
+  @holiday_days.retain(other => other != day)
+  if is_ticked { @holiday_days.push(day) }
 }

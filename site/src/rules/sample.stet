@@ -7,14 +7,14 @@ import ./premiums { Pair, Premium, Terms }
 
 const sample_shifts: Str = embed "sample.csv"
 
-// The week of Monday, 29 March 2027.
-const easter_week = 2987
+// 29 March 2027.
+const easter_monday = 20_909
 
 pub fn sample_plan() -> Plan {
   Plan {
     current: current(),
     proposed: proposed(),
-    holiday_weeks: [easter_week],
+    holiday_days: [easter_monday],
     timesheet: sample_shifts,
   }
 }

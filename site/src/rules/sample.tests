@@ -1,11 +1,11 @@
-import ./clock { week_text }
+import ./clock { full_day_text }
 import ./timesheet { read_timesheet }
 
-test "the sample reads cleanly, and its holiday is in its first week" {
+test "the sample reads cleanly, and its holiday is its first Monday" {
   sheet = read_timesheet(sample_plan().timesheet, none)
   expect sheet.problems == [] and sheet.workers.size == 12
-  expect sheet.weeks().map(week_text) == ["Mon 29 Mar 2027", "Mon 5 Apr 2027"]
-  expect sample_plan().holiday_weeks == sheet.weeks()[..1]
+  expect sheet.weeks().map(week => full_day_text(week * 7)) == ["Mon 29 Mar 2027", "Mon 5 Apr 2027"]
+  expect sample_plan().holiday_days.map(full_day_text) == ["Mon 29 Mar 2027"]
 }
 
 // A line of a timesheet that began as the sample. Her own may be for someone of the same name.

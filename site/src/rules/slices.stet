@@ -1,14 +1,14 @@
 // Cuts a worker's shifts wherever what they earn changes: at the edge of a band, at the overtime
 // threshold, around a break, and at every midnight.
 import ./chart { Chart }
-import ./clock { Minute, minutes_a_day, minutes_a_slot, minutes_a_week, slot_of, week_of }
+import ./clock { Minute, day_of, minutes_a_day, minutes_a_slot, minutes_a_week, slot_of }
 import ./money { Wage }
 import ./premiums { Premiums }
 import ./rota { Rota, Shift }
 
-// A chart, and the weeks in which its holiday layer counts. A holiday doesn't come round every week
+// A chart, and the dates on which its holiday layer counts. A holiday doesn't come round every week
 // as a weekend does.
-pub data Rules { chart: Chart, holiday_weeks: List<Int> }
+pub data Rules { chart: Chart, holiday_days: List<Int> }
 
 // A stretch of paid time within one day, all of which earns the same premiums. `line` says which
 // shift it's from.
@@ -31,7 +31,7 @@ pub spec fn due_at(rules: Rules, rota: Rota, minute: Minute) -> Premiums {
     night: rules.chart.is_painted(:night, slot),
     weekend: rules.chart.is_painted(:weekend, slot),
     holiday: rules.chart.is_painted(:holiday, slot)
-      and rules.holiday_weeks.has(minute / minutes_a_week),
+      and rules.holiday_days.has(minute / minutes_a_day),
     overtime: rota.paid_between(monday, minute) >= rules.chart.overtime_minutes(),
   }
 }
@@ -138,7 +138,7 @@ fn first_slice(rules: Rules, rota: Rota, index: Int, start: Minute, limit: Minut
 
 pub fn Rules.bands_at(self, minute: Minute) -> Premiums {
   painted = @chart.bands_at(slot_of(minute))
-  Premiums { ..painted, holiday: painted.holiday and @holiday_weeks.has(week_of(minute)) }
+  Premiums { ..painted, holiday: painted.holiday and @holiday_days.has(day_of(minute)) }
 }
 
 // The first minute after `start` that's in other bands, or `limit` if that comes first.

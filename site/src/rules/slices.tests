@@ -9,7 +9,7 @@ fn described(rules: Rules, rota: Rota) -> List<Text> {
 }
 
 test "a shift is cut at each band's edge, at midnight and around its break" {
-  rules = Rules { chart: plain_chart(), holiday_weeks: [] }
+  rules = Rules { chart: plain_chart(), holiday_days: [] }
   expect described(rules, rota_of([("2027-04-02 21:10", 600, 30)])) == [
     "Fri 21:10–22:00",
     "Fri 22:00–24:00 night",
@@ -20,7 +20,7 @@ test "a shift is cut at each band's edge, at midnight and around its break" {
 }
 
 test "overtime begins at the threshold, and the count starts again on Monday" {
-  rules = Rules { chart: Chart { ..plain_chart(), overtime_after: 9 }, holiday_weeks: [] }
+  rules = Rules { chart: Chart { ..plain_chart(), overtime_after: 9 }, holiday_days: [] }
   rota = rota_of([("2027-03-31 08:00", 495, 30), ("2027-04-04 22:00", 240, 0)])
   expect described(rules, rota)[2..] == [
     "Sun 22:00–23:15 night weekend",
@@ -29,8 +29,8 @@ test "overtime begins at the threshold, and the count starts again on Monday" {
   ]
 }
 
-test "a holiday counts only in the weeks that have it" {
-  rules = Rules { chart: plain_chart(), holiday_weeks: [week_of(at("2027-03-29 00:00"))] }
+test "a holiday counts only on the dates that are ticked" {
+  rules = Rules { chart: plain_chart(), holiday_days: [day_of(at("2027-03-29 00:00"))] }
   rota = rota_of([("2027-03-28 23:00", 120, 0), ("2027-04-04 23:00", 120, 0)])
   expect described(rules, rota) == [
     "Sun 23:00–24:00 night weekend",

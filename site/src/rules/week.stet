@@ -42,7 +42,7 @@ pub fn shifts_by_slot(workers: [Worker]) -> List<Int> {
 // A case where earning one more premium lowers pay, because it replaces two that add up to more.
 pub data Setback { before: Premiums, added: Premium }
 
-// Whether a minute could earn just these. Any minute may be overtime, and in a week that isn't
+// Whether a minute could earn just these. Any minute may be overtime, and on a date that isn't
 // ticked, it earns no holiday pay.
 spec fn can_earn(chart: Chart, earned: Premiums) -> Bool {
   any slot: WeekSlot {

@@ -24,7 +24,7 @@ test "a premium that replaces two which add up to more is a setback" {
   expect find_setback(chart) is none
 }
 
-test "a setback is found under holiday hours, which don't count in every week" {
+test "a setback is found under holiday hours, which don't count on every date" {
   var chart = plain_chart([:night_weekend, :weekend_overtime, :weekend_holiday])
   chart.paint(Stroke { band: :holiday, days: [5, 6], first: 0, length: 48 })
   expect find_setback(chart)

@@ -3,9 +3,8 @@ import icons { Icon }
 import widgets/tabs
 import ../painter
 import ../rules/chart { Band }
-import ../rules/clock { week_text }
 import ../rules/plan { Side }
-import ../workspace
+import ./holiday_dates { HolidayDates }
 import ./hours_form { HoursButton }
 import ./terms_form { TermsForm }
 import ./week_grid { WeekGrid }
@@ -29,7 +28,7 @@ pub view ChartEditor() {
             <HoursButton/>
           </div>
           <WeekGrid/>
-          <HolidayWeeks/>
+          <HolidayDates/>
         </div>
         <TermsForm key={painter.side}/>
       </div>
@@ -54,28 +53,4 @@ view Brushes() {
       </button>
     }
   </div>
-}
-
-view HolidayWeeks() {
-  if workspace.weeks.is_empty() { return }
-
-  ticked = workspace.plan.holiday_weeks
-  is_painted = painter.chart.layers[Int(Band.holiday)].has(true)
-
-  <div class="holiday-weeks" role="group" aria-labelledby="holiday-weeks">
-    <span id="holiday-weeks">"On both charts, holiday hours count in the week of"</span>
-    for week in workspace.weeks {
-      <label>
-        <input
-          type="checkbox"
-          checked={ticked.has(week)}
-          on.change={workspace.set_holiday_week(week, checked)}
-        />
-        {week_text(week)}
-      </label>
-    }
-  </div>
-  if is_painted and not workspace.weeks.any(week => ticked.has(week)) {
-    <p class="alert warning">"No week is ticked, so nobody is paid for the holiday hours."</p>
-  }
 }

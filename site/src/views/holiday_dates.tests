@@ -1,4 +1,4 @@
-import test_tabs { BrowserTab }
+import test_tabs { BrowserTab, css, open_tab }
 import ../page_helpers { open_with_shifts, totals }
 
 with test_tabs
@@ -21,12 +21,41 @@ fn paint_holiday(tab: BrowserTab, charts: [Text], day: Str, until: Str = "00:00"
   }
 }
 
+fn offered_dates(tab: BrowserTab) -> List<Text> { tab.texts(css(".holiday-dates label")) }
+
+fn ticked_dates(tab: BrowserTab) -> List<Text> {
+  offered_dates(tab).filter(date => tab.is_checked(date))
+}
+
+fn warnings(tab: BrowserTab) -> List<Text> { tab.texts(css(".unticked")) }
+
+fn warning_of(days: Str) -> List<Text> {
+  ["No {days} is ticked, so nobody is paid for the holiday hours on those days."]
+}
+
+const easter_dates: List<Text> = [
+  "Mon 22 Mar 2027", "Fri 26 Mar 2027", "Mon 29 Mar 2027", "Fri 2 Apr 2027",
+]
+
+test "holiday hours are only paid on the dates that are ticked" {
+  tab = open_tab("/")
+  expect warnings(tab) == []
+
+  // On the second Monday, Ines is paid for 5h 30m at $25.00, and Dev for 5h 38m at $26.40.
+  tab.click("Mon 5 Apr 2027")
+  expect totals(tab) == ["$12,626.87", "$12,637.61"]
+  tab.click("Mon 5 Apr 2027")
+  tab.click("Mon 29 Mar 2027")
+  expect warnings(tab) == warning_of("Monday")
+}
+
 test "Good Friday and Easter Monday are paid as holidays, and the other Friday and Monday aren't" {
   set_time_limit(120s)
   days = "03-22 03-23 03-24 03-25 03-26 03-29 03-30 03-31 04-01 04-02".words().list()
   lines = days.map(day => "Ana, 2027-{day}, 08:00, 16:00, 20")
   tab = open_with_shifts([lines.join("\n")])
   paint_holiday(tab, both_charts, "Fri")
+  expect offered_dates(tab) == easter_dates
 
   // The sample has ticked Easter Monday. The proposal adds $20 of overtime to a plain Friday.
   expect totals(tab) == ["$1,760.00", "$1,800.00"]
@@ -34,4 +63,68 @@ test "Good Friday and Easter Monday are paid as holidays, and the other Friday a
   expect totals(tab) == ["$1,920.00", "$1,940.00"]
   tab.reload()
   expect totals(tab) == ["$1,920.00", "$1,940.00"]
+}
+
+// The page saved this when it ticked weeks. It has the test above's charts and shifts.
+const plan_by_weeks: Str = embed "plan_by_weeks.json"
+
+test "a plan that was saved with its weeks ticked opens with all their dates ticked" {
+  tab = open_tab("/")
+  tab.store(:local, "plan", plan_by_weeks)
+  tab.reload()
+  expect ticked_dates(tab) == easter_dates and totals(tab) == ["$2,240.00", "$2,240.00"]
+  for date in ["Mon 22 Mar 2027", "Fri 2 Apr 2027"] { tab.click(date) }
+  expect totals(tab) == ["$1,920.00", "$1,940.00"]
+  for _ in 0..2 { tab.click("Undo") }
+  expect totals(tab) == ["$2,240.00", "$2,240.00"]
+
+  // Now that it's saved with dates, they mustn't be taken for weeks.
+  tab.click("Redo")
+  tab.reload()
+  expect ticked_dates(tab) == easter_dates[1..]
+
+  // The dates that weren't on offer are ticked too.
+  paint_holiday(tab, ["Current chart"], "Sun")
+  expect tab.is_checked("Sun 28 Mar 2027") and tab.is_checked("Sun 4 Apr 2027")
+}
+
+test "holiday hours that run past midnight need the next date ticked too" {
+  set_time_limit(120s)
+  tab = open_with_shifts(["Ana, 2027-03-26, 22:00, 06:00, 20"])
+  paint_holiday(tab, both_charts, "Fri")
+  paint_holiday(tab, both_charts, "Sat", until: "06:00")
+  tab.click("Fri 26 Mar 2027")
+  expect totals(tab) == ["$300.00", "$248.00"]
+  tab.click("Sat 27 Mar 2027")
+  expect totals(tab) == ["$360.00", "$368.00"]
+}
+
+test "one chart's paint puts a date on offer, and each weekday with no tick is named" {
+  set_time_limit(120s)
+  tab = open_with_shifts(["Ana, 2027-04-09, 08:00, 16:00, 20"])
+  paint_holiday(tab, ["Proposed chart"], "Fri")
+  tab.click("Current chart")
+  expect offered_dates(tab) == ["Mon 5 Apr 2027", "Fri 9 Apr 2027"] and ticked_dates(tab) == []
+  expect warnings(tab) == warning_of("Monday or Friday") and totals(tab) == ["$160.00", "$160.00"]
+  tab.click("Fri 9 Apr 2027")
+  expect warnings(tab) == warning_of("Monday") and totals(tab) == ["$160.00", "$320.00"]
+}
+
+test "a tick is kept while its date has no shifts in its week, or no paint" {
+  set_time_limit(120s)
+  tab = open_with_shifts([])
+  expect offered_dates(tab) == [] and warnings(tab) == []
+  tab.paste("Shifts", "Ana, 2027-04-05, 08:00, 16:00, 20\n")
+  tab.click("Mon 5 Apr 2027")
+  for choice in ["Wipe the paint off the proposed chart", "Make the proposal the current chart"] {
+    tab.click("Start over")
+    tab.click(choice)
+  }
+
+  tab.reload()
+  expect offered_dates(tab) == [] and warnings(tab) == []
+  paint_holiday(tab, ["Current chart"], "Mon")
+  tab.click("Paste shifts")
+  tab.paste("Shifts", "Bo, 2027-03-30, 08:00, 16:00, 20")
+  expect ticked_dates(tab) == ["Mon 29 Mar 2027", "Mon 5 Apr 2027"]
 }

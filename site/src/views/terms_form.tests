@@ -56,16 +56,3 @@ test "a pair adds or competes, and the page warns when competing lowers pay" {
   tab.click("Night & Weekend: Add")
   expect tab.count(css(".setback")) == 0 and tab.count(css(".week .replaced")) == 0
 }
-
-test "holiday hours are only paid in the weeks that are ticked" {
-  tab = open_tab("/")
-  notice = "No week is ticked, so nobody is paid for the holiday hours."
-  expect not tab.is_visible(notice)
-
-  // On the second Monday, Ines is paid for 5h 30m at $25.00, and Dev for 5h 38m at $26.40.
-  tab.click("Mon 5 Apr 2027")
-  expect totals(tab) == ["$12,626.87", "$12,637.61"]
-  tab.click("Mon 5 Apr 2027")
-  tab.click("Mon 29 Mar 2027")
-  expect tab.is_visible(notice)
-}
