@@ -71,8 +71,13 @@ pub fn date_of(minute: Minute) -> time.Date {
 // For example, "29 Mar".
 pub fn date_text(minute: Minute) -> Text {
   date = date_of(minute)
-  "{date.day} {time.month_names[date.month - 1][..3]}"
+  "{date.day} {month_name(date)}"
 }
+
+// For example, "Mar 2027".
+pub fn month_text(minute: Minute) -> Text { "{month_name(date_of(minute))} {date_of(minute).year}" }
+
+fn month_name(date: time.Date) -> Text { time.month_names[date.month - 1][..3] }
 
 // For example, "Mon 29 Mar".
 pub fn day_text(minute: Minute) -> Text {

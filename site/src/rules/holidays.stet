@@ -1,6 +1,6 @@
 // Which dates can be ticked as holidays, and which painted weekdays are still without one.
 import ./chart { Chart }
-import ./clock { DaySlot, Weekday, days_in, every_day, slots_a_day }
+import ./clock { DaySlot, Weekday, days_in, every_day, minutes_a_day, month_text, slots_a_day }
 
 // The weekdays that have any Holiday paint on either chart, from Monday on.
 pub fn painted_weekdays(current: Chart, proposed: Chart) -> List<Weekday> {
@@ -28,6 +28,14 @@ pub fn days_on_offer(weeks: [Int], painted: [Weekday]) -> List<Int> {
   }
 
   weeks.flat_map(week => days_in(week)).filter(day => painted.any(weekday => weekday == day % 7))
+}
+
+pub data Month { key title: Text, days: List<Int> }
+
+pub fn by_month(days: [Int]) -> List<Month> {
+  var months = Map<Text, List<Int>>()
+  for day in days { months.get_or_insert(month_text(day * minutes_a_day), []).push(day) }
+  months.map((title, its_days) => Month { title, days: its_days })
 }
 
 // A tick on a date that isn't on offer doesn't count here, since no shift is paid by it.

@@ -1,4 +1,5 @@
 import test_tabs { BrowserTab, css, open_tab }
+import time
 import ../page_helpers { open_with_shifts, totals }
 
 with test_tabs
@@ -21,7 +22,20 @@ fn paint_holiday(tab: BrowserTab, charts: [Text], day: Str, until: Str = "00:00"
   }
 }
 
-fn offered_dates(tab: BrowserTab) -> List<Text> { tab.texts(css(".holiday-dates label")) }
+fn offered_dates(tab: BrowserTab) -> List<Text> {
+  var dates = List<Text>()
+  for index, title in tab.texts(css(".month b")) {
+    month = ".month:nth-child({index + 1})"
+    for place, day in tab.texts(css("{month} label")) {
+      box = css("{month} label:nth-of-type({place + 1}) input")
+      date = tab.attribute(box, "aria-label") else panic("a box is named for its date")
+      expect date[4..] == "{day} {title}"
+      dates.push(date)
+    }
+  }
+
+  dates
+}
 
 fn ticked_dates(tab: BrowserTab) -> List<Text> {
   offered_dates(tab).filter(date => tab.is_checked(date))
@@ -127,4 +141,32 @@ test "a tick is kept while its date has no shifts in its week, or no paint" {
   tab.click("Paste shifts")
   tab.paste("Shifts", "Bo, 2027-03-30, 08:00, 16:00, 20")
   expect ticked_dates(tab) == ["Mon 29 Mar 2027", "Mon 5 Apr 2027"]
+}
+
+test "a year's dates stand under their months and weekdays, and fit a phone" {
+  set_time_limit(120s)
+  new_year = time.Date { year: 2027, month: 1, day: 1 }
+  fridays = List.filled_by(53, week => time.Date.from_day_number(new_year.day_number() + week * 7))
+  lines = fridays.map(date => "Ana, {date}, 08:00, 16:00, 20")
+  tab = open_with_shifts([lines.join("\n")])
+  tab.resize(360, 740)
+  paint_holiday(tab, ["Proposed chart"], "Fri")
+  titles = tab.texts(css(".month b"))
+  expect (titles.size, titles[0], titles[12]) == (13, "Dec 2026", "Dec 2027")
+  expect tab.count(css(".month input")) == 106
+  expect tab.bounding_box(css(".months")).height < 1000.0
+
+  // January begins with a Friday, which has its row to itself.
+  january = ".month:nth-child(2)"
+  expect tab.texts(css("{january} small")) == ["Mon", "Fri"]
+  expect tab.texts(css("{january} label"))[..3] == ["1", "4", "8"]
+  titles_at = tab.bounding_boxes(css("{january} small")).map(box => box.x)
+  boxes = tab.bounding_boxes(css("{january} label"))
+  expect boxes[..3].map(box => box.x) == [titles_at[1], titles_at[0], titles_at[1]]
+  expect boxes[0].y < boxes[1].y and boxes[1].y == boxes[2].y
+
+  for day in ["Tue", "Wed", "Thu", "Sat", "Sun"] { paint_holiday(tab, ["Proposed chart"], day) }
+  expect tab.count(css(".month input")) == 371
+  expect not tab.overflows_horizontally(css("html"))
+  expect not tab.overflows_horizontally(css("{january} .calendar"))
 }
