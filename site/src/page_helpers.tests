@@ -3,6 +3,9 @@ import test_tabs { BrowserTab, css, open_tab }
 // The factory's pay under the current chart and the proposed one.
 pub fn totals(tab: BrowserTab) -> List<Text> { tab.texts(css(".summary .figure"))[..2] }
 
+// The words of each notice by the totals.
+pub fn notice_texts(tab: BrowserTab) -> List<Text> { tab.texts(css("main > .notice span")) }
+
 // Columns count from 1.
 pub fn column_texts(tab: BrowserTab, table: Str, column: Int) -> List<Text> {
   tab.texts(css("{table} tbody tr > :nth-child({column})"))

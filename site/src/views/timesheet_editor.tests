@@ -1,5 +1,5 @@
 import test_tabs { css, open_tab }
-import ../page_helpers { open_with_shifts, sample_totals, totals }
+import ../page_helpers { notice_texts, open_with_shifts, sample_totals, totals }
 
 with test_tabs
 
@@ -32,6 +32,36 @@ test "a line that can't be priced is listed, and the totals say that they leave 
   ]
   tab.type("Shifts", evening)
   expect not tab.is_visible(notice)
+}
+
+test "a shift of over 16 hours is priced as written, and the totals say that they include it" {
+  set_time_limit(120s)
+  (times, current, proposed, length) = each(
+    ("9:00, 5:00", "$435.00", "$454.00", some("20h")),
+    ("06:00, 22:00", "$320.00", "$332.00", none),
+    ("06:00, 22:01", "$320.42", "$332.43", some("16h 1m")),
+  )
+  tab = open_with_shifts(["Ana, 2027-03-30, {times}, 20"])
+  expect totals(tab) == [current, proposed]
+  if length is some(listed) {
+    expect notice_texts(tab) == ["These totals include 1 shift of over 16 hours."]
+    tab.click("Who gains or loses")
+    tab.click("See which")
+    expect tab.texts(css(".long-shifts li")) == ["Line 1: {listed}"]
+  } else {
+    expect notice_texts(tab) == [] and tab.count(css(".long-shifts")) == 0
+  }
+}
+
+test "the totals name a column that isn't used" {
+  set_time_limit(120s)
+  shift = "Ana, 2027-03-30, 08:00, 17:00, 20, 60"
+  tab = open_with_shifts(["Worker, Date, Start, End, Rate, Meal break", shift])
+  expect totals(tab) == ["$180.00", "$180.00"]
+  expect notice_texts(tab) == ["This column isn't used in the totals: Meal break."]
+  tab.click("Clear")
+  tab.paste("Shifts", "Worker, Date, Start, End, Rate, Break\n{shift}")
+  expect totals(tab) == ["$160.00", "$160.00"] and notice_texts(tab) == []
 }
 
 test "a run of typing is undone in one step, and the field follows" {
