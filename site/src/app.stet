@@ -3,7 +3,7 @@ import widgets/toasts
 import ./views/chart_editor { ChartEditor }
 import ./views/reports { Reports }
 import ./views/summary { Summary }
-import ./views/timesheet_editor { ProblemsNotice }
+import ./views/timesheet_editor { Notices }
 import ./views/toolbar { Toolbar }
 import ./workspace
 
@@ -41,7 +41,7 @@ view Page() {
       </p>
     }
     <Summary/>
-    <ProblemsNotice/>
+    <Notices/>
     <ChartEditor/>
     <Reports/>
     <toasts.ToastList/>

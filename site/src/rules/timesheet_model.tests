@@ -52,7 +52,7 @@ table Field | titles: Str {
   wage      | "Rate/Wage/Hourly rate ($)/hourly wage/Base rate/Pay rate"
   unpaid    | "Break/Unpaid/Unpaid break/Break minutes/Lunch (min)"
   note      | "Note/Day/Dept"
-  remark    | "Remark/Punch"
+  remark    | "Remark/Punch/"
 }
 
 const usual_fields: List<Field> = [:worker, :date, :start, :end, :wage, :unpaid]
@@ -276,11 +276,13 @@ type Writer {
   fields: List<Field> = usual_fields,
   is_break_in_hours: Bool = false,
   is_heading_flawed: Bool = false,
+  titles: List<Text> = [],
   lines: List<Text> = [],
   names: Map<Person, Text> = Map(),
   wages: Map<Person, Wage> = Map(),
   shifts: List<Read> = [],
   refused: List<Int> = [],
+  unused: Set<Text> = Set(),
 }
 
 fn Writer.write(edit self, passage: Passage) {
@@ -288,9 +290,14 @@ fn Writer.write(edit self, passage: Passage) {
   if passage.blank_cells is some(count) { @lines.push(separator.text.repeat(count % 8)) }
   if passage.heading is some(heading) {
     (@fields, @is_break_in_hours) = (heading.fields(), heading.is_break_in_hours)
-    @lines.push(joined(heading.cells(), separator))
+    @titles = heading.cells()
+    @lines.push(joined(@titles, separator))
     @is_heading_flawed = heading.flaw() is not none
     if @is_heading_flawed { @refused.push(@lines.size) }
+    for place, field in @fields {
+      is_named = not @is_heading_flawed and not @titles[place].is_empty()
+      if is_named and not usual_fields.has(field) { _ = @unused.add(@titles[place]) }
+    }
   }
 
   date = @first_day.plus_days(entry.day) else panic("that's a date")
@@ -302,6 +309,13 @@ fn Writer.write(edit self, passage: Passage) {
       _ = @names.get_or_insert(entry.person, shift.name)
       @wages[entry.person] = shift.wage
       @shifts.push(shift)
+
+      // A column with no title only matters once a priced line has something in it.
+      for place, title in @titles {
+        if title.is_empty() and not cells[place].is_empty() {
+          _ = @unused.add("column {place + 1} (no title)")
+        }
+      }
     }
     none => {
       // The line may have been a raise, so the rate before it no longer stands.
@@ -354,4 +368,6 @@ test "each line gives the worker, times, rate and break that were written, or a 
   expect shifts.sorted_by(shift => shift.line) == writer.shifts
   expect sheet.problems.map(problem => problem.line) == writer.refused
   expect sheet.workers.map(worker => worker.name) == writer.names.values()
+  expect Set.of(sheet.unused_columns) == writer.unused
+  expect sheet.unused_columns.size == writer.unused.size
 }

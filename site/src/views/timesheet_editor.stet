@@ -5,6 +5,7 @@ import extra/code_view { CodeField, Mark }
 import widgets/toasts
 import ../results
 import ../rules/cells { DateOrder }
+import ../rules/notices { notices }
 import ../rules/sample { without_sample_shifts }
 import ../rules/timesheet { Problem }
 import ../workspace
@@ -154,14 +155,18 @@ view Guide() {
   </ul>
 }
 
-// This goes beside the totals, since they leave out the lines that have problems.
-pub view ProblemsNotice() {
-  count = workspace.timesheet.problems.size
-
-  if count == 0 { return }
-
-  <p class="alert warning notice">
-    <span>"These totals leave out {count.with_noun("line", "lines")} of the timesheet."</span>
-    <button class="link" on.click={results.edit_timesheet()}>"See why"</button>
-  </p>
+// These go beside the totals, since each is a reason to doubt them.
+pub view Notices() {
+  for place, notice in notices(workspace.timesheet) key place {
+    <p class="alert warning notice">
+      <span>{notice.text()}</span>
+      <button class="link" on.click={results.edit_timesheet()}>
+        match notice {
+          :left_out(_) => "See why"
+          :long_shifts(_) => "See which"
+          :unused_columns(_) => "See the timesheet"
+        }
+      </button>
+    </p>
+  }
 }
