@@ -63,6 +63,10 @@ Check these against your own agreement before relying on the figures.
 - **A timesheet line** that can't be read, or overlaps one above, is listed and left out of the
   totals. Names that differ only in case, spacing, the curl of an apostrophe or invisible characters
   are one worker.
+- **Notices by the totals** count the lines that are left out, count the priced shifts that last over
+  16 hours with their break, and name the columns that aren't used. A column with no title is named
+  by its number, once a priced line has something in it. A notice never changes a figure, so
+  `9:00, 5:00` is paid as 20 hours, and a "Meal break" is paid. The Timesheet tab lists the long shifts.
 - **A blank rate** is that worker's last one above. But a line that's left out may be a raise, so
   anyone that it names needs a rate again.
 - **A heading** is a line that names two columns or more, with the date among them if it has

@@ -34,7 +34,10 @@ pub data Month { key title: Text, days: List<Int> }
 
 pub fn by_month(days: [Int]) -> List<Month> {
   var months = Map<Text, List<Int>>()
-  for day in days { months.get_or_insert(month_text(day * minutes_a_day), []).push(day) }
+  for day in days {
+    months.get_or_insert(month_text(day * minutes_a_day), []).push(day)
+  }
+
   months.map((title, its_days) => Month { title, days: its_days })
 }
 

@@ -44,6 +44,7 @@ data LastWage { wage: Wage, name: Text }
 type Reader {
   order: DateOrder?,
   layout: Layout = usual_layout(),
+  untitled: List<Int> = [],
   unclear_heading_line: Int? = none,
   workers: Map<Text, Worker> = Map(),
   last_wages: Map<Text, LastWage> = Map(),
@@ -138,6 +139,7 @@ fn Reader.split_and_read(edit self, line: Int, text: Str) {
   }
 
   @add_shift(line, cells)
+  @note_untitled(cells)
 }
 
 // Any cell of a line that's left out may be in the wrong column, so it may hold a raise for anyone
@@ -148,11 +150,28 @@ fn Reader.forget_wages(edit self, text: Str) {
 }
 
 fn Reader.use_heading(edit self, layout: Layout, cells: [Text]) {
-  (@layout, @unclear_heading_line) = (layout, none)
+  (@layout, @untitled, @unclear_heading_line) = (layout, [], none)
   for position, cell in cells {
-    is_unused = layout.columns[position] is none and not cell.is_empty()
-    if is_unused and not @sheet.unused_columns.has(cell) { @sheet.unused_columns.push(cell) }
+    if cell.is_empty() {
+      @untitled.push(position)
+    } else if layout.columns[position] is none {
+      @sheet.note_unused(cell)
+    }
   }
+}
+
+// A spreadsheet pads its rows with blank cells, so a column with no title only counts once a shift
+// has something in it.
+fn Reader.note_untitled(edit self, cells: [Text]) {
+  for position in @untitled {
+    if cells.get(position) is some(cell) and not cell.is_empty() {
+      @sheet.note_unused("column {position + 1} (no title)")
+    }
+  }
+}
+
+fn Timesheet.note_unused(edit self, name: Str) {
+  if not @unused_columns.has(name) { @unused_columns.push(name) }
 }
 
 fn Reader.add_shift(edit self, line: Int, cells: [Text]) {

@@ -21,7 +21,10 @@
   overflow-wrap: anywhere;
 }
 
-.notice { display: flex; flex-wrap: wrap; gap: 0.5rem; margin: 0 }
+.long-shifts { display: grid; gap: 0.375rem; padding: 0.625rem 0.75rem; border-radius: 0.5rem; background: var(--warning-soft) }
+.long-shifts ul { max-height: 12rem; margin: 0; padding: 0; overflow-y: auto; list-style: none }
+
+.notice { display: flex; flex-wrap: wrap; gap: 0.5rem; margin: 0; overflow-wrap: anywhere }
 .sample { grid-column: 1 / -1 }
 
 @media (width >= 64rem) {

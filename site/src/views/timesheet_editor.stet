@@ -5,7 +5,8 @@ import extra/code_view { CodeField, Mark }
 import widgets/toasts
 import ../results
 import ../rules/cells { DateOrder }
-import ../rules/notices { notices }
+import ../rules/clock { length_text }
+import ../rules/notices { long_shifts, longest_likely_hours, notices }
 import ../rules/sample { without_sample_shifts }
 import ../rules/timesheet { Problem }
 import ../workspace
@@ -28,6 +29,7 @@ pub view TimesheetEditor() {
       </div>
       if workspace.timesheet.needs_date_order { <DateOrderChoice/> }
       <Reading/>
+      <LongShifts/>
       <Guide/>
     </div>
   </div>
@@ -136,6 +138,23 @@ view Reading() {
     }
     if unlisted > 0 { <li>"And {unlisted} more."</li> }
   </ul>
+}
+
+view LongShifts() {
+  live shifts = long_shifts(workspace.timesheet)
+
+  if @shifts.is_empty() { return }
+
+  <div class="long-shifts">
+    <p id="long-shifts">
+      "These last over {longest_likely_hours} hours, and are priced as written. Check their times."
+    </p>
+    <ul tabindex="0" aria-labelledby="long-shifts">
+      for shift in @shifts {
+        <li><b>"Line {shift.line}: "</b>{length_text(shift.end - shift.start)}</li>
+      }
+    </ul>
+  </div>
 }
 
 view Guide() {
