@@ -1,18 +1,23 @@
 import csv
-import test_tabs { open_tab }
+import test_tabs { BrowserTab, open_tab }
 import ../page_helpers { column_texts, open_with_shifts }
 
 with test_tabs
 
-test "the downloads have the page's figures, and a name can't run as a formula" {
-  tab = open_with_shifts(["=Ana, 2027-04-03, 11:00, 13:00, 20"])
+// Returns the differences and then the payslip lines.
+fn download_both(tab: BrowserTab) -> List<Text> {
   tab.click("Who gains or loses")
   for file in ["Every worker's difference (CSV)", "Every payslip line (CSV)"] {
     tab.click("Download")
     tab.click(file)
   }
 
-  files = tab.downloads().map(file => csv.rows(file.text(), ',').map(row => row.join(",")))
+  tab.downloads().map(file => file.text())
+}
+
+test "the downloads have the page's figures, and a name can't run as a formula" {
+  tab = open_with_shifts(["=Ana, 2027-04-03, 11:00, 13:00, 20"])
+  files = download_both(tab).map(file => csv.rows(file, ',').map(row => row.join(",")))
   expect files[0]
     == ["Worker,Paid minutes,Current,Proposed,Difference", "'=Ana,120,60.00,50.00,-10.00"]
   expect files[1][1..] == [
@@ -20,6 +25,29 @@ test "the downloads have the page's figures, and a name can't run as a formula" 
     "'=Ana,Proposed,2027-03-29,Plain time,0.00,60,20.00,20.00",
     "'=Ana,Proposed,2027-03-29,Weekend,50.00,60,20.00,30.00",
   ]
+}
+
+test "both downloads end with the notices that are by the totals" {
+  tab = open_with_shifts([
+    "Worker, Date, Start, End, Rate, Dept",
+    "Ana, 2027-03-30, 9:00, 5:00, 20, Paint",
+    "Bo, 2027-03-30, 8x, 16:00, 20, Paint",
+  ])
+  ending: List<Text> = [
+    "",
+    "These totals leave out 1 line of the timesheet.",
+    "These totals include 1 shift of over 16 hours.",
+    "This column isn't used in the totals: Dept.",
+  ]
+  pay_lines: List<Text> = [
+    "Ana,Current,2027-03-29,Plain time,0.00,780,20.00,260.00",
+    "Ana,Current,2027-03-29,Night,25.00,420,20.00,175.00",
+    "Ana,Proposed,2027-03-29,Plain time,0.00,660,20.00,220.00",
+    "Ana,Proposed,2027-03-29,Night,30.00,540,20.00,234.00",
+  ]
+  files = download_both(tab).map(file => file.lines()[1..].map(line => Text(line)))
+  expect files[0][0] == "Ana,1200,435.00,454.00,19.00" and files[0][1..] == ending
+  expect files[1] == pay_lines + ending
 }
 
 test "a worker can be found by name" {
