@@ -1,6 +1,6 @@
 import csv
 import test_tabs { BrowserTab, open_tab }
-import ../page_helpers { column_texts, open_with_shifts }
+import ../page_helpers { column_texts, notice_texts, open_with_shifts }
 
 with test_tabs
 
@@ -48,6 +48,29 @@ test "both downloads end with the notices that are by the totals" {
   files = download_both(tab).map(file => file.lines()[1..].map(line => Text(line)))
   expect files[0][0] == "Ana,1200,435.00,454.00,19.00" and files[0][1..] == ending
   expect files[1] == pay_lines + ending
+}
+
+test "whichever notices the totals have, each file is its figures and then just those" {
+  set_time_limit(5m)
+  (has_slip, is_long, has_notes) = (each(false, true), each(false, true), each(false, true))
+  tab = open_with_shifts([
+    "Worker, Date, Start, End, Rate{if has_notes { `, "=A1, ""b""", Note` } else { "" }}",
+    "Ana, 2027-03-30, 06:00, {if is_long { "23:00" } else { "14:00" }}, 20",
+    if has_slip { "nonsense" } else { "" },
+  ])
+  notices = notice_texts(tab)
+  expect notices.size == Int(has_slip) + Int(is_long) + Int(has_notes)
+
+  // A long shift has night hours too, which are a second line under each chart.
+  sizes = [(2, 5), (if is_long { 5 } else { 3 }, 8)]
+  for index, file in download_both(tab) {
+    (row_count, width) = sizes[index]
+    rows = csv.rows(file, ',')
+    expect rows[..row_count].all(row => row.size == width)
+    expect rows[row_count..].map(row => row.join("|")) == notices
+    expect file.lines().get(row_count) == if notices.is_empty() { none } else { some("") }
+    expect file.lines().count(line => line.is_empty()) == min(notices.size, 1)
+  }
 }
 
 test "a worker can be found by name" {
