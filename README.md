@@ -67,6 +67,7 @@ Check these against your own agreement before relying on the figures.
   16 hours with their break, and name the columns that aren't used. A column with no title is named
   by its number, once a priced line has something in it. A notice never changes a figure, so
   `9:00, 5:00` is paid as 20 hours, and a "Meal break" is paid. The Timesheet tab lists the long shifts.
+- **Both downloads** end with an empty row and a row for each of those notices, if there are any.
 - **A blank rate** is that worker's last one above. But a line that's left out may be a raise, so
   anyone that it names needs a rate again.
 - **A heading** is a line that names two columns or more, with the date among them if it has

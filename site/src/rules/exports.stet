@@ -2,33 +2,34 @@
 import csv
 import ./clock { date_of, minutes_a_week }
 import ./comparison { Comparison }
+import ./notices { notices }
 import ./payslip { PayLine, payslip }
 import ./plan { Plan, Side }
-import ./timesheet { Worker }
+import ./timesheet { Timesheet, Worker }
 
-pub fn differences_csv(comparison: Comparison) -> Text {
+pub fn differences_csv(comparison: Comparison, sheet: Timesheet) -> Text {
   var file = csv.Writer.for_people(',', [:words])
   file.write_row(["Worker", "Paid minutes", "Current", "Proposed", "Difference"])
   for it in comparison.outcomes {
     file.write_row([it.name, "{it.minutes}", "{it.current}", "{it.proposed}", "{it.difference}"])
   }
 
-  for_excel(file.take_text())
+  finish(file, sheet)
 }
 
-pub fn pay_lines_csv(plan: Plan, workers: [Worker]) -> Text {
+pub fn pay_lines_csv(plan: Plan, sheet: Timesheet) -> Text {
   var file = csv.Writer.for_people(',', [:words])
   file.write_row(["Worker", "Chart", "Week of", "Paid as", "Premium %", "Minutes", "Rate", "Pay"])
   for side in Side.all {
     rules = plan.rules(side)
-    for worker in workers {
+    for worker in sheet.workers {
       for line in payslip(rules, worker.rota).lines {
         file.write_row(line_cells(worker, side, line))
       }
     }
   }
 
-  for_excel(file.take_text())
+  finish(file, sheet)
 }
 
 fn line_cells(worker: Worker, side: Side, line: PayLine) -> List<Text> {
@@ -44,5 +45,12 @@ fn line_cells(worker: Worker, side: Side, line: PayLine) -> List<Text> {
   ]
 }
 
-// Without this mark, Excel garbles names that have accents.
-fn for_excel(text: Str) -> Text { "\u{feff}{text}" }
+// A file is sent on without the page, so it ends with whatever the page says by the totals.
+fn finish(take file: csv.Writer, sheet: Timesheet) -> Text {
+  found = notices(sheet)
+  if not found.is_empty() { file.write_row([]) }
+  for notice in found { file.write_row([notice.text()]) }
+
+  // Without this mark, Excel garbles names that have accents.
+  "\u{feff}{file.take_text()}"
+}

@@ -45,13 +45,13 @@ pub view Outcomes() {
 
 view Downloads() {
   fn save_differences() {
-    Files.download(File([differences_csv(workspace.comparison)], "differences.csv"))
+    Files.download(
+      File([differences_csv(workspace.comparison, workspace.timesheet)], "differences.csv")
+    )
   }
 
   fn save_pay_lines() {
-    Files.download(
-      File([pay_lines_csv(workspace.plan, workspace.timesheet.workers)], "pay-lines.csv")
-    )
+    Files.download(File([pay_lines_csv(workspace.plan, workspace.timesheet)], "pay-lines.csv"))
   }
 
   <Menu disabled={workspace.timesheet.workers.is_empty()}>

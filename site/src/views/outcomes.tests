@@ -73,6 +73,14 @@ test "whichever notices the totals have, each file is its figures and then just 
   }
 }
 
+test "the sample's downloads end with their last figures" {
+  files = download_both(open_tab("/"))
+  expect files[0].ends_with("\r\nLena Novak,1920,873.60,873.60,0.00\r\n")
+  expect files[1].ends_with(
+    "\r\nLena Novak,Proposed,2027-03-29,Plain time,0.00,1920,27.30,873.60\r\n"
+  )
+}
+
 test "a worker can be found by name" {
   tab = open_tab("/")
   tab.type("Search", "novak")
