@@ -92,6 +92,21 @@ test "the page asks which way round a date is" {
   expect totals(tab)[0] == "$20.00"
 }
 
+test "it doesn't ask under a heading that spells the order out, whatever was chosen earlier" {
+  set_time_limit(120s)
+  shift = "Ana, 03/04/2027, 13:00, 17:00, 20"
+  tab = open_with_shifts([shift])
+  if each(false, true) { tab.click("Month first") }
+
+  // 3 April is a Saturday, and 4 March a Thursday.
+  for (form, pay) in [("dd/mm/yyyy", "$120.00"), ("MM/DD/YYYY", "$80.00")] {
+    tab.click("Clear")
+    tab.paste("Shifts", "Worker, Date ({form}), Start, End, Rate\n{shift}")
+    expect totals(tab) == [pay, pay]
+    expect notice_texts(tab) == [] and not tab.is_visible("Month first")
+  }
+}
+
 test "a dropped file replaces the timesheet, unless it isn't text" {
   tab = open_with_shifts([])
   tab.add_file(
