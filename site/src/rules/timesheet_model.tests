@@ -117,6 +117,17 @@ table Qualifier | text: Str {
   overtime      | "(OT)"
   planned       | " (planned"
   afterthought  | " (actual) last week"
+  short_year    | " (dd/mm/yy)"
+}
+
+// What may follow the date's title, and the order that it settles.
+table DateRemark | text: Str       | order: DateOrder? {
+  nothing        | ""              | none
+  iso            | " (yyyy-mm-dd)" | none
+  day            | " (dd/mm/yyyy)" | :day_first
+  shouted_day    | "(DD/MM/YYYY)"  | :day_first
+  month          | " (mm/dd/yyyy)" | :month_first
+  mixed_month    | " (MM/dd/yyyy)" | :month_first
 }
 
 // Places in `usual_fields`.
@@ -129,6 +140,7 @@ data SomeHeading {
   titles: [u8; 8],
   has_break: Bool,
   is_break_in_hours: Bool,
+  date_remark: DateRemark,
   some_flaw: Flaw,
   luck: u8,
 }
@@ -156,6 +168,8 @@ fn SomeHeading.cells(self) -> List<Text> {
     choice = @titles[Int(field)]
     if field == :unpaid and @is_break_in_hours {
       Text(["Break (hours)", "Lunch (HRS)", "Unpaid (h)"][choice % 3])
+    } else if field == :date {
+      field.title(choice) + @date_remark.text
     } else {
       field.title(choice)
     }
@@ -272,7 +286,8 @@ data Read { line: Int, name: Text, start: Int, end: Int, wage: Wage, unpaid: Int
 // The lines that have been written, and what should come of them.
 type Writer {
   first_day: time.Date,
-  order: DateOrder?,
+  chosen_order: DateOrder?,
+  heading_order: DateOrder? = none,
   fields: List<Field> = usual_fields,
   is_break_in_hours: Bool = false,
   is_heading_flawed: Bool = false,
@@ -283,6 +298,12 @@ type Writer {
   shifts: List<Read> = [],
   refused: List<Int> = [],
   unused: Set<Text> = Set(),
+  may_ask_order: Bool = false,
+  must_ask_order: Bool = false,
+}
+
+fn Writer.order(self) -> DateOrder? {
+  if @heading_order is none { @chosen_order } else { @heading_order }
 }
 
 fn Writer.write(edit self, passage: Passage) {
@@ -290,7 +311,7 @@ fn Writer.write(edit self, passage: Passage) {
   if passage.blank_cells is some(count) { @lines.push(separator.text.repeat(count % 8)) }
   if passage.heading is some(heading) {
     (@fields, @is_break_in_hours) = (heading.fields(), heading.is_break_in_hours)
-    @titles = heading.cells()
+    (@titles, @heading_order) = (heading.cells(), heading.date_remark.order)
     @lines.push(joined(@titles, separator))
     @is_heading_flawed = heading.flaw() is not none
     if @is_heading_flawed { @refused.push(@lines.size) }
@@ -301,8 +322,14 @@ fn Writer.write(edit self, passage: Passage) {
   }
 
   date = @first_day.plus_days(entry.day) else panic("that's a date")
-  cells = @fields.map(field => entry.cell(field, date, @order, @is_break_in_hours))
+  cells = @fields.map(field => entry.cell(field, date, @order(), @is_break_in_hours))
   @lines.push(entry.line(cells, separator))
+
+  // A line that's spoiled may be refused before its date is looked at.
+  if @heading_order is none and entry.date_form is :year_last | :year_last_dots {
+    @may_ask_order = true
+    if entry.slip is none and not @is_heading_flawed { @must_ask_order = true }
+  }
 
   match @shift_for(entry, date) {
     some(shift) => {
@@ -329,7 +356,7 @@ fn Writer.write(edit self, passage: Passage) {
 fn Writer.shift_for(self, entry: Entry, date: time.Date) -> Read? {
   if @is_heading_flawed { return none }
   if entry.slip is some(slip) and (slip != :bad_break or @fields.has(:unpaid)) { return none }
-  if @order is none and entry.date_form is :year_last | :year_last_dots { return none }
+  if @order() is none and entry.date_form is :year_last | :year_last_dots { return none }
 
   // Minutes count from Monday, 29 December 1969.
   midnight = (date.day_number() + 3) * 1440
@@ -352,7 +379,7 @@ test "each line gives the worker, times, rate and break that were written, or a 
   passages: [Passage],
 ) {
   first_day = time.Date.of(era.year, era.month, era.day) else panic("that's a date")
-  var writer = Writer { first_day, order }
+  var writer = Writer { first_day, chosen_order: order }
   for passage in passages { writer.write(passage) }
 
   sheet = read_timesheet(writer.lines.join(if is_from_windows { "\r\n" } else { "\n" }), order)
@@ -368,6 +395,7 @@ test "each line gives the worker, times, rate and break that were written, or a 
   expect shifts.sorted_by(shift => shift.line) == writer.shifts
   expect sheet.problems.map(problem => problem.line) == writer.refused
   expect sheet.workers.map(worker => worker.name) == writer.names.values()
+  expect if sheet.needs_date_order { writer.may_ask_order } else { not writer.must_ask_order }
   expect Set.of(sheet.unused_columns) == writer.unused
   expect sheet.unused_columns.size == writer.unused.size
 }
