@@ -75,6 +75,9 @@ Check these against your own agreement before relying on the figures.
   doesn't, it's listed as a problem, and so are the lines under it. The same goes for words in
   brackets that may change a column's meaning, as in "Rate (per day)". A break is in minutes, or in
   hours under "Break (hours)".
+- **A date like 03/04/2027** is read in the order that's chosen on the page. But `(dd/mm/yyyy)` or
+  `(mm/dd/yyyy)` after the date's title, in either case, settles it until the next heading, and those
+  lines never ask. `2027-03-30` is read anywhere.
 - **The picture of the week** is of a holiday week with no overtime. So are the colors of its bars.
 - **A file** replaces the timesheet, and only one is taken at a time.
 - **What's kept** after a reload is the charts, the ticked dates, the timesheet and its order of

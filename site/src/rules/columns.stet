@@ -1,7 +1,7 @@
 // Splits a timesheet's lines into cells, and works out from a heading which cell holds what.
 import csv
 import unicode
-import ./cells { BreakUnit, read_time }
+import ./cells { BreakUnit, DateOrder, read_time }
 
 // Without a heading, the cells are taken to be in this order.
 pub table Column | label: Str | other_names: Str {
@@ -25,8 +25,18 @@ table known_remarks(column: Column) -> Str {
 
 const hour_remarks = "h, hr, hrs, hours, h:mm, hh:mm"
 
+table order_in(remark: Str) -> DateOrder? {
+  "dd/mm/yyyy" => :day_first
+  "mm/dd/yyyy" => :month_first
+  else         => none
+}
+
 // `columns` has the one that each of a line's cells is in, or none for a cell that isn't used.
-pub data Layout { columns: List<Column?>, break_unit: BreakUnit = :minutes }
+pub data Layout {
+  columns: List<Column?>,
+  break_unit: BreakUnit = :minutes,
+  date_order: DateOrder? = none,
+}
 
 pub fn usual_layout() -> Layout { Layout { columns: Column.all.map(column => some(column)) } }
 
@@ -89,25 +99,28 @@ pub fn read_heading(cells: [Text]) -> Layout? {
     fail unclear("doesn't name the {column.label}. Call that column “{column.label}”.")
   }
 
-  Layout { columns, break_unit: read_remarks(cells) }
+  (break_unit, date_order) = read_remarks(cells)
+  Layout { columns, break_unit, date_order }
 }
 
-// Returns the unit that breaks are in, which is all that a remark is allowed to change.
-fn read_remarks(cells: [Text]) -> BreakUnit {
-  var unit = BreakUnit.minutes
+// Returns the unit of breaks and the order of dates, which are all that a remark may change.
+fn read_remarks(cells: [Text]) -> (BreakUnit, DateOrder?) {
+  var unit = BreakUnit.minutes, order: DateOrder? = none
   for cell in cells {
     column = column_named(cell) else continue
     rest = cell.cut('(').1 else continue
     remark = (rest.strip_suffix(")") else rest).trim().lower_ascii()
     if column == :unpaid and listed(hour_remarks).has(remark) {
       unit = :hours
+    } else if column == :date and order_in(remark) is some(given) {
+      order = given
     } else if not listed(known_remarks(column)).has(remark) {
       advice = "Take them out if they make no difference, or else rename the column."
       fail unclear("has words in brackets in “{cell.first_bytes(40)}”. {advice}")
     }
   }
 
-  unit
+  (unit, order)
 }
 
 fn unclear(fault: Str) -> UnclearHeading { UnclearHeading { message: "This heading {fault}" } }

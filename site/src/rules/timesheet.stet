@@ -184,7 +184,10 @@ fn Reader.add_shift(edit self, line: Int, cells: [Text]) {
 
   name = @filled(:worker, cells)
   id = name_key(name)
-  if needs_order(cell_in(:date, @layout, cells)) { @sheet.needs_date_order = true }
+  if @layout.date_order is none and needs_order(cell_in(:date, @layout, cells)) {
+    @sheet.needs_date_order = true
+  }
+
   (start, end) = @read_span(cells)
   wage = @wage_for(id, cell_in(:wage, @layout, cells))
   unpaid = read_break_cell(cell_in(:unpaid, @layout, cells), @layout.break_unit)
@@ -221,12 +224,14 @@ fn Reader.read_span(self, cells: [Text]) -> (Minute, Minute) {
   (midnight + start, midnight + start + length)
 }
 
+// A heading's order of dates outranks the one that's chosen on the page.
 fn Reader.read_midnight(self, cell: Str) -> Minute {
-  if @order is none and needs_order(cell) {
+  order = if @layout.date_order is none { @order } else { @layout.date_order }
+  if order is none and needs_order(cell) {
     fail Refusal { message: "Choose whether the day or the month comes first in “{cell}”." }
   }
 
-  date = read_date(cell, @order) else fail unreadable(cell, "a date, such as 2027-03-29")
+  date = read_date(cell, order) else fail unreadable(cell, "a date, such as 2027-03-29")
   midnight_of(date) else fail unreadable(cell, "a date from 1970 to 2999")
 }
 

@@ -113,6 +113,28 @@ test "a date that could be two days isn't guessed" {
   expect described(text, order: :month_first) == ["Ana Thu 4 Mar 06:00–07:00 60 20.00"]
 }
 
+test "a heading's order of dates holds until the next heading, and 2027-03-30 is still read" {
+  lines = [
+    "Name,Shift date (DD/MM/YYYY),In,Out,Rate",
+    "Ana,03/04/2027,6:00,7:00,20",
+    "Ana,2027-03-30,6:00,7:00,20",
+    "Name,Date,In,Out,Rate",
+    "Bo,03/04/2027,6:00,7:00,20",
+  ]
+  expect described(lines.join("\n"), order: :month_first) == [
+    "Ana Tue 30 Mar 06:00–07:00 60 20.00",
+    "Ana Sat 3 Apr 06:00–07:00 60 20.00",
+    "Bo Thu 4 Mar 06:00–07:00 60 20.00",
+  ]
+  expect problems(lines.join("\n"))
+    == ["5: Choose whether the day or the month comes first in “03/04/2027”."]
+}
+
+test "a date that's against its heading's order isn't read the other way round" {
+  expect problems("Name,Date (dd/mm/yyyy),In,Out,Rate\nAna,03/30/2027,6:00,7:00,20")
+    == ["2: “03/30/2027” isn't a date, such as 2027-03-29."]
+}
+
 test "a Sunday night reaches into the next week, unless it ends at midnight" {
   week = week_of(at("2027-04-04 12:00"))
   expect read_timesheet("Ana,2027-04-04,22:00,00:01,20", none).weeks() == [week, week + 1]
@@ -175,7 +197,12 @@ test "a break is read in hours if its heading says so" {
 }
 
 test "words in brackets that may change a column's meaning aren't ignored" {
-  titles = each("Rate (per day),Break", "Rate (overtime),Break", "Rate,Break (paid)")
+  titles = each(
+    "Rate (per day),Break",
+    "Rate (overtime),Break",
+    "Rate,Break (paid)",
+    "Rate (dd/mm/yyyy),Break",
+  )
   text = "Name,Date,In,Out,{titles}\nAna,2027-03-29,6:00,14:00,160,15"
   expect described(text).is_empty()
   expect problems(text)[0].starts_with("1: This heading has words in brackets")
