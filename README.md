@@ -9,23 +9,6 @@ browser. It's written in Stet, whose pages are experimental, and has only been t
     stet prove          # proves the claims
     stet release        # writes the site to site/dist
 
-## Questions for the owner
-
-The brief doesn't settle these, and each can give a wrong figure. Answer them before a release.
-
-2. **Should a premium ever lower pay?** Weekend at 60% replaces Night and Overtime at 30% + 50%. The
-   page warns of it. The other choice is to pay whichever allowed set comes to most.
-3. **Do the clocks change?** 22:00 to 06:00 is always eight hours, though on two nights a year it's
-   seven or nine. Counting those needs the factory's time zone.
-4. **When is a break taken?** It's put in the middle, which decides the premium that it loses. A
-   shift can be written as two lines instead, but then each half is moved alone as a sharp shift.
-5. **Should a likely slip be refused?** `9:00, 5:00` is a 20-hour shift. Between commas, `24,50` is
-   $24 and a 50-minute break. Two people with one name are one worker, and a misspelled name is
-   another. Each could also be meant, so each is priced as written.
-6. **Should a column with an unknown title stop the pricing?** It isn't used, so a "Meal break" is
-   paid, and an "End date" is ignored. Only the Timesheet tab names such columns, and the downloads
-   mention neither them nor the lines that are left out.
-
 ## Using it
 
 It opens on a made-up factory, whose proposal costs almost nothing but moves pay between people.
@@ -36,17 +19,18 @@ It opens on a made-up factory, whose proposal costs almost nothing but moves pay
    only the **highest** is paid.
 3. Press **Paste shifts**, and remove the sample's. A line is `worker, date, start, end, hourly rate,
    unpaid break`, as in `Ana, 2027-03-29, 22:00, 06:00, 24.50, 30`.
-4. Read each worker's difference, what each change costs, and which shifts are sharp. Click a worker
+4. Tick the dates that are holidays, in the calendar under the week.
+5. Read each worker's difference, what each change costs, and which shifts are sharp. Click a worker
    for both payslips and every slice.
 
-## What the brief left open
+## Rules and limits
 
 Check these against your own agreement before relying on the figures.
 
 - **Chains of rivals.** Premiums are taken from the highest down, and one that has been replaced
   can't replace another. A tie is settled in the way that pays more.
-- **One premium can replace two that add up to more,** so that earning it lowers pay. That follows
-  from "only the highest applies", so the page pays it that way, and warns when a chart allows it.
+- **Only the highest of rivals applies, even where that lowers pay.** Weekend at 60% replaces Night
+  and Overtime at 30% + 50%. The page warns when a chart allows it.
 - **Premiums add, and never compound.** Each is a percentage of the hourly rate. Overtime is a fourth
   premium, which adds or competes like the others.
 - **Overtime** counts paid minutes from Monday 00:00, and starts again then, even within a shift.
@@ -57,12 +41,18 @@ Check these against your own agreement before relying on the figures.
   that has dates on offer and none of them ticked. In a plan that was saved with weeks ticked, each
   week becomes its seven dates. The sample ticks only 29 March 2027.
 - **A line** on a payslip has all of a worker's minutes in one week at one rate with the same premiums.
-- **A break** is taken from the middle of its shift. A shift lasts at most 24 hours.
+- **Times are by the wall clock,** so 22:00 to 06:00 is eight hours even when the clocks change. A
+  shift lasts at most 24 hours.
+- **A break** is in the middle of its shift, which decides the premium that it loses. It's in
+  minutes, or in hours under "Break (hours)".
+- **Between commas, `24,50`** is a rate of $24 and a break of 50 minutes.
+- **One name is one worker,** so two people with one name are priced as one, and a misspelled name is
+  another worker. Names that differ only in case, spacing, the curl of an apostrophe or invisible
+  characters are the same.
 - **A sharp shift** is one whose move changes the worker's pay by at least a chosen amount. The whole
   shift is moved, in steps of 15 minutes, up to an hour either way.
 - **A timesheet line** that can't be read, or overlaps one above, is listed and left out of the
-  totals. Names that differ only in case, spacing, the curl of an apostrophe or invisible characters
-  are one worker.
+  totals.
 - **Notices by the totals** count the lines that are left out, count the priced shifts that last over
   16 hours with their break, and name the columns that aren't used. A column with no title is named
   by its number, once a priced line has something in it. A notice never changes a figure, so
@@ -73,17 +63,15 @@ Check these against your own agreement before relying on the figures.
 - **A heading** is a line that names two columns or more, with the date among them if it has
   figures. It has to name the worker, date, start and end, none twice, and have no time in it. If it
   doesn't, it's listed as a problem, and so are the lines under it. The same goes for words in
-  brackets that may change a column's meaning, as in "Rate (per day)". A break is in minutes, or in
-  hours under "Break (hours)".
+  brackets that may change a column's meaning, as in "Rate (per day)".
 - **A date like 03/04/2027** is read in the order that's chosen on the page. But `(dd/mm/yyyy)` or
   `(mm/dd/yyyy)` after the date's title, in either case, settles it until the next heading, and those
   lines never ask. `2027-03-30` is read anywhere.
-- **The picture of the week** is of a holiday week with no overtime. So are the colors of its bars.
+- **The picture of the week** has every date ticked, and no overtime. So do the colors of its bars.
 - **A file** replaces the timesheet, and only one is taken at a time.
 - **What's kept** after a reload is the charts, the ticked dates, the timesheet and its order of
   dates. Undo's steps and the choice of what counts as sharp aren't.
-- Bands are painted in half hours. Times are by the wall clock, so a change of the clocks is ignored.
-  Money is shown in dollars.
+- Bands are painted in half hours. Money is shown in dollars.
 
 ## The rules that it keeps
 
@@ -102,6 +90,14 @@ These are **proved** for any chart and any shifts. The files are in site/src/rul
   and no unpaid minute is in any. A slice lies within one shift and has its rate, and the bands and
   overtime that each of its minutes has earned (slices.stet). Overtime begins once the week's paid
   minutes reach the threshold, taken to the nearest minute (rota.stet, chart.stet).
+- **Holidays.** A minute earns Holiday exactly when its half hour is painted and its own date is
+  ticked (slices.stet). A tick changes that for its own date alone, on both charts. A plan that was
+  saved with weeks keeps its charts and timesheet, and just the same minutes are ticked (plan.stet).
+  Given the weeks, the dates on offer and the weekdays to warn of are as above (holidays.stet).
+  Finding the weeks that the shifts reach is only tested.
+- **Notices.** Each of the three is given exactly when a timesheet that's been read has cause for it,
+  with the right count or names. The long shifts that are listed are just the priced ones of over 16
+  hours (notices.stet). Finding the unused columns is only tested.
 - **Premiums.** Two that compete are never both paid, and one is only lost to a paid rival that's at
   least as high. A tie goes the way that pays most. The premiums that are paid add up, and never to
   less than the best one earned (premiums.stet).
@@ -115,7 +111,7 @@ These are **proved** for any chart and any shifts. The files are in site/src/rul
 - **Painting.** A stroke changes just its own half hours, in its own layer, and a drag's are the
   rectangle between its corners (chart.stet).
 - **The warning.** A case where one more premium lowers pay is found exactly when the chart has one,
-  allowing for overtime at any hour, and for weeks with and without holidays (week.stet).
+  allowing for overtime at any hour, and for dates that are ticked or not (week.stet).
 
 The proofs stop at the functions that work these out. They take as given the short ones that look up
 a chart's paint, rates and pairs, and say nothing of a call that panics.
@@ -129,7 +125,9 @@ These are **only tested**:
 - What moving a shift does to pay, against pricing all of the worker's shifts again. It's proved
   that each shift is listed with its moves under each chart, and ranked by the largest of them.
 - How the difference is shared among the changes, and how many gain or lose, by each and in all.
-- Which spellings are one worker, which lines are the sample's, and which weeks can be ticked.
+- Which spellings are one worker, and which lines are the sample's.
+- That a heading settles the order of its dates, and when the page asks for it.
+- The notices' words and order, and that both downloads end with them.
 - That the page passes the right chart and shifts to the rules, and all that it draws, saves, undoes
   and downloads, including in a tab that missed another's change. The largest timesheet tested has
   5,000 shifts.
@@ -147,8 +145,9 @@ site/src/rules has no vars or views. workspace.stet, painter.stet and results.st
 site/src/views draws it.
 
 The page uses Stet's look, data table, code field, tabs, dialog, menus, toasts, shortcuts, uploads,
-icons and undo. It leaves three parts that might have fitted:
+icons and undo. It leaves four parts that might have fitted:
 
 - The data table's grid, since a timesheet has to keep lines that don't parse, to be mended as text.
+- The combobox's MultiSelect for the holidays, since it hides a year's dates in one long list.
 - extra/sortable, since premiums compete by rate and in pairs, which no order or grouping can express.
 - Tooltips, since a finger can't hover. The week and the slices explain themselves in a line of text.

@@ -28,6 +28,10 @@ test "commas, tabs and semicolons can be mixed, and a blank rate is the worker's
   ]
 }
 
+test "between commas, 24,50 is a rate and a break" {
+  expect described("Ana,2027-03-29,6:00,14:00,24,50") == ["Ana Mon 29 Mar 06:00–14:00 430 24.00"]
+}
+
 test "a quoted cell may have spaces around it, as any other may" {
   text = "Date, Name, In, Out, Rate\n2027-03-29, \"Lee, Bo\" , 6:00, 7:00, \"24,50\""
   expect described(text) == ["Lee, Bo Mon 29 Mar 06:00–07:00 60 24.50"]
