@@ -15,13 +15,44 @@ It opens on a made-up factory, whose proposal costs almost nothing but moves pay
 
 1. Choose the **current** or the **proposed** chart and a layer, and drag over the week. A drag that
    starts on that layer's paint erases. The arrow keys and Space work too, and so does **Set hours**.
-2. Set the rates and the overtime threshold. For each pair of premiums, say whether they **add** or
-   only the **highest** is paid.
+2. Set the rates, the pay week and when overtime begins. For each pair of premiums, say whether they
+   **add** or only the **highest** is paid.
 3. Press **Paste shifts**, and remove the sample's. A line is `worker, date, start, end, hourly rate,
    unpaid break`, as in `Ana, 2027-03-29, 22:00, 06:00, 24.50, 30`.
 4. Tick the dates that are holidays, in the calendar under the week.
 5. Read each worker's difference, what each change costs, and which shifts are sharp. Click a worker
    for both payslips and every slice.
+
+## Overtime and the pay week
+
+Each chart has its own settings, which are saved, undone and copied with it. Hours have up to two
+decimals, and are taken to the nearest minute. A bad entry is refused, and changes nothing.
+
+| Setting | Range | Unless you change it |
+|-|-|-|
+| Overtime after, in hours a week | 0 to 168 | the sample's 40 or 38 |
+| The pay week starts | any weekday, at any half hour | Monday 00:00 |
+| Rest between working days | 0 to 12 hours | 8 |
+| Overtime after, in hours a day | 0 to 24, or blank for none | blank |
+| Overtime 2 | 0 to 1000%, after 0 to 24 hours of overtime, or blank for none | blank |
+
+- **The pay week** is where the weekly count starts again, even within a shift, and so do a payslip's
+  lines. "Week of" is the date on which it starts. The painted week and the holiday dates on offer
+  still run from Monday to Sunday.
+- **A working day** begins with a shift that starts at least the rest after the worker's previous one
+  ends. Any other shift continues the day. Midnight, a break or a new pay week never ends one.
+- **A minute is overtime** when its working day already has the daily threshold of paid minutes, or
+  its pay week already has the weekly threshold of minutes that weren't overtime. So daily overtime
+  never counts toward the week's threshold, and five days of 10 hours have 10 hours of it, not 18.
+- **Overtime 2** takes Overtime's place once the working day already has that many hours of overtime,
+  of either kind, even where a rival replaced it. It adds or competes by Overtime's three choices, at
+  its own rate. It has no effect while its rate or its hours are blank, or its rate isn't above
+  Overtime's, and the page says so.
+- **An overtime slice** says whether the day or the week made it overtime: the day, if both did. A
+  slice ends where that reason changes, but a payslip's line doesn't.
+
+For overtime after eight hours, and double time after three hours of that, enter 8 hours a day, and
+Overtime 2 at 100% after 3 hours.
 
 ## Rules and limits
 
@@ -33,14 +64,14 @@ Check these against your own agreement before relying on the figures.
   and Overtime at 30% + 50%. The page warns when a chart allows it.
 - **Premiums add, and never compound.** Each is a percentage of the hourly rate. Overtime is a fourth
   premium, which adds or competes like the others.
-- **Overtime** counts paid minutes from Monday 00:00, and starts again then, even within a shift.
 - **A minute earns Holiday** when its half hour is painted Holiday on that chart and its own date is
   ticked, so hours that run past midnight need the next date ticked too. Both charts share the ticks.
 - **The dates on offer** are those in the weeks that the shifts reach, whose weekday has Holiday paint
   on either chart. A tick is kept while its date isn't on offer. The page names each painted weekday
   that has dates on offer and none of them ticked. In a plan that was saved with weeks ticked, each
   week becomes its seven dates. The sample ticks only 29 March 2027.
-- **A line** on a payslip has all of a worker's minutes in one week at one rate with the same premiums.
+- **A line** on a payslip has all of a worker's minutes in one pay week at one rate with the same
+  premiums.
 - **Times are by the wall clock,** so 22:00 to 06:00 is eight hours even when the clocks change. A
   shift lasts at most 24 hours.
 - **A break** is in the middle of its shift, which decides the premium that it loses. It's in
@@ -67,10 +98,13 @@ Check these against your own agreement before relying on the figures.
 - **A date like 03/04/2027** is read in the order that's chosen on the page. But `(dd/mm/yyyy)` or
   `(mm/dd/yyyy)` after the date's title, in either case, settles it until the next heading, and those
   lines never ask. `2027-03-30` is read anywhere.
-- **The picture of the week** has every date ticked, and no overtime. So do the colors of its bars.
+- **The picture of the week** and the colors of its bars leave out overtime. They show either a week
+  with holidays, in which every date is ticked, or an ordinary week, in which none is. It opens with
+  holidays, and goes back to them when you choose the Holiday layer or paint on it. The switch changes
+  no pay.
 - **A file** replaces the timesheet, and only one is taken at a time.
 - **What's kept** after a reload is the charts, the ticked dates, the timesheet and its order of
-  dates. Undo's steps and the choice of what counts as sharp aren't.
+  dates. Undo's steps, the picture's switch and the choice of what counts as sharp aren't.
 - Bands are painted in half hours. Money is shown in dollars.
 
 ## The rules that it keeps
