@@ -1,6 +1,6 @@
 import csv
 import test_tabs { BrowserTab, open_tab }
-import ../page_helpers { column_texts, notice_texts, open_with_shifts }
+import ../page_helpers { column_texts, notice_texts, open_with_shifts, sample_totals, totals }
 
 with test_tabs
 
@@ -85,4 +85,21 @@ test "a worker can be found by name" {
   tab = open_tab("/")
   tab.type("Search", "novak")
   expect column_texts(tab, ".outcomes", 1) == ["Lena Novak"]
+}
+
+// The page saved the sample and downloaded these when it only had overtime by the week.
+const old_plan: Str = embed "plan_before_daily_overtime.json"
+const old_differences: Str = embed "sample_differences.csv"
+const old_pay_lines: Str = embed "sample_pay_lines.csv"
+
+test "the sample keeps its totals and both downloads, and so does an old save of it" {
+  tab = open_tab("/")
+  if each(false, true) {
+    tab.store(:local, "plan", old_plan)
+    tab.reload()
+  }
+
+  expect totals(tab) == sample_totals and not tab.screen().contains("couldn't be read")
+  expect download_both(tab).map(file => file.lines().join("\n"))
+    == [old_differences, old_pay_lines].map(file => file.lines().join("\n"))
 }
