@@ -2,7 +2,7 @@
 // their costs add up to the whole difference, even though they affect one another.
 import fields
 import ./chart { Band, Chart }
-import ./clock { length_text, minutes_a_slot, slots_a_week }
+import ./clock { length_text, minutes_a_slot, slot_text, slots_a_week }
 import ./money { Money }
 import ./payslip { payslip }
 import ./premiums { Pair, Premium, percent_text, short_text }
@@ -10,11 +10,11 @@ import ./slices { Rules }
 import ./timesheet { Worker }
 
 // One thing in which two charts can differ.
-pub type Setting = hours(Band) | rate(Premium) | threshold | pairing(Pair)
+pub type Setting = hours(Band) | rate(Premium) | threshold | pay_week | pairing(Pair)
 
 const settings: List<Setting> = Band.all.map(band => Setting.hours(band))
   + Premium.all.map(premium => Setting.rate(premium))
-  + [Setting.threshold]
+  + [Setting.threshold, Setting.pay_week]
   + Pair.all.map(pair => Setting.pairing(pair))
 
 pub data Change {
@@ -33,6 +33,7 @@ spec fn Setting.is_same_in(self, a: Chart, b: Chart) -> Bool {
     :hours(band) => a.layers[Int(band)] == b.layers[Int(band)]
     :rate(premium) => a.terms.rate(premium) == b.terms.rate(premium)
     :threshold => a.overtime_after == b.overtime_after
+    :pay_week => a.week_starts == b.week_starts
     :pairing(pair) => a.terms.competes(pair) == b.terms.competes(pair)
   }
 }
@@ -52,6 +53,7 @@ pub fn copy_setting(edit chart: Chart, setting: Setting, source: Chart) {
     :hours(band) => chart.layers[Int(band)] = source.layers[Int(band)]
     :rate(premium) => chart.terms.rates[Int(premium)] = source.terms.rate(premium)
     :threshold => chart.overtime_after = source.overtime_after
+    :pay_week => chart.week_starts = source.week_starts
     :pairing(pair) => chart.terms.is_competing[Int(pair)] = source.terms.competes(pair)
   }
 }
@@ -106,6 +108,7 @@ fn Setting.title(self) -> Text {
     :hours(band) => "{band.premium.label} hours"
     :rate(premium) => "{premium.label} rate"
     :threshold => "Overtime threshold"
+    :pay_week => "Start of the pay week"
     :pairing(pair) => pair.label()
   }
 }
@@ -117,6 +120,7 @@ fn Setting.detail(self, before: Chart, after: Chart) -> Text {
       "{percent_text(before.terms.rate(premium))} → {percent_text(after.terms.rate(premium))}"
     :threshold =>
       "{short_text(before.overtime_after)} → {short_text(after.overtime_after)} hours a week"
+    :pay_week => "{slot_text(before.week_starts)} → {slot_text(after.week_starts)}"
     :pairing(pair) => if after.terms.competes(pair) {
       "Added → highest only"
     } else {

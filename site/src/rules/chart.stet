@@ -1,7 +1,9 @@
-// A pay chart: the bands that are painted over the week, the premiums' terms and the overtime
-// threshold.
+// A pay chart: the bands that are painted over the week, the premiums' terms, the pay week and when
+// overtime begins.
 import json { Json }
-import ./clock { DaySlot, WeekSlot, Weekday, slots_a_day, slots_a_week }
+import ./clock {
+  DaySlot, Minute, WeekSlot, Weekday, minutes_a_slot, minutes_a_week, slots_a_day, slots_a_week,
+}
 import ./premiums { Premium, Premiums, Terms }
 
 // The premiums that are earned by the hour of the week. Each has a layer of its own.
@@ -17,7 +19,13 @@ pub type Threshold = Hours where 0 <= it <= 168
 // Whether each half hour of the week is painted.
 pub type Layer = [Bool; slots_a_week]
 
-pub data Chart { layers: [Layer; 3], terms: Terms, overtime_after: Threshold }
+pub data Chart {
+  layers: [Layer; 3],
+  terms: Terms,
+  overtime_after: Threshold,
+  week_starts: WeekSlot = 0,
+}
+
 pub Chart is Json
 
 pub fn Chart.blank(terms: Terms, overtime_after: Threshold) -> Chart {
@@ -40,6 +48,17 @@ pub fn Chart.overtime_minutes(self) -> Int {
   claim (result * 100 - @overtime_after.units * 60).abs() < 50
 
   (@overtime_after.units * 60 + 50) / 100
+}
+
+// A pay week has the number of the calendar week that it starts in.
+pub fn Chart.pay_week_of(self, minute: Minute) -> Int {
+  claim @start_of_week(result) <= minute < @start_of_week(result + 1)
+
+  (minute - @week_starts * minutes_a_slot).floor_div(minutes_a_week)
+}
+
+pub fn Chart.start_of_week(self, pay_week: Int) -> Int {
+  pay_week * minutes_a_week + @week_starts * minutes_a_slot
 }
 
 // The same hours on each of several days. They may run on past midnight, and Sunday's then run into
@@ -91,7 +110,7 @@ pub fn Chart.paint(edit self, stroke: Stroke) {
     }
   }
 
-  claim @terms == old @terms and @overtime_after == old @overtime_after
+  claim self == Chart { ..old self, layers: @layers }
 
   var layer = @layers[Int(stroke.band)]
   for slot in 0..slots_a_week {

@@ -64,12 +64,18 @@ pub fn slots_text(first: Int, length: Int) -> Text {
   span_text(first * minutes_a_slot, (first + length) * minutes_a_slot)
 }
 
-pub fn date_of(minute: Minute) -> time.Date {
-  time.Date.from_day_number(minute / minutes_a_day - days_before_1970)
+// For example, "Sunday 22:00".
+pub fn slot_text(slot: WeekSlot) -> Text {
+  "{full_day_names[slot / slots_a_day]} {time_text(slot * minutes_a_slot)}"
+}
+
+// The first pay week of 1970 may begin before minute 0.
+pub fn date_of(minute: Int) -> time.Date {
+  time.Date.from_day_number(minute.floor_div(minutes_a_day) - days_before_1970)
 }
 
 // For example, "29 Mar".
-pub fn date_text(minute: Minute) -> Text {
+pub fn date_text(minute: Int) -> Text {
   date = date_of(minute)
   "{date.day} {month_name(date)}"
 }

@@ -1,6 +1,7 @@
 // The results as CSV files, for a spreadsheet.
 import csv
-import ./clock { date_of, minutes_a_week }
+import ./chart { Chart }
+import ./clock { date_of }
 import ./comparison { Comparison }
 import ./notices { notices }
 import ./payslip { PayLine, payslip }
@@ -24,7 +25,7 @@ pub fn pay_lines_csv(plan: Plan, sheet: Timesheet) -> Text {
     rules = plan.rules(side)
     for worker in sheet.workers {
       for line in payslip(rules, worker.rota).lines {
-        file.write_row(line_cells(worker, side, line))
+        file.write_row(line_cells(worker, side, rules.chart, line))
       }
     }
   }
@@ -32,11 +33,11 @@ pub fn pay_lines_csv(plan: Plan, sheet: Timesheet) -> Text {
   finish(file, sheet)
 }
 
-fn line_cells(worker: Worker, side: Side, line: PayLine) -> List<Text> {
+fn line_cells(worker: Worker, side: Side, chart: Chart, line: PayLine) -> List<Text> {
   [
     worker.name,
     side.label,
-    "{date_of(line.heading.week * minutes_a_week)}",
+    "{date_of(chart.start_of_week(line.heading.week))}",
     line.heading.paid.label(),
     "{line.uplift}",
     "{line.minutes}",

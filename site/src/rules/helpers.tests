@@ -1,6 +1,6 @@
 import time
 import ./chart { Chart, Hours, Stroke }
-import ./clock { Minute, day_of, midnight_of }
+import ./clock { Minute, WeekSlot, day_of, midnight_of }
 import ./money { Wage }
 import ./premiums { Pair, Premium, Terms }
 import ./rota { Rota, Shift }
@@ -50,6 +50,7 @@ pub data SomeRules {
   strokes: [Stroke; 5],
   terms: Terms,
   overtime_after: Hours where 0 <= it <= 30,
+  week_starts: WeekSlot,
   is_holiday: [Bool; 21],
 }
 
@@ -69,7 +70,13 @@ pub fn generated_rota(shifts: [SomeShift]) -> Rota {
 }
 
 pub fn generated_rules(given: SomeRules) -> Rules {
-  var chart = Chart { ..plain_chart(), terms: given.terms, overtime_after: given.overtime_after }
+  var chart = Chart {
+    ..plain_chart(),
+    terms: given.terms,
+    overtime_after: given.overtime_after,
+    week_starts: given.week_starts,
+  }
+
   for stroke in given.strokes { chart.paint(stroke) }
   first_day = day_of(at("2027-04-03 00:00"))
   days = List.filled_by(21, index => first_day + index)

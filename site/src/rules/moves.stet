@@ -1,6 +1,6 @@
 // Finds the shifts whose pay changes sharply if they start a little earlier or later. A moved shift
 // keeps its length, so the change comes from the premiums and not from more or less work.
-import ./clock { minutes_a_week, week_of }
+import ./chart { Chart }
 import ./money { Money }
 import ./payslip { payslip }
 import ./rota { Rota, Shift }
@@ -16,7 +16,7 @@ pub data Move { key minutes: Int, change: Money }
 
 // Leaves out any move that would run into another of the worker's shifts.
 pub fn try_moves(rules: Rules, rota: Rota, shift: Shift, reach: Reach) -> List<Move> {
-  others = neighbors(rota, shift, reach)
+  others = neighbors(rules.chart, rota, shift, reach)
   unmoved = pay_with(rules, others, shift) else panic("a rota's shifts are apart")
   var moves = List<Move>()
   for steps in -(reach / step)..=reach / step {
@@ -52,11 +52,11 @@ fn moved(shift: Shift, minutes: Int) -> Shift {
   }
 }
 
-// The other shifts in the weeks that a move could touch. Overtime and rounding both go by the week,
-// so the rest of a long timesheet needn't be priced again.
-fn neighbors(rota: Rota, shift: Shift, reach: Reach) -> Rota {
-  from = week_of(shift.start - reach) * minutes_a_week
-  to = (week_of(shift.end + reach) + 1) * minutes_a_week
+// The other shifts in the pay weeks that a move could touch. Overtime and rounding both go by the
+// pay week, so the rest of a long timesheet needn't be priced again.
+fn neighbors(chart: Chart, rota: Rota, shift: Shift, reach: Reach) -> Rota {
+  from = chart.start_of_week(chart.pay_week_of(shift.start - reach))
+  to = chart.start_of_week(chart.pay_week_of(shift.end + reach) + 1)
   rota.keeping(other => other != shift and other.end > from and other.start < to)
 }
 

@@ -1,15 +1,16 @@
-// Prices a worker's slices. Those that are paid alike in a week share a line, and each line is
-// rounded once, so it makes no difference how many slices its minutes came in.
+// Prices a worker's slices. Those that are paid alike in a pay week share a line, and each line
+// is rounded once, so it makes no difference how many slices its minutes came in.
 import fields
-import ./clock { Minute, minutes_a_week, week_of }
+import ./chart { Chart }
+import ./clock { Minute, minutes_a_slot, minutes_a_week }
 import ./money { Money, Wage }
-import ./premiums { Pair, Percent, Premiums, Terms }
+import ./premiums { Pair, Percent, Premiums }
 import ./rota { Rota, Shift }
 import ./slices { Rules, Slice, due_at, slice }
 
 part proofs/payslip
 
-// What the slices on one line have in common.
+// What the slices on one line have in common. `week` is one of the chart's pay weeks.
 pub data Heading { week: Int, wage: Wage, paid: Premiums }
 
 pub data PayLine { key heading: Heading, minutes: Int, uplift: Percent, pay: Money }
@@ -39,39 +40,46 @@ spec fn is_nearest_cent(pay: Money, minutes: Int, wage: Wage, uplift: Percent) -
   -300_000 < excess <= 300_000
 }
 
+spec fn Heading.first_minute(self, chart: Chart) -> Int {
+  @week * minutes_a_week + chart.week_starts * minutes_a_slot
+}
+
+spec fn Heading.spans(self, chart: Chart, minute: Int) -> Bool {
+  @first_minute(chart) <= minute < @first_minute(chart) + minutes_a_week
+}
+
 // Whether a slice belongs under this heading. It doesn't call `heading_of`, so that a slip there
 // can't pass.
-spec fn Heading.takes(self, terms: Terms, piece: Slice) -> Bool {
-  @week * minutes_a_week <= piece.start < (@week + 1) * minutes_a_week
-    and @wage == piece.wage
-    and @paid == terms.paid(piece.earned)
+spec fn Heading.takes(self, chart: Chart, piece: Slice) -> Bool {
+  @spans(chart, piece.start) and @wage == piece.wage and @paid == chart.terms.paid(piece.earned)
 }
 
-fn heading_of(terms: Terms, piece: Slice) -> Heading {
-  claim every heading: Heading { heading.takes(terms, piece) == (heading == result) }
+fn heading_of(chart: Chart, piece: Slice) -> Heading {
+  claim every heading: Heading { heading.takes(chart, piece) == (heading == result) }
 
-  Heading { week: week_of(piece.start), wage: piece.wage, paid: terms.paid(piece.earned) }
+  week = chart.pay_week_of(piece.start)
+  Heading { week, wage: piece.wage, paid: chart.terms.paid(piece.earned) }
 }
 
-spec fn minutes_under(heading: Heading, terms: Terms, slices: [Slice]) -> Int {
-  slices.sum(piece => if heading.takes(terms, piece) { piece.end - piece.start } else { 0 })
+spec fn minutes_under(heading: Heading, chart: Chart, slices: [Slice]) -> Int {
+  slices.sum(piece => if heading.takes(chart, piece) { piece.end - piece.start } else { 0 })
 }
 
-fn minutes_by_heading(terms: Terms, slices: [Slice]) -> Map<Heading, Size> {
+fn minutes_by_heading(chart: Chart, slices: [Slice]) -> Map<Heading, Size> {
   claim result.values().sum() == slices.sum(piece => piece.minutes())
   claim every _, minutes in result { minutes > 0 }
   claim every heading: Heading {
-    (result.get(heading) else 0) == minutes_under(heading, terms, slices)
+    (result.get(heading) else 0) == minutes_under(heading, chart, slices)
   }
 
   var minutes = Map<Heading, Size>()
   for index, piece in slices {
     invariant minutes.values().sum() == slices[..index].sum(done => done.minutes())
     invariant every heading: Heading {
-      (minutes.get(heading) else 0) == minutes_under(heading, terms, slices[..index])
+      (minutes.get(heading) else 0) == minutes_under(heading, chart, slices[..index])
     }
 
-    minutes.get_or_insert(heading_of(terms, piece), 0) += piece.minutes()
+    minutes.get_or_insert(heading_of(chart, piece), 0) += piece.minutes()
   }
 
   minutes
@@ -79,16 +87,16 @@ fn minutes_by_heading(terms: Terms, slices: [Slice]) -> Map<Heading, Size> {
 
 // This is private, so that every Payslip comes from `payslip`, and has one chart's slices and
 // terms.
-fn price(terms: Terms, slices: [Slice]) -> Payslip {
+fn price(chart: Chart, slices: [Slice]) -> Payslip {
   // Each line has all the minutes that are paid its way, and no minute is left off or counted
   // twice.
-  claim every line in result.lines { line.minutes == minutes_under(line.heading, terms, slices) }
+  claim every line in result.lines { line.minutes == minutes_under(line.heading, chart, slices) }
   claim result.lines.sum(line => line.minutes) == slices.sum(piece => piece.minutes())
 
   // There's a line for each heading that has any minutes, and for no other.
   claim every heading: Heading {
     (any line in result.lines { line.heading == heading })
-      == (minutes_under(heading, terms, slices) > 0)
+      == (minutes_under(heading, chart, slices) > 0)
   }
 
   // Minutes that are paid alike are never split over two lines, to be rounded twice.
@@ -98,12 +106,12 @@ fn price(terms: Terms, slices: [Slice]) -> Payslip {
 
   // A line's pay is its exact worth, rounded once.
   claim every line in result.lines {
-    line.uplift == terms.uplift(line.heading.paid)
+    line.uplift == chart.terms.uplift(line.heading.paid)
       and is_nearest_cent(line.pay, line.minutes, line.heading.wage, line.uplift)
   }
 
-  var lines = minutes_by_heading(terms, slices).map((heading, minutes) => {
-    uplift = terms.uplift(heading.paid)
+  var lines = minutes_by_heading(chart, slices).map((heading, minutes) => {
+    uplift = chart.terms.uplift(heading.paid)
     PayLine { heading, minutes, uplift, pay: rounded_pay(minutes, heading.wage, uplift) }
   })
 
@@ -124,13 +132,13 @@ spec fn Heading.is_due(self, rules: Rules, rota: Rota, minute: Int) -> Bool {
 
 // Counts the minutes of the heading's week that are due under it, with no slices.
 spec fn Heading.minutes_due(self, rules: Rules, rota: Rota) -> Int {
-  monday = @week * minutes_a_week
-  range_list(monday, monday + minutes_a_week).count(minute => @is_due(rules, rota, minute))
+  first = @first_minute(rules.chart)
+  range_list(first, first + minutes_a_week).count(minute => @is_due(rules, rota, minute))
 }
 
 spec fn Payslip.has_line_for(self, rules: Rules, rota: Rota, shift: Shift, minute: Minute) -> Bool {
   any line in @lines {
-    line.heading.week == minute / minutes_a_week
+    line.heading.spans(rules.chart, minute)
       and line.heading.wage == shift.wage
       and rules.chart.terms.is_highest_only(due_at(rules, rota, minute), line.heading.paid)
   }
@@ -139,7 +147,8 @@ spec fn Payslip.has_line_for(self, rules: Rules, rota: Rota, shift: Shift, minut
 pub fn payslip(rules: Rules, rota: Rota) -> Payslip {
   spec terms = rules.chart.terms
 
-  // Each week, wage and set of premiums that any minute is due has one line, with all such minutes.
+  // Each pay week, wage and set of premiums that any minute is due has one line, with all such
+  // minutes.
   claim every line in result.lines { line.minutes == line.heading.minutes_due(rules, rota) }
   claim every heading: Heading {
     (any line in result.lines { line.heading == heading }) == (heading.minutes_due(rules, rota) > 0)
@@ -180,12 +189,12 @@ pub fn payslip(rules: Rules, rota: Rota) -> Payslip {
 
   slices = slice(rules, rota)
   prove every heading: Heading {
-    minutes_under(heading, terms, slices) == heading.minutes_due(rules, rota)
+    minutes_under(heading, rules.chart, slices) == heading.minutes_due(rules, rota)
   } by {
     slices_hold_what_is_due(rules, rota, slices, heading)
   }
 
-  slip = price(rules.chart.terms, slices)
+  slip = price(rules.chart, slices)
   prove every shift in rota.shifts {
     every minute: Minute {
       if shift.pays(minute) { slip.has_line_for(rules, rota, shift, minute) }

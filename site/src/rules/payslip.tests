@@ -1,5 +1,5 @@
 import ./chart { Band, Chart, Threshold }
-import ./clock { day_of }
+import ./clock { day_of, week_of }
 import ./helpers {
   SomeRules, SomeShift, at, generated_rota, generated_rules, model_paid, plain_chart, rota_of,
 }
@@ -56,7 +56,7 @@ fn model_lines(rules: Rules, rota: Rota) -> List<ModelLine> {
   for shift in rota.shifts {
     for minute in shift.start..shift.end {
       if shift.break_start <= minute < shift.break_end { continue }
-      week = minute / 10_080
+      week = (minute - chart.week_starts * 30) / 10_080
       var earned = Band.all
         .filter(band => chart.layers[Int(band)][minute % 10_080 / 30])
         .filter(band => band != :holiday or rules.holiday_days.has(minute / 1440))

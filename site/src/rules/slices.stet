@@ -1,5 +1,5 @@
 // Cuts a worker's shifts wherever what they earn changes: at the edge of a band, at the overtime
-// threshold, around a break, and at every midnight.
+// threshold, around a break, at every midnight, and where a pay week starts.
 import ./chart { Chart }
 import ./clock { Minute, day_of, minutes_a_day, minutes_a_slot, minutes_a_week, slot_of }
 import ./money { Wage }
@@ -26,20 +26,22 @@ pub spec fn Slice.is_from(self, shift: Shift) -> Bool {
 // What one minute earns, said without any slices.
 pub spec fn due_at(rules: Rules, rota: Rota, minute: Minute) -> Premiums {
   slot = minute % minutes_a_week / minutes_a_slot
-  monday = minute - minute % minutes_a_week
+  week_start = max(rules.chart.start_of_week(rules.chart.pay_week_of(minute)), 0)
   Premiums {
     night: rules.chart.is_painted(:night, slot),
     weekend: rules.chart.is_painted(:weekend, slot),
     holiday: rules.chart.is_painted(:holiday, slot)
       and rules.holiday_days.has(minute / minutes_a_day),
-    overtime: rota.paid_between(monday, minute) >= rules.chart.overtime_minutes(),
+    overtime: rota.paid_between(week_start, minute) >= rules.chart.overtime_minutes(),
   }
 }
 
 pub spec fn Slice.is_right(self, rules: Rules, rota: Rota) -> Bool {
-  @start / minutes_a_day == (@end - 1) / minutes_a_day and every minute: Minute {
-    if @holds(minute) { @earned == due_at(rules, rota, minute) }
-  }
+  @start / minutes_a_day == (@end - 1) / minutes_a_day
+    and rules.chart.pay_week_of(@start) == rules.chart.pay_week_of(@end - 1)
+    and every minute: Minute {
+      if @holds(minute) { @earned == due_at(rules, rota, minute) }
+    }
 }
 
 pub fn slice(rules: Rules, rota: Rota) -> List<Slice> {
@@ -51,7 +53,8 @@ pub fn slice(rules: Rules, rota: Rota) -> List<Slice> {
 
   claim result.sum(piece => piece.minutes()) == rota.paid_minutes()
 
-  // No slice crosses midnight, and each has the premiums that every one of its minutes has earned.
+  // No slice crosses midnight or the start of a pay week, and each has the premiums that every one
+  // of its minutes has earned.
   claim every piece in result { piece.is_right(rules, rota) }
 
   // Each lies within one shift, and has that shift's wage.
@@ -118,10 +121,11 @@ fn first_slice(rules: Rules, rota: Rota, index: Int, start: Minute, limit: Minut
   claim result.is_right(rules, rota)
   claim (result.line, result.wage) == (rota.shifts[index].line, rota.shifts[index].wage)
 
-  monday = start - start % minutes_a_week
-  until_overtime = rules.chart.overtime_minutes() - rota.paid_between(monday, start)
+  week = rules.chart.pay_week_of(start)
+  week_start = max(rules.chart.start_of_week(week), 0)
+  until_overtime = rules.chart.overtime_minutes() - rota.paid_between(week_start, start)
   next_midnight = start - start % minutes_a_day + minutes_a_day
-  var end: Minute = min(limit, next_midnight)
+  var end: Minute = min(min(limit, next_midnight), rules.chart.start_of_week(week + 1))
   if 0 < until_overtime < end - start { end = start + until_overtime }
   end = rules.end_of_bands(start, end)
 
@@ -129,7 +133,7 @@ fn first_slice(rules: Rules, rota: Rota, index: Int, start: Minute, limit: Minut
   prove every minute: Minute {
     if start <= minute < end { earned == due_at(rules, rota, minute) }
   } by {
-    if start <= minute < end { hours_mount_up(rota, index, monday, start, minute) }
+    if start <= minute < end { hours_mount_up(rota, index, week_start, start, minute) }
   }
 
   shift = rota.shifts[index]

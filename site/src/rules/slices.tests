@@ -29,6 +29,17 @@ test "overtime begins at the threshold, and the count starts again on Monday" {
   ]
 }
 
+test "a pay week that starts within a shift cuts it, and the count starts again there" {
+  // It starts on Wednesday at 10:30.
+  chart = Chart { ..plain_chart(), overtime_after: 2, week_starts: 2 * 48 + 21 }
+  expect described(Rules { chart, holiday_days: [] }, rota_of([("2027-03-31 08:00", 300, 0)])) == [
+    "Wed 08:00–10:00",
+    "Wed 10:00–10:30 overtime",
+    "Wed 10:30–12:30",
+    "Wed 12:30–13:00 overtime",
+  ]
+}
+
 test "a holiday counts only on the dates that are ticked" {
   rules = Rules { chart: plain_chart(), holiday_days: [day_of(at("2027-03-29 00:00"))] }
   rota = rota_of([("2027-03-28 23:00", 120, 0), ("2027-04-04 23:00", 120, 0)])
@@ -45,6 +56,8 @@ test "slices are in order, and none is cut for no reason" (given: SomeRules, shi
   for index in 1..slices.size {
     (a, b) = (slices[index - 1], slices[index])
     expect a.end <= b.start
-    if a.line == b.line and a.end == b.start { expect a.earned != b.earned or a.end % 1440 == 0 }
+    if a.line == b.line and a.end == b.start {
+      expect a.earned != b.earned or a.end % 1440 == 0 or a.end % 10_080 == given.week_starts * 30
+    }
   }
 }

@@ -1,12 +1,13 @@
 // A payslip's lines and their total.
 import extra/data_table { column }
-import ../rules/clock { date_text, length_text, minutes_a_week }
+import ../rules/chart { Chart }
+import ../rules/clock { date_text, length_text }
 import ../rules/money { money_text }
 import ../rules/payslip { PayLine, Payslip }
 import ../rules/plan { Side }
 import ../rules/premiums { percent_text }
 
-pub view PayslipTable(side: Side, slip: Payslip) {
+pub view PayslipTable(side: Side, chart: Chart, slip: Payslip) {
   live has_weeks = slip.lines.any(line => line.heading.week != slip.lines[0].heading.week)
   live columns = [
     column("paid_as", "Paid as", cell_class: "wrap", has_data: false),
@@ -21,7 +22,7 @@ pub view PayslipTable(side: Side, slip: Payslip) {
         if field == "pay" {
           "{money_text(line.pay)}"
         } else {
-          <PaidAs line={line} shows_week={@has_weeks}/>
+          <PaidAs chart={chart} line={line} shows_week={@has_weeks}/>
         }
       }
     </data_table.Table>
@@ -33,7 +34,7 @@ fn line_id(line: PayLine) -> Text {
   "{line.heading.week} {line.heading.wage} {line.heading.paid.label()}"
 }
 
-view PaidAs(line: PayLine, shows_week: Bool) {
+view PaidAs(chart: Chart, line: PayLine, shows_week: Bool) {
   paid = line.heading.paid.list()
 
   <span class="paid-as">
@@ -45,7 +46,9 @@ view PaidAs(line: PayLine, shows_week: Bool) {
     </span>
     <small class="muted">
       "{length_text(line.minutes)} at {money_text(line.heading.wage)}"
-      if shows_week { ", week of {date_text(line.heading.week * minutes_a_week)}" }
+      if shows_week {
+        ", week of {date_text(chart.start_of_week(line.heading.week))}"
+      }
     </small>
   </span>
 }

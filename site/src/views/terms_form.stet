@@ -1,10 +1,10 @@
-// The chart's rates, its overtime threshold, and which premiums add together.
+// The chart's rates, its overtime, and which premiums add together.
 import widgets/toasts
 import ../painter
 import ../rules/cells { read_number }
-import ../rules/chart { Hours, Threshold }
 import ../rules/premiums { Pair, Percent, Premium, Rate, percent_text, short_text }
 import ../rules/week { find_setback }
+import ./overtime_form { OvertimeForm }
 
 pub view TermsForm() {
   <div class="terms">
@@ -13,7 +13,10 @@ pub view TermsForm() {
       <div class="rates">
         for premium in Premium.all key premium { <RateField premium={premium}/> }
       </div>
-      <ThresholdField/>
+    </section>
+    <section>
+      <h3>"Overtime and the pay week"</h3>
+      <OvertimeForm/>
     </section>
     <section>
       <h3>"When two apply at once"</h3>
@@ -47,28 +50,6 @@ view RateField(premium: Premium) {
 
 fn read_rate(text: Str) -> Rate? {
   Rate.of(try read_number<Percent>(text.trim().strip_suffix("%") else text))
-}
-
-fn read_threshold(text: Str) -> Threshold? { Threshold.of(try read_number<Hours>(text)) }
-
-view ThresholdField() {
-  fn set_threshold(text: Str) {
-    hours = read_threshold(text) else return toasts.show("Enter from 0 to 168 hours.", kind: :error)
-    painter.change_chart(it => it.overtime_after = hours)
-  }
-
-  <label>
-    "Overtime after"
-    <span class="input">
-      <input
-        inputmode="decimal"
-        aria-label="Overtime after, in hours a week"
-        value={short_text<Hours>(painter.chart.overtime_after)}
-        on.change={set_threshold(value)}
-      />
-      <span>"hours a week"</span>
-    </span>
-  </label>
 }
 
 view PairChoice(pair: Pair) {

@@ -32,8 +32,8 @@ pub view WorkerDialog(worker: Worker) {
       </button>
     </div>
     <div class="payslips">
-      <PayslipTable side={:current} slip={@current}/>
-      <PayslipTable side={:proposed} slip={@proposed}/>
+      <PayslipTable side={:current} chart={workspace.current.chart} slip={@current}/>
+      <PayslipTable side={:proposed} chart={workspace.proposed.chart} slip={@proposed}/>
     </div>
     <SlicedShifts rota={worker.rota} current={@current_slices} proposed={@proposed_slices}/>
   </dialog.Dialog>

@@ -15,27 +15,27 @@ spec fn are_slices_of(rules: Rules, rota: Rota, slices: [Slice]) -> Bool {
 
 // Think of a table with a row for each slice, and a column for each minute of the heading's week.
 // This is one of its cells.
-spec fn cell(terms: Terms, heading: Heading, piece: Slice, minute: Int) -> Int {
-  Int(heading.takes(terms, piece) and piece.holds(minute))
+spec fn cell(chart: Chart, heading: Heading, piece: Slice, minute: Int) -> Int {
+  Int(heading.takes(chart, piece) and piece.holds(minute))
 }
 
 // The table's rows add up to the slices' minutes, and its columns to the minutes that are due.
 proof fn slices_hold_what_is_due(rules: Rules, rota: Rota, slices: [Slice], heading: Heading) {
   require are_slices_of(rules, rota, slices)
-  claim minutes_under(heading, rules.chart.terms, slices) == heading.minutes_due(rules, rota)
+  claim minutes_under(heading, rules.chart, slices) == heading.minutes_due(rules, rota)
 
-  terms = rules.chart.terms
-  monday = heading.week * minutes_a_week
-  week = range_list(monday, monday + minutes_a_week)
+  chart = rules.chart
+  first = heading.first_minute(rules.chart)
+  week = range_list(first, first + minutes_a_week)
   prove every piece in slices {
-    week.sum(minute => cell(terms, heading, piece, minute))
-      == if heading.takes(terms, piece) { piece.end - piece.start } else { 0 }
+    week.sum(minute => cell(chart, heading, piece, minute))
+      == if heading.takes(chart, piece) { piece.end - piece.start } else { 0 }
   } by {
-    row_adds_up(terms, heading, piece, monday, monday + minutes_a_week)
+    row_adds_up(chart, heading, piece, first, first + minutes_a_week)
   }
 
   prove every minute in week {
-    slices.sum(piece => cell(terms, heading, piece, minute))
+    slices.sum(piece => cell(chart, heading, piece, minute))
       == Int(heading.is_due(rules, rota, minute))
   } by {
     column_adds_up(rules, rota, slices, heading, minute)
@@ -44,33 +44,33 @@ proof fn slices_hold_what_is_due(rules: Rules, rota: Rota, slices: [Slice], head
   sum_by_rows_or_columns(
     slices,
     week,
-    (piece, minute) => cell(terms, heading, piece, minute),
-    piece => if heading.takes(terms, piece) { piece.end - piece.start } else { 0 },
+    (piece, minute) => cell(chart, heading, piece, minute),
+    piece => if heading.takes(chart, piece) { piece.end - piece.start } else { 0 },
     minute => Int(heading.is_due(rules, rota, minute)),
   )
 }
 
-proof fn row_adds_up(terms: Terms, heading: Heading, piece: Slice, from: Int, to: Int) {
+proof fn row_adds_up(chart: Chart, heading: Heading, piece: Slice, from: Int, to: Int) {
   decreases to - from
-  claim range_list(from, to).sum(minute => cell(terms, heading, piece, minute))
-    == if heading.takes(terms, piece) {
+  claim range_list(from, to).sum(minute => cell(chart, heading, piece, minute))
+    == if heading.takes(chart, piece) {
       max(0, min(to, piece.end) - max(from, piece.start))
     } else {
       0
     }
 
-  if from < to { row_adds_up(terms, heading, piece, from, to - 1) }
+  if from < to { row_adds_up(chart, heading, piece, from, to - 1) }
 }
 
 proof fn column_adds_up(rules: Rules, rota: Rota, slices: [Slice], heading: Heading, minute: Int) {
   require are_slices_of(rules, rota, slices)
-  require heading.week * minutes_a_week <= minute < (heading.week + 1) * minutes_a_week
-  claim slices.sum(piece => cell(rules.chart.terms, heading, piece, minute))
+  require heading.spans(rules.chart, minute)
+  claim slices.sum(piece => cell(rules.chart, heading, piece, minute))
     == Int(heading.is_due(rules, rota, minute))
 
   prove every piece in slices {
     if piece.holds(minute) {
-      heading.takes(rules.chart.terms, piece) == heading.is_due(rules, rota, minute)
+      heading.takes(rules.chart, piece) == heading.is_due(rules, rota, minute)
     }
   }
 }
@@ -92,8 +92,8 @@ proof fn paid_minute_has_a_line(
   claim slip.has_line_for(rules, rota, shift, minute)
 
   paid = rules.chart.terms.paid(due_at(rules, rota, minute))
-  heading = Heading { week: minute / minutes_a_week, wage: shift.wage, paid }
-  monday = heading.week * minutes_a_week
-  prove range_list(monday, monday + minutes_a_week)[minute - monday] == minute
+  heading = Heading { week: rules.chart.pay_week_of(minute), wage: shift.wage, paid }
+  first = heading.first_minute(rules.chart)
+  prove range_list(first, first + minutes_a_week)[minute - first] == minute
   prove heading.minutes_due(rules, rota) > 0
 }
