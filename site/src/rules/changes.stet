@@ -1,7 +1,7 @@
 // Takes a proposal apart into its changes, and prices each on top of those before it. That way
 // their costs add up to the whole difference, even though they affect one another.
 import fields
-import ./chart { Band, Chart }
+import ./chart { Band, Chart, Hours }
 import ./clock { length_text, minutes_a_slot, slot_text, slots_a_week }
 import ./money { Money }
 import ./payslip { payslip }
@@ -10,11 +10,18 @@ import ./slices { Rules }
 import ./timesheet { Worker }
 
 // One thing in which two charts can differ.
-pub type Setting = hours(Band) | rate(Premium) | threshold | pay_week | pairing(Pair)
+pub type Setting =
+  | hours(Band)
+  | rate(Premium)
+  | threshold
+  | pay_week
+  | rest
+  | daily_threshold
+  | pairing(Pair)
 
 const settings: List<Setting> = Band.all.map(band => Setting.hours(band))
   + Premium.all.map(premium => Setting.rate(premium))
-  + [Setting.threshold, Setting.pay_week]
+  + [Setting.threshold, Setting.pay_week, Setting.rest, Setting.daily_threshold]
   + Pair.all.map(pair => Setting.pairing(pair))
 
 pub data Change {
@@ -34,6 +41,8 @@ spec fn Setting.is_same_in(self, a: Chart, b: Chart) -> Bool {
     :rate(premium) => a.terms.rate(premium) == b.terms.rate(premium)
     :threshold => a.overtime_after == b.overtime_after
     :pay_week => a.week_starts == b.week_starts
+    :rest => a.rest == b.rest
+    :daily_threshold => a.daily_after == b.daily_after
     :pairing(pair) => a.terms.competes(pair) == b.terms.competes(pair)
   }
 }
@@ -54,6 +63,8 @@ pub fn copy_setting(edit chart: Chart, setting: Setting, source: Chart) {
     :rate(premium) => chart.terms.rates[Int(premium)] = source.terms.rate(premium)
     :threshold => chart.overtime_after = source.overtime_after
     :pay_week => chart.week_starts = source.week_starts
+    :rest => chart.rest = source.rest
+    :daily_threshold => chart.daily_after = source.daily_after
     :pairing(pair) => chart.terms.is_competing[Int(pair)] = source.terms.competes(pair)
   }
 }
@@ -109,6 +120,8 @@ fn Setting.title(self) -> Text {
     :rate(premium) => "{premium.label} rate"
     :threshold => "Overtime threshold"
     :pay_week => "Start of the pay week"
+    :rest => "Rest between working days"
+    :daily_threshold => "Daily overtime threshold"
     :pairing(pair) => pair.label()
   }
 }
@@ -121,12 +134,23 @@ fn Setting.detail(self, before: Chart, after: Chart) -> Text {
     :threshold =>
       "{short_text(before.overtime_after)} → {short_text(after.overtime_after)} hours a week"
     :pay_week => "{slot_text(before.week_starts)} → {slot_text(after.week_starts)}"
+    :rest => "{short_text(before.rest)} → {hours_text(after.rest)}"
+    :daily_threshold => "{daily_text(before)} → {daily_text(after)}"
     :pairing(pair) => if after.terms.competes(pair) {
       "Added → highest only"
     } else {
       "Highest only → added"
     }
   }
+}
+
+fn daily_text(chart: Chart) -> Text {
+  hours = chart.daily_after else return "None"
+  "{hours_text(hours)} a day"
+}
+
+fn hours_text(hours: Hours) -> Text {
+  "{short_text(hours)} {if hours == 1 { "hour" } else { "hours" }}"
 }
 
 // For example, "14h added, 2h taken away".

@@ -15,15 +15,20 @@ pub table Band | premium: Premium {
 
 pub type Hours = Decimal(2)
 pub type Threshold = Hours where 0 <= it <= 168
+pub type Rest = Hours where 0 <= it <= 12
+pub type DayHours = Hours where 0 <= it <= 24
 
 // Whether each half hour of the week is painted.
 pub type Layer = [Bool; slots_a_week]
 
+// `rest` is the least that parts two working days, and `daily_after` is the daily threshold.
 pub data Chart {
   layers: [Layer; 3],
   terms: Terms,
   overtime_after: Threshold,
   week_starts: WeekSlot = 0,
+  rest: Rest = 8,
+  daily_after: DayHours? = none,
 }
 
 pub Chart is Json
@@ -42,12 +47,31 @@ pub fn Chart.bands_at(self, slot: WeekSlot) -> Premiums {
   }
 }
 
-// The threshold to the nearest minute, so that 37.33 hours is 37 hours and 20 minutes.
-pub fn Chart.overtime_minutes(self) -> Int {
-  // Both sides are in hundredths of a minute.
-  claim (result * 100 - @overtime_after.units * 60).abs() < 50
+// Hours are taken to the nearest minute, so that 37.33 is 37 hours and 20 minutes.
+fn in_minutes(hours: Threshold) -> Int { (hours.units * 60 + 50) / 100 }
 
-  (@overtime_after.units * 60 + 50) / 100
+// Both sides are in hundredths of a minute.
+spec fn is_nearest(minutes: Int, hours: Hours) -> Bool {
+  (minutes * 100 - hours.units * 60).abs() < 50
+}
+
+pub fn Chart.overtime_minutes(self) -> Int {
+  claim is_nearest(result, @overtime_after)
+
+  in_minutes(@overtime_after)
+}
+
+pub fn Chart.rest_minutes(self) -> Int {
+  claim is_nearest(result, @rest)
+
+  in_minutes(@rest)
+}
+
+pub fn Chart.daily_minutes(self) -> Int? {
+  claim (result is none) == (@daily_after is none)
+  claim if result is some(minutes) and @daily_after is some(hours) { is_nearest(minutes, hours) }
+
+  in_minutes(try @daily_after)
 }
 
 // A pay week has the number of the calendar week that it starts in.

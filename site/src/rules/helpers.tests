@@ -1,5 +1,6 @@
+import random
 import time
-import ./chart { Chart, Hours, Stroke }
+import ./chart { Chart, DayHours, Hours, Rest, Stroke }
 import ./clock { Minute, WeekSlot, day_of, midnight_of }
 import ./money { Wage }
 import ./premiums { Pair, Premium, Terms }
@@ -51,6 +52,8 @@ pub data SomeRules {
   terms: Terms,
   overtime_after: Hours where 0 <= it <= 30,
   week_starts: WeekSlot,
+  rest: Rest,
+  daily_after: DayHours?,
   is_holiday: [Bool; 21],
 }
 
@@ -69,12 +72,30 @@ pub fn generated_rota(shifts: [SomeShift]) -> Rota {
   rota
 }
 
+// Five weeks of shifts, whose gaps are often within a move of the chart's rest. So working days run
+// over the ends of pay weeks, and moves join and part them.
+pub fn busy_rota(chart: Chart, seed: u32) -> Rota {
+  var rng = random.new(seed), rota = Rota(), end = at("2027-04-03 20:00")
+  while end < at("2027-05-08 00:00") {
+    near_rest = max(chart.rest_minutes() + (rng.below(9) - 4) * 15, 0)
+    start = end + [near_rest, near_rest, rng.below(300), rng.below(4000)][rng.below(4)]
+    end = start + 61 + rng.below(900)
+    rota.add(Shift(rota.shifts.size + 1, start, end, rng.below(2) * 60, 17.33)) catch _ {
+      panic("the shifts are apart")
+    }
+  }
+
+  rota
+}
+
 pub fn generated_rules(given: SomeRules) -> Rules {
   var chart = Chart {
     ..plain_chart(),
     terms: given.terms,
     overtime_after: given.overtime_after,
     week_starts: given.week_starts,
+    rest: given.rest,
+    daily_after: given.daily_after,
   }
 
   for stroke in given.strokes { chart.paint(stroke) }

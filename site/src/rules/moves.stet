@@ -52,12 +52,43 @@ fn moved(shift: Shift, minutes: Int) -> Shift {
   }
 }
 
-// The other shifts in the pay weeks that a move could touch. Overtime and rounding both go by the
-// pay week, so the rest of a long timesheet needn't be priced again.
+// The other shifts that a move's price can depend on, so that the rest of a long timesheet needn't
+// be priced again. Overtime and rounding go by the pay week. With a daily threshold, a move also
+// changes the working days that it joins or parts, and so each week that they reach into. Those
+// weeks are only priced right along with the whole of the days at their edges.
 fn neighbors(chart: Chart, rota: Rota, shift: Shift, reach: Reach) -> Rota {
-  from = chart.start_of_week(chart.pay_week_of(shift.start - reach))
-  to = chart.start_of_week(chart.pay_week_of(shift.end + reach) + 1)
-  rota.keeping(other => other != shift and other.end > from and other.start < to)
+  var span = Span { from: shift.start - reach, to: shift.end + reach }
+  if chart.daily_minutes() is none {
+    span = span.whole_weeks(chart)
+  } else {
+    span = span.whole_days(chart, rota).whole_weeks(chart).whole_days(chart, rota)
+  }
+
+  rota.keeping(other => other != shift and other.end > span.from and other.start < span.to)
+}
+
+data Span { from: Int, to: Int }
+
+fn Span.whole_weeks(self, chart: Chart) -> Span {
+  Span {
+    from: chart.start_of_week(chart.pay_week_of(@from)),
+    to: chart.start_of_week(chart.pay_week_of(@to) + 1),
+  }
+}
+
+// Takes in each shift that's less than a rest away, until there are no more.
+fn Span.whole_days(self, chart: Chart, rota: Rota) -> Span {
+  rest = chart.rest_minutes()
+  var span = self
+  for shift in reverse rota.shifts {
+    if shift.end + rest > span.from { span.from = min(span.from, shift.start) }
+  }
+
+  for shift in rota.shifts {
+    if shift.start - rest < span.to { span.to = max(span.to, shift.end) }
+  }
+
+  span
 }
 
 // Returns none if the shift overlaps one of the others.

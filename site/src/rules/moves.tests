@@ -1,5 +1,7 @@
 import ./chart { Chart }
-import ./helpers { SomeRules, SomeShift, generated_rota, generated_rules, plain_chart, rota_of }
+import ./helpers {
+  SomeRules, SomeShift, busy_rota, generated_rota, generated_rules, plain_chart, rota_of,
+}
 
 fn changes(chart: Chart, rota: Rota, index: Int) -> List<(Int, Money)> {
   moves = try_moves(Rules { chart, holiday_days: [] }, rota, rota.shifts[index], 30)
@@ -31,12 +33,8 @@ test "the sharpest move may be a loss, and is the shortest of its size" {
   expect sharpest(moves)?.text() == "15 min earlier"
 }
 
-test "a move's change is what pricing the whole rota again gives" (
-  given: SomeRules,
-  shifts: [SomeShift],
-) {
-  set_time_limit(120s)
-  (rules, rota) = (generated_rules(given), generated_rota(shifts))
+fn expect_as_if_priced_again(rules: Rules, rota: Rota) {
+  unmoved = payslip(rules, rota).total
   for shift in rota.shifts {
     expected = [-60, -45, -30, -15, 15, 30, 45, 60].filter_map(minutes => {
       var whole = Rota()
@@ -46,11 +44,38 @@ test "a move's change is what pricing the whole rota again gives" (
         }
       }
 
-      some(Move { minutes, change: payslip(rules, whole).total - payslip(rules, rota).total })
+      some(Move { minutes, change: payslip(rules, whole).total - unmoved })
     })
 
     expect try_moves(rules, rota, shift, 60) == expected
   }
+}
+
+test "a move's change is what pricing the whole rota again gives" (
+  given: SomeRules,
+  shifts: [SomeShift],
+) {
+  set_time_limit(120s)
+  expect_as_if_priced_again(generated_rules(given), generated_rota(shifts))
+}
+
+test "so it is where working days run from one pay week into the next" (
+  given: SomeRules,
+  seed: u32,
+) {
+  set_time_limit(5m)
+  rules = generated_rules(given)
+  expect_as_if_priced_again(rules, busy_rota(rules.chart, seed))
+}
+
+test "a move that joins two working days changes the next pay week's overtime" {
+  // Monday's 4 hours become overtime, which spares 4 of Thursday's. Only Monday's are at night.
+  var chart = Chart { ..plain_chart([:night_overtime]), overtime_after: 8, daily_after: 8 }
+  chart.layers[1].fill(false)
+  rota = rota_of([
+    ("2027-04-04 10:00", 480, 0), ("2027-04-05 02:00", 240, 0), ("2027-04-08 08:00", 480, 0),
+  ])
+  expect changes(chart, rota, 0) == [(-30, 0), (-15, 0), (15, -20), (30, -20)]
 }
 
 test "the earliest and latest shifts that can be read can be moved, at the highest pay" {

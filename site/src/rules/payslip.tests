@@ -1,7 +1,8 @@
-import ./chart { Band, Chart, Threshold }
+import ./chart { Band, Chart, Hours, Threshold }
 import ./clock { day_of, week_of }
 import ./helpers {
-  SomeRules, SomeShift, at, generated_rota, generated_rules, model_paid, plain_chart, rota_of,
+  SomeRules, SomeShift, at, busy_rota, generated_rota, generated_rules, model_paid, plain_chart,
+  rota_of,
 }
 import ./premiums { Premium }
 
@@ -49,11 +50,19 @@ fn plain_line(line: PayLine) -> ModelLine {
   }
 }
 
+// Whether most of the next minute is past these hours. 0.01 hours is 36 seconds.
+fn reaches(minutes: Int, hours: Hours?) -> Bool {
+  hours is some(limit) and minutes * 60 + 30 > limit.units * 36
+}
+
 // Walks through the shifts a minute at a time, with no slices and none of the code's helpers.
 fn model_lines(rules: Rules, rota: Rota) -> List<ModelLine> {
   chart = rules.chart
-  var seconds_worked = Map<Int, Int>(), counts = Map<(Int, Int, List<Premium>), Int>()
+  var plain_by_week = Map<Int, Int>(), counts = Map<(Int, Int, List<Premium>), Int>()
+  var last_end = 0, paid_today = 0
   for shift in rota.shifts {
+    if reaches(shift.start - last_end, chart.rest) { paid_today = 0 }
+    last_end = shift.end
     for minute in shift.start..shift.end {
       if shift.break_start <= minute < shift.break_end { continue }
       week = (minute - chart.week_starts * 30) / 10_080
@@ -62,10 +71,14 @@ fn model_lines(rules: Rules, rota: Rota) -> List<ModelLine> {
         .filter(band => band != :holiday or rules.holiday_days.has(minute / 1440))
         .map(band => band.premium)
 
-      // A minute is overtime if most of it is past the threshold. 0.01 hours is 36 seconds.
-      before = seconds_worked.get(week) else 0
-      if before + 30 > chart.overtime_after.units * 36 { earned.push(:overtime) }
-      seconds_worked[week] = before + 60
+      edit plain = plain_by_week.get_or_insert(week, 0)
+      if reaches(paid_today, chart.daily_after) or reaches(plain, chart.overtime_after) {
+        earned.push(:overtime)
+      } else {
+        plain += 1
+      }
+
+      paid_today += 1
       counts.get_or_insert((week, shift.wage.units, model_paid(chart.terms, earned)), 0) += 1
     }
   }
@@ -90,6 +103,12 @@ test "a payslip's lines agree with pricing each minute by itself" (
 ) {
   set_time_limit(120s)
   expect_as_modeled(generated_rules(given), generated_rota(shifts))
+}
+
+test "so do those of five busy weeks" (given: SomeRules, seed: u32) {
+  set_time_limit(120s)
+  rules = generated_rules(given)
+  expect_as_modeled(rules, busy_rota(rules.chart, seed))
 }
 
 // Generated rotas are short, so they never come near the longer thresholds.

@@ -93,6 +93,10 @@ pub fn Rota.add(edit self, shift: Shift) {
   @shifts.insert(place, shift)
 }
 
+pub spec fn Rota.pays(self, minute: Int) -> Bool {
+  any shift in @shifts { shift.pays(minute) }
+}
+
 pub fn Rota.paid_between(self, from: Minute, to: Minute) -> Int {
   @shifts.sum(shift => shift.paid_between(from, to))
 }

@@ -1,8 +1,9 @@
-// Cuts a worker's shifts wherever what they earn changes: at the edge of a band, at the overtime
+// Cuts a worker's shifts wherever what they earn changes: at the edge of a band, at each overtime
 // threshold, around a break, at every midnight, and where a pay week starts.
 import ./chart { Chart }
 import ./clock { Minute, day_of, minutes_a_day, minutes_a_slot, minutes_a_week, slot_of }
 import ./money { Wage }
+import ./overtime { Cause, Tally, cause_at }
 import ./premiums { Premiums }
 import ./rota { Rota, Shift }
 
@@ -11,9 +12,15 @@ import ./rota { Rota, Shift }
 pub data Rules { chart: Chart, holiday_days: List<Int> }
 
 // A stretch of paid time within one day, all of which earns the same premiums. `line` says which
-// shift it's from.
-pub data Slice { line: Int, key start: Minute, end: Minute, wage: Wage, earned: Premiums }
-  where start < end <= start + minutes_a_day
+// shift it's from, and `cause` why it's overtime.
+pub data Slice {
+  line: Int,
+  key start: Minute,
+  end: Minute,
+  wage: Wage,
+  earned: Premiums,
+  cause: Cause?,
+} where start < end <= start + minutes_a_day
 
 pub fn Slice.minutes(self) -> Int { @end - @start }
 
@@ -26,13 +33,12 @@ pub spec fn Slice.is_from(self, shift: Shift) -> Bool {
 // What one minute earns, said without any slices.
 pub spec fn due_at(rules: Rules, rota: Rota, minute: Minute) -> Premiums {
   slot = minute % minutes_a_week / minutes_a_slot
-  week_start = max(rules.chart.start_of_week(rules.chart.pay_week_of(minute)), 0)
   Premiums {
     night: rules.chart.is_painted(:night, slot),
     weekend: rules.chart.is_painted(:weekend, slot),
     holiday: rules.chart.is_painted(:holiday, slot)
       and rules.holiday_days.has(minute / minutes_a_day),
-    overtime: rota.paid_between(week_start, minute) >= rules.chart.overtime_minutes(),
+    overtime: cause_at(rules.chart, rota, minute) is not none,
   }
 }
 
@@ -40,7 +46,9 @@ pub spec fn Slice.is_right(self, rules: Rules, rota: Rota) -> Bool {
   @start / minutes_a_day == (@end - 1) / minutes_a_day
     and rules.chart.pay_week_of(@start) == rules.chart.pay_week_of(@end - 1)
     and every minute: Minute {
-      if @holds(minute) { @earned == due_at(rules, rota, minute) }
+      if @holds(minute) {
+        @earned == due_at(rules, rota, minute) and @cause == cause_at(rules.chart, rota, minute)
+      }
     }
 }
 
@@ -62,7 +70,7 @@ pub fn slice(rules: Rules, rota: Rota) -> List<Slice> {
     any shift in rota.shifts { piece.is_from(shift) }
   }
 
-  var slices = List<Slice>()
+  var slices = List<Slice>(), tally = Tally {}
   for index, shift in rota.shifts {
     // Shifts never overlap, so the next one's slices can't hold a minute that's already in one.
     invariant every minute: Int {
@@ -70,8 +78,10 @@ pub fn slice(rules: Rules, rota: Rota) -> List<Slice> {
       slices.count(piece => piece.holds(minute)) == if is_paid { 1 } else { 0 }
     }
 
-    slices.append(slice_stretch(rules, rota, index, shift.start, shift.break_start))
-    slices.append(slice_stretch(rules, rota, index, shift.break_end, shift.end))
+    tally = tally.at_shift(rules.chart, rota, index)
+    slices.append(slice_stretch(rules, rota, index, edit tally, shift.start, shift.break_start))
+    tally = tally.carried(rules.chart, shift.break_start, shift.break_end)
+    slices.append(slice_stretch(rules, rota, index, edit tally, shift.break_end, shift.end))
   }
 
   slices
@@ -83,7 +93,14 @@ spec fn is_stretch(rota: Rota, index: Int, from: Minute, to: Minute) -> Bool {
   (shift.start <= from <= to <= shift.break_start) or (shift.break_end <= from <= to <= shift.end)
 }
 
-fn slice_stretch(rules: Rules, rota: Rota, index: Int, from: Minute, to: Minute) -> List<Slice> {
+fn slice_stretch(
+  rules: Rules,
+  rota: Rota,
+  index: Int,
+  edit tally: Tally,
+  from: Minute,
+  to: Minute,
+) -> List<Slice> {
   proved require is_stretch(rota, index, from, to)
   claim every minute: Int {
     result.count(piece => piece.holds(minute)) == if from <= minute < to { 1 } else { 0 }
@@ -106,7 +123,8 @@ fn slice_stretch(rules: Rules, rota: Rota, index: Int, from: Minute, to: Minute)
       slices.count(piece => piece.holds(minute)) == if from <= minute < start { 1 } else { 0 }
     }
 
-    piece = first_slice(rules, rota, index, start, to)
+    piece = first_slice(rules, rota, index, tally, start, to)
+    tally = tally.after_work(rules.chart, start, piece.end)
     start = piece.end
     slices.push(piece)
   }
@@ -115,29 +133,29 @@ fn slice_stretch(rules: Rules, rota: Rota, index: Int, from: Minute, to: Minute)
 }
 
 // The longest slice that begins at `start` and ends by `limit`.
-fn first_slice(rules: Rules, rota: Rota, index: Int, start: Minute, limit: Minute) -> Slice {
+fn first_slice(
+  rules: Rules,
+  rota: Rota,
+  index: Int,
+  tally: Tally,
+  start: Minute,
+  limit: Minute,
+) -> Slice {
   proved require is_stretch(rota, index, start, limit) and start < limit
   claim result.start == start and result.end <= limit
   claim result.is_right(rules, rota)
   claim (result.line, result.wage) == (rota.shifts[index].line, rota.shifts[index].wage)
 
-  week = rules.chart.pay_week_of(start)
-  week_start = max(rules.chart.start_of_week(week), 0)
-  until_overtime = rules.chart.overtime_minutes() - rota.paid_between(week_start, start)
+  chart = rules.chart
   next_midnight = start - start % minutes_a_day + minutes_a_day
-  var end: Minute = min(min(limit, next_midnight), rules.chart.start_of_week(week + 1))
-  if 0 < until_overtime < end - start { end = start + until_overtime }
-  end = rules.end_of_bands(start, end)
+  next_week = chart.start_of_week(chart.pay_week_of(start) + 1)
+  next_threshold = start + tally.steady_for(chart)
+  end = rules.end_of_bands(start, min(min(limit, next_midnight), min(next_week, next_threshold)))
 
-  earned = Premiums { ..rules.bands_at(start), overtime: until_overtime <= 0 }
-  prove every minute: Minute {
-    if start <= minute < end { earned == due_at(rules, rota, minute) }
-  } by {
-    if start <= minute < end { hours_mount_up(rota, index, week_start, start, minute) }
-  }
-
+  cause = tally.cause(chart)
+  earned = Premiums { ..rules.bands_at(start), overtime: cause is not none }
   shift = rota.shifts[index]
-  Slice { line: shift.line, start, end, wage: shift.wage, earned }
+  Slice { line: shift.line, start, end, wage: shift.wage, earned, cause }
 }
 
 pub fn Rules.bands_at(self, minute: Minute) -> Premiums {
@@ -164,10 +182,4 @@ fn Rules.end_of_bands(self, start: Minute, limit: Minute) -> Minute {
   }
 
   min(edge, limit)
-}
-
-// While one shift is being worked, no other adds to the week's hours.
-proof fn hours_mount_up(rota: Rota, index: Int, monday: Minute, start: Minute, minute: Minute) {
-  require monday <= start and is_stretch(rota, index, start, minute)
-  claim rota.paid_between(monday, minute) == rota.paid_between(monday, start) + (minute - start)
 }

@@ -57,7 +57,9 @@ test "slices are in order, and none is cut for no reason" (given: SomeRules, shi
     (a, b) = (slices[index - 1], slices[index])
     expect a.end <= b.start
     if a.line == b.line and a.end == b.start {
-      expect a.earned != b.earned or a.end % 1440 == 0 or a.end % 10_080 == given.week_starts * 30
+      expect (a.earned, a.cause) != (b.earned, b.cause)
+        or a.end % 1440 == 0
+        or a.end % 10_080 == given.week_starts * 30
     }
   }
 }

@@ -2,40 +2,85 @@
 import widgets/toasts
 import ../painter
 import ../rules/cells { read_number }
-import ../rules/chart { Hours, Threshold }
+import ../rules/chart { DayHours, Hours, Rest, Threshold }
 import ../rules/clock {
   DaySlot, Weekday, every_day, full_day_names, minutes_a_slot, slots_a_day, time_text,
 }
 import ../rules/premiums { short_text }
 
 pub view OvertimeForm() {
+  chart = painter.chart
+
   <div class="overtime">
-    <ThresholdField/>
+    <div class="both">
+      <NumberField
+        label="Overtime after"
+        name="Overtime after, in hours a week"
+        unit="hours a week"
+        number={chart.overtime_after}
+        on.enter={set_weekly(value)}
+      />
+      <NumberField
+        label="or after"
+        name="Overtime after, in hours a day"
+        unit="hours a day"
+        number={chart.daily_after}
+        on.enter={set_daily(value)}
+      />
+    </div>
     <PayWeekFields/>
+    <NumberField
+      label="Rest between working days"
+      name="Rest between working days, in hours"
+      unit="hours or more"
+      number={chart.rest}
+      on.enter={set_rest(value)}
+    />
   </div>
 }
 
-fn read_threshold(text: Str) -> Threshold? { Threshold.of(try read_number<Hours>(text)) }
-
-view ThresholdField() {
-  fn set_threshold(text: Str) {
-    hours = read_threshold(text) else return toasts.show("Enter from 0 to 168 hours.", kind: :error)
-    painter.change_chart(it => it.overtime_after = hours)
-  }
-
+// A field for a number, which is empty for none. It sends what was typed.
+view NumberField(label: Str, name: Str, unit: Str, number: Hours?, on.enter: Text) {
   <label>
-    "Overtime after"
+    {label}
     <span class="input">
       <input
         inputmode="decimal"
-        aria-label="Overtime after, in hours a week"
-        value={short_text<Hours>(painter.chart.overtime_after)}
-        on.change={set_threshold(value)}
+        aria-label={name}
+        placeholder={if number is none { "None" } else { "" }}
+        value={number.map(it => short_text(it)) else ""}
+        on.change={on.enter(value)}
       />
-      <span>"hours a week"</span>
+      <span>{unit}</span>
     </span>
   </label>
 }
+
+fn refuse(advice: Str) { toasts.show(advice, kind: :error) }
+
+fn set_weekly(text: Str) {
+  hours = read_threshold(text) else return refuse("Enter from 0 to 168 hours.")
+  painter.change_chart(it => it.overtime_after = hours)
+}
+
+fn set_rest(text: Str) {
+  hours = read_rest(text) else return refuse("Enter a rest of 0 to 12 hours.")
+  painter.change_chart(it => it.rest = hours)
+}
+
+fn set_daily(text: Str) {
+  hours = read_day_hours(text)
+  if hours is none and not text.is_blank() { return refuse(day_hours_advice) }
+  painter.change_chart(it => it.daily_after = hours)
+}
+
+const day_hours_advice = "Enter from 0 to 24 hours, or leave it blank for none."
+
+fn read_threshold(text: Str) -> Threshold? { Threshold.of(try read_number<Hours>(text)) }
+
+fn read_rest(text: Str) -> Rest? { Rest.of(try read_number<Hours>(text)) }
+
+fn read_day_hours(text: Str) -> DayHours? { DayHours.of(try read_number<Hours>(text)) }
 
 view PayWeekFields() {
   live day: Weekday = painter.chart.week_starts / slots_a_day

@@ -1,8 +1,11 @@
 import csv
 import test_tabs { BrowserTab, css }
-import ../page_helpers { open_with_shifts, totals }
+import ../page_helpers { column_texts, enter, open_with_shifts, totals }
 
 with test_tabs
+
+const daily = "Overtime after, in hours a day"
+const rest = "Rest between working days, in hours"
 
 // Both charts are the sample's current one. The shifts are Ana's, at $20, in April 2027, and each
 // is its day of the month and its other cells.
@@ -28,6 +31,20 @@ fn proposed_lines(tab: BrowserTab) -> List<Text> {
   file = tab.downloads().last() else panic("a file has been downloaded")
   rows = csv.rows(file.text(), ',').filter(row => row[1] == "Proposed")
   rows.map(row => "{row[2]} {row[3]} {row[5]} {row[7]}")
+}
+
+// What each of the proposal's slices of Ana's last shift says when it's chosen.
+fn explanations(tab: BrowserTab) -> List<Text> {
+  for target in ["Who gains or loses", "Ana"] { tab.click(target) }
+  slices = ".shift:nth-last-child(2) .track.proposed .slice"
+  var texts = List<Text>()
+  for index in 0..tab.count(css(slices)) {
+    tab.click(css("{slices}:nth-child({index + 1})"))
+    texts.append(tab.texts(css(".working")))
+  }
+
+  tab.click("Close")
+  texts
 }
 
 fn change_rows(tab: BrowserTab) -> List<Text> {
@@ -71,4 +88,56 @@ test "the earliest shift that can be read is in a pay week of 1969" {
   expect proposed_lines(tab) == ["1969-12-26 Plain time 60 20.00"]
   tab.click("Sharp shifts")
   expect tab.has_text(css(".found"), "0 of 1 shift")
+}
+
+test "twelve-hour shifts earn overtime by the day" {
+  set_time_limit(120s)
+  tab = open_with_ana(on_days([6, 7, 8], "06:00, 18:00, 0, 20"))
+  enter(tab, daily, "8")
+  expect totals(tab) == ["$720.00", "$840.00"]
+  expect change_rows(tab) == ["Daily overtime threshold None → 8 hours a day 1 0 +$120.00 Drop"]
+}
+
+test "daily overtime doesn't count toward the week's threshold" {
+  set_time_limit(120s)
+  tab = open_with_ana(on_days([5, 6, 7, 8, 9], "07:00, 17:00, 0, 20"))
+  enter(tab, daily, "8")
+  expect totals(tab) == ["$1,100.00", "$1,100.00"]
+  expect proposed_lines(tab)
+    == ["2027-04-05 Plain time 2400 800.00", "2027-04-05 Overtime 600 300.00"]
+  enter(tab, daily, "")
+  expect explanations(tab) == [
+    "07:00–17:00: Overtime +50%. The pay week made it overtime. 10h at $20.00 an hour comes to $300.0000.",
+  ]
+}
+
+test "midnight, a break or a new pay week doesn't end a working day" {
+  set_time_limit(120s)
+  tab = open_with_ana(
+    each(
+      on_days([11], "18:00, 06:00, 60, 20"),
+      on_days([11], "18:00, 23:30, 0, 20") + on_days([12], "00:30, 06:00, 0, 20"),
+    )
+  )
+  enter(tab, daily, "8")
+  expect totals(tab) == ["$310.00", "$340.00"]
+  expect explanations(tab).last_items(2) == [
+    "00:30–03:00: Night +25%. 2h 30m at $20.00 an hour comes to $62.5000.",
+    "03:00–06:00: Night + Overtime +75%. The working day made it overtime. 3h at $20.00 an hour comes to $105.0000.",
+  ]
+}
+
+test "a move that joins two working days is sharp, and so is one that parts them" {
+  set_time_limit(120s)
+  tab = open_with_ana([(6, "14:00, 22:00, 0, 20"), (7, "06:00, 14:00, 0, 20")])
+  enter(tab, daily, "8")
+  expect totals(tab) == ["$320.00", "$320.00"]
+  tab.click("Sharp shifts")
+  expect column_texts(tab, ".sharp", 2) == ["Tue 6 Apr, 14:00–22:00", "Wed 7 Apr, 06:00–14:00"]
+  expect column_texts(tab, ".sharp", 4) == ["+$82.50 if 30 min later", "+$82.50 if 30 min earlier"]
+
+  enter(tab, rest, "8.5")
+  expect column_texts(tab, ".sharp", 4) == ["−$80.00 if 30 min earlier", "−$80.00 if 30 min later"]
+  enter(tab, rest, "10")
+  expect totals(tab) == ["$320.00", "$400.00"]
 }

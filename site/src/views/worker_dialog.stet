@@ -99,6 +99,12 @@ view SliceButton(piece: Slice, terms: Terms, left: F64, width: F64, is_chosen: B
 fn working(terms: Terms, piece: Slice) -> Text {
   factor = 1.0 + F64(terms.uplift(terms.paid(piece.earned)).units) / 10_000.0
   worth = F64(piece.minutes()) / 60.0 * F64(piece.wage.units) / 100.0 * factor
-  "{span_text(piece.start, piece.end)}: {terms.explain(piece.earned)}. "
+  reason = match piece.cause {
+    none => ""
+    some(:day) => "The working day made it overtime. "
+    some(:week) => "The pay week made it overtime. "
+  }
+
+  "{span_text(piece.start, piece.end)}: {terms.explain(piece.earned)}. {reason}"
     + "{length_text(piece.minutes())} at {money_text(piece.wage)} an hour comes to ${worth.to_fixed(4)}."
 }
