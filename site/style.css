@@ -9,6 +9,7 @@
   --weekend: light-dark(#f8cd73, #8a6010);
   --holiday: light-dark(#f5a8cd, #a03a6e);
   --overtime: light-dark(#86d6dc, #14707a);
+  --overtime-2: light-dark(#b4dd7f, #4a7015);
   --plain: light-dark(#e6e2d8, #3a3833);
   --gain: light-dark(#12794a, #5fd39a);
   --loss: light-dark(#c0341d, #ff9580);
@@ -43,6 +44,7 @@ body { background: var(--paper); font-variant-numeric: tabular-nums }
 .premium-weekend { --paint: var(--weekend) }
 .premium-holiday { --paint: var(--holiday) }
 .premium-overtime { --paint: var(--overtime) }
+.premium-overtime_2 { --paint: var(--overtime-2) }
 
 .gain { color: var(--gain) }
 .loss { color: var(--loss) }

@@ -4,6 +4,7 @@ import time
 import ./chart { Hours }
 import ./clock { minutes_a_day }
 import ./money { Money, Wage }
+import ./premiums { Percent, Rate }
 
 pub table DateOrder | label: Str {
   day_first         | "Day first"
@@ -62,6 +63,10 @@ pub fn read_number<D: Decimal>(text: Str) -> D? {
   // 1,200 could be twelve hundred, so it mustn't pass as 1.20.
   if (number.cut('.').1 else "").size > 2 { return none }
   D.read(number)
+}
+
+pub fn read_rate(text: Str) -> Rate? {
+  Rate.of(try read_number<Percent>(text.trim().strip_suffix("%") else text))
 }
 
 pub fn read_wage(cell: Str) -> Wage? {

@@ -5,23 +5,24 @@ import ./chart { Band, Chart, Hours }
 import ./clock { length_text, minutes_a_slot, slot_text, slots_a_week }
 import ./money { Money }
 import ./payslip { payslip }
-import ./premiums { Pair, Premium, percent_text, short_text }
+import ./premiums { MainPremium, Pair, main_premiums, percent_text, short_text }
 import ./slices { Rules }
 import ./timesheet { Worker }
 
 // One thing in which two charts can differ.
 pub type Setting =
   | hours(Band)
-  | rate(Premium)
+  | rate(MainPremium)
   | threshold
   | pay_week
   | rest
   | daily_threshold
+  | overtime_2
   | pairing(Pair)
 
 const settings: List<Setting> = Band.all.map(band => Setting.hours(band))
-  + Premium.all.map(premium => Setting.rate(premium))
-  + [Setting.threshold, Setting.pay_week, Setting.rest, Setting.daily_threshold]
+  + main_premiums.map(premium => Setting.rate(premium))
+  + [Setting.threshold, Setting.pay_week, Setting.rest, Setting.daily_threshold, Setting.overtime_2]
   + Pair.all.map(pair => Setting.pairing(pair))
 
 pub data Change {
@@ -43,6 +44,7 @@ spec fn Setting.is_same_in(self, a: Chart, b: Chart) -> Bool {
     :pay_week => a.week_starts == b.week_starts
     :rest => a.rest == b.rest
     :daily_threshold => a.daily_after == b.daily_after
+    :overtime_2 => (a.terms.second_rate, a.second_after) == (b.terms.second_rate, b.second_after)
     :pairing(pair) => a.terms.competes(pair) == b.terms.competes(pair)
   }
 }
@@ -65,6 +67,10 @@ pub fn copy_setting(edit chart: Chart, setting: Setting, source: Chart) {
     :pay_week => chart.week_starts = source.week_starts
     :rest => chart.rest = source.rest
     :daily_threshold => chart.daily_after = source.daily_after
+    :overtime_2 => {
+      chart.terms.second_rate = source.terms.second_rate
+      chart.second_after = source.second_after
+    }
     :pairing(pair) => chart.terms.is_competing[Int(pair)] = source.terms.competes(pair)
   }
 }
@@ -122,6 +128,7 @@ fn Setting.title(self) -> Text {
     :pay_week => "Start of the pay week"
     :rest => "Rest between working days"
     :daily_threshold => "Daily overtime threshold"
+    :overtime_2 => "Overtime 2"
     :pairing(pair) => pair.label()
   }
 }
@@ -136,6 +143,7 @@ fn Setting.detail(self, before: Chart, after: Chart) -> Text {
     :pay_week => "{slot_text(before.week_starts)} → {slot_text(after.week_starts)}"
     :rest => "{short_text(before.rest)} → {hours_text(after.rest)}"
     :daily_threshold => "{daily_text(before)} → {daily_text(after)}"
+    :overtime_2 => "{second_text(before)} → {second_text(after)}"
     :pairing(pair) => if after.terms.competes(pair) {
       "Added → highest only"
     } else {
@@ -147,6 +155,15 @@ fn Setting.detail(self, before: Chart, after: Chart) -> Text {
 fn daily_text(chart: Chart) -> Text {
   hours = chart.daily_after else return "None"
   "{hours_text(hours)} a day"
+}
+
+fn second_text(chart: Chart) -> Text {
+  match (chart.terms.second_rate, chart.second_after) {
+    (none, none) => "None"
+    (some(rate), none) => "{percent_text(rate)}, with no hours"
+    (none, some(hours)) => "After {hours_text(hours)}, with no rate"
+    (some(rate), some(hours)) => "{percent_text(rate)} after {hours_text(hours)}"
+  }
 }
 
 fn hours_text(hours: Hours) -> Text {

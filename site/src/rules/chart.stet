@@ -2,7 +2,7 @@
 // overtime begins.
 import json { Json }
 import ./clock {
-  DaySlot, Minute, WeekSlot, Weekday, minutes_a_slot, minutes_a_week, slots_a_day, slots_a_week,
+  DaySlot, WeekSlot, Weekday, minutes_a_slot, minutes_a_week, slots_a_day, slots_a_week,
 }
 import ./premiums { Premium, Premiums, Terms }
 
@@ -22,6 +22,7 @@ pub type DayHours = Hours where 0 <= it <= 24
 pub type Layer = [Bool; slots_a_week]
 
 // `rest` is the least that parts two working days, and `daily_after` is the daily threshold.
+// Overtime 2 begins after `second_after` hours of overtime.
 pub data Chart {
   layers: [Layer; 3],
   terms: Terms,
@@ -29,6 +30,7 @@ pub data Chart {
   week_starts: WeekSlot = 0,
   rest: Rest = 8,
   daily_after: DayHours? = none,
+  second_after: DayHours? = none,
 }
 
 pub Chart is Json
@@ -74,8 +76,20 @@ pub fn Chart.daily_minutes(self) -> Int? {
   in_minutes(try @daily_after)
 }
 
+// How much overtime a working day has before Overtime 2. It's none if Overtime 2 has no effect.
+pub fn Chart.second_minutes(self) -> Int? {
+  claim (result is not none)
+    == (@second_after is not none
+      and @terms.second_rate is some(rate)
+      and rate > @terms.rate(:overtime))
+  claim if result is some(minutes) and @second_after is some(hours) { is_nearest(minutes, hours) }
+
+  if @terms.rate(:overtime_2) <= @terms.rate(:overtime) { return none }
+  in_minutes(try @second_after)
+}
+
 // A pay week has the number of the calendar week that it starts in.
-pub fn Chart.pay_week_of(self, minute: Minute) -> Int {
+pub fn Chart.pay_week_of(self, minute: Int) -> Int {
   claim @start_of_week(result) <= minute < @start_of_week(result + 1)
 
   (minute - @week_starts * minutes_a_slot).floor_div(minutes_a_week)

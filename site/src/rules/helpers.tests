@@ -54,6 +54,7 @@ pub data SomeRules {
   week_starts: WeekSlot,
   rest: Rest,
   daily_after: DayHours?,
+  second_after: DayHours?,
   is_holiday: [Bool; 21],
 }
 
@@ -70,6 +71,19 @@ pub fn generated_rota(shifts: [SomeShift]) -> Rota {
   }
 
   rota
+}
+
+// Generated rules seldom have an Overtime 2 that's reached. These always do, with thresholds that
+// a busy rota passes on some days and not on others.
+pub fn busy_rules(seed: u32) -> Rules {
+  var rng = random.new(seed), chart = plain_chart(Pair.all.filter(_ => rng.below(2) == 0))
+  chart.terms.second_rate = 110
+  chart.overtime_after = Hours.units(1000 + rng.below(6000))
+  chart.week_starts = rng.below(336)
+  chart.rest = Hours.units(rng.below(1201))
+  chart.daily_after = if rng.below(3) == 0 { none } else { Hours.units(400 + rng.below(2001)) }
+  chart.second_after = Hours.units(rng.below(2401))
+  Rules { chart, holiday_days: [] }
 }
 
 // Five weeks of shifts, whose gaps are often within a move of the chart's rest. So working days run
@@ -96,6 +110,7 @@ pub fn generated_rules(given: SomeRules) -> Rules {
     week_starts: given.week_starts,
     rest: given.rest,
     daily_after: given.daily_after,
+    second_after: given.second_after,
   }
 
   for stroke in given.strokes { chart.paint(stroke) }
@@ -104,14 +119,23 @@ pub fn generated_rules(given: SomeRules) -> Rules {
   Rules { chart, holiday_days: days.filter(day => given.is_holiday[day - first_day]) }
 }
 
+fn place_of(premium: Premium) -> Premium {
+  if premium == :overtime_2 { :overtime } else { premium }
+}
+
 // A plain model of competing: pick the highest premium, strike out its rivals and go on with the
 // rest. If several are the highest, it tries each.
 pub fn model_paid(terms: Terms, earned: [Premium]) -> List<Premium> {
   top = earned.map(premium => terms.rate(premium).units).max() else return []
   choices = earned.filter(premium => terms.rate(premium).units == top).map(best => {
-    pairs = Pair.all.filter(pair => terms.competes(pair) and [pair.first, pair.second].has(best))
-    left =
-      earned.filter(it => it != best and not pairs.any(pair => [pair.first, pair.second].has(it)))
+    pairs = Pair.all.filter(
+      pair => terms.competes(pair) and [pair.first, pair.second].has(place_of(best))
+    )
+    left = earned.filter(it => {
+      place_of(it) != place_of(best)
+        and not pairs.any(pair => [pair.first, pair.second].has(place_of(it)))
+    })
+
     ([best] + model_paid(terms, left)).sorted_by(premium => Int(premium))
   })
 

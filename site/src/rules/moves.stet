@@ -53,17 +53,21 @@ fn moved(shift: Shift, minutes: Int) -> Shift {
 }
 
 // The other shifts that a move's price can depend on, so that the rest of a long timesheet needn't
-// be priced again. Overtime and rounding go by the pay week. With a daily threshold, a move also
-// changes the working days that it joins or parts, and so each week that they reach into. Those
-// weeks are only priced right along with the whole of the days at their edges.
+// be priced again.
 fn neighbors(chart: Chart, rota: Rota, shift: Shift, reach: Reach) -> Rota {
-  var span = Span { from: shift.start - reach, to: shift.end + reach }
-  if chart.daily_minutes() is none {
-    span = span.whole_weeks(chart)
-  } else {
-    span = span.whole_days(chart, rota).whole_weeks(chart).whole_days(chart, rota)
-  }
+  has_second = chart.second_minutes() is not none
+  counts_days = has_second or chart.daily_minutes() is not none
 
+  // A move changes the working days that it joins or parts, and so the overtime and the rounding in
+  // each pay week that they reach. Those weeks depend on the whole of the days at their edges.
+  var span = Span { from: shift.start - reach, to: shift.end + reach }
+  if counts_days { span = span.whole_days(chart, rota) }
+  span = span.whole_weeks(chart)
+  if counts_days { span = span.whole_days(chart, rota) }
+
+  // Such a day carries one week's overtime into the next week's Overtime 2. It goes no further,
+  // since Overtime 2 changes no count.
+  if has_second { span = span.whole_weeks(chart).whole_days(chart, rota) }
   rota.keeping(other => other != shift and other.end > span.from and other.start < span.to)
 }
 

@@ -1,6 +1,7 @@
 import ./chart { Chart }
 import ./helpers {
-  SomeRules, SomeShift, busy_rota, generated_rota, generated_rules, plain_chart, rota_of,
+  SomeRules, SomeShift, busy_rota, busy_rules, generated_rota, generated_rules, plain_chart,
+  rota_of,
 }
 
 fn changes(chart: Chart, rota: Rota, index: Int) -> List<(Int, Money)> {
@@ -64,8 +65,9 @@ test "so it is where working days run from one pay week into the next" (
   seed: u32,
 ) {
   set_time_limit(5m)
-  rules = generated_rules(given)
-  expect_as_if_priced_again(rules, busy_rota(rules.chart, seed))
+  for rules in [generated_rules(given), busy_rules(seed)] {
+    expect_as_if_priced_again(rules, busy_rota(rules.chart, seed))
+  }
 }
 
 test "a move that joins two working days changes the next pay week's overtime" {

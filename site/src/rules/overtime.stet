@@ -7,8 +7,9 @@ import ./rota { Rota }
 // What made a minute overtime.
 pub type Cause = day | week
 
-// The working day's paid minutes so far, and the pay week's that weren't overtime.
-pub data Tally { day_paid: Int = 0, week_plain: Int = 0 }
+// The working day's paid minutes so far and its overtime, and the pay week's minutes that weren't
+// overtime.
+pub data Tally { day_paid: Int = 0, day_overtime: Int = 0, week_plain: Int = 0 }
 
 // Whether a shift starts at this minute, and is the first or follows a full rest.
 pub spec fn begins_day(chart: Chart, rota: Rota, minute: Int) -> Bool {
@@ -25,15 +26,17 @@ pub spec fn begins_week(chart: Chart, minute: Int) -> Bool {
 // The tally as a minute begins, counted one minute at a time.
 pub spec fn tally_at(chart: Chart, rota: Rota, minute: Minute) -> Tally {
   decreases minute
-  claim 0 <= result.day_paid <= minute and 0 <= result.week_plain <= minute
+  claim 0 <= result.day_overtime <= result.day_paid <= minute and 0 <= result.week_plain <= minute
 
   if minute == 0 { return Tally {} }
   last = tally_at(chart, rota, minute - 1)
-  is_paid = rota.pays(minute - 1)
-  is_plain = is_paid and last.cause(chart) is none
+  paid = Int(rota.pays(minute - 1))
+  overtime = if last.cause(chart) is none { 0 } else { paid }
+  is_new_day = begins_day(chart, rota, minute)
   Tally {
-    day_paid: if begins_day(chart, rota, minute) { 0 } else { last.day_paid + Int(is_paid) },
-    week_plain: if begins_week(chart, minute) { 0 } else { last.week_plain + Int(is_plain) },
+    day_paid: if is_new_day { 0 } else { last.day_paid + paid },
+    day_overtime: if is_new_day { 0 } else { last.day_overtime + overtime },
+    week_plain: if begins_week(chart, minute) { 0 } else { last.week_plain + paid - overtime },
   }
 }
 
@@ -47,6 +50,11 @@ pub fn Tally.cause(self, chart: Chart) -> Cause? {
   if @week_plain >= chart.overtime_minutes() { :week } else { none }
 }
 
+// Whether Overtime 2 has taken Overtime's place.
+pub fn Tally.is_at_second_rate(self, chart: Chart) -> Bool {
+  chart.second_minutes() is some(second) and @day_overtime >= second
+}
+
 // How long can be worked, up to a day, before another threshold is reached.
 pub fn Tally.steady_for(self, chart: Chart) -> Int {
   var minutes = minutes_a_day
@@ -56,6 +64,8 @@ pub fn Tally.steady_for(self, chart: Chart) -> Int {
 
   if @cause(chart) is none {
     minutes = min(minutes, chart.overtime_minutes() - @week_plain)
+  } else if chart.second_minutes() is some(second) and @day_overtime < second {
+    minutes = min(minutes, second - @day_overtime)
   }
 
   minutes
@@ -63,8 +73,14 @@ pub fn Tally.steady_for(self, chart: Chart) -> Int {
 
 // Counts from..to, which is within one pay week, and no longer than the tally is steady for.
 pub fn Tally.after_work(self, chart: Chart, from: Minute, to: Minute) -> Tally {
-  plain = if @cause(chart) is none { to - from } else { 0 }
-  counted = Tally { day_paid: @day_paid + (to - from), week_plain: @week_plain + plain }
+  paid = to - from
+  overtime = if @cause(chart) is none { 0 } else { paid }
+  counted = Tally {
+    day_paid: @day_paid + paid,
+    day_overtime: @day_overtime + overtime,
+    week_plain: @week_plain + paid - overtime,
+  }
+
   counted.carried(chart, from, to)
 }
 

@@ -1,8 +1,8 @@
 import ./chart { Band, Chart, Hours, Threshold }
 import ./clock { day_of, week_of }
 import ./helpers {
-  SomeRules, SomeShift, at, busy_rota, generated_rota, generated_rules, model_paid, plain_chart,
-  rota_of,
+  SomeRules, SomeShift, at, busy_rota, busy_rules, generated_rota, generated_rules, model_paid,
+  plain_chart, rota_of,
 }
 import ./premiums { Premium }
 
@@ -59,9 +59,10 @@ fn reaches(minutes: Int, hours: Hours?) -> Bool {
 fn model_lines(rules: Rules, rota: Rota) -> List<ModelLine> {
   chart = rules.chart
   var plain_by_week = Map<Int, Int>(), counts = Map<(Int, Int, List<Premium>), Int>()
-  var last_end = 0, paid_today = 0
+  var last_end = 0, paid_today = 0, overtime_today = 0
+  rates = chart.terms.rates.list() + [chart.terms.second_rate else 0]
   for shift in rota.shifts {
-    if reaches(shift.start - last_end, chart.rest) { paid_today = 0 }
+    if reaches(shift.start - last_end, chart.rest) { (paid_today, overtime_today) = (0, 0) }
     last_end = shift.end
     for minute in shift.start..shift.end {
       if shift.break_start <= minute < shift.break_end { continue }
@@ -73,7 +74,9 @@ fn model_lines(rules: Rules, rota: Rota) -> List<ModelLine> {
 
       edit plain = plain_by_week.get_or_insert(week, 0)
       if reaches(paid_today, chart.daily_after) or reaches(plain, chart.overtime_after) {
-        earned.push(:overtime)
+        is_second = reaches(overtime_today, chart.second_after) and rates[4] > rates[3]
+        earned.push(if is_second { :overtime_2 } else { :overtime })
+        overtime_today += 1
       } else {
         plain += 1
       }
@@ -84,7 +87,7 @@ fn model_lines(rules: Rules, rota: Rota) -> List<ModelLine> {
   }
 
   counts.map(((week, wage, paid), minutes) => {
-    uplift = paid.sum(premium => chart.terms.rates[Int(premium)].units)
+    uplift = paid.sum(premium => rates[Int(premium)].units)
     parts = minutes * wage * (10_000 + uplift)
     pay = parts / 600_000 + (if parts % 600_000 >= 300_000 { 1 } else { 0 })
     ModelLine { week, wage, paid, minutes, uplift, pay }
@@ -107,8 +110,9 @@ test "a payslip's lines agree with pricing each minute by itself" (
 
 test "so do those of five busy weeks" (given: SomeRules, seed: u32) {
   set_time_limit(120s)
-  rules = generated_rules(given)
-  expect_as_modeled(rules, busy_rota(rules.chart, seed))
+  for rules in [generated_rules(given), busy_rules(seed)] {
+    expect_as_modeled(rules, busy_rota(rules.chart, seed))
+  }
 }
 
 // Generated rotas are short, so they never come near the longer thresholds.

@@ -1,4 +1,4 @@
-// The four premiums, and which of them are paid when a minute earns several.
+// The five premiums, and which of them are paid when a minute earns several.
 import json { Json }
 
 pub table Premium | label: Str {
@@ -6,7 +6,13 @@ pub table Premium | label: Str {
   weekend         | "Weekend"
   holiday         | "Holiday"
   overtime        | "Overtime"
+  overtime_2      | "Overtime 2"
 }
+
+// These have a rate on every chart, and pairs of their own. Overtime 2 goes by Overtime's pairs.
+pub type MainPremium = Premium where it != :overtime_2
+
+pub const main_premiums: List<MainPremium> = [:night, :weekend, :holiday, :overtime]
 
 pub table Pair     | first: Premium | second: Premium {
   night_weekend    | :night         | :weekend
@@ -29,23 +35,30 @@ pub data Premiums {
   weekend: Bool = false,
   holiday: Bool = false,
   overtime: Bool = false,
+  overtime_2: Bool = false,
 }
 
-// All sixteen sets, beginning with those that have the earliest premiums.
-pub const every_set: List<Premiums> = List.filled_by(16, n => {
-  Premiums { night: n & 8 == 0, weekend: n & 4 == 0, holiday: n & 2 == 0, overtime: n & 1 == 0 }
+// All 32 sets, beginning with those that have the earliest premiums. Overtime 2 is in the second
+// half.
+pub const every_set: List<Premiums> = List.filled_by(32, n => Premiums {
+  night: n & 8 == 0,
+  weekend: n & 4 == 0,
+  holiday: n & 2 == 0,
+  overtime: n & 1 == 0,
+  overtime_2: n >= 16,
 })
 
 claim every set: Premiums { every_set.has(set) }
 
 pub fn Premiums.has(self, premium: Premium) -> Bool {
-  claim result == [@night, @weekend, @holiday, @overtime][Int(premium)]
+  claim result == [@night, @weekend, @holiday, @overtime, @overtime_2][Int(premium)]
 
   match premium {
     :night => @night
     :weekend => @weekend
     :holiday => @holiday
     :overtime => @overtime
+    :overtime_2 => @overtime_2
   }
 }
 
@@ -57,17 +70,20 @@ pub fn Premiums.plus(self, premium: Premium) -> Premiums {
     :weekend => Premiums { ..self, weekend: true }
     :holiday => Premiums { ..self, holiday: true }
     :overtime => Premiums { ..self, overtime: true }
+    :overtime_2 => Premiums { ..self, overtime_2: true }
   }
 }
 
 pub fn Premiums.list(self) -> List<Premium> { Premium.all.filter(premium => @has(premium)) }
 
 // What each premium is worth, and whether each pair competes or adds together. The arrays are in
-// the order of the tables above.
-pub data Terms { rates: [Rate; 4], is_competing: [Bool; 6] }
+// the order of the tables above, and `second_rate` is Overtime 2's.
+pub data Terms { rates: [Rate; 4], is_competing: [Bool; 6], second_rate: Rate? = none }
 pub Terms is Json
 
-pub fn Terms.rate(self, premium: Premium) -> Rate { @rates[Int(premium)] }
+pub fn Terms.rate(self, premium: Premium) -> Rate {
+  if premium == :overtime_2 { @second_rate else 0 } else { @rates[Int(premium)] }
+}
 
 pub fn Terms.competes(self, pair: Pair) -> Bool { @is_competing[Int(pair)] }
 
@@ -80,13 +96,24 @@ pub fn Terms.are_rivals(self, a: Premium, b: Premium) -> Bool {
 
   claim if a == b { not result }
 
+  // Overtime 2 has Overtime's rivals, and is never paid along with it.
+  claim every pair: Pair {
+    if pair.second == :overtime
+        and ((a, b) == (pair.first, :overtime_2) or (b, a) == (pair.first, :overtime_2)) {
+      result == @competes(pair)
+    }
+  }
+
+  claim if (a, b) == (:overtime, :overtime_2) or (b, a) == (:overtime, :overtime_2) { result }
+
   pair: Pair = match (a, b) {
     (:night, :weekend) | (:weekend, :night) => :night_weekend
     (:night, :holiday) | (:holiday, :night) => :night_holiday
     (:weekend, :holiday) | (:holiday, :weekend) => :weekend_holiday
-    (:night, :overtime) | (:overtime, :night) => :night_overtime
-    (:weekend, :overtime) | (:overtime, :weekend) => :weekend_overtime
-    (:holiday, :overtime) | (:overtime, :holiday) => :holiday_overtime
+    (:night, :overtime | :overtime_2) | (:overtime | :overtime_2, :night) => :night_overtime
+    (:weekend, :overtime | :overtime_2) | (:overtime | :overtime_2, :weekend) => :weekend_overtime
+    (:holiday, :overtime | :overtime_2) | (:overtime | :overtime_2, :holiday) => :holiday_overtime
+    (:overtime, :overtime_2) | (:overtime_2, :overtime) => return true
     else => return false
   }
 
@@ -159,7 +186,8 @@ fn Terms.has_rival(self, premium: Premium, paid: Premiums, at_least: Rate = 0) -
 
 // What these premiums add to the wage together. They add up, and never compound.
 pub fn Terms.uplift(self, paid: Premiums) -> Percent {
-  claim 0 <= result <= 4000
+  claim 0 <= result <= 5000
+  claim result <= 4000 or (paid.overtime and paid.overtime_2)
 
   Premium.all.sum(premium => if paid.has(premium) { @rate(premium) } else { 0 })
 }

@@ -3,7 +3,7 @@
 import ./chart { Chart }
 import ./clock { Minute, day_of, minutes_a_day, minutes_a_slot, minutes_a_week, slot_of }
 import ./money { Wage }
-import ./overtime { Cause, Tally, cause_at }
+import ./overtime { Cause, Tally, cause_at, tally_at }
 import ./premiums { Premiums }
 import ./rota { Rota, Shift }
 
@@ -33,12 +33,15 @@ pub spec fn Slice.is_from(self, shift: Shift) -> Bool {
 // What one minute earns, said without any slices.
 pub spec fn due_at(rules: Rules, rota: Rota, minute: Minute) -> Premiums {
   slot = minute % minutes_a_week / minutes_a_slot
+  is_overtime = cause_at(rules.chart, rota, minute) is not none
+  is_second = tally_at(rules.chart, rota, minute).is_at_second_rate(rules.chart)
   Premiums {
     night: rules.chart.is_painted(:night, slot),
     weekend: rules.chart.is_painted(:weekend, slot),
     holiday: rules.chart.is_painted(:holiday, slot)
       and rules.holiday_days.has(minute / minutes_a_day),
-    overtime: cause_at(rules.chart, rota, minute) is not none,
+    overtime: is_overtime and not is_second,
+    overtime_2: is_overtime and is_second,
   }
 }
 
@@ -153,7 +156,11 @@ fn first_slice(
   end = rules.end_of_bands(start, min(min(limit, next_midnight), min(next_week, next_threshold)))
 
   cause = tally.cause(chart)
-  earned = Premiums { ..rules.bands_at(start), overtime: cause is not none }
+  var earned = rules.bands_at(start)
+  if cause is not none {
+    earned = earned.plus(if tally.is_at_second_rate(chart) { :overtime_2 } else { :overtime })
+  }
+
   shift = rota.shifts[index]
   Slice { line: shift.line, start, end, wage: shift.wage, earned, cause }
 }

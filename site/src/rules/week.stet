@@ -42,8 +42,24 @@ pub fn shifts_by_slot(workers: [Worker]) -> List<Int> {
 // A case where earning one more premium lowers pay, because it replaces two that add up to more.
 pub data Setback { before: Premiums, added: Premium }
 
-// Whether a minute could earn just these. Any minute may be overtime, and on a date that isn't
-// ticked, it earns no holiday pay.
+// Overtime 2 takes Overtime's place.
+pub fn Setback.after(self) -> Premiums {
+  more = @before.plus(@added)
+  Premiums { ..more, overtime: more.overtime and not more.overtime_2 }
+}
+
+// Overtime 2 is only earned where it has an effect. If it begins at once, Overtime never is.
+fn is_overtime_possible(chart: Chart, earned: Premiums) -> Bool {
+  match (earned.overtime, earned.overtime_2) {
+    (false, false) => true
+    (true, false) => chart.second_minutes() != some(0)
+    (false, true) => chart.second_minutes() is not none
+    (true, true) => false
+  }
+}
+
+// Whether a minute could earn just these bands. On a date that isn't ticked, it earns no holiday
+// pay.
 spec fn can_earn(chart: Chart, earned: Premiums) -> Bool {
   any slot: WeekSlot {
     earned.night == chart.is_painted(:night, slot)
@@ -52,9 +68,13 @@ spec fn can_earn(chart: Chart, earned: Premiums) -> Bool {
   }
 }
 
+// Any minute may be overtime.
 spec fn is_setback(chart: Chart, before: Premiums, added: Premium) -> Bool {
-  (terms, after) = (chart.terms, before.plus(added))
-  can_earn(chart, after) and terms.uplift(terms.paid(after)) < terms.uplift(terms.paid(before))
+  (terms, after) = (chart.terms, Setback { before, added }.after())
+  can_earn(chart, after)
+    and is_overtime_possible(chart, before)
+    and is_overtime_possible(chart, after)
+    and terms.uplift(terms.paid(after)) < terms.uplift(terms.paid(before))
 }
 
 // Finds a setback among the bands that are painted together, with or without overtime and holidays.
@@ -72,10 +92,12 @@ pub fn find_setback(chart: Chart) -> Setback? {
       every added: Premium { not is_setback(chart, done, added) }
     }
 
+    if not is_overtime_possible(chart, before) { continue }
     for place, added in Premium.all {
       invariant every done in Premium.all[..place] { not is_setback(chart, before, done) }
 
-      after = before.plus(added)
+      after = Setback { before, added }.after()
+      if not is_overtime_possible(chart, after) { continue }
       is_lower = terms.uplift(terms.paid(after)) < terms.uplift(terms.paid(before))
       if is_lower and is_painted_together(chart, after) { return Setback { before, added } }
     }

@@ -30,3 +30,22 @@ test "a setback is found under holiday hours, which don't count on every date" {
   expect find_setback(chart)
     == Setback { before: Premiums { night: true, overtime: true }, added: :weekend }
 }
+
+test "Overtime 2 is a setback where it replaces two premiums that Overtime didn't" {
+  var chart = Chart { ..plain_chart([:night_overtime, :weekend_overtime]), second_after: 3 }
+  chart.terms.second_rate = 60
+  setback = find_setback(chart) else panic("Night + Weekend is 75%")
+  expect setback.added == :overtime_2
+  expect setback.after() == Premiums { night: true, weekend: true, overtime_2: true }
+  expect find_setback(Chart { ..chart, second_after: none }) is none
+  chart.terms.second_rate = 75
+  expect find_setback(chart) is none
+}
+
+test "Overtime is no setback if Overtime 2 takes its place at once" {
+  var chart = Chart { ..plain_chart([:night_overtime, :weekend_overtime]), second_after: 0.01 }
+  chart.terms.rates[Int(Premium.overtime)] = 60
+  chart.terms.second_rate = 100
+  expect find_setback(chart)?.added == :overtime
+  expect find_setback(Chart { ..chart, second_after: 0 }) is none
+}

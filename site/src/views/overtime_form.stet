@@ -1,7 +1,7 @@
 // When a chart's overtime begins, and the pay week that it's counted in.
 import widgets/toasts
 import ../painter
-import ../rules/cells { read_number }
+import ../rules/cells { read_number, read_rate }
 import ../rules/chart { DayHours, Hours, Rest, Threshold }
 import ../rules/clock {
   DaySlot, Weekday, every_day, full_day_names, minutes_a_slot, slots_a_day, time_text,
@@ -36,11 +36,43 @@ pub view OvertimeForm() {
       number={chart.rest}
       on.enter={set_rest(value)}
     />
+    <div class="both">
+      <NumberField
+        label="Overtime 2"
+        name="Overtime 2 rate"
+        unit="%"
+        number={chart.terms.second_rate}
+        on.enter={set_second_rate(value)}
+      />
+      <NumberField
+        label="after a day's overtime of"
+        name="Overtime 2 after, in hours of overtime in a working day"
+        unit="hours"
+        number={chart.second_after}
+        on.enter={set_second_after(value)}
+      />
+    </div>
+    <IdleSecondNote/>
   </div>
 }
 
+view IdleSecondNote() {
+  chart = painter.chart
+
+  if chart.second_minutes() is not none { return }
+
+  until = match (chart.terms.second_rate, chart.second_after) {
+    (none, none) => return
+    (none, some(_)) => "it has a rate"
+    (some(_), none) => "it has its hours"
+    (some(_), some(_)) => "its rate is above Overtime's"
+  }
+
+  <p class="alert warning idle">"Overtime 2 has no effect until {until}."</p>
+}
+
 // A field for a number, which is empty for none. It sends what was typed.
-view NumberField(label: Str, name: Str, unit: Str, number: Hours?, on.enter: Text) {
+view NumberField<D: Decimal>(label: Str, name: Str, unit: Str, number: D?, on.enter: Text) {
   <label>
     {label}
     <span class="input">
@@ -72,6 +104,21 @@ fn set_daily(text: Str) {
   hours = read_day_hours(text)
   if hours is none and not text.is_blank() { return refuse(day_hours_advice) }
   painter.change_chart(it => it.daily_after = hours)
+}
+
+fn set_second_rate(text: Str) {
+  rate = read_rate(text)
+  if rate is none and not text.is_blank() {
+    return refuse("Enter a percentage from 0 to 1000, or leave it blank for none.")
+  }
+
+  painter.change_chart(it => it.terms.second_rate = rate)
+}
+
+fn set_second_after(text: Str) {
+  hours = read_day_hours(text)
+  if hours is none and not text.is_blank() { return refuse(day_hours_advice) }
+  painter.change_chart(it => it.second_after = hours)
 }
 
 const day_hours_advice = "Enter from 0 to 24 hours, or leave it blank for none."

@@ -6,6 +6,8 @@ with test_tabs
 
 const daily = "Overtime after, in hours a day"
 const rest = "Rest between working days, in hours"
+const second_rate = "Overtime 2 rate"
+const second_after = "Overtime 2 after, in hours of overtime in a working day"
 
 // Both charts are the sample's current one. The shifts are Ana's, at $20, in April 2027, and each
 // is its day of the month and its other cells.
@@ -18,6 +20,11 @@ fn open_with_ana(shifts: [(Int, Str)]) -> BrowserTab {
 }
 
 fn on_days(days: [Int], times: Str) -> List<(Int, Str)> { days.map(day => (day, times)) }
+
+fn double_after_3(tab: BrowserTab) {
+  enter(tab, second_rate, "100")
+  enter(tab, second_after, "3")
+}
 
 fn start_week(tab: BrowserTab, day: Str, time: Str) {
   tab.type("Pay week starts on", day)
@@ -90,12 +97,37 @@ test "the earliest shift that can be read is in a pay week of 1969" {
   expect tab.has_text(css(".found"), "0 of 1 shift")
 }
 
-test "twelve-hour shifts earn overtime by the day" {
+test "twelve-hour shifts earn overtime by the day, and then Overtime 2 if its rate is higher" {
   set_time_limit(120s)
   tab = open_with_ana(on_days([6, 7, 8], "06:00, 18:00, 0, 20"))
   enter(tab, daily, "8")
   expect totals(tab) == ["$720.00", "$840.00"]
   expect change_rows(tab) == ["Daily overtime threshold None → 8 hours a day 1 0 +$120.00 Drop"]
+
+  double_after_3(tab)
+  expect totals(tab) == ["$720.00", "$870.00"] and tab.count(css(".idle")) == 0
+  expect change_rows(tab) == [
+    "Daily overtime threshold None → 8 hours a day 1 0 +$120.00 Drop",
+    "Overtime 2 None → 100% after 3 hours 1 0 +$30.00 Drop",
+  ]
+  expect proposed_lines(tab) == [
+    "2027-04-05 Plain time 1440 480.00",
+    "2027-04-05 Overtime 540 270.00",
+    "2027-04-05 Overtime 2 180 120.00",
+  ]
+  tab.click("Ana")
+  expect tab.texts(css(".payslip.proposed .premiums"))
+    == ["Plain time", "Overtime +50%", "Overtime 2 +100%"]
+  tab.click("Close")
+
+  for rate in ["50", "40"] {
+    enter(tab, second_rate, rate)
+    expect totals(tab) == ["$720.00", "$840.00"]
+    expect proposed_lines(tab)
+      == ["2027-04-05 Plain time 1440 480.00", "2027-04-05 Overtime 720 360.00"]
+    expect tab.texts(css(".idle"))
+      == ["Overtime 2 has no effect until its rate is above Overtime's."]
+  }
 }
 
 test "daily overtime doesn't count toward the week's threshold" {
@@ -105,9 +137,13 @@ test "daily overtime doesn't count toward the week's threshold" {
   expect totals(tab) == ["$1,100.00", "$1,100.00"]
   expect proposed_lines(tab)
     == ["2027-04-05 Plain time 2400 800.00", "2027-04-05 Overtime 600 300.00"]
+  double_after_3(tab)
+  expect totals(tab) == ["$1,100.00", "$1,100.00"]
   enter(tab, daily, "")
+  expect totals(tab) == ["$1,100.00", "$1,170.00"]
   expect explanations(tab) == [
-    "07:00–17:00: Overtime +50%. The pay week made it overtime. 10h at $20.00 an hour comes to $300.0000.",
+    "07:00–10:00: Overtime +50%. The pay week made it overtime. 3h at $20.00 an hour comes to $90.0000.",
+    "10:00–17:00: Overtime 2 +100%. The pay week made it overtime. 7h at $20.00 an hour comes to $280.0000.",
   ]
 }
 
@@ -140,4 +176,44 @@ test "a move that joins two working days is sharp, and so is one that parts them
   expect column_texts(tab, ".sharp", 4) == ["−$80.00 if 30 min earlier", "−$80.00 if 30 min later"]
   enter(tab, rest, "10")
   expect totals(tab) == ["$320.00", "$400.00"]
+}
+
+test "overtime that a rival replaced counts toward Overtime 2, which competes as Overtime does" {
+  set_time_limit(120s)
+  tab = open_with_ana([(10, "06:00, 18:00, 0, 20")])
+  enter(tab, daily, "8")
+  double_after_3(tab)
+  expect totals(tab) == ["$360.00", "$370.00"]
+  expect proposed_lines(tab) == ["2027-04-05 Weekend 660 330.00", "2027-04-05 Overtime 2 60 40.00"]
+  expect explanations(tab)[1..] == [
+    "14:00–17:00: Weekend +50%, replacing Overtime. The working day made it overtime. 3h at $20.00 an hour comes to $90.0000.",
+    "17:00–18:00: Overtime 2 +100%, replacing Weekend. The working day made it overtime. 1h at $20.00 an hour comes to $40.0000.",
+  ]
+  tab.click("Weekend & Overtime: Add")
+  expect totals(tab) == ["$360.00", "$410.00"]
+}
+
+test "half of Overtime 2 has no effect, and the page says what's missing" {
+  set_time_limit(120s)
+  tab = open_with_ana(on_days([5, 6, 7, 8, 9], "07:00, 17:00, 0, 20"))
+  expect tab.count(css(".idle")) == 0
+  (field, missing, detail) = each(
+    (second_rate, "a rate", "After 3 hours, with no rate"),
+    (second_after, "its hours", "100%, with no hours"),
+  )
+  double_after_3(tab)
+  enter(tab, field, " ")
+  expect tab.texts(css(".idle")) == ["Overtime 2 has no effect until it has {missing}."]
+  expect change_rows(tab) == ["Overtime 2 None → {detail} 0 0 $0.00 Drop"]
+}
+
+test "the page warns when Overtime 2 lowers pay" {
+  tab = open_with_ana([])
+  tab.click("Night & Overtime: Highest")
+  double_after_3(tab)
+  expect tab.count(css(".setback")) == 0
+  enter(tab, "Overtime rate", "40")
+  enter(tab, second_rate, "60")
+  expect tab.texts(css(".setback"))
+    == ["Night + Weekend pays +75%, but that drops to +60% when Overtime 2 applies too."]
 }

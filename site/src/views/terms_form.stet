@@ -1,8 +1,8 @@
 // The chart's rates, its overtime, and which premiums add together.
 import widgets/toasts
 import ../painter
-import ../rules/cells { read_number }
-import ../rules/premiums { Pair, Percent, Premium, Rate, percent_text, short_text }
+import ../rules/cells { read_rate }
+import ../rules/premiums { MainPremium, Pair, Percent, main_premiums, percent_text, short_text }
 import ../rules/week { find_setback }
 import ./overtime_form { OvertimeForm }
 
@@ -11,7 +11,7 @@ pub view TermsForm() {
     <section>
       <h3>"On top of the hourly rate"</h3>
       <div class="rates">
-        for premium in Premium.all key premium { <RateField premium={premium}/> }
+        for premium in main_premiums key premium { <RateField premium={premium}/> }
       </div>
     </section>
     <section>
@@ -26,7 +26,7 @@ pub view TermsForm() {
   </div>
 }
 
-view RateField(premium: Premium) {
+view RateField(premium: MainPremium) {
   fn set_rate(text: Str) {
     rate =
       read_rate(text) else return toasts.show("Enter a percentage from 0 to 1000.", kind: :error)
@@ -46,10 +46,6 @@ view RateField(premium: Premium) {
       <span>"%"</span>
     </span>
   </label>
-}
-
-fn read_rate(text: Str) -> Rate? {
-  Rate.of(try read_number<Percent>(text.trim().strip_suffix("%") else text))
 }
 
 view PairChoice(pair: Pair) {
@@ -93,7 +89,7 @@ view SetbackWarning() {
   setback = find_setback(painter.chart) else return
   terms = painter.chart.terms
   before = terms.paid(setback.before)
-  after = terms.paid(setback.before.plus(setback.added))
+  after = terms.paid(setback.after())
 
   <p class="alert warning setback">
     "{before.label()} pays +{percent_text(terms.uplift(before))}, but that drops to "
