@@ -80,6 +80,21 @@ test "a move that joins two working days changes the next pay week's overtime" {
   expect changes(chart, rota, 0) == [(-30, 0), (-15, 0), (15, -20), (30, -20)]
 }
 
+test "a move's rounding can depend on a working day that began two pay weeks before" {
+  // The 5th is overtime, so the 11th isn't, so the 12th hasn't reached Overtime 2. It shares a
+  // line, and its rounding, with the minutes that the last shift moves into the night.
+  var chart = Chart { ..plain_chart(), overtime_after: 8, daily_after: 8, second_after: 3 }
+  chart.terms.second_rate = 100
+  shifts = [
+    ("2027-04-04 14:00", 480, 0),
+    ("2027-04-05 02:00", 240, 0),
+    ("2027-04-11 14:00", 480, 0),
+    ("2027-04-12 02:00", each(100..104), 0),
+    ("2027-04-14 12:00", 600, 0),
+  ]
+  expect_as_if_priced_again(Rules { chart, holiday_days: [] }, rota_of(shifts, wage: 17.33))
+}
+
 test "the earliest and latest shifts that can be read can be moved, at the highest pay" {
   start = each("1970-01-01 00:00", "2999-12-31 24:00")
   var chart = Chart { ..plain_chart(), overtime_after: 0 }

@@ -6,6 +6,7 @@ import ../rules/chart { Band }
 import ../rules/plan { Side }
 import ./holiday_dates { HolidayDates }
 import ./hours_form { HoursButton }
+import ./overtime_form { OvertimeForm }
 import ./terms_form { TermsForm }
 import ./week_grid { WeekGrid }
 
@@ -31,6 +32,7 @@ pub view ChartEditor() {
           <HolidayDates/>
         </div>
         <TermsForm key={painter.side}/>
+        <OvertimeForm key={painter.side}/>
       </div>
     </tabs.Panel>
   </section>

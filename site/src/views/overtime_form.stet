@@ -11,49 +11,57 @@ import ../rules/premiums { short_text }
 pub view OvertimeForm() {
   chart = painter.chart
 
-  <div class="overtime">
-    <div class="both">
+  <section class="overtime">
+    <h3>"Overtime and the pay week"</h3>
+    <div class="fields">
       <NumberField
-        label="Overtime after"
         name="Overtime after, in hours a week"
         unit="hours a week"
         number={chart.overtime_after}
         on.enter={set_weekly(value)}
-      />
+      >
+        "Overtime after"
+      </NumberField>
+      <PayWeekFields/>
+    </div>
+    <div class="fields">
       <NumberField
-        label="or after"
         name="Overtime after, in hours a day"
         unit="hours a day"
         number={chart.daily_after}
         on.enter={set_daily(value)}
-      />
-    </div>
-    <PayWeekFields/>
-    <NumberField
-      label="Rest between working days"
-      name="Rest between working days, in hours"
-      unit="hours or more"
-      number={chart.rest}
-      on.enter={set_rest(value)}
-    />
-    <div class="both">
+      >
+        "Overtime after"
+      </NumberField>
       <NumberField
-        label="Overtime 2"
+        name="Rest between working days, in hours"
+        unit="hours or more"
+        number={chart.rest}
+        on.enter={set_rest(value)}
+      >
+        "Rest between working days"
+      </NumberField>
+    </div>
+    <div class="fields">
+      <NumberField
         name="Overtime 2 rate"
         unit="%"
         number={chart.terms.second_rate}
         on.enter={set_second_rate(value)}
-      />
+      >
+        <i class="swatch premium-overtime_2"></i>"Overtime 2"
+      </NumberField>
       <NumberField
-        label="after a day's overtime of"
         name="Overtime 2 after, in hours of overtime in a working day"
-        unit="hours"
+        unit="hours of overtime in a day"
         number={chart.second_after}
         on.enter={set_second_after(value)}
-      />
+      >
+        "Overtime 2 after"
+      </NumberField>
+      <IdleSecondNote/>
     </div>
-    <IdleSecondNote/>
-  </div>
+  </section>
 }
 
 view IdleSecondNote() {
@@ -72,9 +80,9 @@ view IdleSecondNote() {
 }
 
 // A field for a number, which is empty for none. It sends what was typed.
-view NumberField<D: Decimal>(label: Str, name: Str, unit: Str, number: D?, on.enter: Text) {
+view NumberField<D: Decimal>(children: view(), name: Str, unit: Str, number: D?, on.enter: Text) {
   <label>
-    {label}
+    <span class="name">children()</span>
     <span class="input">
       <input
         inputmode="decimal"

@@ -1,6 +1,6 @@
 import csv
-import test_tabs { BrowserTab, css }
-import ../page_helpers { column_texts, enter, open_with_shifts, totals }
+import test_tabs { BrowserTab, css, open_tab }
+import ../page_helpers { column_texts, enter, open_with_shifts, sample_totals, totals }
 
 with test_tabs
 
@@ -216,4 +216,126 @@ test "the page warns when Overtime 2 lowers pay" {
   enter(tab, second_rate, "60")
   expect tab.texts(css(".setback"))
     == ["Night + Weekend pays +75%, but that drops to +60% when Overtime 2 applies too."]
+}
+
+const usual: List<Text> = ["0", "0", "8", "", "", ""]
+
+// The lists' values are a weekday, counted from Monday, and a half hour.
+fn settings(tab: BrowserTab) -> List<Text> {
+  fields = ["Pay week starts on", "Pay week starts at", rest, daily, second_rate, second_after]
+  fields.map(field => tab.value(field))
+}
+
+fn change_all_four(tab: BrowserTab) {
+  start_week(tab, "Sunday", "22:30")
+  for (field, text) in [
+    (rest, "10,25"),
+    (daily, "7.5"),
+    (second_rate, "112.5%"),
+    (second_after, "1"),
+  ] {
+    enter(tab, field, text)
+  }
+}
+
+const changed: List<Text> = ["6", "45", "10.25", "7.5", "112.5", "1"]
+
+// The page saved the sample before it had these settings.
+const old_plan: Str = embed "plan_before_daily_overtime.json"
+
+test "the sample and an old save start with the usual week and rest, and the other two blank" {
+  tab = open_tab("/")
+  if each(false, true) {
+    tab.store(:local, "plan", old_plan)
+    tab.reload()
+  }
+
+  for chart in ["Current chart", "Proposed chart"] {
+    tab.click(chart)
+    expect settings(tab) == usual
+  }
+}
+
+test "a bad entry is refused with a message, and changes nothing" {
+  set_time_limit(5m)
+  tab = open_tab("/")
+  (field, highest, too_high, advice) = each(
+    (rest, "12", ["13", "12.01", ""], "Enter a rest of 0 to 12 hours."),
+    (daily, "24", ["25", "24.01", "8%"], day_hours_advice),
+    (second_after, "24", ["25", "24.01", "8%"], day_hours_advice),
+    (
+      second_rate,
+      "1000",
+      ["1001", "1000.01", "%"],
+      "Enter a percentage from 0 to 1000, or leave it blank for none.",
+    ),
+  )
+  enter(tab, field, too_high[0])
+  expect tab.has_text(css(".toast"), advice)
+  expect settings(tab) == usual and totals(tab) == sample_totals and tab.is_disabled("Undo")
+  for good in ["0", highest] {
+    enter(tab, field, good)
+    for bad in too_high.list() + ["-1", "lots", "7.125", "7:30"] {
+      enter(tab, field, bad)
+      expect tab.value(field) == good
+    }
+  }
+}
+
+test "the settings belong to their chart, and survive a reload" {
+  set_time_limit(120s)
+  tab = open_tab("/")
+  change_all_four(tab)
+  pay = totals(tab)
+  expect pay[0] == sample_totals[0] and pay[1] != sample_totals[1]
+  tab.reload()
+  expect settings(tab) == changed and totals(tab) == pay
+  tab.click("Current chart")
+  expect settings(tab) == usual
+}
+
+test "each setting can be undone, and copying the current chart puts them all back" {
+  set_time_limit(120s)
+  tab = open_tab("/")
+  change_all_four(tab)
+  for target in ["Start over", "Copy the current chart to the proposal"] { tab.click(target) }
+  expect settings(tab) == usual
+  for kept in reverse 0..=changed.size {
+    tab.click("Undo")
+    expect settings(tab) == changed[..kept] + usual[kept..]
+  }
+
+  expect totals(tab) == sample_totals and tab.is_disabled("Undo")
+}
+
+test "each of the four is one change, right after the weekly threshold, and can be dropped" {
+  set_time_limit(120s)
+  tab = open_tab("/")
+  change_all_four(tab)
+  tab.click("What each change costs")
+  titles = column_texts(tab, ".changes", 1)
+  expect titles[3..] == [
+    "Overtime threshold", "Start of the pay week", "Rest between working days",
+    "Daily overtime threshold", "Overtime 2", "Night & Weekend",
+  ]
+  expect column_texts(tab, ".changes", 2)[4..8] == [
+    "Monday 00:00 → Sunday 22:30",
+    "8 → 10.25 hours",
+    "None → 7.5 hours a day",
+    "None → 112.5% after 1 hour",
+  ]
+  for title in titles[4..8] { tab.click("Drop {title}") }
+  expect settings(tab) == usual and totals(tab) == sample_totals
+}
+
+test "every setting can be read in full, on a phone too" {
+  set_time_limit(120s)
+  tab = open_tab("/")
+  tab.resize(each(320, 930), 740)
+  change_all_four(tab)
+  enter(tab, "Overtime after, in hours a week", "167.25")
+  expect not tab.overflows_horizontally(css("html"))
+  for field in ["Overtime after, in hours a week", rest, daily, second_rate, second_after] {
+    expect not tab.overflows_horizontally(field)
+  }
 }

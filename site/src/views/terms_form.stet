@@ -1,10 +1,9 @@
-// The chart's rates, its overtime, and which premiums add together.
+// The chart's rates, and which premiums add together.
 import widgets/toasts
 import ../painter
 import ../rules/cells { read_rate }
 import ../rules/premiums { MainPremium, Pair, Percent, main_premiums, percent_text, short_text }
 import ../rules/week { find_setback }
-import ./overtime_form { OvertimeForm }
 
 pub view TermsForm() {
   <div class="terms">
@@ -13,10 +12,6 @@ pub view TermsForm() {
       <div class="rates">
         for premium in main_premiums key premium { <RateField premium={premium}/> }
       </div>
-    </section>
-    <section>
-      <h3>"Overtime and the pay week"</h3>
-      <OvertimeForm/>
     </section>
     <section>
       <h3>"When two apply at once"</h3>
