@@ -3,6 +3,7 @@
 import ./rules/chart { Band, Cell, Chart, Stroke }
 import ./rules/clock { slots_a_day }
 import ./rules/plan { Side }
+import ./rules/week { WeekKind }
 import ./workspace
 
 // Where a stroke began. `pointer` is none for one that's made with the keys.
@@ -10,6 +11,7 @@ data Anchor { cell: Cell, is_erasing: Bool, pointer: Int? }
 
 pub var side = Side.proposed
 pub var band = Band.night
+pub var week_kind = WeekKind.with_holidays
 var cursor: Cell? = none
 var anchor: Anchor? = none
 
@@ -21,8 +23,8 @@ pub live area = @cursor.map(cell => {
   Stroke.between(@anchor?.cell else cell, cell, @band, @anchor?.is_erasing else false)
 })
 
-// The chart as it will be if the stroke is finished now.
-pub live preview = with_stroke(@chart, if @is_stroking { @area } else { none })
+// The chart as it will be drawn if the stroke is finished now.
+pub live preview = @week_kind.picture(with_stroke(@chart, if @is_stroking { @area } else { none }))
 
 fn with_stroke(take painted: Chart, stroke: Stroke?) -> Chart {
   if stroke is some(made) { painted.paint(made) }
@@ -37,12 +39,24 @@ pub fn show(chosen: Side) {
 pub fn pick(chosen: Band) {
   cancel()
   @band = chosen
+  reveal_layer()
+}
+
+pub fn show_week(chosen: WeekKind) {
+  cancel()
+  @week_kind = chosen
+}
+
+// An ordinary week hides the Holiday layer, which mustn't be painted or erased unseen.
+pub fn reveal_layer() {
+  if @band == :holiday { @week_kind = :with_holidays }
 }
 
 pub fn change_chart(make_change: pure fn(edit Chart)) { workspace.change_chart(@side, make_change) }
 
 // A stroke that begins on its own layer's paint erases, and any other paints.
 fn start(cell: Cell, pointer: Int?) {
+  reveal_layer()
   @cursor = cell
   @anchor = Anchor { cell, is_erasing: @chart.is_painted(@band, cell.in_week()), pointer }
 }

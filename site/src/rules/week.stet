@@ -1,8 +1,27 @@
 // What a picture of the week shows. It leaves out overtime, which depends on the worker.
-import ./chart { Chart }
+import ./chart { Band, Chart }
 import ./clock { DaySlot, WeekSlot, Weekday, minutes_a_slot, slot_of, slots_a_day, slots_a_week }
 import ./premiums { Percent, Premium, Premiums, every_set }
 import ./timesheet { Worker }
+
+// In a week with holidays every date is ticked, and in an ordinary one none is.
+pub table WeekKind | label: Str {
+  with_holidays    | "Week with holidays"
+  ordinary         | "Ordinary week"
+}
+
+// The chart with just the paint that counts in this kind of week.
+pub fn WeekKind.picture(self, take chart: Chart) -> Chart {
+  claim result.terms == (old chart).terms
+  claim every slot: WeekSlot {
+    painted = (old chart).bands_at(slot)
+    result.bands_at(slot)
+      == Premiums { ..painted, holiday: painted.holiday and self == :with_holidays }
+  }
+
+  if self == :ordinary { chart.layers[Int(Band.holiday)] = [false; slots_a_week] }
+  chart
+}
 
 // A run of half hours in one day that are all in the same bands.
 pub data Block { key first: DaySlot, length: Int, bands: Premiums }

@@ -24,6 +24,7 @@ view HoursForm() {
   fn apply(is_erasing: Bool) {
     stroke = Stroke { band: painter.band, days: @days, first: @from, length: @length, is_erasing }
     painter.change_chart(it => it.paint(stroke))
+    painter.reveal_layer()
     close_popover()
   }
 

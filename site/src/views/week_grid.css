@@ -51,6 +51,7 @@
 .crew span, .legend i { background: color-mix(in srgb, var(--input) 45%, transparent) }
 .crew :is(.gain, .loss), .legend :is(.gain, .loss) { min-height: 2px; background: currentColor }
 
+.key { gap: 0.5rem 1rem }
 .legend { display: flex; flex-wrap: wrap; gap: 0.25rem 1rem; color: var(--muted-foreground); font-size: 0.75rem }
 .legend span { display: inline-flex; align-items: center; gap: 0.375rem }
 .legend i { width: 0.75rem; height: 0.75rem; border-radius: 2px }

@@ -3,11 +3,13 @@ import ../painter
 import ../rules/chart { Cell, Chart }
 import ../rules/clock { Weekday, day_names, slots_a_day, slots_text }
 import ../rules/premiums { percent_text }
-import ../rules/week { blocks_on, shifts_by_slot, uplift_at }
+import ../rules/week { WeekKind, blocks_on, shifts_by_slot, uplift_at }
 import ../workspace
 import ./parts { Stripes, percent }
 
 live crew = shifts_by_slot(workspace.timesheet.workers)
+live current = painter.week_kind.picture(workspace.current.chart)
+live proposed = painter.week_kind.picture(workspace.proposed.chart)
 
 pub view WeekGrid() {
   <div class="week">
@@ -40,7 +42,24 @@ pub view WeekGrid() {
     </div>
   </div>
   <p class="readout" role="status">{@readout}</p>
-  <Legend/>
+  <div class="row key">
+    <WeekSwitch/>
+    <Legend/>
+  </div>
+}
+
+view WeekSwitch() {
+  <div class="segmented" role="group" aria-label="Week to picture">
+    for kind in WeekKind.all key kind {
+      <button
+        class="small"
+        aria-pressed={painter.week_kind == kind}
+        on.click={painter.show_week(kind)}
+      >
+        {kind.label}
+      </button>
+    }
+  </div>
 }
 
 // A pointer that has been dragged off the week is taken to be at its edge.
@@ -89,7 +108,7 @@ fn describe_cursor() -> Text {
   }
 
   slot = area.days[0] * slots_a_day + area.first
-  pay = painter.chart.terms.explain(painter.chart.bands_at(slot))
+  pay = painter.chart.terms.explain(painter.preview.bands_at(slot))
   "{when}: {pay}. {@crew[slot].with_noun("shift", "shifts")} at work."
 }
 
@@ -123,7 +142,7 @@ view Crew(crew: List<Int>, day: Weekday) {
 
   <div class="crew">
     for slot in day * slots_a_day..(day + 1) * slots_a_day {
-      rise = uplift_at(workspace.proposed.chart, slot) - uplift_at(workspace.current.chart, slot)
+      rise = uplift_at(@proposed, slot) - uplift_at(@current, slot)
       <span
         class.gain={rise > 0}
         class.loss={rise < 0}
