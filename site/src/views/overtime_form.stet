@@ -12,7 +12,7 @@ pub view OvertimeForm() {
   chart = painter.chart
 
   <section class="overtime">
-    <h3>"Overtime and the pay week"</h3>
+    <h3>"The {painter.side.name} chart's overtime and pay week"</h3>
     <div class="fields">
       <NumberField
         name="Overtime after, in hours a week"
