@@ -90,7 +90,7 @@ pub fn Chart.second_minutes(self) -> Int? {
 
 // A pay week has the number of the calendar week that it starts in.
 pub fn Chart.pay_week_of(self, minute: Int) -> Int {
-  claim @start_of_week(result) <= minute < @start_of_week(result + 1)
+  claim @start_of_week(result) <= minute < @start_of_week(result) + minutes_a_week
 
   (minute - @week_starts * minutes_a_slot).floor_div(minutes_a_week)
 }

@@ -160,7 +160,17 @@ fn Terms.highest_first(self, earned: Premiums) -> Premiums {
 
   var paid = Premiums {}
   ranked = Premium.all.sorted_by(premium => -@rate(premium).units)
-  for premium in ranked {
+  for place, premium in ranked {
+    // Each premium so far is paid or lost to a paid rival, and none of the rest is paid yet.
+    invariant every it: Premium {
+      if paid.has(it) {
+        earned.has(it) and ranked[..place].has(it) and not @has_rival(it, paid)
+      } else if earned.has(it) and ranked[..place].has(it) {
+        @has_rival(it, paid, at_least: @rate(it))
+      }
+    }
+
+    prove every it in ranked[..place] { @rate(it) >= @rate(premium) }
     if earned.has(premium) and not @has_rival(premium, paid) { paid = paid.plus(premium) }
   }
 

@@ -97,6 +97,12 @@ pub spec fn Rota.pays(self, minute: Int) -> Bool {
   any shift in @shifts { shift.pays(minute) }
 }
 
+// Whether from..to is within the shift at this index, and clear of its break.
+pub spec fn is_stretch(rota: Rota, index: Int, from: Minute, to: Minute) -> Bool {
+  shift = rota.shifts.get(index) else return false
+  (shift.start <= from <= to <= shift.break_start) or (shift.break_end <= from <= to <= shift.end)
+}
+
 pub fn Rota.paid_between(self, from: Minute, to: Minute) -> Int {
   @shifts.sum(shift => shift.paid_between(from, to))
 }

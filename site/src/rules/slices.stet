@@ -3,9 +3,9 @@
 import ./chart { Chart }
 import ./clock { Minute, day_of, minutes_a_day, minutes_a_slot, minutes_a_week, slot_of }
 import ./money { Wage }
-import ./overtime { Cause, Tally, cause_at, tally_at }
+import ./overtime { Cause, Tally, break_is_skipped, cause_at, tally_at, work_is_counted }
 import ./premiums { Premiums }
-import ./rota { Rota, Shift }
+import ./rota { Rota, Shift, is_stretch }
 
 // A chart, and the dates on which its holiday layer counts. A holiday doesn't come round every week
 // as a weekend does.
@@ -81,19 +81,16 @@ pub fn slice(rules: Rules, rota: Rota) -> List<Slice> {
       slices.count(piece => piece.holds(minute)) == if is_paid { 1 } else { 0 }
     }
 
+    invariant index == 0 or tally.leads_to(rules.chart, rota, rota.shifts[index - 1].end)
+
     tally = tally.at_shift(rules.chart, rota, index)
     slices.append(slice_stretch(rules, rota, index, edit tally, shift.start, shift.break_start))
+    proof break_is_skipped(rules.chart, rota, index, tally)
     tally = tally.carried(rules.chart, shift.break_start, shift.break_end)
     slices.append(slice_stretch(rules, rota, index, edit tally, shift.break_end, shift.end))
   }
 
   slices
-}
-
-// Whether from..to is within the shift at this index, and clear of its break.
-spec fn is_stretch(rota: Rota, index: Int, from: Minute, to: Minute) -> Bool {
-  shift = rota.shifts.get(index) else return false
-  (shift.start <= from <= to <= shift.break_start) or (shift.break_end <= from <= to <= shift.end)
 }
 
 fn slice_stretch(
@@ -104,7 +101,8 @@ fn slice_stretch(
   from: Minute,
   to: Minute,
 ) -> List<Slice> {
-  proved require is_stretch(rota, index, from, to)
+  proved require is_stretch(rota, index, from, to) and tally.is_at(rules.chart, rota, index, from)
+  claim tally.is_at(rules.chart, rota, index, to)
   claim every minute: Int {
     result.count(piece => piece.holds(minute)) == if from <= minute < to { 1 } else { 0 }
   }
@@ -119,7 +117,7 @@ fn slice_stretch(
 
   var slices = List<Slice>(), start = from
   while start < to {
-    invariant from <= start <= to
+    invariant from <= start <= to and tally.is_at(rules.chart, rota, index, start)
 
     // The slices so far hold each minute before `start` once.
     invariant every minute: Int {
@@ -127,6 +125,7 @@ fn slice_stretch(
     }
 
     piece = first_slice(rules, rota, index, tally, start, to)
+    proof work_is_counted(rules.chart, rota, index, start, piece.end)
     tally = tally.after_work(rules.chart, start, piece.end)
     start = piece.end
     slices.push(piece)
@@ -145,7 +144,9 @@ fn first_slice(
   limit: Minute,
 ) -> Slice {
   proved require is_stretch(rota, index, start, limit) and start < limit
+  proved require tally == tally_at(rules.chart, rota, start)
   claim result.start == start and result.end <= limit
+  claim result.end - start <= tally.steady_for(rules.chart)
   claim result.is_right(rules, rota)
   claim (result.line, result.wage) == (rota.shifts[index].line, rota.shifts[index].wage)
 
@@ -159,6 +160,14 @@ fn first_slice(
   var earned = rules.bands_at(start)
   if cause is not none {
     earned = earned.plus(if tally.is_at_second_rate(chart) { :overtime_2 } else { :overtime })
+  }
+
+  prove every minute: Minute {
+    if start <= minute < end {
+      earned == due_at(rules, rota, minute) and cause == cause_at(chart, rota, minute)
+    }
+  } by {
+    if start <= minute < end { work_is_counted(chart, rota, index, start, minute) }
   }
 
   shift = rota.shifts[index]

@@ -63,12 +63,23 @@ pub data Setback { before: Premiums, added: Premium }
 
 // Overtime 2 takes Overtime's place.
 pub fn Setback.after(self) -> Premiums {
+  claim every premium: Premium {
+    result.has(premium)
+      == ((@before.has(premium) or premium == @added)
+        and not (premium == :overtime and result.overtime_2))
+  }
+
   more = @before.plus(@added)
   Premiums { ..more, overtime: more.overtime and not more.overtime_2 }
 }
 
-// Overtime 2 is only earned where it has an effect. If it begins at once, Overtime never is.
 fn is_overtime_possible(chart: Chart, earned: Premiums) -> Bool {
+  // Overtime 2 is only earned where it has an effect. If it begins at once, Overtime never is.
+  claim result
+    == (not (earned.overtime and earned.overtime_2)
+      and (not earned.overtime_2 or chart.second_minutes() is not none)
+      and (not earned.overtime or chart.second_minutes() != some(0)))
+
   match (earned.overtime, earned.overtime_2) {
     (false, false) => true
     (true, false) => chart.second_minutes() != some(0)
