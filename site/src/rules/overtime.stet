@@ -194,7 +194,6 @@ pub proof fn plain_day_is_limited(chart: Chart, rota: Rota, day_start: Minute, e
   claim if chart.daily_minutes() is some(daily) { plain_in(chart, rota, day_start, end) <= daily }
 
   day_is_counted(chart, rota, day_start, end - 1)
-  one_more_minute(chart, rota, day_start, end - 1, end)
 }
 
 // With no daily threshold, overtime simply begins once the pay week's paid minutes reach the weekly
@@ -207,10 +206,8 @@ pub proof fn weekly_alone(chart: Chart, rota: Rota, minute: Minute) {
   claim tally_at(chart, rota, minute).week_plain == min(paid, chart.overtime_minutes())
   claim (cause_at(chart, rota, minute) is not none) == (paid >= chart.overtime_minutes())
 
-  counts_each_minute_once(rota, minute, minute, minute)
   if minute > 0 {
     weekly_alone(chart, rota, minute - 1)
-    week_goes_on(chart, minute)
     counts_each_minute_once(rota, week_start(chart, minute), minute - 1, minute)
   }
 }

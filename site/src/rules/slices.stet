@@ -81,6 +81,7 @@ pub fn slice(rules: Rules, rota: Rota) -> List<Slice> {
       slices.count(piece => piece.holds(minute)) == if is_paid { 1 } else { 0 }
     }
 
+    // The tally has counted every minute up to the end of the last shift.
     invariant index == 0 or tally.leads_to(rules.chart, rota, rota.shifts[index - 1].end)
 
     tally = tally.at_shift(rules.chart, rota, index)

@@ -26,12 +26,7 @@ pub proof fn work_is_counted(chart: Chart, rota: Rota, index: Int, from: Minute,
         or tally_at(chart, rota, to).is_at_second_rate(chart) == first.is_at_second_rate(chart))
   }
 
-  if from < to {
-    work_is_counted(chart, rota, index, from, to - 1)
-    week_goes_on(chart, to)
-    prove rota.pays(to - 1)
-    prove to == rota.shifts[index].end or not begins_day(chart, rota, to)
-  }
+  if from < to { work_is_counted(chart, rota, index, from, to - 1) }
 }
 
 proof fn idle_time_is_skipped(chart: Chart, rota: Rota, from: Minute, to: Minute) {
@@ -41,10 +36,7 @@ proof fn idle_time_is_skipped(chart: Chart, rota: Rota, from: Minute, to: Minute
   decreases to
   claim tally_at(chart, rota, from).carried(chart, from, to).leads_to(chart, rota, to)
 
-  if from < to {
-    idle_time_is_skipped(chart, rota, from, to - 1)
-    week_goes_on(chart, to)
-  }
+  if from < to { idle_time_is_skipped(chart, rota, from, to - 1) }
 }
 
 pub proof fn break_is_skipped(chart: Chart, rota: Rota, index: Int, tally: Tally) {
@@ -89,10 +81,7 @@ proof fn day_is_counted(chart: Chart, rota: Rota, day_start: Minute, minute: Min
   claim tally.day_overtime == tally.day_paid - plain
   claim if chart.daily_minutes() is some(daily) { plain <= daily }
 
-  if day_start < minute {
-    day_is_counted(chart, rota, day_start, minute - 1)
-    one_more_minute(chart, rota, day_start, minute - 1, minute)
-  }
+  if day_start < minute { day_is_counted(chart, rota, day_start, minute - 1) }
 }
 
 proof fn week_is_counted(chart: Chart, rota: Rota, minute: Minute) {
@@ -104,7 +93,6 @@ proof fn week_is_counted(chart: Chart, rota: Rota, minute: Minute) {
   if minute > 0 {
     week_is_counted(chart, rota, minute - 1)
     week_goes_on(chart, minute)
-    one_more_minute(chart, rota, week_start(chart, minute - 1), minute - 1, minute)
   }
 }
 
