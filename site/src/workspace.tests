@@ -125,11 +125,19 @@ test "a damaged save gives way to the sample, and the page says so" {
 }
 
 test "so does a save whose rate or threshold is out of range" {
+  set_time_limit(120s)
   tab = open_tab("/")
-  (field, too_high) = each(("Night rate", "1000.01"), ("Overtime after, in hours a week", "168.01"))
-  enter(tab, field, "12.34")
+  (field, too_high) = each(
+    ("Night rate", "1000.01"),
+    ("Overtime after, in hours a week", "168.01"),
+    ("Rest between working days, in hours", "12.01"),
+    ("Overtime after, in hours a day", "24.01"),
+    ("Overtime 2 rate", "1000.01"),
+    ("Overtime 2 after, in hours of overtime in a working day", "24.01"),
+  )
+  enter(tab, field, "11.34")
   stored = tab.stored(:local, "plan") else panic("the plan has been saved")
-  tab.store(:local, "plan", stored.replace("12.34", too_high))
+  tab.store(:local, "plan", stored.replace("11.34", too_high))
   tab.reload()
   expect tab.has_text(css(".alert"), "couldn't be read")
   expect totals(tab) == sample_totals
