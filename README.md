@@ -62,8 +62,8 @@ Check these against your own agreement before relying on the figures.
   can't replace another. A tie is settled in the way that pays more.
 - **Only the highest of rivals applies, even where that lowers pay.** Weekend at 60% replaces Night
   and Overtime at 30% + 50%. The page warns when a chart allows it.
-- **Premiums add, and never compound.** Each is a percentage of the hourly rate. Overtime is a fourth
-  premium, which adds or competes like the others.
+- **Premiums add, and never compound.** Each is a percentage of the hourly rate. Overtime is a
+  premium too, which adds or competes like the others.
 - **A minute earns Holiday** when its half hour is painted Holiday on that chart and its own date is
   ticked, so hours that run past midnight need the next date ticked too. Both charts share the ticks.
 - **The dates on offer** are those in the weeks that the shifts reach, whose weekday has Holiday paint
@@ -81,7 +81,8 @@ Check these against your own agreement before relying on the figures.
   another worker. Names that differ only in case, spacing, the curl of an apostrophe or invisible
   characters are the same.
 - **A sharp shift** is one whose move changes the worker's pay by at least a chosen amount. The whole
-  shift is moved, in steps of 15 minutes, up to an hour either way.
+  shift is moved, in steps of 15 minutes, up to an hour either way. This report is slow for a worker
+  who goes months without a full rest, since each move then prices that whole working day again.
 - **A timesheet line** that can't be read, or overlaps one above, is listed and left out of the
   totals.
 - **Notices by the totals** count the lines that are left out, count the priced shifts that last over
@@ -121,9 +122,13 @@ These are **proved** for any chart and any shifts. The files are in site/src/rul
   length and is in the middle, to the minute. A worker's shifts never overlap, and one is only
   refused as an overlap if it shares a minute with another (rota.stet).
 - **Slices.** Every paid minute is in exactly one slice, across midnight and the end of the week,
-  and no unpaid minute is in any. A slice lies within one shift and has its rate, and the bands and
-  overtime that each of its minutes has earned (slices.stet). Overtime begins once the week's paid
-  minutes reach the threshold, taken to the nearest minute (rota.stet, chart.stet).
+  and no unpaid minute is in any. A slice lies within one shift and one pay week. It has the shift's
+  rate, and the bands, overtime and reason for it that each of its minutes has earned (slices.stet).
+- **Overtime.** Every paid minute is in a working day. It's overtime exactly when the rule above says
+  so, for the reason that it gives, and is Overtime 2 exactly when that has an effect and the day has
+  enough overtime. Minutes that aren't overtime never exceed the daily threshold in a working day, or
+  the weekly one in a pay week. With no daily threshold, overtime begins once the pay week's paid
+  minutes reach the weekly one (overtime.stet). Hours are taken to the nearest minute (chart.stet).
 - **Holidays.** A minute earns Holiday exactly when its half hour is painted and its own date is
   ticked (slices.stet). A tick changes that for its own date alone, on both charts. A plan that was
   saved with weeks keeps its charts and timesheet, and just the same minutes are ticked (plan.stet).
@@ -134,9 +139,10 @@ These are **proved** for any chart and any shifts. The files are in site/src/rul
   hours (notices.stet). Finding the unused columns is only tested.
 - **Premiums.** Two that compete are never both paid, and one is only lost to a paid rival that's at
   least as high. A tie goes the way that pays most. The premiums that are paid add up, and never to
-  less than the best one earned (premiums.stet).
-- **Payslips,** from the shifts to the total. There's one line for each week, rate and set of paid
-  premiums, with exactly the minutes that are due it. So no paid minute is left off, and no line
+  less than the best one earned. Overtime 2 has Overtime's rivals, and the two are never both paid
+  (premiums.stet).
+- **Payslips,** from the shifts to the total. There's one line for each pay week, rate and set of
+  paid premiums, with exactly the minutes that are due it. So no paid minute is left off, and no line
   pays two rivals. A line's pay is its exact worth at that chart's rates, to the nearest cent with a
   half going up, and the lines add up to the total (payslip.stet). The table, the worker's dialog,
   the reports and the downloads all get their payslips from this one function.
@@ -145,7 +151,9 @@ These are **proved** for any chart and any shifts. The files are in site/src/rul
 - **Painting.** A stroke changes just its own half hours, in its own layer, and a drag's are the
   rectangle between its corners (chart.stet).
 - **The warning.** A case where one more premium lowers pay is found exactly when the chart has one,
-  allowing for overtime at any hour, and for dates that are ticked or not (week.stet).
+  allowing for Overtime or Overtime 2 at any hour, and for dates that are ticked or not (week.stet).
+- **The picture's switch.** An ordinary week is the chart without its Holiday paint, and a week with
+  holidays has all its paint (week.stet). Drawing it, and that it changes no pay, are only tested.
 
 The proofs stop at the functions that work these out. They take as given the short ones that look up
 a chart's paint, rates and pairs, and say nothing of a call that panics.
@@ -156,9 +164,12 @@ These are **only tested**:
   isn't refused, and that dates fall on the right day of the week. Generated timesheets have
   headings, slips, and each separator and form of cell, and are compared with the facts that they
   were written from.
-- What moving a shift does to pay, against pricing all of the worker's shifts again. It's proved
+- What moving a shift does to pay, against pricing all of the worker's shifts again, including
+  where it joins or parts working days that run from one pay week into the next. It's proved
   that each shift is listed with its moves under each chart, and ranked by the largest of them.
 - How the difference is shared among the changes, and how many gain or lose, by each and in all.
+- That the sample and an old save of it have the totals and downloads that they had before there was
+  overtime by the day, and that a bad setting is refused.
 - Which spellings are one worker, and which lines are the sample's.
 - That a heading settles the order of its dates, and when the page asks for it.
 - The notices' words and order, and that both downloads end with them.
@@ -170,7 +181,7 @@ Every line of a generated payslip is also compared with a model that prices each
 
 These are **checked as the page runs**: that sums of money don't overflow, that a shift lasts at
 most 24 hours and stays within the calendar when it's moved, and that a saved plan's rates and
-threshold are in range. A bad save gives way to the sample. The others would panic, and not give a
+hours are in range. A bad save gives way to the sample. The others would panic, and not give a
 wrong figure.
 
 ## The code
