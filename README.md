@@ -19,9 +19,9 @@ It opens on a made-up factory, whose proposal costs almost nothing but moves pay
    **add** or only the **highest** is paid.
 3. Press **Paste shifts**, and remove the sample's. A line is `worker, date, start, end, hourly rate,
    unpaid break`, as in `Ana, 2027-03-29, 22:00, 06:00, 24.50, 30`.
-4. Tick the dates that are holidays, in the calendar under the week.
+4. Tick the dates that are holidays, in the calendar under the overtime settings.
 5. Read each worker's difference, what each change costs, and which shifts are sharp. Click a worker
-   for both payslips and every slice.
+   for both payslips, each shift's pay and every slice.
 
 ## Overtime and the pay week
 
@@ -53,6 +53,36 @@ decimals, and are taken to the nearest minute. A bad entry is refused, and chang
 
 For overtime after eight hours, and double time after three hours of that, enter 8 hours a day, and
 Overtime 2 at 100% after 3 hours.
+
+## Each shift's pay
+
+Under **Shifts, slice by slice**, a worker's dialog has each shift's pay under both charts, and its
+difference. A shift's pay is what its slices come to, in dollars and cents. Overtime belongs to the
+shift in which it's worked, and a shift that crosses midnight or the start of a pay week has one
+amount for each chart.
+
+**Download**, then **Every shift's pay (CSV)**, saves the same amounts as shifts.csv. It has a row for
+each priced shift. Workers come in the same order as in the other downloads, and each one's shifts in
+order of time.
+
+| Column | What it has |
+|-|-|
+| Worker | The name, as in the other downloads |
+| Date | The day on which the shift starts, as `2027-04-11` |
+| Start, End | Its times, as `22:00` and `06:00`. An end at midnight is `24:00`, as on the page |
+| Paid minutes | Its length, less its break |
+| Rate | Its hourly rate |
+| Current, Proposed | Its pay under each chart, as `220.00` |
+| Difference | Proposed less Current, as `-4.00` |
+
+**A worker's shifts add up to their payslip, to the cent,** so the ledger agrees with what's paid. Pay
+is still rounded once per payslip line, and never by the shift. A shift gets what it adds to its lines,
+after the shifts before it. So three shifts that are each worth $174.375 on one line show $174.38,
+$174.37 and $174.38, and adding a later shift never changes one that you've booked.
+
+That can leave a shift up to a cent from its exact worth for each line that it's on. So a shift whose
+slices are alike under both charts can show a difference of a cent or so, where the shifts before it
+aren't alike.
 
 ## Rules and limits
 
@@ -89,7 +119,7 @@ Check these against your own agreement before relying on the figures.
   16 hours with their break, and name the columns that aren't used. A column with no title is named
   by its number, once a priced line has something in it. A notice never changes a figure, so
   `9:00, 5:00` is paid as 20 hours, and a "Meal break" is paid. The Timesheet tab lists the long shifts.
-- **Both downloads** end with an empty row and a row for each of those notices, if there are any.
+- **All three downloads** end with an empty row and a row for each of those notices, if there are any.
 - **A blank rate** is that worker's last one above. But a line that's left out may be a raise, so
   anyone that it names needs a rate again.
 - **A heading** is a line that names two columns or more, with the date among them if it has
