@@ -205,3 +205,25 @@ pub fn payslip(rules: Rules, rota: Rota) -> Payslip {
 
   slip
 }
+
+// Each shift's part of the payslip, in the rota's order. Rounding each shift by itself would make
+// or lose cents, so a slice is paid what it adds to its line.
+pub fn pay_by_shift(rules: Rules, rota: Rota) -> List<Money> {
+  var pays = List.filled(rota.shifts.size, Money.units(0)), minutes = Map<Heading, Size>()
+  for piece in slice(rules, rota) {
+    place = rota.shifts.partition_point(shift => shift.end <= piece.start)
+    pays[place] += add_to_line(edit minutes, rules.chart, piece)
+  }
+
+  pays
+}
+
+// Counts a slice under its heading, and returns how much that line's pay has grown.
+fn add_to_line(edit minutes: Map<Heading, Size>, chart: Chart, piece: Slice) -> Money {
+  heading = heading_of(chart, piece)
+  uplift = chart.terms.uplift(heading.paid)
+  before = minutes.get(heading) else 0
+  after = before + piece.minutes()
+  minutes[heading] = after
+  rounded_pay(after, heading.wage, uplift) - rounded_pay(before, heading.wage, uplift)
+}

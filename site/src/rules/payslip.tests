@@ -134,3 +134,43 @@ test "a raise or a new week starts a new line, even between shifts that touch" {
   expect lines.map(line => (line.heading.week - week, line.minutes, line.pay))
     == [(0, 60, 20), (0, 60, 30), (1, 60, 30)]
 }
+
+test "shifts share out their line's cents, and aren't rounded by themselves" {
+  rules = Rules { chart: plain_chart(), holiday_days: [] }
+  days = [
+    ("2027-04-06 08:00", 480, 30), ("2027-04-07 08:00", 480, 30), ("2027-04-08 08:00", 480, 30),
+  ]
+
+  // Each is worth 174.375, and the line 523.125.
+  expect pay_by_shift(rules, rota_of(days, wage: 23.25)) == [174.38, 174.37, 174.38]
+  expect pay_by_shift(rules, rota_of(days[..2], wage: 23.25)) == [174.38, 174.37]
+  expect pay_by_shift(rules, Rota()) == []
+}
+
+test "a worker's only shift is paid the whole payslip, though all its lines round up" {
+  // They're worth 90.045, 70.035, 150.075 and 10.005, which is 320.16.
+  rota = rota_of([("2027-04-04 19:00", 690, 0)], wage: 20.01)
+  expect pay_by_shift(Rules { chart: plain_chart(), holiday_days: [] }, rota) == [320.18]
+}
+
+// The model prices the rota again as each shift joins it, so no shift can depend on a later one.
+fn expect_shifts_as_modeled(rules: Rules, rota: Rota) {
+  var expected = List<Int>()
+  for shift in rota.shifts {
+    lines = model_lines(rules, rota.keeping(other => other.start <= shift.start))
+    expected.push(lines.sum(line => line.pay) - expected.sum())
+  }
+
+  expect pay_by_shift(rules, rota).map(pay => pay.units) == expected
+}
+
+test "a shift is paid what it adds to the pay for the shifts before it" (
+  given: SomeRules,
+  shifts: [SomeShift],
+  seed: u32,
+) {
+  set_time_limit(120s)
+  for rules in [generated_rules(given), busy_rules(seed)] {
+    expect_shifts_as_modeled(rules, generated_rota(shifts))
+  }
+}
