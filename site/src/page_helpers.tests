@@ -54,3 +54,16 @@ pub fn open_with_shifts(lines: [Str]) -> BrowserTab {
   if not lines.is_empty() { tab.paste("Shifts", lines.join("\n")) }
   tab
 }
+
+// Each shift in the open dialog, as in "$160.00 $172.00 +$12.00".
+pub fn shift_amounts(tab: BrowserTab) -> List<Text> {
+  (pays, changes) = (tab.texts(css(".shift .pay b")), tab.texts(css(".shift .change span")))
+  List.filled_by(changes.size, row => "{pays[2 * row]} {pays[2 * row + 1]} {changes[row]}")
+}
+
+// Gives the chart on show overtime after 8 hours a day, and Overtime 2 at 100% after 3 hours.
+pub fn pay_daily_overtime(tab: BrowserTab) {
+  enter(tab, "Overtime after, in hours a day", "8")
+  enter(tab, "Overtime 2 rate", "100")
+  enter(tab, "Overtime 2 after, in hours of overtime in a working day", "3")
+}

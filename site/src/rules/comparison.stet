@@ -1,7 +1,8 @@
 // Prices every worker under both charts.
 import fields
 import ./money { Money }
-import ./payslip { payslip }
+import ./payslip { pay_by_shift, payslip }
+import ./rota { Rota, Shift }
 import ./slices { Rules }
 import ./timesheet { Worker }
 
@@ -57,6 +58,18 @@ fn outcome_for(current: Rules, proposed: Rules, worker: Worker) -> Outcome {
     proposed: after,
     difference: after - before,
   }
+}
+
+pub data ShiftOutcome { shift: Shift, current: Money, proposed: Money, difference: Money }
+
+pub fn compare_shifts(current: Rules, proposed: Rules, rota: Rota) -> List<ShiftOutcome> {
+  (before, after) = (pay_by_shift(current, rota), pay_by_shift(proposed, rota))
+  List.filled_by(rota.shifts.size, index => ShiftOutcome {
+    shift: rota.shifts[index],
+    current: before[index],
+    proposed: after[index],
+    difference: after[index] - before[index],
+  })
 }
 
 // For example, "+2.5%". It's blank if there was no pay to compare with.

@@ -9,16 +9,19 @@ h3 { font-size: 1rem }
 
 .shift {
   display: grid;
-  grid-template-columns: 6.5rem 3.75rem minmax(0, 1fr);
+  grid-template-columns: minmax(10.5rem, max-content) minmax(0, 1fr);
   align-items: center;
-  gap: 0.25rem 0.5rem;
+  gap: 0.25rem 0.75rem;
   padding-top: 0.625rem;
   border-top: 1px solid var(--border);
 }
 
-.when { grid-row: span 2; color: var(--muted-foreground) }
-.when b { display: block; color: var(--foreground) }
-.shift > small { grid-column: -3; color: var(--muted-foreground) }
+.shift > header { grid-column: 1 / -1; display: flex; flex-wrap: wrap; align-items: baseline; gap: 0 0.75rem }
+.when { min-width: 10.5rem }
+.when, .shift small { color: var(--muted-foreground); font-weight: 400 }
+.when b { color: var(--foreground) }
+.change, .pay b { font-weight: 600; white-space: nowrap }
+.pay { display: flex; align-items: baseline; justify-content: space-between; gap: 0 0.5rem }
 .track { position: relative; height: 2.375rem }
 .working { grid-column: -2; font-size: 0.8125rem }
 
@@ -51,7 +54,7 @@ h3 { font-size: 1rem }
 @media (width < 44rem) {
   .heading { flex-wrap: wrap }
   .verdict { order: 1; width: 100% }
-  .shift { grid-template-columns: 3.5rem minmax(0, 1fr) }
-  .when, .working { grid-area: auto / 1 / auto / -1 }
-  .when b { display: inline }
+  .shift { grid-template-columns: minmax(0, 1fr) }
+  .shift > header { justify-content: space-between }
+  .when { min-width: 0 }
 }

@@ -1,8 +1,9 @@
-// One worker's two payslips, and the slices that they were made from.
+// One worker's two payslips, and the shifts and slices that they were made from.
 import icons { Icon }
 import widgets/dialog
 import ../results
 import ../rules/clock { day_text, length_text, span_text }
+import ../rules/comparison { compare_shifts }
 import ../rules/money { money_text }
 import ../rules/payslip { payslip }
 import ../rules/plan { Side }
@@ -42,19 +43,26 @@ pub view WorkerDialog(worker: Worker) {
 view SlicedShifts(rota: Rota, current: List<Slice>, proposed: List<Slice>) {
   var chosen: (Side, Int)? = none
   live longest = rota.shifts.map(shift => shift.end - shift.start).max() else 0
+  live outcomes = compare_shifts(workspace.current, workspace.proposed, rota)
 
   <h3>"Shifts, slice by slice"</h3>
   <p class="muted">
-    "Gaps are unpaid breaks, and hatching is a premium that's replaced. Choose a slice for its price."
+    "Gaps are unpaid breaks, and hatching is a premium that's replaced. Choose a slice for its price. "
+    "The shifts add up to the payslips, so rounding can move a cent from one shift to another."
   </p>
-  for shift in rota.shifts {
+  for outcome in @outcomes key outcome.shift.line {
+    shift = outcome.shift
     <div class="shift">
-      <p class="when"><b>{day_text(shift.start)}</b>" {span_text(shift.start, shift.end)}"</p>
+      <header>
+        <p class="when"><b>{day_text(shift.start)}</b>" {span_text(shift.start, shift.end)}"</p>
+        <p class="change"><small>"Difference "</small><Difference amount={outcome.difference}/></p>
+      </header>
       for side in Side.all key side {
         terms = workspace.plan.chart(side).terms
         slices =
           (if side == :current { current } else { proposed }).filter(it => it.line == shift.line)
-        <small>{side.label}</small>
+        pay = if side == :current { outcome.current } else { outcome.proposed }
+        <p class="pay"><small>"{side.label} "</small><b>{money_text(pay)}</b></p>
         <div class="track {side.name}">
           for piece in slices {
             <SliceButton

@@ -1,5 +1,5 @@
-import test_tabs { becomes_true, css, open_tab }
-import ../page_helpers { column_texts, open_with_shifts }
+import test_tabs { BrowserTab, becomes_true, css, open_tab }
+import ../page_helpers { column_texts, enter, open_with_shifts, pay_daily_overtime, shift_amounts }
 
 with test_tabs
 
@@ -64,5 +64,92 @@ test "every worker's payslips have the totals that the table lists" {
     expect tab.texts(css(".total b")) == [listed[1][row], listed[2][row]]
     expect tab.texts(css(".verdict span")) == [listed[3][row]]
     tab.click("Close")
+  }
+}
+
+fn amounts_for_ana(tab: BrowserTab) -> List<Text> {
+  for target in ["Who gains or loses", "Ana"] { tab.click(target) }
+  amounts = shift_amounts(tab)
+  tab.click("Close")
+  amounts
+}
+
+test "each shift has its pay under both charts, and a difference that's signed and colored" {
+  tab = open_with_shifts([
+    "Ana, 2027-04-10, 06:00, 14:00, 20",
+    "Ana, 2027-04-06, 14:00, 22:00, 20",
+    "Ana, 2027-04-07, 08:00, 16:00, 20, 30",
+  ])
+  for target in ["Who gains or loses", "Ana"] { tab.click(target) }
+  expect tab.texts(css(".when b")) == ["Tue 6 Apr", "Wed 7 Apr", "Sat 10 Apr"]
+  expect shift_amounts(tab)
+    == ["$160.00 $172.00 +$12.00", "$150.00 $150.00 $0.00", "$240.00 $180.00 −$60.00"]
+  expect tab.texts(css(".shift .pay"))[..2] == ["Current $160.00", "Proposed $172.00"]
+  expect tab.texts(css(".shift .gain")) == ["+$12.00"]
+  expect tab.texts(css(".shift .loss")) == ["−$60.00"]
+}
+
+test "a shift across midnight and the start of a pay week has one amount for each chart" {
+  tab = open_with_shifts(["Ana, 2027-04-11, 22:00, 06:00, 20"])
+  expect amounts_for_ana(tab) == ["$220.00 $216.00 −$4.00"]
+}
+
+test "the week's overtime belongs to the shifts in which it's worked" {
+  lines = [5, 6, 7, 8, 9].map(day => "Ana, 2027-04-0{day}, 07:00, 17:00, 20")
+  expect amounts_for_ana(open_with_shifts([lines.join("\n")])) == [
+    "$200.00 $200.00 $0.00",
+    "$200.00 $200.00 $0.00",
+    "$200.00 $200.00 $0.00",
+    "$200.00 $220.00 +$20.00",
+    "$300.00 $300.00 $0.00",
+  ]
+}
+
+test "so does a working day's, when a longer rest joins two shifts" {
+  set_time_limit(120s)
+  tab = open_with_shifts(["Ana, 2027-04-06, 14:00, 22:00, 20", "Ana, 2027-04-07, 06:00, 14:00, 20"])
+  pay_daily_overtime(tab)
+  apart: List<Text> = ["$160.00 $172.00 +$12.00", "$160.00 $160.00 $0.00"]
+  expect amounts_for_ana(tab) == apart
+  enter(tab, "Rest between working days, in hours", "10")
+  expect amounts_for_ana(tab) == ["$160.00 $172.00 +$12.00", "$160.00 $290.00 +$130.00"]
+  tab.click("Undo")
+  expect amounts_for_ana(tab) == apart
+}
+
+test "a shift's pay follows its date's tick" {
+  tab = open_with_shifts(["Ana, 2027-03-29, 08:00, 16:00, 20"])
+  expect amounts_for_ana(tab) == ["$320.00 $320.00 $0.00"]
+  tab.click("Mon 29 Mar 2027")
+  expect amounts_for_ana(tab) == ["$160.00 $160.00 $0.00"]
+}
+
+test "an open dialog follows another tab's changes to the timesheet, a holiday and a chart" {
+  set_time_limit(120s)
+  editor = open_with_shifts(["Ana, 2027-03-30, 14:00, 22:00, 20", ""])
+  reader = open_tab("/")
+  reader.click("Ana")
+  evening = "$160.00 $172.00 +$12.00"
+  expect shift_amounts(reader) == [evening]
+  editor.paste("Shifts", "Ana, 2027-03-29, 08:00, 16:00, 30\n")
+  expect becomes_true(1s, () => shift_amounts(reader) == ["$480.00 $480.00 $0.00", evening])
+  editor.click("Mon 29 Mar 2027")
+  expect becomes_true(1s, () => shift_amounts(reader) == ["$240.00 $240.00 $0.00", evening])
+  enter(editor, "Overtime after, in hours a week", "15")
+  expect becomes_true(1s, () => shift_amounts(reader)[1] == "$160.00 $182.00 +$22.00")
+}
+
+test "even the largest amounts can be read in full on a phone" {
+  set_time_limit(120s)
+  tab = open_with_shifts(["Ana, 2027-04-10, 00:00, 24:00, 100000"])
+  enter(tab, "Weekend rate", "1000")
+  tab.resize(each(320, 390), 740)
+  for target in ["Who gains or loses", "Ana"] { tab.click(target) }
+  expect shift_amounts(tab) == ["$3,800,000.00 $14,580,000.00 +$10,780,000.00"]
+  expect not tab.overflows_horizontally(css("dialog"))
+  row = tab.bounding_box(css(".shift"))
+  for amount in tab.bounding_boxes(css(".shift .pay b, .shift .change span")) {
+    expect row.x <= amount.x and amount.x + amount.width < row.x + row.width + 0.5
+    expect amount.height < 24.0
   }
 }
