@@ -54,10 +54,11 @@ pub fn time_text(minute: Int) -> Text {
   "{(of_day / 60).zero_pad(2)}:{(of_day % 60).zero_pad(2)}"
 }
 
-// For example, "22:00–06:00". A span that ends at midnight ends at "24:00".
-pub fn span_text(start: Int, end: Int) -> Text {
-  "{time_text(start)}–{if end % minutes_a_day == 0 { "24:00" } else { time_text(end) }}"
-}
+// What ends at midnight ends at "24:00".
+pub fn end_text(end: Int) -> Text { if end % minutes_a_day == 0 { "24:00" } else { time_text(end) } }
+
+// For example, "22:00–06:00".
+pub fn span_text(start: Int, end: Int) -> Text { "{time_text(start)}–{end_text(end)}" }
 
 // The times of a run of half hours.
 pub fn slots_text(first: Int, length: Int) -> Text {

@@ -1,8 +1,8 @@
 // The results as CSV files, for a spreadsheet.
 import csv
 import ./chart { Chart }
-import ./clock { date_of }
-import ./comparison { Comparison }
+import ./clock { date_of, end_text, time_text }
+import ./comparison { Comparison, ShiftOutcome, compare_shifts }
 import ./notices { notices }
 import ./payslip { PayLine, payslip }
 import ./plan { Plan, Side }
@@ -43,6 +43,34 @@ fn line_cells(worker: Worker, side: Side, chart: Chart, line: PayLine) -> List<T
     "{line.minutes}",
     "{line.heading.wage}",
     "{line.pay}",
+  ]
+}
+
+pub fn shifts_csv(plan: Plan, sheet: Timesheet) -> Text {
+  var file = csv.Writer.for_people(',', [:words])
+  file.write_row(["Worker", "Date", "Start", "End", "Paid minutes", "Rate", "Current", "Proposed", "Difference"])
+  (current, proposed) = (plan.rules(:current), plan.rules(:proposed))
+  for worker in sheet.workers {
+    for outcome in compare_shifts(current, proposed, worker.rota) {
+      file.write_row(shift_cells(worker, outcome))
+    }
+  }
+
+  finish(file, sheet)
+}
+
+fn shift_cells(worker: Worker, outcome: ShiftOutcome) -> List<Text> {
+  shift = outcome.shift
+  [
+    worker.name,
+    "{date_of(shift.start)}",
+    time_text(shift.start),
+    end_text(shift.end),
+    "{shift.paid_minutes()}",
+    "{shift.wage}",
+    "{outcome.current}",
+    "{outcome.proposed}",
+    "{outcome.difference}",
   ]
 }
 

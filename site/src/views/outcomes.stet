@@ -5,7 +5,7 @@ import extra/data_table { column }
 import widgets/menus { Menu, MenuItem }
 import ../rules/clock { length_text }
 import ../rules/comparison { Outcome, share_text }
-import ../rules/exports { differences_csv, pay_lines_csv }
+import ../rules/exports { differences_csv, pay_lines_csv, shifts_csv }
 import ../rules/money { money_text }
 import ../workspace
 import ./parts { Difference, WorkerButton, percent }
@@ -54,10 +54,15 @@ view Downloads() {
     Files.download(File([pay_lines_csv(workspace.plan, workspace.timesheet)], "pay-lines.csv"))
   }
 
+  fn save_shifts() {
+    Files.download(File([shifts_csv(workspace.plan, workspace.timesheet)], "shifts.csv"))
+  }
+
   <Menu disabled={workspace.timesheet.workers.is_empty()}>
     view label() { <Icon name={icons.download}/>"Download" }
     <MenuItem on.click={save_differences()}>"Every worker's difference (CSV)"</MenuItem>
     <MenuItem on.click={save_pay_lines()}>"Every payslip line (CSV)"</MenuItem>
+    <MenuItem on.click={save_shifts()}>"Every shift's pay (CSV)"</MenuItem>
   </Menu>
 }
 
