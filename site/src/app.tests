@@ -1,6 +1,6 @@
 // The sample's figures were worked out apart from this program, a minute at a time.
 import test_tabs { css, open_tab }
-import ./page_helpers { column_texts, totals }
+import ./page_helpers { column_texts, pay_daily_overtime, totals }
 
 with test_tabs
 
@@ -42,6 +42,21 @@ test "every report and a payslip fit a phone" {
   tab.click("Dev Patel")
   expect not tab.overflows_horizontally(css("dialog"))
   expect tab.bounding_boxes(css(".payslip td")).all(cell => cell.x + cell.width < 360.0)
+}
+
+test "on a phone, the summary keeps a minus sign with its amount" {
+  set_time_limit(120s)
+  tab = open_tab("/")
+  pay_daily_overtime(tab)
+  worse_off = ".summary > div:last-child"
+  expect tab.texts(css("{worse_off} dd"))[1] == "Most: Ben Kowalski, −$60.50"
+
+  // Where the line breaks depends on the font, so this tries the widths around 390 too.
+  for width in 320..=420 by 5 {
+    tab.resize(width, 740)
+    expect tab.bounding_box(css("{worse_off} .loss")).height < 24.0
+    expect not tab.overflows_horizontally(css(worse_off))
+  }
 }
 
 // 250 workers each work Monday to Friday for four weeks, on one of three eight-hour shifts.

@@ -1,3 +1,6 @@
+/* A browser may otherwise break the line between "−" and "$". */
+.signed { white-space: nowrap }
+
 .stripes { position: absolute; inset: 0; display: flex; flex-direction: column; background: var(--plain) }
 .stripe { flex: 1; background: var(--paint) }
 

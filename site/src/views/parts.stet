@@ -5,7 +5,7 @@ import ../rules/premiums { Premiums }
 
 // A difference in pay, with its sign and its color.
 pub view Difference(amount: Money) {
-  <span class.gain={amount > 0} class.loss={amount < 0}>{change_text(amount)}</span>
+  <span class="signed" class.gain={amount > 0} class.loss={amount < 0}>{change_text(amount)}</span>
 }
 
 // How far `part` is through `whole`, for a width or a position in CSS.
