@@ -29,10 +29,10 @@ pub view ChartEditor() {
             <HoursButton/>
           </div>
           <WeekGrid/>
-          <HolidayDates/>
         </div>
         <TermsForm key={painter.side}/>
         <OvertimeForm key={painter.side}/>
+        <HolidayDates/>
       </div>
     </tabs.Panel>
   </section>

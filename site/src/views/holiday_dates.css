@@ -1,3 +1,5 @@
+.holidays { grid-column: 1 / -1; display: grid; grid-template-columns: minmax(0, 1fr); gap: 0.625rem }
+
 .holiday-dates {
   display: grid;
   grid-template-columns: minmax(0, 1fr);

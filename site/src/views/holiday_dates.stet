@@ -10,17 +10,19 @@ live ticked = workspace.plan.holiday_days
 pub view HolidayDates() {
   if @offered.is_empty() { return }
 
-  <div class="holiday-dates" role="group" aria-labelledby="holiday-dates">
-    <span id="holiday-dates">
-      "On both charts, holiday hours count on the dates that are ticked."
-    </span>
-    <div class="months">
-      for month in by_month(@offered) { <Calendar month={month}/> }
+  <div class="holidays">
+    <div class="holiday-dates" role="group" aria-labelledby="holiday-dates">
+      <span id="holiday-dates">
+        "On both charts, holiday hours count on the dates that are ticked."
+      </span>
+      <div class="months">
+        for month in by_month(@offered) { <Calendar month={month}/> }
+      </div>
     </div>
-  </div>
 
-  // It's below the dates, so that they don't move when a tick takes it away.
-  <UntickedWarning/>
+    // It's below the dates, so that they don't move when a tick takes it away.
+    <UntickedWarning/>
+  </div>
 }
 
 // A month as a calendar has it, but with a column for only the weekdays that are painted.

@@ -143,12 +143,17 @@ test "a tick is kept while its date has no shifts in its week, or no paint" {
   expect ticked_dates(tab) == ["Mon 29 Mar 2027", "Mon 5 Apr 2027"]
 }
 
-test "a year's dates stand under their months and weekdays, and fit a phone" {
-  set_time_limit(120s)
+// Ana works every Friday of 2027.
+fn open_with_a_year() -> BrowserTab {
   new_year = time.Date { year: 2027, month: 1, day: 1 }
   fridays = List.filled_by(53, week => time.Date.from_day_number(new_year.day_number() + week * 7))
   lines = fridays.map(date => "Ana, {date}, 08:00, 16:00, 20")
-  tab = open_with_shifts([lines.join("\n")])
+  open_with_shifts([lines.join("\n")])
+}
+
+test "a year's dates stand under their months and weekdays, and fit a phone" {
+  set_time_limit(120s)
+  tab = open_with_a_year()
   tab.resize(360, 740)
   paint_holiday(tab, ["Proposed chart"], "Fri")
   titles = tab.texts(css(".month b"))
@@ -169,4 +174,19 @@ test "a year's dates stand under their months and weekdays, and fit a phone" {
   expect tab.count(css(".month input")) == 371
   expect not tab.overflows_horizontally(css("html"))
   expect not tab.overflows_horizontally(css("{january} .calendar"))
+}
+
+test "the overtime settings come between the rates and a year's calendar" {
+  set_time_limit(120s)
+  tab = open_with_a_year()
+  for target in ["Holiday", "Set hours", "Sat", "Sun"] { tab.click(target) }
+  for field in ["From", "To"] { tab.type(field, "00:00") }
+  tab.click("Paint")
+  expect tab.count(css(".month input")) == 371
+  for width in [1280, 390] {
+    tab.resize(width, 740)
+    (rates, settings) = (tab.bounding_box(css(".rates")), tab.bounding_box(css(".overtime")))
+    expect rates.y < settings.y < rates.y + 740.0
+    expect settings.y + settings.height <= tab.bounding_box(css(".holiday-dates")).y
+  }
 }
