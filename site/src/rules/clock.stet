@@ -55,7 +55,9 @@ pub fn time_text(minute: Int) -> Text {
 }
 
 // What ends at midnight ends at "24:00".
-pub fn end_text(end: Int) -> Text { if end % minutes_a_day == 0 { "24:00" } else { time_text(end) } }
+pub fn end_text(end: Int) -> Text {
+  if end % minutes_a_day == 0 { "24:00" } else { time_text(end) }
+}
 
 // For example, "22:00–06:00".
 pub fn span_text(start: Int, end: Int) -> Text { "{time_text(start)}–{end_text(end)}" }

@@ -48,7 +48,9 @@ fn line_cells(worker: Worker, side: Side, chart: Chart, line: PayLine) -> List<T
 
 pub fn shifts_csv(plan: Plan, sheet: Timesheet) -> Text {
   var file = csv.Writer.for_people(',', [:words])
-  file.write_row(["Worker", "Date", "Start", "End", "Paid minutes", "Rate", "Current", "Proposed", "Difference"])
+  file.write_row([
+    "Worker", "Date", "Start", "End", "Paid minutes", "Rate", "Current", "Proposed", "Difference",
+  ])
   (current, proposed) = (plan.rules(:current), plan.rules(:proposed))
   for worker in sheet.workers {
     for outcome in compare_shifts(current, proposed, worker.rota) {
