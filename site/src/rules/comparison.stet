@@ -63,6 +63,19 @@ fn outcome_for(current: Rules, proposed: Rules, worker: Worker) -> Outcome {
 pub data ShiftOutcome { shift: Shift, current: Money, proposed: Money, difference: Money }
 
 pub fn compare_shifts(current: Rules, proposed: Rules, rota: Rota) -> List<ShiftOutcome> {
+  // Each shift is listed once, in order of time, with its pay under each chart.
+  claim result.size == rota.shifts.size
+  claim every index, outcome in result {
+    outcome.shift == rota.shifts[index]
+      and outcome.current == pay_by_shift(current, rota)[index]
+      and outcome.proposed == pay_by_shift(proposed, rota)[index]
+      and outcome.difference.units == outcome.proposed.units - outcome.current.units
+  }
+
+  // The shifts account for every cent that the worker gains or loses.
+  claim result.sum(it => it.difference.units)
+    == payslip(proposed, rota).total.units - payslip(current, rota).total.units
+
   (before, after) = (pay_by_shift(current, rota), pay_by_shift(proposed, rota))
   List.filled_by(rota.shifts.size, index => ShiftOutcome {
     shift: rota.shifts[index],

@@ -110,12 +110,17 @@ fn price(chart: Chart, slices: [Slice]) -> Payslip {
       and is_nearest_cent(line.pay, line.minutes, line.heading.wage, line.uplift)
   }
 
+  // The total is also what the slices add to their lines, one after another.
+  claim result.total.units == cents_added(chart, slices)
+
   var lines = minutes_by_heading(chart, slices).map((heading, minutes) => {
     uplift = chart.terms.uplift(heading.paid)
     PayLine { heading, minutes, uplift, pay: rounded_pay(minutes, heading.wage, uplift) }
   })
 
   lines.sort_by(line => (line.heading.week, line.uplift.units, line.heading.wage.units))
+  prove every line in lines { line.pay.units == cents_under(line.heading, chart, slices) }
+  proof lines_grow_by_slices(chart, slices, lines)
   var total: Money = 0
   for line in lines { total += line.pay }
   Payslip { lines, total }
@@ -206,13 +211,56 @@ pub fn payslip(rules: Rules, rota: Rota) -> Payslip {
   slip
 }
 
+// What a slice is worth before any rounding, in parts of a cent.
+spec fn exact_worth(chart: Chart, piece: Slice) -> Int {
+  uplift = chart.terms.uplift(chart.terms.paid(piece.earned))
+  (piece.end - piece.start) * piece.wage.units * (10_000 + uplift.units)
+}
+
+// Whether this pay is what the shift's own slices come to, give or take less than a cent for each.
+spec fn is_near_worth(pay: Money, shift: Shift, chart: Chart, slices: [Slice]) -> Bool {
+  worth = slices.sum(piece => if shift.pays(piece.start) { exact_worth(chart, piece) } else { 0 })
+  leeway = 599_999 * slices.count(piece => shift.pays(piece.start))
+  worth - leeway <= pay.units * 600_000 <= worth + leeway
+}
+
 // Each shift's part of the payslip, in the rota's order. Rounding each shift by itself would make
 // or lose cents, so a slice is paid what it adds to its line.
 pub fn pay_by_shift(rules: Rules, rota: Rota) -> List<Money> {
+  claim result.size == rota.shifts.size
+  claim every index, shift in rota.shifts {
+    is_near_worth(result[index], shift, rules.chart, slice(rules, rota))
+  }
+
+  // The ledger never has a cent more or less than the worker is paid, and no shift takes pay away.
+  claim result.sum(pay => pay.units) == payslip(rules, rota).total.units
+  claim every pay in result { pay >= 0 }
+
+  slices = slice(rules, rota)
   var pays = List.filled(rota.shifts.size, Money.units(0)), minutes = Map<Heading, Size>()
-  for piece in slice(rules, rota) {
+  for done, piece in slices {
+    invariant every heading: Heading {
+      (minutes.get(heading) else 0) == minutes_under(heading, rules.chart, slices[..done])
+    }
+
+    invariant every index, shift in rota.shifts {
+      is_near_worth(pays[index], shift, rules.chart, slices[..done])
+    }
+
+    invariant pays.sum(pay => pay.units) == cents_added(rules.chart, slices[..done])
+
     place = rota.shifts.partition_point(shift => shift.end <= piece.start)
-    pays[place] += add_to_line(edit minutes, rules.chart, piece)
+    prove every index, shift in rota.shifts { shift.pays(piece.start) == (index == place) }
+    added = add_to_line(edit minutes, rules.chart, piece)
+    spec own = heading_of(rules.chart, piece)
+    prove minutes_under(own, rules.chart, slices[..done + 1])
+      == minutes_under(own, rules.chart, slices[..done]) + piece.minutes()
+    prove added.units
+      == cents_under(own, rules.chart, slices[..done + 1])
+        - cents_under(own, rules.chart, slices[..done])
+    prove cents_added(rules.chart, slices[..done + 1])
+      == cents_added(rules.chart, slices[..done]) + added.units
+    pays[place] += added
   }
 
   pays
@@ -220,6 +268,8 @@ pub fn pay_by_shift(rules: Rules, rota: Rota) -> List<Money> {
 
 // Counts a slice under its heading, and returns how much that line's pay has grown.
 fn add_to_line(edit minutes: Map<Heading, Size>, chart: Chart, piece: Slice) -> Money {
+  claim -600_000 < result.units * 600_000 - exact_worth(chart, piece) < 600_000
+
   heading = heading_of(chart, piece)
   uplift = chart.terms.uplift(heading.paid)
   before = minutes.get(heading) else 0

@@ -97,3 +97,51 @@ proof fn paid_minute_has_a_line(
   prove range_list(first, first + minutes_a_week)[minute - first] == minute
   prove heading.minutes_due(rules, rota) > 0
 }
+
+// What this heading's line would pay, if there were only these slices.
+spec fn cents_under(heading: Heading, chart: Chart, slices: [Slice]) -> Int {
+  uplift = chart.terms.uplift(heading.paid)
+  exact = minutes_under(heading, chart, slices) * heading.wage.units * (10_000 + uplift.units)
+  (exact + 300_000) / 600_000
+}
+
+// The sum of what each slice adds to its line, after the slices before it.
+spec fn cents_added(chart: Chart, slices: [Slice]) -> Int {
+  last = slices.last() else return 0
+  (own, earlier) = (heading_of(chart, last), slices[..slices.size - 1])
+  cents_added(chart, earlier) + cents_under(own, chart, slices) - cents_under(own, chart, earlier)
+}
+
+// Each slice adds to its own line and to no other, so the lines come to what the slices add.
+proof fn lines_grow_by_slices(chart: Chart, slices: [Slice], lines: [PayLine]) {
+  require every i, a in lines {
+    every j, b in lines { i == j or a.heading != b.heading }
+  }
+
+  require every heading: Heading {
+    if minutes_under(heading, chart, slices) > 0 {
+      any line in lines { line.heading == heading }
+    }
+  }
+
+  decreases slices.size
+  claim lines.sum(line => cents_under(line.heading, chart, slices)) == cents_added(chart, slices)
+
+  last = slices.last() else return
+  (own, earlier) = (heading_of(chart, last), slices[..slices.size - 1])
+  prove every heading: Heading {
+    minutes_under(heading, chart, slices)
+      == minutes_under(heading, chart, earlier)
+        + (if heading == own { last.end - last.start } else { 0 })
+  }
+
+  lines_grow_by_slices(chart, earlier, lines)
+  prove minutes_under(own, chart, slices) > 0
+  place = lines.find_where(line => line.heading == own) else return
+  sum_differs_at(
+    lines,
+    place,
+    line => cents_under(line.heading, chart, slices),
+    line => cents_under(line.heading, chart, earlier),
+  )
+}
