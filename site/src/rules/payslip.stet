@@ -121,6 +121,10 @@ fn price(chart: Chart, slices: [Slice]) -> Payslip {
   lines.sort_by(line => (line.heading.week, line.uplift.units, line.heading.wage.units))
   prove every line in lines { line.pay.units == cents_under(line.heading, chart, slices) }
   proof lines_grow_by_slices(chart, slices, lines)
+
+  // Without this step, the last claim takes a long search.
+  proof sum_same(lines, line => line.pay.units, line => cents_under(line.heading, chart, slices))
+
   var total: Money = 0
   for line in lines { total += line.pay }
   Payslip { lines, total }

@@ -129,14 +129,8 @@ proof fn lines_grow_by_slices(chart: Chart, slices: [Slice], lines: [PayLine]) {
 
   last = slices.last() else return
   (own, earlier) = (heading_of(chart, last), slices[..slices.size - 1])
-  prove every heading: Heading {
-    minutes_under(heading, chart, slices)
-      == minutes_under(heading, chart, earlier)
-        + (if heading == own { last.end - last.start } else { 0 })
-  }
 
   lines_grow_by_slices(chart, earlier, lines)
-  prove minutes_under(own, chart, slices) > 0
   place = lines.find_where(line => line.heading == own) else return
   sum_differs_at(
     lines,
