@@ -81,8 +81,8 @@ after the shifts before it. So three shifts that are each worth $174.375 on one 
 $174.37 and $174.38, and adding a later shift never changes one that you've booked.
 
 That can leave a shift up to a cent from its exact worth for each line that it's on. So a shift whose
-slices are alike under both charts can show a difference of a cent or so, where the shifts before it
-aren't alike.
+slices are alike under both charts can show a difference of a cent or so, where the charts treat the
+shifts before it differently, or start their pay weeks at different times.
 
 ## Rules and limits
 
@@ -178,6 +178,10 @@ These are **proved** for any chart and any shifts. The files are in site/src/rul
   the reports and the downloads all get their payslips from this one function.
 - **Differences.** Each worker is listed with their two payslips' totals, and the differences add up
   to the factory's (comparison.stet). So do the costs of the proposal's changes (changes.stet).
+- **Each shift's pay** is what its own slices are worth, to within a cent for each slice, and is never
+  negative. A worker's shifts add up to their payslip's total (payslip.stet). Each is listed once, in
+  order of time, and their differences add up to the worker's (comparison.stet). Which shift gets an
+  odd cent, and that a later shift never changes an earlier one, are only tested.
 - **Painting.** A stroke changes just its own half hours, in its own layer, and a drag's are the
   rectangle between its corners (chart.stet).
 - **The warning.** A case where one more premium lowers pay is found exactly when the chart has one,
@@ -198,16 +202,18 @@ These are **only tested**:
   where it joins or parts working days that run from one pay week into the next. It's proved
   that each shift is listed with its moves under each chart, and ranked by the largest of them.
 - How the difference is shared among the changes, and how many gain or lose, by each and in all.
-- That the sample and an old save of it have the totals and downloads that they had before there was
-  overtime by the day, and that a bad setting is refused.
+- That the sample and an old save of it have the totals and the two downloads that they had before
+  there was overtime by the day, and that a bad setting is refused.
 - Which spellings are one worker, and which lines are the sample's.
 - That a heading settles the order of its dates, and when the page asks for it.
-- The notices' words and order, and that both downloads end with them.
+- The notices' words and order, and that all three downloads end with them.
+- That a shift has the same amounts in the dialog and in shifts.csv, and that they fit a phone.
 - That the page passes the right chart and shifts to the rules, and all that it draws, saves, undoes
   and downloads, including in a tab that missed another's change. The largest timesheet tested has
   5,000 shifts.
 
-Every line of a generated payslip is also compared with a model that prices each minute by itself.
+Every line of a generated payslip, and each generated shift's pay, is also compared with a model that
+prices each minute by itself.
 
 These are **checked as the page runs**: that sums of money don't overflow, that a shift lasts at
 most 24 hours and stays within the calendar when it's moved, and that a saved plan's rates and
