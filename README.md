@@ -142,83 +142,87 @@ Check these against your own agreement before relying on the figures.
 
 These are **proved** for any chart and any shifts. The files are in site/src/rules.
 
-- **Lines.** Each line of a timesheet is one shift or one problem, unless it's blank or a heading
-  (timesheet.stet). Telling which lines those are, and what a line's cells say, is only tested.
-- **Headings.** One that's followed places the worker, date, start and end, and every column that
-  it names is used (columns.stet). Which titles name a column is only tested.
-- **Blank rates.** A line that's left out gives nobody a rate, and the rate of anyone found in it is
-  forgotten (timesheet.stet). Finding a name in a line is only tested.
-- **Shifts.** A shift keeps the times and rate that it's made from, and its break has the given
-  length and is in the middle, to the minute. A worker's shifts never overlap, and one is only
-  refused as an overlap if it shares a minute with another (rota.stet).
+The proofs of pay begin once the timesheet has been read. **What its cells say is only tested,** so a
+misread break, or one person taken for two, can still give wrong pay. What the page draws, saves and
+downloads is only tested too.
+
+- **Timesheet lines.** Each line becomes one shift or is listed as a problem, unless it's blank or a
+  heading (timesheet.stet).
+- **Headings.** A heading is only followed if it names the worker, date, start and end. No column
+  that it names is lost or mixed up with another (columns.stet).
+- **Blank rates.** A line that's left out gives nobody a rate, and anyone whose name is found in it
+  needs a rate again (timesheet.stet).
+- **Shifts.** A shift keeps the times, rate and length of break that were read for it, and the break
+  is in the middle, to the minute. A worker's shifts never overlap, and a shift is only refused as an
+  overlap if it shares a minute with another (rota.stet).
 - **Slices.** Every paid minute is in exactly one slice, across midnight and the end of the week,
-  and no unpaid minute is in any. A slice lies within one shift and one pay week. It has the shift's
-  rate, and the bands, overtime and reason for it that each of its minutes has earned (slices.stet).
-- **Overtime.** Every paid minute is in a working day. It's overtime exactly when the rule above says
-  so, for the reason that it gives, and is Overtime 2 exactly when that has an effect and the day has
-  enough overtime. Minutes that aren't overtime never exceed the daily threshold in a working day, or
-  the weekly one in a pay week. With no daily threshold, overtime begins once the pay week's paid
-  minutes reach the weekly one (overtime.stet). Hours are taken to the nearest minute (chart.stet).
+  and no unpaid minute is in any. A slice lies within one shift and one pay week, and has the shift's
+  rate. Each of its minutes has earned just the premiums that the slice has (slices.stet).
+- **Overtime.** A paid minute is overtime, or Overtime 2, exactly when "Overtime and the pay week"
+  says so, and for the reason given there. Nobody works past the daily or the weekly threshold
+  without overtime. With no daily threshold, overtime begins once the pay week's paid minutes reach
+  the weekly one (overtime.stet). The settings' hours are taken to the nearest minute (chart.stet).
 - **Holidays.** A minute earns Holiday exactly when its half hour is painted and its own date is
-  ticked (slices.stet). A tick changes that for its own date alone, on both charts. A plan that was
-  saved with weeks keeps its charts and timesheet, and just the same minutes are ticked (plan.stet).
-  Given the weeks, the dates on offer and the weekdays to warn of are as above (holidays.stet).
-  Finding the weeks that the shifts reach is only tested.
-- **Notices.** Each of the three is given exactly when a timesheet that's been read has cause for it,
-  with the right count or names. The long shifts that are listed are just the priced ones of over 16
-  hours (notices.stet). Finding the unused columns is only tested.
+  ticked (slices.stet). A tick changes that for its own date alone, on both charts. An old save with
+  whole weeks ticked keeps its charts, its timesheet and its holidays (plan.stet). In the weeks that
+  are found to have shifts, the dates on offer and the warning of unticked weekdays follow "Rules and
+  limits" (holidays.stet).
+- **Notices.** Each of the three is given exactly when reading the timesheet found cause for it, with
+  the right count or names. The long shifts that are listed are just the priced ones of over 16 hours
+  (notices.stet).
 - **Premiums.** Two that compete are never both paid, and one is only lost to a paid rival that's at
   least as high. A tie goes the way that pays most. The premiums that are paid add up, and never to
   less than the best one earned. Overtime 2 has Overtime's rivals, and the two are never both paid
   (premiums.stet).
-- **Payslips,** from the shifts to the total. There's one line for each pay week, rate and set of
-  paid premiums, with exactly the minutes that are due it. So no paid minute is left off, and no line
-  pays two rivals. A line's pay is its exact worth at that chart's rates, to the nearest cent with a
-  half going up, and the lines add up to the total (payslip.stet). The table, the worker's dialog,
-  the reports and the downloads all get their payslips from this one function.
+- **Payslips.** There's one line for each pay week, rate and set of paid premiums, with exactly the
+  minutes that belong on it. So no paid minute is left off, and no line pays two rivals. A line's pay
+  is its exact worth, to the nearest cent with a half going up, and the lines add up to the total
+  (payslip.stet).
 - **Differences.** Each worker is listed with their two payslips' totals, and the differences add up
   to the factory's (comparison.stet). So do the costs of the proposal's changes (changes.stet).
-- **Each shift's pay** is what its own slices are worth, to within a cent for each slice, and is never
-  negative. A worker's shifts add up to their payslip's total (payslip.stet). Each is listed once, in
-  order of time, and their differences add up to the worker's (comparison.stet). Which shift gets an
-  odd cent, and that a later shift never changes an earlier one, are only tested.
-- **Painting.** A stroke changes just its own half hours, in its own layer, and a drag's are the
+- **Each shift's pay.** A worker's shifts add up to their payslip's total, and none is negative
+  (payslip.stet). Each is listed once, in order of time, and their differences add up to the worker's
+  (comparison.stet). A shift is paid its exact worth to within a cent for each of its *slices*. The
+  closer limit above, of a cent for each payslip *line*, is only tested.
+- **Sharp shifts.** Every shift is ranked by the largest change in pay that was found for it under
+  either chart (swings.stet). Finding those changes is only tested.
+- **Painting.** A stroke changes just its own half hours, in its own layer. A drag covers the
   rectangle between its corners (chart.stet).
-- **The warning.** A case where one more premium lowers pay is found exactly when the chart has one,
-  allowing for Overtime or Overtime 2 at any hour, and for dates that are ticked or not (week.stet).
+- **The warning that a premium lowers pay.** If a chart lets one more premium lower a minute's pay,
+  such a case is found, and otherwise none is. That allows for overtime at any hour, and for dates
+  that are ticked or not (week.stet).
 - **The picture's switch.** An ordinary week is the chart without its Holiday paint, and a week with
-  holidays has all its paint (week.stet). Drawing it, and that it changes no pay, are only tested.
+  holidays has all its paint (week.stet).
 
-The proofs stop at the functions that work these out. They take as given the short ones that look up
-a chart's paint, rates and pairs, and say nothing of a call that panics.
+The proofs trust the few lines of code that look up a chart's paint, rates and pairs. They don't rule
+out the page stopping with an error in place of an answer.
 
 These are **only tested**:
 
-- That a shift has the worker, date, times, rate and break that its line gave, that a good line
-  isn't refused, and that dates fall on the right day of the week. Generated timesheets have
-  headings, slips, and each separator and form of cell, and are compared with the facts that they
-  were written from.
-- What moving a shift does to pay, against pricing all of the worker's shifts again, including
-  where it joins or parts working days that run from one pay week into the next. It's proved
-  that each shift is listed with its moves under each chart, and ranked by the largest of them.
-- How the difference is shared among the changes, and how many gain or lose, by each and in all.
-- That the sample and an old save of it have the totals and the two downloads that they had before
-  there was overtime by the day, and that a bad setting is refused.
-- Which spellings are one worker, and which lines are the sample's.
-- That a heading settles the order of its dates, and when the page asks for it.
-- The notices' words and order, and that all three downloads end with them.
-- That a shift has the same amounts in the dialog and in shifts.csv, and that they fit a phone.
-- That the page passes the right chart and shifts to the rules, and all that it draws, saves, undoes
-  and downloads, including in a tab that missed another's change. The largest timesheet tested has
-  5,000 shifts.
-
-Every line of a generated payslip, and each generated shift's pay, is also compared with a model that
-prices each minute by itself.
+- **Reading the timesheet.** That a shift has the worker, date, times, rate and break that its line
+  gave, and that a good line isn't refused. Which lines are headings, which titles name a column, and
+  which columns are unused. Which spellings are one worker, and whom a left-out line names. The order
+  of a date's day and month, when the page asks for it, and the date's weekday. Generated timesheets,
+  with headings and slips, are compared with the facts that they were written from.
+- **Slices and odd cents.** That a shift is cut no more often than it has to be, which shift gets an
+  odd cent, and that a later shift never changes an earlier one. Generated payslips and each shift's
+  pay are compared with a model that prices each minute by itself.
+- **Sharp shifts.** Which moves are tried, what each does to pay, and which shifts count as sharp. A
+  move is compared with pricing all of the worker's shifts again.
+- **What each change costs,** and how many workers gain or lose, by each change and in all.
+- **The downloads.** That they have the page's figures, and that all three end with the notices, in
+  the same words and order.
+- **The page.** That it prices the right chart and shifts, refuses a bad setting, finds the weeks
+  that have shifts, and knows the sample's lines. That the picture's switch changes no pay, and that
+  amounts fit a phone. All that it draws, saves and undoes, including in a tab that missed another's
+  change. The largest timesheet tested has 5,000 shifts.
+- **Old figures.** That the sample and an old save of it have the totals and the two downloads that
+  they had before there was overtime by the day.
 
 These are **checked as the page runs**: that sums of money don't overflow, that a shift lasts at
 most 24 hours and stays within the calendar when it's moved, and that a saved plan's rates and
-hours are in range. A bad save gives way to the sample. The others would panic, and not give a
-wrong figure.
+hours are in range. A bad save gives way to the sample. The others would stop with an error, and not
+give a wrong figure.
 
 ## The code
 
