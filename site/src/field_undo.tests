@@ -1,4 +1,4 @@
-import test_tabs { css, open_tab }
+import test_tabs { BrowserTab, css, open_tab }
 import ./page_helpers { enter, totals }
 
 with test_tabs
@@ -54,4 +54,68 @@ test "Ctrl+Z takes back a letter in the timesheet, and one too many does nothing
   expect (tab.value("Shifts"), tab.value("Night rate")) == ("", "35")
   tab.press("ctrl+shift+z")
   expect tab.value("Shifts") == "x"
+}
+
+const settings: List<Text> = [
+  "Night rate",
+  "Weekend rate",
+  "Holiday rate",
+  "Overtime rate",
+  "Overtime 2 rate",
+  weekly,
+  "Overtime after, in hours a day",
+  "Rest between working days, in hours",
+  "Overtime 2 after, in hours of overtime in a working day",
+]
+
+const text_fields = "textarea, input:not([type=checkbox], [type=file])"
+
+// Presses a key in one field, and expects another to keep its text and not to get the focus.
+fn expect_no_reach(tab: BrowserTab, pressed: Str, key: Str, other: Str) {
+  before = tab.value(other)
+  tab.press_in(pressed, key)
+  expect tab.value(other) == before and tab.is_focused(pressed)
+}
+
+test "undo and redo keys in any field never change any other" {
+  set_time_limit(5m)
+  (report, own_field) = each(
+    ("Who gains or loses", "Search"),
+    ("Sharp shifts", "Least change in pay"),
+    ("Timesheet", "Shifts"),
+  )
+  tab = open_tab("/")
+  tab.click(report)
+
+  // A field that's added to the page has to be added here.
+  fields = settings + [own_field]
+  expect tab.count(css(text_fields)) == fields.size
+
+  for place, edited in fields {
+    for pressed in [fields[(place + 1) % fields.size], own_field].filter(it => it != edited) {
+      tab.press_in(edited, "ctrl+a")
+      tab.press("7")
+      expect_no_reach(tab, pressed, "ctrl+z", edited)
+
+      // This leaves a step to redo.
+      tab.press_in(edited, "ctrl+a")
+      for key in ["9", "ctrl+z"] { tab.press(key) }
+      expect tab.value(edited) == "7"
+      for key in ["ctrl+y", "ctrl+shift+z"] { expect_no_reach(tab, pressed, key, edited) }
+    }
+  }
+
+  tab.reload()
+  expect settings.all(field => tab.value(field) == "7")
+}
+
+test "typing in the timesheet is still undone after a setting has been entered" {
+  set_time_limit(120s)
+  tab = open_tab("/")
+  for target in ["Paste shifts", "Clear"] { tab.click(target) }
+  tab.press("x")
+  enter(tab, "Night rate", "35")
+  enter(tab, weekly, "36")
+  tab.press_in("Shifts", "ctrl+z")
+  expect ["Shifts", "Night rate", weekly].map(field => tab.value(field)) == ["", "35", "36"]
 }
