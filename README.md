@@ -134,6 +134,9 @@ Check these against your own agreement before relying on the figures.
   holidays, and goes back to them when you choose the Holiday layer or paint on it. The switch changes
   no pay.
 - **A file** replaces the timesheet, and only one is taken at a time.
+- **Undo and redo keys** in a field that you type in only undo and redo that field's own typing, and
+  never change another field. Anywhere else, including a list or a tick, they're the Undo and Redo
+  buttons.
 - **What's kept** after a reload is the charts, the ticked dates, the timesheet and its order of
   dates. Undo's steps, the picture's switch and the choice of what counts as sharp aren't.
 - Bands are painted in half hours. Money is shown in dollars.
@@ -215,7 +218,8 @@ These are **only tested**:
 - **The page.** That it prices the right chart and shifts, refuses a bad setting, finds the weeks
   that have shifts, and knows the sample's lines. That the picture's switch changes no pay, and that
   amounts fit a phone. All that it draws, saves and undoes, including in a tab that missed another's
-  change. The largest timesheet tested has 5,000 shifts.
+  change. That undo and redo keys in one field leave the others alone. The largest timesheet tested
+  has 5,000 shifts.
 - **Old figures.** That the sample and an old save of it have the totals and the two downloads that
   they had before there was overtime by the day.
 

@@ -1,5 +1,6 @@
 import widgets/shortcuts { Command }
 import widgets/toasts
+import ./field_undo { forget_other_inputs_steps, refuse_step_elsewhere }
 import ./views/chart_editor { ChartEditor }
 import ./views/reports { Reports }
 import ./views/summary { Summary }
@@ -19,6 +20,11 @@ view Page() {
   var listener = shortcuts.Listener()
 
   fn use_key(key: KeyEvent) {
+    // In a field, these keys are left to the browser.
+    if key.in_text_field and commands.any(it => it.keys == shortcuts.keys_of(key)) {
+      forget_other_inputs_steps()
+    }
+
     shortcut = @listener.press(key, commands) else return
     match shortcut {
       :undo => workspace.undo_change()
@@ -26,7 +32,7 @@ view Page() {
     }
   }
 
-  <main class="page" on.keydown={use_key(event)}>
+  <main class="page" on.keydown={use_key(event)} on.beforeinput={refuse_step_elsewhere(event.handle)}>
     <header class="masthead">
       <img src="/icon.svg" alt="" width="40" height="40"/>
       <hgroup>
