@@ -119,3 +119,26 @@ test "typing in the timesheet is still undone after a setting has been entered" 
   tab.press_in("Shifts", "ctrl+z")
   expect ["Shifts", "Night rate", weekly].map(field => tab.value(field)) == ["", "35", "36"]
 }
+
+test "once the timesheet has been replaced, the keys undo only what's been typed since" {
+  set_time_limit(120s)
+  tab = open_tab("/")
+  tab.click("Paste shifts")
+  replacer = each("Clear", "Remove them", "Undo")
+  if replacer != "Remove them" {
+    for key in ["ctrl+a", "backspace"] { tab.press(key) }
+  }
+
+  tab.paste("Shifts", "Ana,2027-04-06,8:00,9:00,20\nBo,2027-04-06,8:00,9:00,20")
+  for key in ["x", "ctrl+z"] { tab.press(key) }
+  tab.press("y")
+  tab.click(replacer)
+  replaced = tab.value("Shifts")
+  for key in ["ctrl+y", "ctrl+z", "ctrl+z", "ctrl+z", "ctrl+y", "ctrl+y", "ctrl+y"] {
+    tab.press_in("Shifts", key)
+    expect tab.value("Shifts") == replaced
+  }
+
+  for key in ["z", "ctrl+z", "ctrl+z", "ctrl+z"] { tab.press(key) }
+  expect tab.value("Shifts") == replaced
+}
