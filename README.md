@@ -135,8 +135,8 @@ Check these against your own agreement before relying on the figures.
   no pay.
 - **A file** replaces the timesheet, and only one is taken at a time.
 - **Undo and redo keys** in a field that you type in only undo and redo that field's own typing, and
-  never change another field. Anywhere else, including a list or a tick, they're the Undo and Redo
-  buttons.
+  never change another field. They don't take back Clear or a file, or reach the typing before one.
+  Anywhere else, including a drop-down list or a tick, they're the Undo and Redo buttons.
 - **What's kept** after a reload is the charts, the ticked dates, the timesheet and its order of
   dates. Undo's steps, the picture's switch and the choice of what counts as sharp aren't.
 - Bands are painted in half hours. Money is shown in dollars.

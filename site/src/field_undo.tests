@@ -141,4 +141,10 @@ test "once the timesheet has been replaced, the keys undo only what's been typed
 
   for key in ["z", "ctrl+z", "ctrl+z", "ctrl+z"] { tab.press(key) }
   expect tab.value("Shifts") == replaced
+
+  // Typing that happens to end at the same text can still be undone.
+  for key in ["ctrl+a", "z", "ctrl+a"] { tab.press(key) }
+  if replaced.is_empty() { tab.press("backspace") } else { tab.paste("Shifts", replaced) }
+  tab.press("ctrl+z")
+  expect tab.value("Shifts") == "z"
 }

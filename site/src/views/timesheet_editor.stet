@@ -3,6 +3,7 @@ import icons { Icon }
 import uploads
 import extra/code_view { CodeField, Mark }
 import widgets/toasts
+import ../field_undo { forget_steps_of }
 import ../results
 import ../rules/cells { DateOrder }
 import ../rules/clock { length_text }
@@ -56,7 +57,9 @@ view TimesheetField() {
   task follow_plan {
     restart on workspace.timesheet_text
 
+    if @text == workspace.timesheet_text { return }
     @text = workspace.timesheet_text
+    forget_steps_of("timesheet")
   }
 
   <CodeField
