@@ -110,6 +110,17 @@ test "names that look the same are one worker, whose hours count toward one over
     == ["Ana O'Neil Mon 29 Mar 06:00–07:00 60 20.00", "Ana O'Neil Tue 30 Mar 06:00–07:00 60 20.00"]
 }
 
+test "a raise that's left out is found under another spelling of the name" {
+  lines = [
+    "山田 太郎,2027-04-05,08:00,16:00,20",
+    "山田太郎,2027-04-06,eight,16:00,25",
+    "山田 太郎,2027-04-07,08:00,16:00,",
+  ]
+  expect problems(lines.join("\n"))
+    == ["2: “eight” isn't a time, such as 22:00.", "3: The rate is missing."]
+  expect described(lines.join("\n")) == ["山田 太郎 Mon 5 Apr 08:00–16:00 480 20.00"]
+}
+
 test "a date that could be two days isn't guessed" {
   text = "Ana,03/04/2027,06:00,07:00,20"
   expect problems(text) == ["1: Choose whether the day or the month comes first in “03/04/2027”."]
