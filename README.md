@@ -108,8 +108,10 @@ Check these against your own agreement before relying on the figures.
   minutes, or in hours under "Break (hours)".
 - **Between commas, `24,50`** is a rate of $24 and a break of 50 minutes.
 - **One name is one worker,** so two people with one name are priced as one, and a misspelled name is
-  another worker. Names that differ only in case, spacing, the curl of an apostrophe or invisible
-  characters are the same.
+  another worker. Case and invisible characters don't matter. The letters i, ı, I and İ count as one,
+  and an apostrophe that curls either way as a straight one. Other accents count, so José isn't Jose.
+- **Spaces in a name** are ignored beside punctuation, as in `J. Silva`, and between Chinese or
+  Japanese characters. Anywhere else they part words, however many there are, so Li Na isn't Lina.
 - **A sharp shift** is one whose move changes the worker's pay by at least a chosen amount. The whole
   shift is moved, in steps of 15 minutes, up to an hour either way. This report is slow for a worker
   who goes months without a full rest, since each move then prices that whole working day again.

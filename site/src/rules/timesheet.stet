@@ -4,7 +4,7 @@ import ./cells { BreakUnit, DateOrder, needs_order, read_break, read_date, read_
 import ./clock { Minute, midnight_of, minutes_a_day, week_of }
 import ./columns { Column, Layout, cell_in, read_heading, split_cells, usual_layout }
 import ./money { Wage }
-import ./names { name_key, spaced_words }
+import ./names { Words, name_key, words_in }
 import ./rota { Rota, Shift }
 
 pub data Worker { key name: Text, rota: Rota }
@@ -37,8 +37,8 @@ pub fn Timesheet.weeks(self) -> List<Int> {
 
 data Refusal { message: Text }
 
-// The worker's name is kept as `spaced_words` gives it, since each refused line looks for them all.
-data LastWage { wage: Wage, name: Text }
+// The worker's name is kept as `words_in` gives it, since each refused line looks for them all.
+data LastWage { wage: Wage, name: Words }
 
 // The maps' keys come from `name_key`, so that "ana" and "Ana" are one worker.
 type Reader {
@@ -103,7 +103,7 @@ fn Reader.read_line(edit self, line: Int, text: Str) {
 
   // Nobody is paid at a rate from a line that's left out, or at one that it may have raised.
   claim if fails {
-    words = spaced_words(name_key(text))
+    words = words_in(text)
     every id, last in @last_wages {
       (old @last_wages).get(id) == last and not words.contains(last.name)
     }
@@ -145,7 +145,7 @@ fn Reader.split_and_read(edit self, line: Int, text: Str) {
 // Any cell of a line that's left out may be in the wrong column, so it may hold a raise for anyone
 // that it names. A blank rate below it can't stand for what they were paid above it.
 fn Reader.forget_wages(edit self, text: Str) {
-  words = spaced_words(name_key(text))
+  words = words_in(text)
   @last_wages.retain((_, last) => not words.contains(last.name))
 }
 
@@ -200,9 +200,7 @@ fn Reader.add_shift(edit self, line: Int, cells: [Text]) {
     fail Refusal { message: "It overlaps {name}'s shift on line {overlap.line}." }
   }
 
-  if @last_wages.get(id)?.wage != wage {
-    @last_wages[id] = LastWage { wage, name: spaced_words(id) }
-  }
+  if @last_wages.get(id)?.wage != wage { @last_wages[id] = LastWage { wage, name: words_in(name) } }
 }
 
 // A blank stands for the wage that this worker was last given.
