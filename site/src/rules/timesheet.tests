@@ -211,6 +211,19 @@ test "a break is read in hours if its heading says so" {
     == ["Ana Mon 29 Mar 06:00–14:00 {paid} 20.00"]
 }
 
+test "under hh:mm, a break needs its colon unless it's blank or zero" {
+  above =
+    "Worker,Date,Start,End,Rate,Break ({each("hh:mm", "H:MM")})\nAna,2027-04-06,06:00,18:00,20"
+  for (cell, paid) in [("0:10", 710), ("", 720), ("0", 720), ("0000", 720), ("0.00", 720)] {
+    expect described("{above},{cell}") == ["Ana Tue 6 Apr 06:00–18:00 {paid} 20.00"]
+  }
+
+  for cell in ["10", "0015", "0.30"] {
+    expect problems("{above},{cell}")
+      == ["2: “{cell}” isn't a break in hours and minutes, such as 0:30."]
+  }
+}
+
 test "words in brackets that may change a column's meaning aren't ignored" {
   titles = each(
     "Rate (per day),Break",
