@@ -70,7 +70,10 @@ table Note  | text: Str {
 type DateForm = iso | iso_slashes | year_last | year_last_dots
 type TimeForm = padded | short | with_seconds | digits | half_day | spaced_half_day
 type WageForm = point | dollars | comma | shortest
-type BreakForm = minutes | hours_and_minutes | blank_if_none
+type BreakForm = number | hours_and_minutes | blank_if_none
+
+// What a break's title says that a number with no colon counts, if it may count anything.
+type Counted = minutes | hours | nothing
 
 // A slip that should get its line refused. The last three spoil the whole line, and not one cell.
 type Slip =
@@ -139,7 +142,7 @@ data SomeHeading {
   ranks: [u8; 8],
   titles: [u8; 8],
   has_break: Bool,
-  is_break_in_hours: Bool,
+  counted: Counted,
   date_remark: DateRemark,
   some_flaw: Flaw,
   luck: u8,
@@ -166,8 +169,10 @@ fn Field.title(self, choice: u8) -> Text {
 fn SomeHeading.cells(self) -> List<Text> {
   var cells = @fields().map(field => {
     choice = @titles[Int(field)]
-    if field == :unpaid and @is_break_in_hours {
-      Text(["Break (hours)", "Lunch (HRS)", "Unpaid (h)"][choice % 3])
+    if field == :unpaid and @counted == :hours {
+      Text(["Break (hours)", "Lunch (HRS)", "Unpaid (h)", "Break (hr)"][choice % 4])
+    } else if field == :unpaid and @counted == :nothing {
+      Text(["Break (hh:mm)", "Lunch (H:MM)", "Unpaid break(h:mm)"][choice % 3])
     } else if field == :date {
       field.title(choice) + @date_remark.text
     } else {
@@ -229,13 +234,7 @@ fn Entry.name(self) -> Text {
   "{name[..1]}{@residue.text}{name[1..].replace(" ", @gap.text)}"
 }
 
-fn Entry.cell(
-  self,
-  field: Field,
-  date: time.Date,
-  order: DateOrder?,
-  is_break_in_hours: Bool,
-) -> Text {
+fn Entry.cell(self, field: Field, date: time.Date, order: DateOrder?, counted: Counted) -> Text {
   match field {
     :worker if @slip == :no_worker => ""
     :date if @slip == :bad_date => "{date.year}-02-30"
@@ -243,7 +242,7 @@ fn Entry.cell(
     :end if @slip == :bad_end => "24:01"
     :start | :end if @slip == :no_times => ""
     :wage if @slip == :bad_wage => "1,200"
-    :unpaid if @slip == :bad_break => if is_break_in_hours { "-1" } else { "0.5" }
+    :unpaid if @slip == :bad_break => if counted == :hours { "-1" } else { "0.5" }
     :worker => @name()
     :date => date_cell(date, @date_form, order)
     :start => @start.cell()
@@ -252,7 +251,7 @@ fn Entry.cell(
     :unpaid => match @break_form {
       :hours_and_minutes => "{@unpaid / 60}:{(@unpaid % 60).zero_pad(2)}"
       :blank_if_none if @unpaid == 0 => ""
-      _ if is_break_in_hours => (F64(@unpaid) / 60.0).to_fixed(2)
+      _ if counted == :hours => (F64(@unpaid) / 60.0).to_fixed(2)
       else => "{@unpaid}"
     }
     :note => @notes[0].text
@@ -289,7 +288,7 @@ type Writer {
   chosen_order: DateOrder?,
   heading_order: DateOrder? = none,
   fields: List<Field> = usual_fields,
-  is_break_in_hours: Bool = false,
+  counted: Counted = :minutes,
   is_heading_flawed: Bool = false,
   titles: List<Text> = [],
   lines: List<Text> = [],
@@ -310,7 +309,7 @@ fn Writer.write(edit self, passage: Passage) {
   (entry, separator) = (passage.entry, passage.separator)
   if passage.blank_cells is some(count) { @lines.push(separator.text.repeat(count % 8)) }
   if passage.heading is some(heading) {
-    (@fields, @is_break_in_hours) = (heading.fields(), heading.is_break_in_hours)
+    (@fields, @counted) = (heading.fields(), heading.counted)
     (@titles, @heading_order) = (heading.cells(), heading.date_remark.order)
     @lines.push(joined(@titles, separator))
     @is_heading_flawed = heading.flaw() is not none
@@ -322,7 +321,7 @@ fn Writer.write(edit self, passage: Passage) {
   }
 
   date = @first_day.plus_days(entry.day) else panic("that's a date")
-  cells = @fields.map(field => entry.cell(field, date, @order(), @is_break_in_hours))
+  cells = @fields.map(field => entry.cell(field, date, @order(), @counted))
   @lines.push(entry.line(cells, separator))
 
   // A line that's spoiled may be refused before its date is looked at.
@@ -365,6 +364,7 @@ fn Writer.shift_for(self, entry: Entry, date: time.Date) -> Read? {
   if end < start { end += 1440 }
   unpaid = if @fields.has(:unpaid) { entry.unpaid } else { 0 }
   if end - start <= unpaid { return none }
+  if @counted == :nothing and unpaid > 0 and entry.break_form != :hours_and_minutes { return none }
 
   name: Text = @names.get(entry.person) else entry.name()
   if @shifts.any(it => it.name == name and max(it.start, start) < min(it.end, end)) { return none }
