@@ -105,7 +105,8 @@ Check these against your own agreement before relying on the figures.
 - **Times are by the wall clock,** so 22:00 to 06:00 is eight hours even when the clocks change. A
   shift lasts at most 24 hours.
 - **A break** is in the middle of its shift, which decides the premium that it loses. It's in
-  minutes, or in hours under "Break (hours)".
+  minutes, or in hours under "Break (hours)", and `0:30` is read anywhere. Under "(hh:mm)" or
+  "(h:mm)", a break with no colon is refused, unless it's blank or zero.
 - **Between commas, `24,50`** is a rate of $24 and a break of 50 minutes.
 - **One name is one worker,** so two people with one name are priced as one, and a misspelled name is
   another worker. Case and invisible characters don't matter. The letters i, ı, I and İ count as one,

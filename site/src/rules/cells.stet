@@ -73,9 +73,10 @@ pub fn read_wage(cell: Str) -> Wage? {
   Wage.of(try read_number<Money>(cell.strip_prefix("$") else cell))
 }
 
-pub table BreakUnit | example: Str {
-  minutes           | "30"
-  hours             | "0.5"
+pub table BreakUnit | label: Str          | example: Str {
+  minutes           | "minutes"           | "30"
+  hours             | "hours"             | "0.5"
+  clock             | "hours and minutes" | "0:30"
 }
 
 type BreakHours = Hours where 0 <= it <= 24
@@ -90,6 +91,9 @@ pub fn read_break(cell: Str, unit: BreakUnit) -> Int? {
       hours = try BreakHours.of(try read_number<Hours>(cell))
       (hours.units * 60 + 50) / 100
     }
+
+    // 10 could be hours or minutes, and only zero is the same in both.
+    :clock => if read_number<Hours>(cell) == 0 { 0 } else { none }
   }
 }
 

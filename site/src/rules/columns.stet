@@ -23,7 +23,11 @@ table known_remarks(column: Column) -> Str {
   :unpaid        => "m, min, mins, minutes, unpaid"
 }
 
-const hour_remarks = "h, hr, hrs, hours, h:mm, hh:mm"
+table unit_in(remark: Str) -> BreakUnit? {
+  "h" or "hr" or "hrs" or "hours" => :hours
+  "h:mm" or "hh:mm" => :clock
+  else => none
+}
 
 table order_in(remark: Str) -> DateOrder? {
   "dd/mm/yyyy" => :day_first
@@ -110,8 +114,8 @@ fn read_remarks(cells: [Text]) -> (BreakUnit, DateOrder?) {
     column = column_named(cell) else continue
     rest = cell.cut('(').1 else continue
     remark = (rest.strip_suffix(")") else rest).trim().lower_ascii()
-    if column == :unpaid and listed(hour_remarks).has(remark) {
-      unit = :hours
+    if column == :unpaid and unit_in(remark) is some(given) {
+      unit = given
     } else if column == :date and order_in(remark) is some(given) {
       order = given
     } else if not listed(known_remarks(column)).has(remark) {

@@ -239,7 +239,7 @@ fn read_clock_cell(cell: Str) -> Int {
 
 fn read_break_cell(cell: Str, unit: BreakUnit) -> Int {
   read_break(cell, unit)
-    else fail unreadable(cell, "a break in {unit.name}, such as {unit.example}")
+    else fail unreadable(cell, "a break in {unit.label}, such as {unit.example}")
 }
 
 fn Reader.filled(self, column: Column, cells: [Text]) -> Text {
