@@ -150,6 +150,25 @@ test "a date that's against its heading's order isn't read the other way round" 
     == ["2: “03/30/2027” isn't a date, such as 2027-03-29."]
 }
 
+test "a month's name is read in any order of dates, and the page doesn't ask for one" {
+  heading = each("", "Worker,Date (mm/dd/yyyy),Start,End,Rate")
+  text = "{heading}\nAna,{each("10-Apr-2027", "10-APR-2027")},08:00,16:00,20"
+  for order in [none, some(DateOrder.day_first), some(DateOrder.month_first)] {
+    expect described(text, order: order) == ["Ana Sat 10 Apr 08:00–16:00 480 20.00"]
+    expect not read_timesheet(text, order).needs_date_order
+  }
+}
+
+test "a date that no order would mend says what will" {
+  (date, message) = each(
+    ("31-Apr-2027", "“31-Apr-2027” isn't a date, such as 2027-03-29."),
+    ("4/10/27", "“4/10/27” needs a year of four digits, such as 2027."),
+    ("10-Apr-27", "“10-Apr-27” needs a year of four digits, such as 2027."),
+  )
+  text = "Ana,{date},08:00,16:00,20"
+  expect problems(text) == ["1: {message}"] and not read_timesheet(text, none).needs_date_order
+}
+
 test "a Sunday night reaches into the next week, unless it ends at midnight" {
   week = week_of(at("2027-04-04 12:00"))
   expect read_timesheet("Ana,2027-04-04,22:00,00:01,20", none).weeks() == [week, week + 1]
