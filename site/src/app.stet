@@ -32,7 +32,11 @@ view Page() {
     }
   }
 
-  <main class="page" on.keydown={use_key(event)} on.beforeinput={refuse_step_elsewhere(event.handle)}>
+  <main
+    class="page"
+    on.keydown={use_key(event)}
+    on.beforeinput={refuse_step_elsewhere(event.handle)}
+  >
     <header class="masthead">
       <img src="/icon.svg" alt="" width="40" height="40"/>
       <hgroup>

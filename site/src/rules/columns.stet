@@ -25,8 +25,8 @@ table known_remarks(column: Column) -> Str {
 
 table unit_in(remark: Str) -> BreakUnit? {
   "h" or "hr" or "hrs" or "hours" => :hours
-  "h:mm" or "hh:mm" => :clock
-  else => none
+  "h:mm" or "hh:mm"               => :clock
+  else                            => none
 }
 
 table order_in(remark: Str) -> DateOrder? {
