@@ -169,6 +169,21 @@ test "a date that no order would mend says what will" {
   expect problems(text) == ["1: {message}"] and not read_timesheet(text, none).needs_date_order
 }
 
+test "the page asks for an order of dates exactly when an answer would get the line priced" {
+  parts = ["", "4", "13", "31", "Feb", "March", "x", "2027", "year"]
+  for first in parts {
+    for second in parts {
+      for third in parts {
+        text = "Ana,{first}-{second}-{third},08:00,16:00,20"
+        is_mended = described(text).is_empty()
+          and DateOrder.all.any(order => not described(text, order: order).is_empty())
+        expect read_timesheet(text, none).needs_date_order == is_mended
+        expect problems(text).any(problem => problem.contains("Choose whether")) == is_mended
+      }
+    }
+  }
+}
+
 test "a Sunday night reaches into the next week, unless it ends at midnight" {
   week = week_of(at("2027-04-04 12:00"))
   expect read_timesheet("Ana,2027-04-04,22:00,00:01,20", none).weeks() == [week, week + 1]

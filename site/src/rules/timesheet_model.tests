@@ -67,7 +67,7 @@ table Note  | text: Str {
   clauses   | "late; made up"
 }
 
-type DateForm = iso | iso_slashes | year_last | year_last_dots
+type DateForm = iso | iso_slashes | year_last | year_last_dots | month_name | shouted_month
 type TimeForm = padded | short | with_seconds | digits | half_day | spaced_half_day
 type WageForm = point | dollars | comma | shortest
 type BreakForm = number | hours_and_minutes | blank_if_none
@@ -197,11 +197,14 @@ fn SomeHeading.place_of(self, field: Field) -> Int {
 
 fn date_cell(date: time.Date, form: DateForm, order: DateOrder?) -> Text {
   (a, b) = if order == :month_first { (date.month, date.day) } else { (date.day, date.month) }
+  month = "Jan Feb Mar Apr May Jun Jul Aug Sep Oct Nov Dec".split(' ').list()[date.month - 1]
   match form {
     :iso => "{date}"
     :iso_slashes => "{date.year}/{date.month}/{date.day}"
     :year_last => "{a.zero_pad(2)}/{b.zero_pad(2)}/{date.year}"
     :year_last_dots => "{a}.{b}.{date.year}"
+    :month_name => "{date.day.zero_pad(2)}-{month}-{date.year}"
+    :shouted_month => "{date.day}-{month.upper_ascii()}-{date.year}"
   }
 }
 
