@@ -131,7 +131,8 @@ Check these against your own agreement before relying on the figures.
   brackets that may change a column's meaning, as in "Rate (per day)".
 - **A date like 03/04/2027** is read in the order that's chosen on the page. But `(dd/mm/yyyy)` or
   `(mm/dd/yyyy)` after the date's title, in either case, settles it until the next heading, and those
-  lines never ask. `2027-03-30` is read anywhere.
+  lines never ask. `2027-03-30` is read anywhere, and so is `30-Mar-2027`, with an English month of
+  three letters in any case. A year needs four digits, so `4/10/27` is refused.
 - **The picture of the week** and the colors of its bars leave out overtime. They show either a week
   with holidays, in which every date is ticked, or an ordinary week, in which none is. It opens with
   holidays, and goes back to them when you choose the Holiday layer or paint on it. The switch changes

@@ -14,23 +14,39 @@ pub table DateOrder | label: Str {
 pub DateOrder is Json
 
 // Whether a date is written like 03/04/2027, and so can't be read without knowing its order.
-pub fn needs_order(cell: Str) -> Bool { date_parts(cell) is some([_, _, year]) and year.size == 4 }
+pub fn needs_order(cell: Str) -> Bool {
+  read_date(cell, none) is none and DateOrder.all.any(order => read_date(cell, order) is not none)
+}
+
+// Whether a date is written like 4/10/27 or 10-Apr-27.
+pub fn has_short_year(cell: Str) -> Bool {
+  some([first, _, year]) = date_parts(cell) else return false
+  first.size <= 2 and year.size == 2 and [first, year].all(part => read_digits(part) is not none)
+}
 
 fn date_parts(cell: Str) -> List<Text>? {
   parts = cell.replace("/", "-").replace(".", "-").split('-').list().map(part => Text(part))
   if parts.size == 3 { parts } else { none }
 }
 
-// Reads 2027-04-03, or 03/04/2027 if its order is known.
+// Reads 2027-04-03 or 3-Apr-2027, or 03/04/2027 if its order is known.
 pub fn read_date(cell: Str, order: DateOrder?) -> time.Date? {
   parts = try date_parts(cell)
-  (a, b, c) = (try read_digits(parts[0]), try read_digits(parts[1]), try read_digits(parts[2]))
+  (a, c) = (try read_digits(parts[0]), try read_digits(parts[2]))
+  b = read_digits(parts[1]) else {
+    return if parts[2].size == 4 { time.Date.of(c, try read_month(parts[1]), a) } else { none }
+  }
+
   if parts[0].size == 4 { return time.Date.of(a, b, c) }
   if parts[2].size != 4 { return none }
   match try order {
     :day_first => time.Date.of(c, b, a)
     :month_first => time.Date.of(c, a, b)
   }
+}
+
+fn read_month(text: Str) -> Int? {
+  1 + try time.month_names.find_where(name => name[..3].equals_no_case_ascii(text))
 }
 
 // Reads 6:00, 06:00:00, 0600, 6pm or 6:30 PM as minutes since midnight. It takes 24:00 too.

@@ -1,6 +1,8 @@
 // Reads a pasted timesheet. Each line becomes a shift or a problem, unless it's blank or a heading,
 // so nothing is dropped in silence.
-import ./cells { BreakUnit, DateOrder, needs_order, read_break, read_date, read_time, read_wage }
+import ./cells {
+  BreakUnit, DateOrder, has_short_year, needs_order, read_break, read_date, read_time, read_wage,
+}
 import ./clock { Minute, midnight_of, minutes_a_day, week_of }
 import ./columns { Column, Layout, cell_in, read_heading, split_cells, usual_layout }
 import ./money { Wage }
@@ -229,7 +231,11 @@ fn Reader.read_midnight(self, cell: Str) -> Minute {
     fail Refusal { message: "Choose whether the day or the month comes first in “{cell}”." }
   }
 
-  date = read_date(cell, order) else fail unreadable(cell, "a date, such as 2027-03-29")
+  date = read_date(cell, order) else {
+    if not has_short_year(cell) { fail unreadable(cell, "a date, such as 2027-03-29") }
+    fail Refusal { message: "“{cell.first_bytes(40)}” needs a year of four digits, such as 2027." }
+  }
+
   midnight_of(date) else fail unreadable(cell, "a date from 1970 to 2999")
 }
 
