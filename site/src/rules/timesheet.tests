@@ -293,3 +293,33 @@ test "a line that stops too soon is still split at its own separator" {
   expect problems(`Ana;2027-03-29;"late, sorry"`)
     == ["1: “late, sorry” isn't a time, such as 22:00."]
 }
+
+test "a note with several semicolons doesn't spoil its row, in quotes or not" {
+  note = each("late; bus; called; ok", `"late; bus; called; ok"`)
+  expect described("Worker,Date,Start,End,Rate,Note\nAna,2027-04-06,08:00,16:00,20,{note}")
+    == ["Ana Tue 6 Apr 08:00–16:00 480 20.00"]
+}
+
+test "a name keeps the quotes that are inside it" {
+  expect described("Robert \"Bob\" Lee\t2027-04-06\t08:00\t16:00\t20")
+    == ["Robert \"Bob\" Lee Tue 6 Apr 08:00–16:00 480 20.00"]
+}
+
+test "a row with semicolons may have a decimal comma, and commas in its note" {
+  row = "Ana;2027-04-06;08:00;16:00;24,50;30"
+  text = each(row, "Name,Date,In,Out,Rate,Break,Note\n{row};left, 12:00, 13:00, ok")
+  expect described(text) == ["Ana Tue 6 Apr 08:00–16:00 450 24.50"]
+}
+
+test "a bad row's problem is its own, and not its note's" {
+  text = "Name,Date,In,Out,Rate,Note\nAna,2027-04-06,eight,16:00,20,late; bus; called; ok"
+  expect problems(text) == ["2: “eight” isn't a time, such as 22:00."]
+}
+
+test "a quote that's never closed doesn't take the next good line with it" {
+  open = each(`"Bo,2027-04-06,8:00,9:00,20`, `Bo,2027-04-06,8:00,9:00,20,"late; bus; called; ok`)
+  note = each("", `"late, sorry"`, `cut 5" pipe`, `pipe 5"`)
+  text = "Name,Date,In,Out,Rate,Note\n{open}\nAna,2027-04-06,8:00,9:00,20,{note}"
+  expect read_timesheet(text, none).problems.map(problem => problem.line) == [2]
+  expect described(text) == ["Ana Tue 6 Apr 08:00–09:00 60 20.00"]
+}
