@@ -1,7 +1,7 @@
 // Splits a timesheet's lines into cells, and works out from a heading which cell holds what.
 import csv
 import unicode
-import ./cells { BreakUnit, DateOrder, read_time }
+import ./cells { BreakUnit, DateOrder, read_date, read_time }
 
 // Without a heading, the cells are taken to be in this order.
 pub table Column | label: Str | other_names: Str {
@@ -44,22 +44,57 @@ pub data Layout {
 
 pub fn usual_layout() -> Layout { Layout { columns: Column.all.map(column => some(column)) } }
 
-// Every shift has at least these, with a separator between each two.
+// Every shift has at least these.
 const needed_columns: List<Column> = [:worker, :date, :start, :end]
-const fewest_separators = needed_columns.size - 1
+
+const separators: List<csv.Separator> = ['\t', ';', ',']
 
 // Each line has its own separator, so rows from a spreadsheet can be pasted under typed ones. It's
-// the first that the line has enough of, or else the commonest, so a stray tab isn't taken for one.
-fn separator_of(line: Str) -> csv.Separator {
-  separators: [csv.Separator; 3] = ['\t', ';', ',']
-  separators.min_by(mark => -min(line.bytes.count(byte => byte == mark), fewest_separators))
-    else ','
+// one that gives a shift's cells, and the heading's comes first, since a note may hold anything.
+// Returns none if a cell's opening quote isn't closed.
+pub fn split_cells(line: Str, headings_separator: csv.Separator = '\t') -> List<Text>? {
+  for separator in [headings_separator] + separators {
+    if line.has(separator)
+        and split_at(line, separator) is some(cells)
+        and has_date_and_times(cells) {
+      return cells
+    }
+  }
+
+  split_at(line, separator_of(line))
 }
 
-// Returns none if the line's quotes don't pair up.
-pub fn split_cells(line: Str) -> List<Text>? {
-  separator = separator_of(line)
-  leniency = csv.Leniency { trim_around_quotes: true }
+fn has_date_and_times(cells: [Text]) -> Bool {
+  cells.count(cell => read_time(cell) is not none) >= 2
+    and cells.any(cell => DateOrder.all.any(order => read_date(cell, order) is not none))
+}
+
+// This is for a heading, or a line with a fault. Of the separators that it has enough of, or else
+// the commonest, it's the one that gives the most figures and titles.
+pub fn separator_of(line: Str) -> csv.Separator {
+  unquoted = line.replace("\"", "")
+  separators.min_by(mark => {
+    parts = unquoted.split(mark).list().map(part => part.trim())
+    known = parts.count(part => begins_with_digit(part) or column_named(part) is not none)
+    (-min(parts.size, needed_columns.size), -known)
+  }) else ','
+}
+
+fn begins_with_digit(cell: Str) -> Bool { cell.bytes.first()?.is_digit() == true }
+
+fn split_at(line: Str, separator: csv.Separator) -> List<Text>? {
+  if read_cells(line, separator, :allow_bare) is some(cells) { return cells }
+
+  // A cell like `"Bob" called` is kept as it's written. But a quote that was left open mustn't pass
+  // as closed by one in a later cell, or by the one that opens its own.
+  cells = try read_cells(line, separator, :allow_stray)
+  if cells.any(cell => cell.starts_with(`"`) and cell.has(separator)) { return none }
+  if has_lone_quote(line) and cells.any(cell => cell.starts_with(`""`)) { return none }
+  cells
+}
+
+fn read_cells(line: Str, separator: csv.Separator, quotes: csv.QuoteMode) -> List<Text>? {
+  leniency = csv.Leniency { quotes, trim_around_quotes: true }
   strict: Text = if line.has('"') { csv.repair(line, separator, leniency) } else { line }
   rows = csv.rows(strict, separator) catch _ { return none }
 
@@ -69,6 +104,8 @@ pub fn split_cells(line: Str) -> List<Text>? {
 }
 
 expect split_cells("a,b,c\rd,e,f") is none
+
+pub fn has_lone_quote(text: Str) -> Bool { text.bytes.count(byte => byte == '"') % 2 == 1 }
 
 // A heading that could be followed in more than one way, or in none.
 pub data UnclearHeading { message: Text }
@@ -89,7 +126,7 @@ pub fn read_heading(cells: [Text]) -> Layout? {
   if Column.all.count(column => columns.has(column)) < 2 { return none }
 
   // A time clock may write "In" and "Out" on a shift, which has figures where a heading has "Date".
-  has_figures = cells.any(cell => cell.bytes.first()?.is_digit() == true)
+  has_figures = cells.any(begins_with_digit)
   if has_figures and not columns.has(:date) { return none }
 
   if cells.any(cell => read_time(cell) is not none) { fail unclear("has a time in it.") }

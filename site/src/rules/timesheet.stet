@@ -1,10 +1,13 @@
 // Reads a pasted timesheet. Each line becomes a shift or a problem, unless it's blank or a heading,
 // so nothing is dropped in silence.
+import csv
 import ./cells {
   BreakUnit, DateOrder, has_short_year, needs_order, read_break, read_date, read_time, read_wage,
 }
 import ./clock { Minute, midnight_of, minutes_a_day, week_of }
-import ./columns { Column, Layout, cell_in, read_heading, split_cells, usual_layout }
+import ./columns {
+  Column, Layout, cell_in, has_lone_quote, read_heading, separator_of, split_cells, usual_layout,
+}
 import ./money { Wage }
 import ./names { Words, name_key, words_in }
 import ./rota { Rota, Shift }
@@ -46,6 +49,7 @@ data LastWage { wage: Wage, name: Words }
 type Reader {
   order: DateOrder?,
   layout: Layout = usual_layout(),
+  separator: csv.Separator = '\t',
   untitled: List<Int> = [],
   unclear_heading_line: Int? = none,
   workers: Map<Text, Worker> = Map(),
@@ -118,14 +122,14 @@ fn Reader.read_line(edit self, line: Int, text: Str) {
 }
 
 fn Reader.split_and_read(edit self, line: Int, text: Str) {
-  cells = split_cells(text) else fail Refusal { message: "A quotation mark is out of place." }
+  cells = split_cells(text, headings_separator: @separator) else fail quote_fault()
   if cells.all(cell => cell.is_empty()) { return }
   heading = read_heading(cells) catch unclear {
     @unclear_heading_line = line
     fail Refusal { message: unclear.message }
   }
 
-  if heading is some(layout) { return @use_heading(layout, cells) }
+  if heading is some(layout) { return @use_heading(layout, separator_of(text), cells) }
   if @unclear_heading_line is some(above) {
     fail Refusal { message: "The heading on line {above} has to be mended first." }
   }
@@ -140,6 +144,11 @@ fn Reader.split_and_read(edit self, line: Int, text: Str) {
     }
   }
 
+  // Half of a name in quotes would pass for another worker.
+  if has_lone_quote(text) and has_lone_quote(cell_in(:worker, @layout, cells)) {
+    fail quote_fault()
+  }
+
   @add_shift(line, cells)
   @note_untitled(cells)
 }
@@ -151,8 +160,8 @@ fn Reader.forget_wages(edit self, text: Str) {
   @last_wages.retain((_, last) => not words.contains(last.name))
 }
 
-fn Reader.use_heading(edit self, layout: Layout, cells: [Text]) {
-  (@layout, @untitled, @unclear_heading_line) = (layout, [], none)
+fn Reader.use_heading(edit self, layout: Layout, separator: csv.Separator, cells: [Text]) {
+  (@layout, @separator, @untitled, @unclear_heading_line) = (layout, separator, [], none)
   for position, cell in cells {
     if cell.is_empty() {
       @untitled.push(position)
@@ -253,6 +262,8 @@ fn Reader.filled(self, column: Column, cells: [Text]) -> Text {
   if cell.is_empty() { fail missing(column) }
   cell
 }
+
+fn quote_fault() -> Refusal { Refusal { message: "A quotation mark is out of place." } }
 
 fn missing(column: Column) -> Refusal { Refusal { message: "The {column.label} is missing." } }
 

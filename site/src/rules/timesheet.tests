@@ -97,7 +97,7 @@ test "nor is a blank rate filled in past a line whose cells have slipped out of 
     "Ana 2027-03-30,6:00,7:00,25",
     "Ana2027-03-30,6:00,7:00,25",
     "Ana,2027-03-30,6:00,7:00,,25.50",
-    "Ana,2027-03-30,6:00,7:00,25\t\t\t",
+    "Ana,2027-03-30,6:00\t7:00\t25\t",
   )
   text = "Ana,2027-03-29,6:00,7:00,20\n{slipped}\nAna,2027-03-31,6:00,7:00"
   expect described(text) == ["Ana Mon 29 Mar 06:00–07:00 60 20.00"]
@@ -281,11 +281,13 @@ test "a stray tab, or a semicolon in a note, isn't taken for the line's separato
     "Ana,2027-03-29,6:00,7:00,20,late; made up",
     "Ana,2027-03-30,6:00,7:00,25\t",
     "Ana;2027-03-31;6:00;7:00",
+    "Ana,2027-04-01,6:00,7:00,30\t\t\t",
   ]
   expect described(lines.join("\n")) == [
     "Ana Mon 29 Mar 06:00–07:00 60 20.00",
     "Ana Tue 30 Mar 06:00–07:00 60 25.00",
     "Ana Wed 31 Mar 06:00–07:00 60 25.00",
+    "Ana Thu 1 Apr 06:00–07:00 60 30.00",
   ]
 }
 
@@ -322,4 +324,15 @@ test "a quote that's never closed doesn't take the next good line with it" {
   text = "Name,Date,In,Out,Rate,Note\n{open}\nAna,2027-04-06,8:00,9:00,20,{note}"
   expect read_timesheet(text, none).problems.map(problem => problem.line) == [2]
   expect described(text) == ["Ana Tue 6 Apr 08:00–09:00 60 20.00"]
+}
+
+test "a line with a quote too many or too few isn't priced, as for half of a name" {
+  start = each(`""Lee, Jr"`, `Lee, Jr"`, `""Press",Lee`, `"Out , "late, Lee`)
+  expect described("Dept,Name,Date,In,Out,Rate\n{start},2027-04-06,8:00,9:00,20").is_empty()
+}
+
+test "a note may begin with words in quotes, and go on after them" {
+  note = each(`"Bob" called`, `"a" and "b"`, `"Bob" cut a 5" pipe`, `""late""`)
+  expect described("Name\tDate\tIn\tOut\tNote\tRate\nAna\t2027-04-06\t8:00\t9:00\t{note}\t20")
+    == ["Ana Tue 6 Apr 08:00–09:00 60 20.00"]
 }
