@@ -336,3 +336,10 @@ test "a note may begin with words in quotes, and go on after them" {
   expect described("Name\tDate\tIn\tOut\tNote\tRate\nAna\t2027-04-06\t8:00\t9:00\t{note}\t20")
     == ["Ana Tue 6 Apr 08:00–09:00 60 20.00"]
 }
+
+test "each line of a row with a line break in a cell says what to mend" {
+  text = "Name,Date,In,Out,Rate,Note\nAna,2027-04-06,8:00,16:00,20,\"late\ncalled\"\nBo,2027-04-06,8:00,9:00,20"
+  message = "Lines 2 to 3 are one row. Take the line break out of its cell in quotes."
+  expect problems(text) == ["2: {message}", "3: {message}"]
+  expect described(text) == ["Bo Tue 6 Apr 08:00–09:00 60 20.00"]
+}
