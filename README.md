@@ -118,6 +118,11 @@ Check these against your own agreement before relying on the figures.
   who goes months without a full rest, since each move then prices that whole working day again.
 - **A timesheet line** that can't be read, or overlaps one above, is listed and left out of the
   totals.
+- **A line's cells** are parted by commas, semicolons or tabs, and each line may have its own. A note
+  can hold any punctuation in a row that has its heading's. A cell needs quotes if it has that
+  separator in it, and a quote that begins a cell has to be closed. Quotes within a cell are kept, as
+  in `Robert "Bob" Lee`, but in a name they have to pair up.
+- **A cell can't have a line break,** even in quotes. Each line of its row is left out, and says so.
 - **Notices by the totals** count the lines that are left out, count the priced shifts that last over
   16 hours with their break, and name the columns that aren't used. A column with no title is named
   by its number, once a priced line has something in it. A notice never changes a figure, so

@@ -107,6 +107,37 @@ expect split_cells("a,b,c\rd,e,f") is none
 
 pub fn has_lone_quote(text: Str) -> Bool { text.bytes.count(byte => byte == '"') % 2 == 1 }
 
+// A row that takes up several lines, since one of its cells in quotes has a line break.
+pub data BrokenRow { first_line: Int, last_line: Int, text: Text }
+
+// Gives the row of each line that's in one. Lines count from 1.
+pub fn broken_rows(lines: [Str]) -> Map<Int, Frozen<BrokenRow>> {
+  var rows = Map<Int, Frozen<BrokenRow>>(), opened: Int? = none
+  for index, line in lines {
+    if not has_lone_quote(line) { continue }
+    first = replace(edit opened, some(index)) else continue
+    text = lines[first..=index].join("\n")
+    if is_like_shift(lines[first]) or not is_one_row(text) { continue }
+    row = Frozen.of(BrokenRow { first_line: first + 1, last_line: index + 1, text })
+    for number in row.first_line..=row.last_line { rows[number] = row }
+    opened = none
+  }
+
+  rows
+}
+
+// A quote that was left open mustn't take in the shifts between it and a later inch mark.
+fn is_one_row(text: Str) -> Bool {
+  separators.any(
+    separator => read_cells(text, separator, :allow_bare) is some(cells)
+      and not cells.any(cell => cell.lines().any(is_like_shift))
+  )
+}
+
+fn is_like_shift(line: Str) -> Bool {
+  split_cells(line) is some(cells) and has_date_and_times(cells)
+}
+
 // A heading that could be followed in more than one way, or in none.
 pub data UnclearHeading { message: Text }
 

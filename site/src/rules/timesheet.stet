@@ -6,7 +6,8 @@ import ./cells {
 }
 import ./clock { Minute, midnight_of, minutes_a_day, week_of }
 import ./columns {
-  Column, Layout, cell_in, has_lone_quote, read_heading, separator_of, split_cells, usual_layout,
+  BrokenRow, Column, Layout, broken_rows, cell_in, has_lone_quote, read_heading, separator_of,
+  split_cells, usual_layout,
 }
 import ./money { Wage }
 import ./names { Words, name_key, words_in }
@@ -69,9 +70,10 @@ spec fn is_blank_or_heading(text: Str) -> Bool {
   layout is not none
 }
 
-// Lines count from 1.
+// Lines count from 1. One that's only a part of a row is neither blank nor a heading.
 spec fn is_entry(line: Int, lines: [Str]) -> Bool {
-  1 <= line <= lines.size and not is_blank_or_heading(lines[line - 1])
+  1 <= line <= lines.size
+    and (broken_rows(lines).has(line) or not is_blank_or_heading(lines[line - 1]))
 }
 
 pub fn read_timesheet(text: Str, order: DateOrder?) -> Timesheet {
@@ -83,11 +85,17 @@ pub fn read_timesheet(text: Str, order: DateOrder?) -> Timesheet {
   }
 
   var reader = Reader { order }
+  broken = broken_rows(text.lines())
   for index, line in text.lines() {
     invariant every number: Int {
       shifts_from(number, reader.workers.values())
           + reader.sheet.problems.count(problem => problem.line == number)
         == Int(number <= index and is_entry(number, text.lines()))
+    }
+
+    if broken.get(index + 1) is some(row) {
+      reader.leave_out_part(index + 1, row)
+      continue
     }
 
     reader.read_line(index + 1, line) catch refusal {
@@ -96,6 +104,13 @@ pub fn read_timesheet(text: Str, order: DateOrder?) -> Timesheet {
   }
 
   Timesheet { ..reader.sheet, workers: reader.workers.values() }
+}
+
+fn Reader.leave_out_part(edit self, line: Int, row: BrokenRow) {
+  if line == row.first_line { @forget_wages(row.text) }
+  advice = "Take the line break out of its cell in quotes."
+  message = "Lines {row.first_line} to {row.last_line} are one row. {advice}"
+  @sheet.problems.push(Problem { line, message })
 }
 
 fn Reader.read_line(edit self, line: Int, text: Str) {

@@ -319,7 +319,8 @@ test "a bad row's problem is its own, and not its note's" {
 }
 
 test "a quote that's never closed doesn't take the next good line with it" {
-  open = each(`"Bo,2027-04-06,8:00,9:00,20`, `Bo,2027-04-06,8:00,9:00,20,"late; bus; called; ok`)
+  shift = "Bo,2027-04-06,8:00,9:00,20"
+  open = each("\"{shift}", "{shift},\"late; bus; called; ok", "{shift},\"")
   note = each("", `"late, sorry"`, `cut 5" pipe`, `pipe 5"`)
   text = "Name,Date,In,Out,Rate,Note\n{open}\nAna,2027-04-06,8:00,9:00,20,{note}"
   expect read_timesheet(text, none).problems.map(problem => problem.line) == [2]
@@ -342,4 +343,9 @@ test "each line of a row with a line break in a cell says what to mend" {
   message = "Lines 2 to 3 are one row. Take the line break out of its cell in quotes."
   expect problems(text) == ["2: {message}", "3: {message}"]
   expect described(text) == ["Bo Tue 6 Apr 08:00–09:00 60 20.00"]
+}
+
+test "two notes with a quote each aren't taken for one cell" {
+  rows = `Ana,2027-04-06,8:00,9:00,20,late;"` + "\n" + `Bo,2027-04-06,8:00,9:00,20,pipe 5"`
+  expect described("Name,Date,In,Out,Rate,Note\n{rows}").size == 2
 }
