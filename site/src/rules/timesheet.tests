@@ -349,3 +349,40 @@ test "two notes with a quote each aren't taken for one cell" {
   rows = `Ana,2027-04-06,8:00,9:00,20,late;"` + "\n" + `Bo,2027-04-06,8:00,9:00,20,pipe 5"`
   expect described("Name,Date,In,Out,Rate,Note\n{rows}").size == 2
 }
+
+test "four titles make a heading, even if the page knows none of them" {
+  lines = [
+    "Who,Day,Began,Ended,Pause,Pay",
+    "Ana,2027-04-06,08:00,16:00,30,24",
+    "Employee ID,Employee Name,Date,Start,End,Break,Rate",
+    "17,Bo,2027-04-06,08:00,16:00,30,24",
+  ]
+  expect problems(lines.join("\n")) == [
+    "1: This heading doesn't name the worker. Call that column “worker”.",
+    "2: The heading on line 1 has to be mended first.",
+  ]
+  expect described(lines.join("\n")) == ["Bo Tue 6 Apr 08:00–16:00 450 24.00"]
+}
+
+test "a break and a rate aren't swapped under a heading that isn't understood" {
+  (heading, cells) = each(
+    ("Employee Name,Work Day,Time-In,Time-Out,Break Mins,Rate", "30,24"),
+    ("Name,Day,Clock-in,Clock-out,Hours,Hourly Pay", "8,24"),
+    (`Worker,Date,Start,End,"Break,Rate`, "30,24"),
+    ("Worker,Date,Start,End,\"Break\n(mins)\",Rate", "30,24"),
+  )
+  text = "{heading}\nAna,2027-04-06,08:00,16:00,{cells}"
+  expect described(text).is_empty() and problems(text).size == text.lines().size
+}
+
+test "a title or a total isn't a heading, and costs only its own line" {
+  lines = [
+    "Timesheet for April",
+    "Ana,2027-04-06,08:00,16:00,24,30",
+    each("Total,,,,,30", "Press shop,nights,,,April", "Total,all,the,shifts,30"),
+    "Bo,2027-04-06,08:00,16:00,20",
+  ]
+  expect read_timesheet(lines.join("\n"), none).problems.map(problem => problem.line) == [1, 3]
+  expect described(lines.join("\n"))
+    == ["Ana Tue 6 Apr 08:00–16:00 450 24.00", "Bo Tue 6 Apr 08:00–16:00 480 20.00"]
+}
