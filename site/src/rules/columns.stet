@@ -153,6 +153,11 @@ pub fn read_heading(cells: [Text]) -> Layout? {
       }
   }
 
+  // A line of titles is followed or refused, and never passed over, whatever the titles are.
+  claim if cells.count(cell => not cell.is_empty()) >= 4 and not cells.any(begins_with_digit) {
+    fails or result is not none
+  }
+
   columns = cells.map(column_named)
   if Column.all.count(column => columns.has(column)) < 2 { return none }
 

@@ -45,7 +45,7 @@ table Era | year: Int | month: Int | day: Int {
 }
 
 table Field | titles: Str {
-  worker    | "Worker/name/Employee/STAFF/Person"
+  worker    | "Worker/name/Employee/STAFF/Person/Employee Name"
   date      | "Date/Shift date/start date/Work Date"
   start     | "Start/From/IN/Start time/Time in/Clock in/Start (24h)"
   end       | "End/To/out/Finish/End time/Time out/Clock out"
@@ -111,7 +111,14 @@ data Entry {
 }
 
 // What leaves a heading's meaning in doubt.
-type Flaw = unknown_title(Needed) | repeated(Used) | qualified(Used, Qualifier) | has_time
+type Flaw =
+  | unknown_title(Needed)
+  | repeated(Used)
+  | qualified(Used, Qualifier)
+  | has_time
+  | unknown_titles(known: Place)
+  | open_quote
+  | line_break(Needed)
 
 // No column is sure to mean what it usually does with one of these after its title.
 table Qualifier | text: Str {
@@ -136,6 +143,9 @@ table DateRemark | text: Str       | order: DateOrder? {
 // Places in `usual_fields`.
 type Needed = Int where 0 <= it < 4
 type Used = Int where 0 <= it < 6
+
+// A place in a heading, which may be past its end.
+type Place = Int where 0 <= it < 12
 
 // Each field has a rank, which orders the columns, and a choice of title.
 data SomeHeading {
@@ -185,7 +195,11 @@ fn SomeHeading.cells(self) -> List<Text> {
     some(:repeated(index)) => cells.append([0, 1].map(n => usual_fields[index].title(u8(n))))
     some(:qualified(index, words)) => cells[@place_of(usual_fields[index])] += words.text
     some(:has_time) => cells.push("06:00")
-    none => {}
+    some(:unknown_titles(known)) => for place in 0..cells.size {
+      if place != known { cells[place] = "Column {place}" }
+    }
+    some(:line_break(index)) => cells[@place_of(usual_fields[index])] += "\n(new)"
+    some(:open_quote) | none => {}
   }
 
   cells
@@ -266,7 +280,7 @@ fn Entry.cell(self, field: Field, date: time.Date, order: DateOrder?, counted: C
 fn joined(cells: [Text], separator: Separator) -> Text {
   mark = separator.text[separator.text.size / 2]
   cells
-    .map(cell => if cell.has(mark) or cell.has('"') {
+    .map(cell => if cell.has(mark) or cell.has('"') or cell.has('\n') {
       "\"{cell.replace("\"", "\"\"")}\""
     } else {
       cell
@@ -314,9 +328,13 @@ fn Writer.write(edit self, passage: Passage) {
   if passage.heading is some(heading) {
     (@fields, @counted) = (heading.fields(), heading.counted)
     (@titles, @heading_order) = (heading.cells(), heading.date_remark.order)
-    @lines.push(joined(@titles, separator))
     @is_heading_flawed = heading.flaw() is not none
-    if @is_heading_flawed { @refused.push(@lines.size) }
+    opening = if heading.flaw() == :open_quote { "\"" } else { "" }
+    for line in "{opening}{joined(@titles, separator)}".lines() {
+      @lines.push(line)
+      if @is_heading_flawed { @refused.push(@lines.size) }
+    }
+
     for place, field in @fields {
       is_named = not @is_heading_flawed and not @titles[place].is_empty()
       if is_named and not usual_fields.has(field) { _ = @unused.add(@titles[place]) }
