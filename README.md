@@ -130,10 +130,11 @@ Check these against your own agreement before relying on the figures.
 - **All three downloads** end with an empty row and a row for each of those notices, if there are any.
 - **A blank rate** is that worker's last one above. But a line that's left out may be a raise, so
   anyone that it names needs a rate again.
-- **A heading** is a line that names two columns or more, with the date among them if it has
-  figures. It has to name the worker, date, start and end, none twice, and have no time in it. If it
-  doesn't, it's listed as a problem, and so are the lines under it. The same goes for words in
-  brackets that may change a column's meaning, as in "Rate (per day)".
+- **A heading** is a line with four filled cells or more, none beginning with a digit. So is one that
+  names two columns or more, with the date among them if it has figures. It has to name the worker,
+  date, start and end, none twice, and have no time in it. If it doesn't, it's listed as a problem,
+  and so are the lines under it. The same goes for an open quote, a line break in a title, and words
+  in brackets that may change a column's meaning, as in "Rate (per day)".
 - **A date like 03/04/2027** is read in the order that's chosen on the page. But `(dd/mm/yyyy)` or
   `(mm/dd/yyyy)` after the date's title, in either case, settles it until the next heading, and those
   lines never ask. `2027-03-30` is read anywhere, and so is `30-Mar-2027`, with an English month of

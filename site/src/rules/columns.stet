@@ -5,7 +5,7 @@ import ./cells { BreakUnit, DateOrder, read_date, read_time }
 
 // Without a heading, the cells are taken to be in this order.
 pub table Column | label: Str | other_names: Str {
-  worker         | "worker"   | "name, employee, staff, person"
+  worker         | "worker"   | "name, employee, employee name, staff, person"
   date           | "date"     | "shift date, start date, work date"
   start          | "start"    | "from, in, start time, time in, clock in"
   end            | "end"      | "to, out, finish, end time, time out, clock out"
@@ -80,7 +80,9 @@ pub fn separator_of(line: Str) -> csv.Separator {
   }) else ','
 }
 
-fn begins_with_digit(cell: Str) -> Bool { cell.bytes.first()?.is_digit() == true }
+fn begins_with_digit(cell: Str) -> Bool {
+  not unicode.split_prefix_where(cell, unicode.is_digit).0.is_empty()
+}
 
 fn split_at(line: Str, separator: csv.Separator) -> List<Text>? {
   if read_cells(line, separator, :allow_bare) is some(cells) { return cells }
@@ -108,7 +110,7 @@ expect split_cells("a,b,c\rd,e,f") is none
 pub fn has_lone_quote(text: Str) -> Bool { text.bytes.count(byte => byte == '"') % 2 == 1 }
 
 // A row that takes up several lines, since one of its cells in quotes has a line break.
-pub data BrokenRow { first_line: Int, last_line: Int, text: Text }
+pub data BrokenRow { first_line: Int, last_line: Int, cells: List<Text> }
 
 // Gives the row of each line that's in one. Lines count from 1.
 pub fn broken_rows(lines: [Str]) -> Map<Int, Frozen<BrokenRow>> {
@@ -116,9 +118,9 @@ pub fn broken_rows(lines: [Str]) -> Map<Int, Frozen<BrokenRow>> {
   for index, line in lines {
     if not has_lone_quote(line) { continue }
     first = replace(edit opened, some(index)) else continue
-    text = lines[first..=index].join("\n")
-    if is_like_shift(lines[first]) or not is_one_row(text) { continue }
-    row = Frozen.of(BrokenRow { first_line: first + 1, last_line: index + 1, text })
+    if is_like_shift(lines[first]) { continue }
+    cells = split_broken_row(lines[first..=index].join("\n")) else continue
+    row = Frozen.of(BrokenRow { first_line: first + 1, last_line: index + 1, cells })
     for number in row.first_line..=row.last_line { rows[number] = row }
     opened = none
   }
@@ -126,12 +128,18 @@ pub fn broken_rows(lines: [Str]) -> Map<Int, Frozen<BrokenRow>> {
   rows
 }
 
-// A quote that was left open mustn't take in the shifts between it and a later inch mark.
-fn is_one_row(text: Str) -> Bool {
-  separators.any(
-    separator => read_cells(text, separator, :allow_bare) is some(cells)
-      and not cells.any(cell => cell.lines().any(is_like_shift))
-  )
+fn split_broken_row(text: Str) -> List<Text>? {
+  cells = try separators.filter_map(separator => read_cells(text, separator, :allow_bare)).first()
+
+  // A quote that was left open mustn't take in its heading or any shifts, up to a later inch mark.
+  is_left_open =
+    cells.any(cell => names_needed_columns(cell.cut('\n').0) or cell.lines().any(is_like_shift))
+  if is_left_open { none } else { cells }
+}
+
+fn names_needed_columns(line: Str) -> Bool {
+  columns = (split_cells(line) else []).map(column_named)
+  needed_columns.all(column => columns.has(column))
 }
 
 fn is_like_shift(line: Str) -> Bool {
@@ -141,7 +149,19 @@ fn is_like_shift(line: Str) -> Bool {
 // A heading that could be followed in more than one way, or in none.
 pub data UnclearHeading { message: Text }
 
-// Returns none unless these cells are a heading, which names at least two columns.
+// No list of titles is complete, so enough cells with no figures are a heading whatever they say.
+pub fn is_heading(cells: [Text]) -> Bool {
+  has_figures = cells.any(begins_with_digit)
+  if not has_figures and cells.count(cell => not cell.is_empty()) >= needed_columns.size {
+    return true
+  }
+
+  // A time clock may write "In" and "Out" on a shift, which has figures where a heading has "Date".
+  columns = cells.map(column_named)
+  Column.all.count(column => columns.has(column)) >= 2 and (not has_figures or columns.has(:date))
+}
+
+// Returns none unless these cells are a heading.
 pub fn read_heading(cells: [Text]) -> Layout? {
   // A heading is only followed if it places all that a shift needs, and loses no column it names.
   claim if succeeds and result is some(layout) {
@@ -158,13 +178,8 @@ pub fn read_heading(cells: [Text]) -> Layout? {
     fails or result is not none
   }
 
+  if not is_heading(cells) { return none }
   columns = cells.map(column_named)
-  if Column.all.count(column => columns.has(column)) < 2 { return none }
-
-  // A time clock may write "In" and "Out" on a shift, which has figures where a heading has "Date".
-  has_figures = cells.any(begins_with_digit)
-  if has_figures and not columns.has(:date) { return none }
-
   if cells.any(cell => read_time(cell) is not none) { fail unclear("has a time in it.") }
   for position, named in columns {
     if named is some(column) and columns.find(column) != position {

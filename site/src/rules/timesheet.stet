@@ -6,8 +6,8 @@ import ./cells {
 }
 import ./clock { Minute, midnight_of, minutes_a_day, week_of }
 import ./columns {
-  BrokenRow, Column, Layout, broken_rows, cell_in, has_lone_quote, read_heading, separator_of,
-  split_cells, usual_layout,
+  BrokenRow, Column, Layout, broken_rows, cell_in, has_lone_quote, is_heading, read_heading,
+  separator_of, split_cells, usual_layout,
 }
 import ./money { Wage }
 import ./names { Words, name_key, words_in }
@@ -107,7 +107,11 @@ pub fn read_timesheet(text: Str, order: DateOrder?) -> Timesheet {
 }
 
 fn Reader.leave_out_part(edit self, line: Int, row: BrokenRow) {
-  if line == row.first_line { @forget_wages(row.text) }
+  if line == row.first_line {
+    @forget_wages(row.cells.join(","))
+    if is_heading(row.cells) { @unclear_heading_line = line }
+  }
+
   advice = "Take the line break out of its cell in quotes."
   message = "Lines {row.first_line} to {row.last_line} are one row. {advice}"
   @sheet.problems.push(Problem { line, message })
@@ -137,7 +141,11 @@ fn Reader.read_line(edit self, line: Int, text: Str) {
 }
 
 fn Reader.split_and_read(edit self, line: Int, text: Str) {
-  cells = split_cells(text, headings_separator: @separator) else fail quote_fault()
+  cells = split_cells(text, headings_separator: @separator) else {
+    if is_heading(split_cells(text.replace("\"", "")) else []) { @unclear_heading_line = line }
+    fail quote_fault()
+  }
+
   if cells.all(cell => cell.is_empty()) { return }
   heading = read_heading(cells) catch unclear {
     @unclear_heading_line = line

@@ -379,7 +379,7 @@ test "a title or a total isn't a heading, and costs only its own line" {
   lines = [
     "Timesheet for April",
     "Ana,2027-04-06,08:00,16:00,24,30",
-    each("Total,,,,,30", "Press shop,nights,,,April", "Total,all,the,shifts,30"),
+    each("Total,,,,,30", "Press shop,nights,,,April", "Total,all,the,shifts,30", "合計,a,b,c,３０"),
     "Bo,2027-04-06,08:00,16:00,20",
   ]
   expect read_timesheet(lines.join("\n"), none).problems.map(problem => problem.line) == [1, 3]
