@@ -162,7 +162,10 @@ downloads is only tested too.
 - **Timesheet lines.** Each line becomes one shift or is listed as a problem, unless it's blank or a
   heading (timesheet.stet).
 - **Headings.** A heading is only followed if it names the worker, date, start and end. No column
-  that it names is lost or mixed up with another (columns.stet).
+  that it names is lost or mixed up with another. Four filled cells or more, none beginning with a
+  digit, are always followed or refused as a heading (columns.stet). Once one is refused, no line is
+  priced until another is followed (timesheet.stet). Finding one that has an open quote or a line
+  break is only tested.
 - **Blank rates.** A line that's left out gives nobody a rate, and anyone whose name is found in it
   needs a rate again (timesheet.stet).
 - **Shifts.** A shift keeps the times, rate and length of break that were read for it, and the break
@@ -213,10 +216,12 @@ out the page stopping with an error in place of an answer.
 These are **only tested**:
 
 - **Reading the timesheet.** That a shift has the worker, date, times, rate and break that its line
-  gave, and that a good line isn't refused. Which lines are headings, which titles name a column, and
-  which columns are unused. Which spellings are one worker, and whom a left-out line names. The order
-  of a date's day and month, when the page asks for it, and the date's weekday. Generated timesheets,
-  with headings and slips, are compared with the facts that they were written from.
+  gave, and that a good line isn't refused, whatever its note has in it. How a line is split into
+  cells, and which lines are one row. Which other lines are headings, which titles name a column, and
+  which columns are unused. Which spellings are one worker, and whom a left-out line names. The unit
+  of a break. The order of a date's day and month, when the page asks for it, and the date's weekday.
+  Generated timesheets, with headings and slips, are compared with the facts that they were written
+  from.
 - **Slices and odd cents.** That a shift is cut no more often than it has to be, which shift gets an
   odd cent, and that a later shift never changes an earlier one. Generated payslips and each shift's
   pay are compared with a model that prices each minute by itself.
@@ -241,7 +246,7 @@ give a wrong figure.
 ## The code
 
 site/src/rules has no vars or views. workspace.stet, painter.stet and results.stet hold the state, and
-site/src/views draws it.
+site/src/views draws it. field_undo.stet keeps the browser's own undo within one field.
 
 The page uses Stet's look, data table, code field, tabs, dialog, menus, toasts, shortcuts, uploads,
 icons and undo. It leaves four parts that might have fitted:

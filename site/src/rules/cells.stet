@@ -51,6 +51,8 @@ fn read_month(text: Str) -> Int? {
 
 // Reads 6:00, 06:00:00, 0600, 6pm or 6:30 PM as minutes since midnight. It takes 24:00 too.
 pub fn read_time(cell: Str) -> Int? {
+  claim if cell.is_empty() { result is none }
+
   text = cell.lower_ascii()
   if text.strip_suffix("am") is some(rest) { return read_half_day(rest.trim()) }
   if text.strip_suffix("pm") is some(rest) { return (try read_half_day(rest.trim())) + 12 * 60 }

@@ -47,58 +47,71 @@ pub fn usual_layout() -> Layout { Layout { columns: Column.all.map(column => som
 // Every shift has at least these.
 const needed_columns: List<Column> = [:worker, :date, :start, :end]
 
-const separators: List<csv.Separator> = ['\t', ';', ',']
+pub table Separator | mark: csv.Separator {
+  tab               | '\t'
+  semicolon         | ';'
+  comma             | ','
+}
 
 // Each line has its own separator, so rows from a spreadsheet can be pasted under typed ones. It's
 // one that gives a shift's cells, and the heading's comes first, since a note may hold anything.
 // Returns none if a cell's opening quote isn't closed.
-pub fn split_cells(line: Str, headings_separator: csv.Separator = '\t') -> List<Text>? {
-  for separator in [headings_separator] + separators {
-    if line.has(separator)
-        and split_at(line, separator) is some(cells)
-        and has_date_and_times(cells) {
-      return cells
-    }
+pub fn split_cells(line: Str, headings_separator: Separator = :tab) -> List<Text>? {
+  // The heading's separator only chooses among shifts, and never makes a line blank or a heading.
+  claim if any separator: Separator { split_as_shift(line, separator) is not none } {
+    result is some(cells) and any cell in cells { read_time(cell) is not none }
+  } else {
+    result == split_at(line, separator_of(line))
+  }
+
+  for separator in [headings_separator, :tab, :semicolon, :comma] {
+    if split_as_shift(line, separator) is some(cells) { return cells }
   }
 
   split_at(line, separator_of(line))
 }
 
-fn has_date_and_times(cells: [Text]) -> Bool {
-  cells.count(cell => read_time(cell) is not none) >= 2
-    and cells.any(cell => DateOrder.all.any(order => read_date(cell, order) is not none))
+fn split_as_shift(line: Str, separator: Separator) -> List<Text>? {
+  claim if result is some(cells) {
+    any cell in cells { read_time(cell) is not none }
+  }
+
+  if not line.has(separator.mark) { return none }
+  cells = try split_at(line, separator)
+  has_date = cells.any(cell => DateOrder.all.any(order => read_date(cell, order) is not none))
+  if has_date and cells.count(cell => read_time(cell) is not none) >= 2 { cells } else { none }
 }
 
 // This is for a heading, or a line with a fault. Of the separators that it has enough of, or else
 // the commonest, it's the one that gives the most figures and titles.
-pub fn separator_of(line: Str) -> csv.Separator {
+pub fn separator_of(line: Str) -> Separator {
   unquoted = line.replace("\"", "")
-  separators.min_by(mark => {
-    parts = unquoted.split(mark).list().map(part => part.trim())
+  Separator.all.min_by(separator => {
+    parts = unquoted.split(separator.mark).list().map(part => part.trim())
     known = parts.count(part => begins_with_digit(part) or column_named(part) is not none)
     (-min(parts.size, needed_columns.size), -known)
-  }) else ','
+  }) else :comma
 }
 
 fn begins_with_digit(cell: Str) -> Bool {
   not unicode.split_prefix_where(cell, unicode.is_digit).0.is_empty()
 }
 
-fn split_at(line: Str, separator: csv.Separator) -> List<Text>? {
+fn split_at(line: Str, separator: Separator) -> List<Text>? {
   if read_cells(line, separator, :allow_bare) is some(cells) { return cells }
 
   // A cell like `"Bob" called` is kept as it's written. But a quote that was left open mustn't pass
   // as closed by one in a later cell, or by the one that opens its own.
   cells = try read_cells(line, separator, :allow_stray)
-  if cells.any(cell => cell.starts_with(`"`) and cell.has(separator)) { return none }
+  if cells.any(cell => cell.starts_with(`"`) and cell.has(separator.mark)) { return none }
   if has_lone_quote(line) and cells.any(cell => cell.starts_with(`""`)) { return none }
   cells
 }
 
-fn read_cells(line: Str, separator: csv.Separator, quotes: csv.QuoteMode) -> List<Text>? {
+fn read_cells(line: Str, separator: Separator, quotes: csv.QuoteMode) -> List<Text>? {
   leniency = csv.Leniency { quotes, trim_around_quotes: true }
-  strict: Text = if line.has('"') { csv.repair(line, separator, leniency) } else { line }
-  rows = csv.rows(strict, separator) catch _ { return none }
+  strict: Text = if line.has('"') { csv.repair(line, separator.mark, leniency) } else { line }
+  rows = csv.rows(strict, separator.mark) catch _ { return none }
 
   // A lone carriage return ends a row there, and two rows' cells mustn't pass as one's.
   if rows.size > 1 { return none }
@@ -118,8 +131,8 @@ pub fn broken_rows(lines: [Str]) -> Map<Int, Frozen<BrokenRow>> {
   for index, line in lines {
     if not has_lone_quote(line) { continue }
     first = replace(edit opened, some(index)) else continue
-    if is_like_shift(lines[first]) { continue }
     cells = split_broken_row(lines[first..=index].join("\n")) else continue
+    if is_like_shift(lines[first]) { continue }
     row = Frozen.of(BrokenRow { first_line: first + 1, last_line: index + 1, cells })
     for number in row.first_line..=row.last_line { rows[number] = row }
     opened = none
@@ -129,7 +142,8 @@ pub fn broken_rows(lines: [Str]) -> Map<Int, Frozen<BrokenRow>> {
 }
 
 fn split_broken_row(text: Str) -> List<Text>? {
-  cells = try separators.filter_map(separator => read_cells(text, separator, :allow_bare)).first()
+  cells =
+    try Separator.all.filter_map(separator => read_cells(text, separator, :allow_bare)).first()
 
   // A quote that was left open mustn't take in its heading or any shifts, up to a later inch mark.
   is_left_open =
@@ -143,7 +157,7 @@ fn names_needed_columns(line: Str) -> Bool {
 }
 
 fn is_like_shift(line: Str) -> Bool {
-  split_cells(line) is some(cells) and has_date_and_times(cells)
+  Separator.all.any(separator => split_as_shift(line, separator) is not none)
 }
 
 // A heading that could be followed in more than one way, or in none.
@@ -176,6 +190,11 @@ pub fn read_heading(cells: [Text]) -> Layout? {
   // A line of titles is followed or refused, and never passed over, whatever the titles are.
   claim if cells.count(cell => not cell.is_empty()) >= 4 and not cells.any(begins_with_digit) {
     fails or result is not none
+  }
+
+  // No shift is taken for a heading and dropped.
+  claim if succeeds and result is not none {
+    every cell in cells { read_time(cell) is none }
   }
 
   if not is_heading(cells) { return none }

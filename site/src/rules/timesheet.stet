@@ -1,13 +1,12 @@
 // Reads a pasted timesheet. Each line becomes a shift or a problem, unless it's blank or a heading,
 // so nothing is dropped in silence.
-import csv
 import ./cells {
   BreakUnit, DateOrder, has_short_year, needs_order, read_break, read_date, read_time, read_wage,
 }
 import ./clock { Minute, midnight_of, minutes_a_day, week_of }
 import ./columns {
-  BrokenRow, Column, Layout, broken_rows, cell_in, has_lone_quote, is_heading, read_heading,
-  separator_of, split_cells, usual_layout,
+  BrokenRow, Column, Layout, Separator, broken_rows, cell_in, has_lone_quote, is_heading,
+  read_heading, separator_of, split_cells, usual_layout,
 }
 import ./money { Wage }
 import ./names { Words, name_key, words_in }
@@ -50,7 +49,7 @@ data LastWage { wage: Wage, name: Words }
 type Reader {
   order: DateOrder?,
   layout: Layout = usual_layout(),
-  separator: csv.Separator = '\t',
+  separator: Separator = :tab,
   untitled: List<Int> = [],
   unclear_heading_line: Int? = none,
   workers: Map<Text, Worker> = Map(),
@@ -63,34 +62,38 @@ spec fn shifts_from(line: Int, workers: [Worker]) -> Int {
 }
 
 // A heading that's unclear doesn't count, since it's listed as a problem.
-spec fn is_blank_or_heading(text: Str) -> Bool {
-  cells = split_cells(text) else return false
+spec fn is_blank_or_heading(text: Str, separator: Separator) -> Bool {
+  cells = split_cells(text, headings_separator: separator) else return false
   if cells.all(cell => cell.is_empty()) { return true }
   layout = read_heading(cells) catch _ { return false }
   layout is not none
 }
 
 // Lines count from 1. One that's only a part of a row is neither blank nor a heading.
-spec fn is_entry(line: Int, lines: [Str]) -> Bool {
+spec fn is_entry(line: Int, lines: [Str], separator: Separator) -> Bool {
   1 <= line <= lines.size
-    and (broken_rows(lines).has(line) or not is_blank_or_heading(lines[line - 1]))
+    and (broken_rows(lines).has(line) or not is_blank_or_heading(lines[line - 1], separator))
 }
 
 pub fn read_timesheet(text: Str, order: DateOrder?) -> Timesheet {
   // Each line that isn't blank or a heading is one shift or one problem, and nothing else is
-  // either.
+  // either. By `split_cells`' claim, it makes no difference which separator the heading above had.
   claim every line: Int {
-    shifts_from(line, result.workers) + result.problems.count(problem => problem.line == line)
-      == Int(is_entry(line, text.lines()))
+    any separator: Separator {
+      shifts_from(line, result.workers) + result.problems.count(problem => problem.line == line)
+        == Int(is_entry(line, text.lines(), separator))
+    }
   }
 
   var reader = Reader { order }
   broken = broken_rows(text.lines())
   for index, line in text.lines() {
     invariant every number: Int {
-      shifts_from(number, reader.workers.values())
-          + reader.sheet.problems.count(problem => problem.line == number)
-        == Int(number <= index and is_entry(number, text.lines()))
+      any separator: Separator {
+        shifts_from(number, reader.workers.values())
+            + reader.sheet.problems.count(problem => problem.line == number)
+          == Int(number <= index and is_entry(number, text.lines(), separator))
+      }
     }
 
     if broken.get(index + 1) is some(row) {
@@ -107,6 +110,12 @@ pub fn read_timesheet(text: Str, order: DateOrder?) -> Timesheet {
 }
 
 fn Reader.leave_out_part(edit self, line: Int, row: BrokenRow) {
+  // As with any line that's left out, the row may have raised anyone that it names.
+  claim every id, last in @last_wages {
+    (old @last_wages).get(id) == last
+      and (line != row.first_line or not words_in(row.cells.join(",")).contains(last.name))
+  }
+
   if line == row.first_line {
     @forget_wages(row.cells.join(","))
     if is_heading(row.cells) { @unclear_heading_line = line }
@@ -119,11 +128,22 @@ fn Reader.leave_out_part(edit self, line: Int, row: BrokenRow) {
 
 fn Reader.read_line(edit self, line: Int, text: Str) {
   claim @sheet.problems == old @sheet.problems
-  claim if fails { not is_blank_or_heading(text) }
+  claim if fails { not is_blank_or_heading(text, old @separator) }
   claim every number: Int {
-    is_added = number == line and succeeds and not is_blank_or_heading(text)
+    is_added = number == line and succeeds and not is_blank_or_heading(text, old @separator)
     shifts_from(number, @workers.values())
       == shifts_from(number, (old @workers).values()) + Int(is_added)
+  }
+
+  // Nothing is priced from a heading that can't be followed until one that can.
+  claim if split_cells(text, headings_separator: old @separator) is some(cells)
+      and not cells.all(cell => cell.is_empty())
+      and read_heading(cells) fails _ {
+    fails and @unclear_heading_line == line
+  }
+
+  claim if old @unclear_heading_line is not none and not is_blank_or_heading(text, old @separator) {
+    fails and @unclear_heading_line is not none
   }
 
   // Nobody is paid at a rate from a line that's left out, or at one that it may have raised.
@@ -183,7 +203,7 @@ fn Reader.forget_wages(edit self, text: Str) {
   @last_wages.retain((_, last) => not words.contains(last.name))
 }
 
-fn Reader.use_heading(edit self, layout: Layout, separator: csv.Separator, cells: [Text]) {
+fn Reader.use_heading(edit self, layout: Layout, separator: Separator, cells: [Text]) {
   (@layout, @separator, @untitled, @unclear_heading_line) = (layout, separator, [], none)
   for position, cell in cells {
     if cell.is_empty() {
