@@ -1,5 +1,5 @@
 import test_tabs { css, open_tab }
-import ../page_helpers { notice_texts, open_with_shifts, sample_totals, totals }
+import ../page_helpers { column_texts, notice_texts, open_with_shifts, sample_totals, totals }
 
 with test_tabs
 
@@ -175,4 +175,30 @@ test "they're still marked, and can still be removed, once the sample has been e
   expect tab.is_visible("Sample shifts") and totals(tab)[0] == "$12,405.65"
   tab.click("Remove them")
   expect not tab.is_visible("Sample shifts") and totals(tab) == evening_totals
+}
+
+test "a spreadsheet's rows are priced, or listed with what to mend" {
+  set_time_limit(120s)
+  tab = open_with_shifts([
+    "Who,Day,Began,Ended,Pause,Pay",
+    "Ana,2027-04-06,08:00,16:00,30,24",
+    "Employee Name,Date,Start,End,Rate,Break (hh:mm),Note",
+    "Bo,2027-04-06,06:00,18:00,20,0:10,late; bus; called; ok",
+    "Cy,2027-04-06,06:00,18:00,20,10",
+    "Robert \"Bob\" Lee\t10-Apr-2027\t08:00\t16:00\t20",
+    "Di,4/10/27,08:00,16:00,20",
+    "Ed,2027-04-06,08:00,16:00,20,,\"late\ncalled\"",
+  ])
+  expect tab.texts(css(".problems li")) == [
+    "Line 1: This heading doesn't name the worker. Call that column “worker”.",
+    "Line 2: The heading on line 1 has to be mended first.",
+    "Line 5: “10” isn't a break in hours and minutes, such as 0:30.",
+    "Line 7: “4/10/27” needs a year of four digits, such as 2027.",
+    "Line 8: Lines 8 to 9 are one row. Take the line break out of its cell in quotes.",
+    "Line 9: Lines 8 to 9 are one row. Take the line break out of its cell in quotes.",
+  ]
+  expect not tab.is_visible("Month first")
+  tab.click("Who gains or loses")
+  expect column_texts(tab, ".outcomes", 1) == ["Bo", "Robert \"Bob\" Lee"]
+  expect column_texts(tab, ".outcomes", 3) == ["$236.67", "$240.00"]
 }
