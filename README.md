@@ -150,6 +150,19 @@ Check these against your own agreement before relying on the figures.
 - **What's kept** after a reload is the charts, the ticked dates, the timesheet and its order of
   dates. Undo's steps, the picture's switch and the choice of what counts as sharp aren't.
 - Bands are painted in half hours. Money is shown in dollars.
+- **A click on a holiday can be lost** straight after typing in an Overtime 2 field, since the
+  calendar moves. Click it again.
+- **A time with a no-break space** in it is refused, as are a rate of `24.5000` and a break of `30.00`
+  minutes.
+- **An Arabic or Hebrew name** can turn round the figures beside it, though the pay is right.
+- **Moving the pay week** can show a difference that only comes from the timesheet's incomplete first
+  and last weeks.
+- **A night shift that's written as two lines** needs the next date on a line that starts after
+  midnight.
+- **A rate under a title that the page doesn't know** gives way to the worker's last rate above.
+- **The order of dates that you choose outlasts its file,** so check it when you open another.
+- **Sharp shifts counts a ticked date** even while it isn't on offer.
+- **"Go back to the sample factory"** can't be undone after a reload.
 
 ## The rules that it keeps
 
