@@ -1,6 +1,6 @@
 // The sample's figures were worked out apart from this program, a minute at a time.
 import test_tabs { css, open_tab }
-import ./page_helpers { column_texts, pay_daily_overtime, totals }
+import ./page_helpers { column_texts, download, pay_daily_overtime, totals }
 
 with test_tabs
 
@@ -87,8 +87,7 @@ test "a month's timesheet for a large factory is priced in every report" {
   expect tab.count(css(".problems li")) == 1
   tab.click("Who gains or loses")
   expect tab.count(css(".outcomes tbody tr")) == 25
-  for target in ["Download", "Every shift's pay (CSV)"] { tab.click(target) }
-  expect tab.downloads()[0].text().lines()[5000..] == [
+  expect download(tab, :shifts).lines()[5000..] == [
     "Worker 249,2027-02-26,06:00,14:00,480,20.00,160.00,180.00,20.00",
     "",
     "These totals leave out 1 line of the timesheet.",

@@ -1,9 +1,10 @@
 import test_tabs { BrowserTab, css, open_tab }
-import ./page_helpers { enter, totals }
+import ./page_helpers {
+  daily_field, enter, overtime_2_after_field, overtime_2_rate_field, rest_field, totals,
+  weekly_field,
+}
 
 with test_tabs
-
-const weekly = "Overtime after, in hours a week"
 
 test "Ctrl+Z after Clear leaves a rate as it was entered" {
   set_time_limit(120s)
@@ -30,7 +31,7 @@ test "so does Ctrl+Z in Search" {
 test "Ctrl+Z after the sample is removed, or a file is opened, leaves a threshold" {
   set_time_limit(120s)
   tab = open_tab("/")
-  enter(tab, weekly, "35")
+  enter(tab, weekly_field, "35")
   tab.click("Paste shifts")
   if each(false, true) {
     tab.click("Remove them")
@@ -40,7 +41,7 @@ test "Ctrl+Z after the sample is removed, or a file is opened, leaves a threshol
   }
 
   tab.press("ctrl+z")
-  expect tab.value(weekly) == "35"
+  expect tab.value(weekly_field) == "35"
 }
 
 test "Ctrl+Z takes back a letter in the timesheet, and one too many does nothing" {
@@ -61,11 +62,11 @@ const settings: List<Text> = [
   "Weekend rate",
   "Holiday rate",
   "Overtime rate",
-  "Overtime 2 rate",
-  weekly,
-  "Overtime after, in hours a day",
-  "Rest between working days, in hours",
-  "Overtime 2 after, in hours of overtime in a working day",
+  overtime_2_rate_field,
+  weekly_field,
+  daily_field,
+  rest_field,
+  overtime_2_after_field,
 ]
 
 const text_fields = "textarea, input:not([type=checkbox], [type=file])"
@@ -115,9 +116,9 @@ test "typing in the timesheet is still undone after a setting has been entered" 
   for target in ["Paste shifts", "Clear"] { tab.click(target) }
   tab.press("x")
   enter(tab, "Night rate", "35")
-  enter(tab, weekly, "36")
+  enter(tab, weekly_field, "36")
   tab.press_in("Shifts", "ctrl+z")
-  expect ["Shifts", "Night rate", weekly].map(field => tab.value(field)) == ["", "35", "36"]
+  expect ["Shifts", "Night rate", weekly_field].map(field => tab.value(field)) == ["", "35", "36"]
 }
 
 test "once the timesheet has been replaced, the keys undo only what's been typed since" {

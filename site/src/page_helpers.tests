@@ -41,18 +41,50 @@ pub fn drag_over(tab: BrowserTab, from: (Int, F64), to: (Int, F64)) {
 
 pub const sample_totals: List<Text> = ["$12,340.65", "$12,351.39"]
 
+// The labels of the overtime settings' fields.
+pub const weekly_field = "Overtime after, in hours a week"
+pub const daily_field = "Overtime after, in hours a day"
+pub const rest_field = "Rest between working days, in hours"
+pub const overtime_2_rate_field = "Overtime 2 rate"
+pub const overtime_2_after_field = "Overtime 2 after, in hours of overtime in a working day"
+
 pub fn enter(tab: BrowserTab, field: Str, text: Str) {
   tab.type(field, text)
   tab.press("enter")
 }
 
 // Opens the page with these lines in place of the sample's timesheet.
-pub fn open_with_shifts(lines: [Str]) -> BrowserTab {
+pub fn open_with_shifts(lines: [Text]) -> BrowserTab {
   tab = open_tab("/")
   tab.click("Paste shifts")
   tab.click("Clear")
   if not lines.is_empty() { tab.paste("Shifts", lines.join("\n")) }
   tab
+}
+
+// Opens the page in a browser that has this plan saved.
+pub fn open_saved(plan: Str) -> BrowserTab {
+  tab = open_tab("/")
+  tab.store(:local, "plan", plan)
+  tab.reload()
+  tab
+}
+
+// The page saved the sample like this when it only had overtime by the week.
+pub const old_sample: Str = embed "views/plan_before_daily_overtime.json"
+
+pub table Download | menu_item: Str {
+  differences      | "Every worker's difference (CSV)"
+  pay_lines        | "Every payslip line (CSV)"
+  shifts           | "Every shift's pay (CSV)"
+}
+
+// Returns the file's text.
+pub fn download(tab: BrowserTab, file: Download) -> Text {
+  earlier = tab.downloads().size
+  for target in ["Who gains or loses", "Download", file.menu_item] { tab.click(target) }
+  expect tab.downloads().size == earlier + 1
+  tab.downloads()[earlier].text()
 }
 
 // Each shift in the open dialog, as in "$160.00 $172.00 +$12.00".
@@ -61,9 +93,14 @@ pub fn shift_amounts(tab: BrowserTab) -> List<Text> {
   List.filled_by(changes.size, row => "{pays[2 * row]} {pays[2 * row + 1]} {changes[row]}")
 }
 
-// Gives the chart on show overtime after 8 hours a day, and Overtime 2 at 100% after 3 hours.
+// Gives the chart on show Overtime 2, at 100% after 3 hours.
+pub fn pay_overtime_2(tab: BrowserTab) {
+  enter(tab, overtime_2_rate_field, "100")
+  enter(tab, overtime_2_after_field, "3")
+}
+
+// Gives the chart on show overtime after 8 hours a day, and then Overtime 2.
 pub fn pay_daily_overtime(tab: BrowserTab) {
-  enter(tab, "Overtime after, in hours a day", "8")
-  enter(tab, "Overtime 2 rate", "100")
-  enter(tab, "Overtime 2 after, in hours of overtime in a working day", "3")
+  enter(tab, daily_field, "8")
+  pay_overtime_2(tab)
 }

@@ -1,5 +1,8 @@
 import test_tabs { BrowserTab, css, open_tab }
-import ./page_helpers { enter, sample_totals, totals }
+import ./page_helpers {
+  daily_field, enter, open_saved, overtime_2_after_field, overtime_2_rate_field, rest_field,
+  sample_totals, totals, weekly_field,
+}
 
 with test_tabs
 
@@ -117,9 +120,7 @@ test "the page goes on working when nothing can be saved" {
 }
 
 test "a damaged save gives way to the sample, and the page says so" {
-  tab = open_tab("/")
-  tab.store(:local, "plan", `{"current": 1}`)
-  tab.reload()
+  tab = open_saved(`{"current": 1}`)
   expect tab.has_text(css(".alert"), "couldn't be read")
   expect totals(tab) == sample_totals
 }
@@ -129,11 +130,11 @@ test "so does a save whose rate or threshold is out of range" {
   tab = open_tab("/")
   (field, too_high) = each(
     ("Night rate", "1000.01"),
-    ("Overtime after, in hours a week", "168.01"),
-    ("Rest between working days, in hours", "12.01"),
-    ("Overtime after, in hours a day", "24.01"),
-    ("Overtime 2 rate", "1000.01"),
-    ("Overtime 2 after, in hours of overtime in a working day", "24.01"),
+    (weekly_field, "168.01"),
+    (rest_field, "12.01"),
+    (daily_field, "24.01"),
+    (overtime_2_rate_field, "1000.01"),
+    (overtime_2_after_field, "24.01"),
   )
   enter(tab, field, "11.34")
   stored = tab.stored(:local, "plan") else panic("the plan has been saved")

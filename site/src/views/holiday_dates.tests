@@ -1,6 +1,6 @@
 import test_tabs { BrowserTab, css, open_tab }
 import time
-import ../page_helpers { open_with_shifts, totals }
+import ../page_helpers { open_saved, open_with_shifts, totals }
 
 with test_tabs
 
@@ -67,7 +67,7 @@ test "Good Friday and Easter Monday are paid as holidays, and the other Friday a
   set_time_limit(120s)
   days = "03-22 03-23 03-24 03-25 03-26 03-29 03-30 03-31 04-01 04-02".words().list()
   lines = days.map(day => "Ana, 2027-{day}, 08:00, 16:00, 20")
-  tab = open_with_shifts([lines.join("\n")])
+  tab = open_with_shifts(lines)
   paint_holiday(tab, both_charts, "Fri")
   expect offered_dates(tab) == easter_dates
 
@@ -83,9 +83,7 @@ test "Good Friday and Easter Monday are paid as holidays, and the other Friday a
 const plan_by_weeks: Str = embed "plan_by_weeks.json"
 
 test "a plan that was saved with its weeks ticked opens with all their dates ticked" {
-  tab = open_tab("/")
-  tab.store(:local, "plan", plan_by_weeks)
-  tab.reload()
+  tab = open_saved(plan_by_weeks)
   expect ticked_dates(tab) == easter_dates and totals(tab) == ["$2,240.00", "$2,240.00"]
   for date in ["Mon 22 Mar 2027", "Fri 2 Apr 2027"] { tab.click(date) }
   expect totals(tab) == ["$1,920.00", "$1,940.00"]
@@ -148,7 +146,7 @@ fn open_with_a_year() -> BrowserTab {
   new_year = time.Date { year: 2027, month: 1, day: 1 }
   fridays = List.filled_by(53, week => time.Date.from_day_number(new_year.day_number() + week * 7))
   lines = fridays.map(date => "Ana, {date}, 08:00, 16:00, 20")
-  open_with_shifts([lines.join("\n")])
+  open_with_shifts(lines)
 }
 
 test "a year's dates stand under their months and weekdays, and fit a phone" {

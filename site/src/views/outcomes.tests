@@ -1,26 +1,15 @@
 import csv
 import test_tabs { BrowserTab, open_tab }
 import ../page_helpers {
-  column_texts, notice_texts, open_with_shifts, sample_totals, shift_amounts, totals,
+  Download, column_texts, download, notice_texts, old_sample, open_saved, open_with_shifts,
+  sample_totals, shift_amounts, totals,
 }
 import ../rules/money { Money, change_text, money_text }
 
 with test_tabs
 
 // Returns the differences, the payslip lines and then the shifts.
-fn download_all(tab: BrowserTab) -> List<Text> {
-  tab.click("Who gains or loses")
-  for file in [
-    "Every worker's difference (CSV)",
-    "Every payslip line (CSV)",
-    "Every shift's pay (CSV)",
-  ] {
-    tab.click("Download")
-    tab.click(file)
-  }
-
-  tab.downloads().map(file => file.text())
-}
+fn download_all(tab: BrowserTab) -> List<Text> { Download.all.map(file => download(tab, file)) }
 
 test "the downloads have the page's figures, and a name can't run as a formula" {
   tab = open_with_shifts(["=Ana, 2027-04-03, 11:00, 13:00, 20"])
@@ -96,7 +85,7 @@ test "the sample's downloads end with their last figures" {
 
 // In every download, a row that has a negative amount is quoted.
 fn unquoted_shifts(tab: BrowserTab) -> Text {
-  download_all(tab)[2].replace("\u{feff}", "").replace(`"`, "")
+  download(tab, :shifts).replace("\u{feff}", "").replace(`"`, "")
 }
 
 test "shifts.csv has each priced shift, by worker and then in order of time" {
@@ -115,7 +104,7 @@ test "shifts.csv has each priced shift, by worker and then in order of time" {
     "These totals leave out 1 line of the timesheet.",
     "These totals include 1 shift of over 16 hours.",
   ]
-  expect tab.downloads()[2].name == "shifts.csv"
+  expect tab.downloads()[0].name == "shifts.csv"
 }
 
 test "a shift's one row is dated by its start, leaves out its break, and ends at 24:00 at midnight" {
@@ -157,18 +146,12 @@ test "a worker can be found by name" {
   expect column_texts(tab, ".outcomes", 1) == ["Lena Novak"]
 }
 
-// The page saved the sample and downloaded these when it only had overtime by the week.
-const old_plan: Str = embed "plan_before_daily_overtime.json"
+// The page downloaded these for the sample when it only had overtime by the week.
 const old_differences: Str = embed "sample_differences.csv"
 const old_pay_lines: Str = embed "sample_pay_lines.csv"
 
 test "the sample keeps its totals and its first two downloads, and so does an old save of it" {
-  tab = open_tab("/")
-  if each(false, true) {
-    tab.store(:local, "plan", old_plan)
-    tab.reload()
-  }
-
+  tab = each(open_tab("/"), open_saved(old_sample))
   expect totals(tab) == sample_totals and not tab.screen().contains("couldn't be read")
   expect download_all(tab)[..2].map(file => file.lines().join("\n"))
     == [old_differences, old_pay_lines].map(file => file.lines().join("\n"))

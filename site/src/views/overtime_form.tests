@@ -1,30 +1,24 @@
 import csv
 import test_tabs { BrowserTab, css, open_tab }
-import ../page_helpers { column_texts, enter, open_with_shifts, sample_totals, totals }
+import ../page_helpers {
+  column_texts, daily_field, download, enter, old_sample, open_saved, open_with_shifts,
+  overtime_2_after_field, overtime_2_rate_field, pay_daily_overtime, pay_overtime_2, rest_field,
+  sample_totals, totals, weekly_field,
+}
 
 with test_tabs
-
-const daily = "Overtime after, in hours a day"
-const rest = "Rest between working days, in hours"
-const second_rate = "Overtime 2 rate"
-const second_after = "Overtime 2 after, in hours of overtime in a working day"
 
 // Both charts are the sample's current one. The shifts are Ana's, at $20, in April 2027, and each
 // is its day of the month and its other cells.
 fn open_with_ana(shifts: [(Int, Str)]) -> BrowserTab {
   lines = shifts.map(((day, times)) => "Ana, 2027-04-{day.zero_pad(2)}, {times}")
-  tab = open_with_shifts([(["Worker, Date, Start, End, Break, Rate"] + lines).join("\n")])
+  tab = open_with_shifts(["Worker, Date, Start, End, Break, Rate"] + lines)
   tab.click("Start over")
   tab.click("Copy the current chart to the proposal")
   tab
 }
 
 fn on_days(days: [Int], times: Str) -> List<(Int, Str)> { days.map(day => (day, times)) }
-
-fn double_after_3(tab: BrowserTab) {
-  enter(tab, second_rate, "100")
-  enter(tab, second_after, "3")
-}
 
 fn start_week(tab: BrowserTab, day: Str, time: Str) {
   tab.type("Pay week starts on", day)
@@ -34,9 +28,7 @@ fn start_week(tab: BrowserTab, day: Str, time: Str) {
 // The downloaded lines of the proposal, each as its week, what it's paid as, its minutes and its
 // pay.
 fn proposed_lines(tab: BrowserTab) -> List<Text> {
-  for target in ["Who gains or loses", "Download", "Every payslip line (CSV)"] { tab.click(target) }
-  file = tab.downloads().last() else panic("a file has been downloaded")
-  rows = csv.rows(file.text(), ',').filter(row => row[1] == "Proposed")
+  rows = csv.rows(download(tab, :pay_lines), ',').filter(row => row[1] == "Proposed")
   rows.map(row => "{row[2]} {row[3]} {row[5]} {row[7]}")
 }
 
@@ -100,11 +92,11 @@ test "the earliest shift that can be read is in a pay week of 1969" {
 test "twelve-hour shifts earn overtime by the day, and then Overtime 2 if its rate is higher" {
   set_time_limit(120s)
   tab = open_with_ana(on_days([6, 7, 8], "06:00, 18:00, 0, 20"))
-  enter(tab, daily, "8")
+  enter(tab, daily_field, "8")
   expect totals(tab) == ["$720.00", "$840.00"]
   expect change_rows(tab) == ["Daily overtime threshold None → 8 hours a day 1 0 +$120.00 Drop"]
 
-  double_after_3(tab)
+  pay_overtime_2(tab)
   expect totals(tab) == ["$720.00", "$870.00"] and tab.count(css(".idle")) == 0
   expect change_rows(tab) == [
     "Daily overtime threshold None → 8 hours a day 1 0 +$120.00 Drop",
@@ -121,7 +113,7 @@ test "twelve-hour shifts earn overtime by the day, and then Overtime 2 if its ra
   tab.click("Close")
 
   for rate in ["50", "40"] {
-    enter(tab, second_rate, rate)
+    enter(tab, overtime_2_rate_field, rate)
     expect totals(tab) == ["$720.00", "$840.00"]
     expect proposed_lines(tab)
       == ["2027-04-05 Plain time 1440 480.00", "2027-04-05 Overtime 720 360.00"]
@@ -133,13 +125,13 @@ test "twelve-hour shifts earn overtime by the day, and then Overtime 2 if its ra
 test "daily overtime doesn't count toward the week's threshold" {
   set_time_limit(120s)
   tab = open_with_ana(on_days([5, 6, 7, 8, 9], "07:00, 17:00, 0, 20"))
-  enter(tab, daily, "8")
+  enter(tab, daily_field, "8")
   expect totals(tab) == ["$1,100.00", "$1,100.00"]
   expect proposed_lines(tab)
     == ["2027-04-05 Plain time 2400 800.00", "2027-04-05 Overtime 600 300.00"]
-  double_after_3(tab)
+  pay_overtime_2(tab)
   expect totals(tab) == ["$1,100.00", "$1,100.00"]
-  enter(tab, daily, "")
+  enter(tab, daily_field, "")
   expect totals(tab) == ["$1,100.00", "$1,170.00"]
   expect explanations(tab) == [
     "07:00–10:00: Overtime +50%. The pay week made it overtime. 3h at $20.00 an hour comes to $90.0000.",
@@ -155,7 +147,7 @@ test "midnight, a break or a new pay week doesn't end a working day" {
       on_days([11], "18:00, 23:30, 0, 20") + on_days([12], "00:30, 06:00, 0, 20"),
     )
   )
-  enter(tab, daily, "8")
+  enter(tab, daily_field, "8")
   expect totals(tab) == ["$310.00", "$340.00"]
   expect explanations(tab).last_items(2) == [
     "00:30–03:00: Night +25%. 2h 30m at $20.00 an hour comes to $62.5000.",
@@ -166,23 +158,22 @@ test "midnight, a break or a new pay week doesn't end a working day" {
 test "a move that joins two working days is sharp, and so is one that parts them" {
   set_time_limit(120s)
   tab = open_with_ana([(6, "14:00, 22:00, 0, 20"), (7, "06:00, 14:00, 0, 20")])
-  enter(tab, daily, "8")
+  enter(tab, daily_field, "8")
   expect totals(tab) == ["$320.00", "$320.00"]
   tab.click("Sharp shifts")
   expect column_texts(tab, ".sharp", 2) == ["Tue 6 Apr, 14:00–22:00", "Wed 7 Apr, 06:00–14:00"]
   expect column_texts(tab, ".sharp", 4) == ["+$82.50 if 30 min later", "+$82.50 if 30 min earlier"]
 
-  enter(tab, rest, "8.5")
+  enter(tab, rest_field, "8.5")
   expect column_texts(tab, ".sharp", 4) == ["−$80.00 if 30 min earlier", "−$80.00 if 30 min later"]
-  enter(tab, rest, "10")
+  enter(tab, rest_field, "10")
   expect totals(tab) == ["$320.00", "$400.00"]
 }
 
 test "overtime that a rival replaced counts toward Overtime 2, which competes as Overtime does" {
   set_time_limit(120s)
   tab = open_with_ana([(10, "06:00, 18:00, 0, 20")])
-  enter(tab, daily, "8")
-  double_after_3(tab)
+  pay_daily_overtime(tab)
   expect totals(tab) == ["$360.00", "$370.00"]
   expect proposed_lines(tab) == ["2027-04-05 Weekend 660 330.00", "2027-04-05 Overtime 2 60 40.00"]
   expect explanations(tab)[1..] == [
@@ -198,10 +189,10 @@ test "half of Overtime 2 has no effect, and the page says what's missing" {
   tab = open_with_ana(on_days([5, 6, 7, 8, 9], "07:00, 17:00, 0, 20"))
   expect tab.count(css(".idle")) == 0
   (field, missing, detail) = each(
-    (second_rate, "a rate", "After 3 hours, with no rate"),
-    (second_after, "its hours", "100%, with no hours"),
+    (overtime_2_rate_field, "a rate", "After 3 hours, with no rate"),
+    (overtime_2_after_field, "its hours", "100%, with no hours"),
   )
-  double_after_3(tab)
+  pay_overtime_2(tab)
   enter(tab, field, " ")
   expect tab.texts(css(".idle")) == ["Overtime 2 has no effect until it has {missing}."]
   expect change_rows(tab) == ["Overtime 2 None → {detail} 0 0 $0.00 Drop"]
@@ -210,10 +201,10 @@ test "half of Overtime 2 has no effect, and the page says what's missing" {
 test "the page warns when Overtime 2 lowers pay" {
   tab = open_with_ana([])
   tab.click("Night & Overtime: Highest")
-  double_after_3(tab)
+  pay_overtime_2(tab)
   expect tab.count(css(".setback")) == 0
   enter(tab, "Overtime rate", "40")
-  enter(tab, second_rate, "60")
+  enter(tab, overtime_2_rate_field, "60")
   expect tab.texts(css(".setback"))
     == ["Night + Weekend pays +75%, but that drops to +60% when Overtime 2 applies too."]
 }
@@ -222,17 +213,25 @@ const usual: List<Text> = ["0", "0", "8", "", "", ""]
 
 // The lists' values are a weekday, counted from Monday, and a half hour.
 fn settings(tab: BrowserTab) -> List<Text> {
-  fields = ["Pay week starts on", "Pay week starts at", rest, daily, second_rate, second_after]
+  fields = [
+    "Pay week starts on",
+    "Pay week starts at",
+    rest_field,
+    daily_field,
+    overtime_2_rate_field,
+    overtime_2_after_field,
+  ]
   fields.map(field => tab.value(field))
 }
 
-fn change_all_four(tab: BrowserTab) {
+// Takes each of those fields from its usual value to its changed one, in order.
+fn change_settings(tab: BrowserTab) {
   start_week(tab, "Sunday", "22:30")
   for (field, text) in [
-    (rest, "10,25"),
-    (daily, "7.5"),
-    (second_rate, "112.5%"),
-    (second_after, "1"),
+    (rest_field, "10,25"),
+    (daily_field, "7.5"),
+    (overtime_2_rate_field, "112.5%"),
+    (overtime_2_after_field, "1"),
   ] {
     enter(tab, field, text)
   }
@@ -240,16 +239,8 @@ fn change_all_four(tab: BrowserTab) {
 
 const changed: List<Text> = ["6", "45", "10.25", "7.5", "112.5", "1"]
 
-// The page saved the sample before it had these settings.
-const old_plan: Str = embed "plan_before_daily_overtime.json"
-
-test "the sample and an old save start with the usual week and rest, and the other two blank" {
-  tab = open_tab("/")
-  if each(false, true) {
-    tab.store(:local, "plan", old_plan)
-    tab.reload()
-  }
-
+test "the sample and an old save have the usual week and rest, and no daily overtime or Overtime 2" {
+  tab = each(open_tab("/"), open_saved(old_sample))
   for chart in ["Current chart", "Proposed chart"] {
     tab.click(chart)
     expect settings(tab) == usual
@@ -260,11 +251,11 @@ test "a bad entry is refused with a message, and changes nothing" {
   set_time_limit(5m)
   tab = open_tab("/")
   (field, highest, too_high, advice) = each(
-    (rest, "12", ["13", "12.01", ""], "Enter a rest of 0 to 12 hours."),
-    (daily, "24", ["25", "24.01", "8%"], day_hours_advice),
-    (second_after, "24", ["25", "24.01", "8%"], day_hours_advice),
+    (rest_field, "12", ["13", "12.01", ""], "Enter a rest of 0 to 12 hours."),
+    (daily_field, "24", ["25", "24.01", "8%"], day_hours_advice),
+    (overtime_2_after_field, "24", ["25", "24.01", "8%"], day_hours_advice),
     (
-      second_rate,
+      overtime_2_rate_field,
       "1000",
       ["1001", "1000.01", "%"],
       "Enter a percentage from 0 to 1000, or leave it blank for none.",
@@ -285,7 +276,7 @@ test "a bad entry is refused with a message, and changes nothing" {
 test "the settings belong to their chart, and survive a reload" {
   set_time_limit(120s)
   tab = open_tab("/")
-  change_all_four(tab)
+  change_settings(tab)
   pay = totals(tab)
   expect pay[0] == sample_totals[0] and pay[1] != sample_totals[1]
   tab.reload()
@@ -297,7 +288,7 @@ test "the settings belong to their chart, and survive a reload" {
 test "each setting can be undone, and copying the current chart puts them all back" {
   set_time_limit(120s)
   tab = open_tab("/")
-  change_all_four(tab)
+  change_settings(tab)
   for target in ["Start over", "Copy the current chart to the proposal"] { tab.click(target) }
   expect settings(tab) == usual
   for kept in reverse 0..=changed.size {
@@ -308,12 +299,14 @@ test "each setting can be undone, and copying the current chart puts them all ba
   expect totals(tab) == sample_totals and tab.is_disabled("Undo")
 }
 
-test "each of the four is one change, right after the weekly threshold, and can be dropped" {
+test "the pay week, the rest, the daily threshold and Overtime 2 are each one change to drop" {
   set_time_limit(120s)
   tab = open_tab("/")
-  change_all_four(tab)
+  change_settings(tab)
   tab.click("What each change costs")
   titles = column_texts(tab, ".changes", 1)
+
+  // They come right after the weekly threshold.
   expect titles[3..] == [
     "Overtime threshold", "Start of the pay week", "Rest between working days",
     "Daily overtime threshold", "Overtime 2", "Night & Weekend",
@@ -332,10 +325,16 @@ test "every setting can be read in full, on a phone too" {
   set_time_limit(120s)
   tab = open_tab("/")
   tab.resize(each(320, 930), 740)
-  change_all_four(tab)
-  enter(tab, "Overtime after, in hours a week", "167.25")
+  change_settings(tab)
+  enter(tab, weekly_field, "167.25")
   expect not tab.overflows_horizontally(css("html"))
-  for field in ["Overtime after, in hours a week", rest, daily, second_rate, second_after] {
+  for field in [
+    weekly_field,
+    rest_field,
+    daily_field,
+    overtime_2_rate_field,
+    overtime_2_after_field,
+  ] {
     expect not tab.overflows_horizontally(field)
   }
 }

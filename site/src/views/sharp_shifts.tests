@@ -4,7 +4,7 @@ import ../page_helpers { column_texts, open_with_shifts }
 with test_tabs
 
 // Bo runs into the weekend under the current chart only. Ana's Monday holiday ends at midnight.
-const shifts = [
+const shifts: List<Text> = [
   "Cy, 2027-03-30, 09:00, 17:00, 20",
   "Bo, 2027-04-02, 20:00, 24:00, 20",
   "Ana, 2027-03-29, 22:00, 04:00, 20",

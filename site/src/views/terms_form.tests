@@ -1,5 +1,5 @@
 import test_tabs { css, open_tab }
-import ../page_helpers { enter, sample_totals, totals }
+import ../page_helpers { enter, sample_totals, totals, weekly_field }
 
 with test_tabs
 
@@ -28,7 +28,7 @@ test "a rate or a threshold that makes no sense changes nothing" {
   tab = open_tab("/")
   for text in ["", "lots", "-5", "1001", "2%5"] {
     enter(tab, "Night rate", text)
-    enter(tab, "Overtime after, in hours a week", text)
+    enter(tab, weekly_field, text)
     expect totals(tab) == sample_totals and tab.value("Night rate") == "30"
   }
 
@@ -38,7 +38,7 @@ test "a rate or a threshold that makes no sense changes nothing" {
 test "raising the threshold takes away overtime" {
   tab = open_tab("/")
   tab.click("Current chart")
-  enter(tab, "Overtime after, in hours a week", "41.5")
+  enter(tab, weekly_field, "41.5")
 
   // Jonas loses half of $23.90 for 90 minutes, and Femi half of $28.10 for an hour. The rest of the
   // overtime was at the weekend, which pays the same.

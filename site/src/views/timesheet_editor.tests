@@ -56,7 +56,7 @@ test "a shift of over 16 hours is priced as written, and the totals say that the
 test "every long shift is listed, apart from the lines that are left out" {
   set_time_limit(120s)
   lines = List.filled_by(25, index => "Worker {index}, 2027-03-30, 9:00, 5:00, 20")
-  tab = open_with_shifts(["nonsense", lines.join("\n")])
+  tab = open_with_shifts(["nonsense"] + lines)
   expect tab.texts(css(".problems li")) == ["Line 1: Put commas or tabs between its cells."]
   expect tab.texts(css(".long-shifts li")) == List.filled_by(25, index => "Line {index + 2}: 20h")
 }

@@ -1,5 +1,8 @@
 import test_tabs { BrowserTab, becomes_true, css, open_tab }
-import ../page_helpers { column_texts, enter, open_with_shifts, pay_daily_overtime, shift_amounts }
+import ../page_helpers {
+  column_texts, enter, open_with_shifts, pay_daily_overtime, rest_field, shift_amounts,
+  weekly_field,
+}
 
 with test_tabs
 
@@ -96,7 +99,7 @@ test "a shift across midnight and the start of a pay week has one amount for eac
 
 test "the week's overtime belongs to the shifts in which it's worked" {
   lines = [5, 6, 7, 8, 9].map(day => "Ana, 2027-04-0{day}, 07:00, 17:00, 20")
-  expect amounts_for_ana(open_with_shifts([lines.join("\n")])) == [
+  expect amounts_for_ana(open_with_shifts(lines)) == [
     "$200.00 $200.00 $0.00",
     "$200.00 $200.00 $0.00",
     "$200.00 $200.00 $0.00",
@@ -111,7 +114,7 @@ test "so does a working day's, when a longer rest joins two shifts" {
   pay_daily_overtime(tab)
   apart: List<Text> = ["$160.00 $172.00 +$12.00", "$160.00 $160.00 $0.00"]
   expect amounts_for_ana(tab) == apart
-  enter(tab, "Rest between working days, in hours", "10")
+  enter(tab, rest_field, "10")
   expect amounts_for_ana(tab) == ["$160.00 $172.00 +$12.00", "$160.00 $290.00 +$130.00"]
   tab.click("Undo")
   expect amounts_for_ana(tab) == apart
@@ -135,7 +138,7 @@ test "an open dialog follows another tab's changes to the timesheet, a holiday a
   expect becomes_true(1s, () => shift_amounts(reader) == ["$480.00 $480.00 $0.00", evening])
   editor.click("Mon 29 Mar 2027")
   expect becomes_true(1s, () => shift_amounts(reader) == ["$240.00 $240.00 $0.00", evening])
-  enter(editor, "Overtime after, in hours a week", "15")
+  enter(editor, weekly_field, "15")
   expect becomes_true(1s, () => shift_amounts(reader)[1] == "$160.00 $182.00 +$22.00")
 }
 
