@@ -1,6 +1,6 @@
 // The sample's figures were worked out apart from this program, a minute at a time.
 import test_tabs { css, open_tab }
-import ./page_helpers { column_texts, download, pay_daily_overtime, totals }
+import ./page_helpers { column_texts, download, open_with_shifts, pay_daily_overtime, totals }
 
 with test_tabs
 
@@ -28,6 +28,18 @@ test "workers are listed from the largest gain to the largest loss" {
   expect (tab.attribute(css(".outcomes tbody tr:first-child .bar.gain"), "style")
     else "").starts_with("width: 39.79")
   expect tab.attribute(css(".outcomes tbody tr:last-child .bar.loss"), "style") == "width: 50%;"
+}
+
+test "the Friday night in README.md's example loses $47.50" {
+  tab = open_with_shifts(["Ana, 2027-04-09, 22:00, 06:00, 20, 30"])
+  expect totals(tab) == ["$242.50", "$195.00"]
+  expect tab.texts(css(".summary dd")).last() == "Most: Ana, −$47.50"
+  for target in ["Who gains or loses", "Ana"] { tab.click(target) }
+  expect tab.texts(css(".payslip .premiums"))
+    == ["Night +25%", "Night + Weekend +75%", "Night +30%"]
+  expect tab.texts(css(".paid-as small"))
+    == ["2h at $20.00", "5h 30m at $20.00", "7h 30m at $20.00"]
+  expect column_texts(tab, ".payslip", 2) == ["$50.00", "$192.50", "$195.00"]
 }
 
 test "every report and a payslip fit a phone" {

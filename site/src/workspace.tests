@@ -22,6 +22,18 @@ test "changes are undone and redone one at a time, by button or by key" {
   expect totals(tab) == after_rate and after_rate != sample_totals
 }
 
+test "with the focus on a tick, Ctrl+Z undoes the tick and then the rate before it" {
+  tab = open_tab("/")
+  monday = "Mon 5 Apr 2027"
+  enter(tab, "Night rate", "35")
+  tab.click(monday)
+  expect tab.is_checked(monday) and tab.is_focused(monday)
+  tab.press("ctrl+z")
+  expect not tab.is_checked(monday) and tab.value("Night rate") == "35"
+  tab.press("ctrl+z")
+  expect tab.value("Night rate") == "30" and totals(tab) == sample_totals
+}
+
 test "the plan is still there after a reload" {
   tab = open_tab("/")
   enter(tab, "Night rate", "40")

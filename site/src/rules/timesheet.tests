@@ -386,3 +386,18 @@ test "a title or a total isn't a heading, and costs only its own line" {
   expect described(lines.join("\n"))
     == ["Ana Tue 6 Apr 08:00–16:00 450 24.00", "Bo Tue 6 Apr 08:00–16:00 480 20.00"]
 }
+
+test "“Employee” beside “Employee Name” names the worker twice" {
+  text = "Employee,Employee Name,Date,Start,End,Rate\n17,Ana,2027-04-06,08:00,16:00,20"
+  expect problems(text) == [
+    "1: This heading names the worker twice. A line can have only one.",
+    "2: The heading on line 1 has to be mended first.",
+  ]
+}
+
+test "a break in hours is taken to the nearest minute, and can't be over 24" {
+  above = "Worker,Date,Start,End,Rate,Break (hours)\nAna,2027-04-06,08:00,16:00,20"
+  expect described("{above},0.01") == ["Ana Tue 6 Apr 08:00–16:00 479 20.00"]
+  expect problems("{above},24") == ["2: The break takes up the whole shift."]
+  expect problems("{above},24.01") == ["2: “24.01” isn't a break in hours, such as 0.5."]
+}

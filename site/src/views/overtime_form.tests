@@ -247,6 +247,26 @@ test "the sample and an old save have the usual week and rest, and no daily over
   }
 }
 
+// The page saved this, so it has the names that people's saves have.
+const plan_with_overtime_2: Str = embed "plan_with_overtime_2.json"
+const overtime_2_totals: List<Text> = ["$290.00", "$382.00"]
+
+test "an old save with every overtime setting opens with those settings and its totals" {
+  tab = open_saved(plan_with_overtime_2)
+  expect tab.value(weekly_field) == "37.5" and settings(tab) == ["2", "8", "10", "8", "100", "3"]
+  expect totals(tab) == overtime_2_totals
+}
+
+test "every overtime setting is saved under the name that old saves have for it" {
+  set_time_limit(120s)
+  tab = open_with_shifts(["Ana, 2027-04-06, 06:00, 18:00, 20", "Ana, 2027-04-07, 03:00, 05:00, 20"])
+  enter(tab, weekly_field, "37.5")
+  enter(tab, rest_field, "10")
+  pay_daily_overtime(tab)
+  start_week(tab, "Wednesday", "04:00")
+  expect totals(tab) == overtime_2_totals and tab.stored(:local, "plan") == plan_with_overtime_2
+}
+
 test "a bad entry is refused with a message, and changes nothing" {
   set_time_limit(5m)
   tab = open_tab("/")

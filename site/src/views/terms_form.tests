@@ -35,6 +35,16 @@ test "a rate or a threshold that makes no sense changes nothing" {
   expect tab.screen().contains("Enter from 0 to 168 hours.")
 }
 
+test "a rate can't be blank, and may have the percent sign that a threshold can't" {
+  tab = open_tab("/")
+  enter(tab, "Night rate", "")
+  expect tab.is_visible("Enter a percentage from 0 to 1000.") and tab.value("Night rate") == "30"
+  enter(tab, "Night rate", "12,5%")
+  expect tab.value("Night rate") == "12.5"
+  enter(tab, weekly_field, "35%")
+  expect tab.is_visible("Enter from 0 to 168 hours.") and tab.value(weekly_field) == "38"
+}
+
 test "raising the threshold takes away overtime" {
   tab = open_tab("/")
   tab.click("Current chart")

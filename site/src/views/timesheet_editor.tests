@@ -34,6 +34,39 @@ test "a line that can't be priced is listed, and the totals say that they leave 
   expect not tab.is_visible(notice)
 }
 
+test "only the first 20 problems are listed, but the totals count them all" {
+  tab = open_with_shifts(List.filled(23, Text("nonsense")))
+  listed = List.filled_by(20, index => "Line {index + 1}: Put commas or tabs between its cells.")
+  expect tab.texts(css(".problems li")) == listed + ["And 3 more."]
+  expect notice_texts(tab) == ["These totals leave out 23 lines of the timesheet."]
+}
+
+test "a blank rate comes from above a refused heading, and never from a line under it" {
+  tab = open_with_shifts([
+    "Worker,Date,Start,End,Rate",
+    "Ana,2027-04-06,08:00,16:00,20",
+    "Department,Packing,Supervisor,Joe",
+    "Bo,2027-04-06,08:00,16:00,25",
+    "Worker,Date,Start,End",
+    "Ana,2027-04-07,08:00,16:00",
+    "Bo,2027-04-07,08:00,16:00",
+  ])
+  expect tab.texts(css(".problems li")) == [
+    "Line 3: This heading doesn't name the worker. Call that column “worker”.",
+    "Line 4: The heading on line 3 has to be mended first.",
+    "Line 7: The rate is missing.",
+  ]
+  expect totals(tab)[0] == "$320.00"
+}
+
+test "a break of 0.01 hours costs a minute's pay" {
+  tab = open_with_shifts([
+    "Worker,Date,Start,End,Rate,Break (hours)",
+    "Ana,2027-04-06,08:00,16:00,20,0.01",
+  ])
+  expect totals(tab)[0] == "$159.67"
+}
+
 test "a shift of over 16 hours is priced as written, and the totals say that they include it" {
   set_time_limit(120s)
   (times, current, proposed, length) = each(
