@@ -1,7 +1,6 @@
-// Splits a timesheet's lines into cells, and works out from a heading which cell holds what.
-import csv
+// Understands a timesheet's headings, which say which cell of a row holds what.
 import unicode
-import ./cells { BreakUnit, DateOrder, read_date, read_time }
+import ./cells { BreakUnit, DateOrder, read_time }
 
 // Without a heading, the cells are taken to be in this order.
 pub table Column | label: Str | other_names: Str {
@@ -45,119 +44,10 @@ pub data Layout {
 pub fn usual_layout() -> Layout { Layout { columns: Column.all.map(column => some(column)) } }
 
 // Every shift has at least these.
-const needed_columns: List<Column> = [:worker, :date, :start, :end]
+pub const needed_columns: List<Column> = [:worker, :date, :start, :end]
 
-pub table Separator | mark: csv.Separator {
-  tab               | '\t'
-  semicolon         | ';'
-  comma             | ','
-}
-
-// Each line has its own separator, so rows from a spreadsheet can be pasted under typed ones. It's
-// one that gives a shift's cells, and the heading's comes first, since a note may hold anything.
-// Returns none if a cell's opening quote isn't closed.
-pub fn split_cells(line: Str, headings_separator: Separator = :tab) -> List<Text>? {
-  // The heading's separator only chooses among shifts, and never makes a line blank or a heading.
-  claim if any separator: Separator { split_as_shift(line, separator) is not none } {
-    result is some(cells) and any cell in cells { read_time(cell) is not none }
-  } else {
-    result == split_at(line, separator_of(line))
-  }
-
-  for separator in [headings_separator, :tab, :semicolon, :comma] {
-    if split_as_shift(line, separator) is some(cells) { return cells }
-  }
-
-  split_at(line, separator_of(line))
-}
-
-fn split_as_shift(line: Str, separator: Separator) -> List<Text>? {
-  claim if result is some(cells) {
-    any cell in cells { read_time(cell) is not none }
-  }
-
-  if not line.has(separator.mark) { return none }
-  cells = try split_at(line, separator)
-  has_date = cells.any(cell => DateOrder.all.any(order => read_date(cell, order) is not none))
-  if has_date and cells.count(cell => read_time(cell) is not none) >= 2 { cells } else { none }
-}
-
-// This is for a heading, or a line with a fault. Of the separators that it has enough of, or else
-// the commonest, it's the one that gives the most figures and titles.
-pub fn separator_of(line: Str) -> Separator {
-  unquoted = line.replace("\"", "")
-  Separator.all.min_by(separator => {
-    parts = unquoted.split(separator.mark).list().map(part => part.trim())
-    known = parts.count(part => begins_with_digit(part) or column_named(part) is not none)
-    (-min(parts.size, needed_columns.size), -known)
-  }) else :comma
-}
-
-fn begins_with_digit(cell: Str) -> Bool {
+pub fn begins_with_digit(cell: Str) -> Bool {
   not unicode.split_prefix_where(cell, unicode.is_digit).0.is_empty()
-}
-
-fn split_at(line: Str, separator: Separator) -> List<Text>? {
-  if read_cells(line, separator, :allow_bare) is some(cells) { return cells }
-
-  // A cell like `"Bob" called` is kept as it's written. But a quote that was left open mustn't pass
-  // as closed by one in a later cell, or by the one that opens its own.
-  cells = try read_cells(line, separator, :allow_stray)
-  if cells.any(cell => cell.starts_with(`"`) and cell.has(separator.mark)) { return none }
-  if has_lone_quote(line) and cells.any(cell => cell.starts_with(`""`)) { return none }
-  cells
-}
-
-fn read_cells(line: Str, separator: Separator, quotes: csv.QuoteMode) -> List<Text>? {
-  leniency = csv.Leniency { quotes, trim_around_quotes: true }
-  strict: Text = if line.has('"') { csv.repair(line, separator.mark, leniency) } else { line }
-  rows = csv.rows(strict, separator.mark) catch _ { return none }
-
-  // A lone carriage return ends a row there, and two rows' cells mustn't pass as one's.
-  if rows.size > 1 { return none }
-  rows.flat_map(row => row.map(cell => Text(unicode.trim(cell))))
-}
-
-expect split_cells("a,b,c\rd,e,f") is none
-
-pub fn has_lone_quote(text: Str) -> Bool { text.bytes.count(byte => byte == '"') % 2 == 1 }
-
-// A row that takes up several lines, since one of its cells in quotes has a line break.
-pub data BrokenRow { first_line: Int, last_line: Int, cells: List<Text> }
-
-// Gives the row of each line that's in one. Lines count from 1.
-pub fn broken_rows(lines: [Str]) -> Map<Int, Frozen<BrokenRow>> {
-  var rows = Map<Int, Frozen<BrokenRow>>(), opened: Int? = none
-  for index, line in lines {
-    if not has_lone_quote(line) { continue }
-    first = replace(edit opened, some(index)) else continue
-    cells = split_broken_row(lines[first..=index].join("\n")) else continue
-    if is_like_shift(lines[first]) { continue }
-    row = Frozen.of(BrokenRow { first_line: first + 1, last_line: index + 1, cells })
-    for number in row.first_line..=row.last_line { rows[number] = row }
-    opened = none
-  }
-
-  rows
-}
-
-fn split_broken_row(text: Str) -> List<Text>? {
-  cells =
-    try Separator.all.filter_map(separator => read_cells(text, separator, :allow_bare)).first()
-
-  // A quote that was left open mustn't take in its heading or any shifts, up to a later inch mark.
-  is_left_open =
-    cells.any(cell => names_needed_columns(cell.cut('\n').0) or cell.lines().any(is_like_shift))
-  if is_left_open { none } else { cells }
-}
-
-fn names_needed_columns(line: Str) -> Bool {
-  columns = (split_cells(line) else []).map(column_named)
-  needed_columns.all(column => columns.has(column))
-}
-
-fn is_like_shift(line: Str) -> Bool {
-  Separator.all.any(separator => split_as_shift(line, separator) is not none)
 }
 
 // A heading that could be followed in more than one way, or in none.
@@ -245,7 +135,9 @@ const columns_by_name: Map<Text, Column> =
   Map.of(Column.all.flat_map(column => column.names().map(name => (name, column))), pair => pair)
 
 // The name is what comes before any remark, as in "Break (min)".
-fn column_named(cell: Str) -> Column? { columns_by_name.get(cell.cut('(').0.trim().lower_ascii()) }
+pub fn column_named(cell: Str) -> Column? {
+  columns_by_name.get(cell.cut('(').0.trim().lower_ascii())
+}
 
 // A line that stops short has blanks in the rest of its columns.
 pub fn cell_in(column: Column, layout: Layout, cells: [Text]) -> Text {

@@ -4,13 +4,12 @@ import ./cells {
   BreakUnit, DateOrder, has_short_year, needs_order, read_break, read_date, read_time, read_wage,
 }
 import ./clock { Minute, midnight_of, minutes_a_day, week_of }
-import ./columns {
-  BrokenRow, Column, Layout, Separator, broken_rows, cell_in, has_lone_quote, is_heading,
-  read_heading, separator_of, split_cells, usual_layout,
-}
+import ./columns { Column, Layout, cell_in, is_heading, read_heading, usual_layout }
 import ./money { Wage }
 import ./names { Words, name_key, words_in }
+import ./quotes { is_half_quoted, misplaced_quote, without_quotes }
 import ./rota { Rota, Shift }
+import ./rows { Row, Separator, rows_in, separator_of, split_cells }
 
 pub data Worker { key name: Text, rota: Rota }
 
@@ -71,8 +70,8 @@ spec fn is_blank_or_heading(text: Str, separator: Separator) -> Bool {
 
 // Lines count from 1. One that's only a part of a row is neither blank nor a heading.
 spec fn is_entry(line: Int, lines: [Str], separator: Separator) -> Bool {
-  1 <= line <= lines.size
-    and (broken_rows(lines).has(line) or not is_blank_or_heading(lines[line - 1], separator))
+  is_part = any row in rows_in(lines) { row.has(line) and row.first_line < row.last_line }
+  1 <= line <= lines.size and (is_part or not is_blank_or_heading(lines[line - 1], separator))
 }
 
 pub fn read_timesheet(text: Str, order: DateOrder?) -> Timesheet {
@@ -86,44 +85,31 @@ pub fn read_timesheet(text: Str, order: DateOrder?) -> Timesheet {
   }
 
   var reader = Reader { order }
-  broken = broken_rows(text.lines())
-  for index, line in text.lines() {
-    invariant every number: Int {
-      any separator: Separator {
-        shifts_from(number, reader.workers.values())
-            + reader.sheet.problems.count(problem => problem.line == number)
-          == Int(number <= index and is_entry(number, text.lines(), separator))
-      }
-    }
-
-    if broken.get(index + 1) is some(row) {
-      reader.leave_out_part(index + 1, row)
+  for row in rows_in(text.lines()) {
+    if row.broken_cells is some(cells) {
+      reader.leave_out_broken(row, cells)
       continue
     }
 
-    reader.read_line(index + 1, line) catch refusal {
-      reader.sheet.problems.push(Problem { line: index + 1, message: refusal.message })
+    reader.read_line(row.first_line, row.text) catch refusal {
+      reader.sheet.problems.push(Problem { line: row.first_line, message: refusal.message })
     }
   }
 
   Timesheet { ..reader.sheet, workers: reader.workers.values() }
 }
 
-fn Reader.leave_out_part(edit self, line: Int, row: BrokenRow) {
+fn Reader.leave_out_broken(edit self, row: Row, cells: [Text]) {
   // As with any line that's left out, the row may have raised anyone that it names.
   claim every id, last in @last_wages {
-    (old @last_wages).get(id) == last
-      and (line != row.first_line or not words_in(row.cells.join(",")).contains(last.name))
+    (old @last_wages).get(id) == last and not words_in(row.text).contains(last.name)
   }
 
-  if line == row.first_line {
-    @forget_wages(row.cells.join(","))
-    if is_heading(row.cells) { @unclear_heading_line = line }
-  }
-
+  @forget_wages(row.text)
+  if is_heading(cells) { @unclear_heading_line = row.first_line }
   advice = "Take the line break out of its cell in quotes."
   message = "Lines {row.first_line} to {row.last_line} are one row. {advice}"
-  @sheet.problems.push(Problem { line, message })
+  for line in row.first_line..=row.last_line { @sheet.problems.push(Problem { line, message }) }
 }
 
 fn Reader.read_line(edit self, line: Int, text: Str) {
@@ -162,7 +148,7 @@ fn Reader.read_line(edit self, line: Int, text: Str) {
 
 fn Reader.split_and_read(edit self, line: Int, text: Str) {
   cells = split_cells(text, headings_separator: @separator) else {
-    if is_heading(split_cells(text.replace("\"", "")) else []) { @unclear_heading_line = line }
+    if is_heading(split_cells(without_quotes(text)) else []) { @unclear_heading_line = line }
     fail quote_fault()
   }
 
@@ -187,11 +173,7 @@ fn Reader.split_and_read(edit self, line: Int, text: Str) {
     }
   }
 
-  // Half of a name in quotes would pass for another worker.
-  if has_lone_quote(text) and has_lone_quote(cell_in(:worker, @layout, cells)) {
-    fail quote_fault()
-  }
-
+  if is_half_quoted(cell_in(:worker, @layout, cells), text) { fail quote_fault() }
   @add_shift(line, cells)
   @note_untitled(cells)
 }
@@ -306,7 +288,7 @@ fn Reader.filled(self, column: Column, cells: [Text]) -> Text {
   cell
 }
 
-fn quote_fault() -> Refusal { Refusal { message: "A quotation mark is out of place." } }
+fn quote_fault() -> Refusal { Refusal { message: misplaced_quote } }
 
 fn missing(column: Column) -> Refusal { Refusal { message: "The {column.label} is missing." } }
 
