@@ -39,6 +39,8 @@ pub data Layout {
   columns: List<Column?>,
   break_unit: BreakUnit = :minutes,
   date_order: DateOrder? = none,
+  unused_titles: List<Text> = [],
+  untitled_positions: List<Int> = [],
 }
 
 pub fn usual_layout() -> Layout { Layout { columns: Column.all.map(column => some(column)) } }
@@ -101,7 +103,16 @@ pub fn read_heading(cells: [Text]) -> Layout? {
   }
 
   (break_unit, date_order) = read_remarks(cells)
-  Layout { columns, break_unit, date_order }
+  var layout = Layout { columns, break_unit, date_order }
+  for position, cell in cells {
+    if cell.is_empty() {
+      layout.untitled_positions.push(position)
+    } else if layout.columns[position] is none {
+      layout.unused_titles.push(cell)
+    }
+  }
+
+  layout
 }
 
 // Returns the unit of breaks and the order of dates, which are all that a remark may change.
@@ -137,10 +148,4 @@ const columns_by_name: Map<Text, Column> =
 // The name is what comes before any remark, as in "Break (min)".
 pub fn column_named(cell: Str) -> Column? {
   columns_by_name.get(cell.cut('(').0.trim().lower_ascii())
-}
-
-// A line that stops short has blanks in the rest of its columns.
-pub fn cell_in(column: Column, layout: Layout, cells: [Text]) -> Text {
-  position = layout.columns.find(column) else return ""
-  cells.get(position) else ""
 }

@@ -31,7 +31,7 @@ pub fn is_half_quoted(name: Str, line: Str) -> Bool {
 }
 
 // A row that takes up several lines, since one of its cells in quotes has a line break.
-pub data BrokenRow { line_count: Int, cells: List<Text> }
+pub data BrokenRow { line_count: Int, text: Text, cells: List<Text> }
 
 // Gives the broken row that begins on the first of these lines, if one does.
 pub fn broken_row(lines: [Str]) -> BrokenRow? {
@@ -46,7 +46,7 @@ pub fn broken_row(lines: [Str]) -> BrokenRow? {
 
   // The later quote may be no more than an inch mark, which mustn't cost the rows above it.
   is_left_open = cells.any(takes_in_a_row) or is_like_shift(first)
-  if is_left_open { none } else { BrokenRow { line_count, cells } }
+  if is_left_open { none } else { BrokenRow { line_count, text, cells } }
 }
 
 fn takes_in_a_row(cell: Str) -> Bool {

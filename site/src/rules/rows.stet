@@ -2,11 +2,17 @@
 import csv
 import ./cells { DateOrder, read_date, read_time }
 import ./columns { begins_with_digit, column_named, needed_columns }
-import ./quotes { broken_row, split_at, without_quotes }
+import ./quotes { broken_row, misplaced_quote, split_at, without_quotes }
 
 // A row is one line, unless it's broken by a line break in a cell. Finding such a row takes
 // splitting it, so its cells are kept. Lines count from 1.
-pub data Row { first_line: Int, last_line: Int, text: Text, broken_cells: List<Text>? = none }
+pub type Row {
+  pub readonly first_line: Int,
+  pub readonly last_line: Int,
+  pub readonly text: Text,
+  pub readonly broken_cells: List<Text>?,
+}
+  claim @first_line <= @last_line and (@broken_cells is none) == (@first_line == @last_line)
 
 pub spec fn Row.has(self, line: Int) -> Bool { @first_line <= line <= @last_line }
 
@@ -17,21 +23,45 @@ pub fn rows_in(lines: [Str]) -> List<Row> {
   }
 
   claim every row in result {
-    1 <= row.first_line <= row.last_line <= lines.size
-      and (row.broken_cells is none) == (row.first_line == row.last_line)
-      and if row.broken_cells is none { row.text == lines[row.first_line - 1] }
+    if row.broken_cells is none { lines.get(row.first_line - 1) == row.text }
   }
 
   var rows = List<Row>(), done = 0
   while done < lines.size {
-    broken = broken_row(lines[done..])
-    last_line = done + (broken?.line_count else 1)
-    text = lines[done..last_line].join("\n")
-    rows.push(Row { first_line: done + 1, last_line, text, broken_cells: broken?.cells })
-    done = last_line
+    invariant 0 <= done <= lines.size
+    invariant every line: Int { rows.count(row => row.has(line)) == Int(1 <= line <= done) }
+
+    row = row_at(done, lines)
+    done = row.last_line
+    rows.push(row)
   }
 
   rows
+}
+
+fn row_at(index: Int, lines: [Str]) -> Row {
+  first_line = index + 1
+  broken = broken_row(lines[index..])
+    else return Row { first_line, last_line: first_line, text: lines[index], broken_cells: none }
+  last_line = index + broken.line_count
+  Row { first_line, last_line, text: broken.text, broken_cells: broken.cells }
+}
+
+// Why a row's quotes keep it from being read. Its likely cells can't be priced, but they're enough
+// to tell whether it was meant as a heading.
+pub data QuoteFault { message: Text, likely_cells: List<Text> }
+
+pub fn Row.cells(self, headings_separator: Separator) -> List<Text> {
+  if @broken_cells is some(cells) {
+    advice = "Take the line break out of its cell in quotes."
+    message = "Lines {@first_line} to {@last_line} are one row. {advice}"
+    fail QuoteFault { message, likely_cells: cells }
+  }
+
+  split_cells(@text, headings_separator: headings_separator) else fail QuoteFault {
+    message: misplaced_quote,
+    likely_cells: split_cells(without_quotes(@text)) else [],
+  }
 }
 
 pub table Separator | mark: csv.Separator {
@@ -40,12 +70,17 @@ pub table Separator | mark: csv.Separator {
   comma             | ','
 }
 
+// Whether any of the separators gives this line a date and two times.
+pub spec fn splits_as_shift(line: Str) -> Bool {
+  any separator: Separator { split_as_shift(line, separator) is not none }
+}
+
 // Each line has its own separator, so rows from a spreadsheet can be pasted under typed ones. It's
 // one that gives a shift's cells, and the heading's comes first, since a note may hold anything.
 // Returns none if a cell's opening quote isn't closed.
 pub fn split_cells(line: Str, headings_separator: Separator = :tab) -> List<Text>? {
   // The heading's separator only chooses among shifts, and never makes a line blank or a heading.
-  claim if any separator: Separator { split_as_shift(line, separator) is not none } {
+  claim if splits_as_shift(line) {
     result is some(cells) and any cell in cells { read_time(cell) is not none }
   } else {
     result == split_at(line, separator_of(line))
@@ -82,6 +117,7 @@ pub fn separator_of(line: Str) -> Separator {
   }) else :comma
 }
 
+// These two tell quotes.stet that a line is a row of its own, and not a part of a cell.
 pub fn is_like_shift(line: Str) -> Bool {
   Separator.all.any(separator => split_as_shift(line, separator) is not none)
 }

@@ -1,15 +1,15 @@
 // Reads a pasted timesheet. Each line becomes a shift or a problem, unless it's blank or a heading,
 // so nothing is dropped in silence.
 import ./cells {
-  BreakUnit, DateOrder, has_short_year, needs_order, read_break, read_date, read_time, read_wage,
+  DateOrder, has_short_year, needs_order, read_break, read_date, read_time, read_wage,
 }
 import ./clock { Minute, midnight_of, minutes_a_day, week_of }
-import ./columns { Column, Layout, cell_in, is_heading, read_heading, usual_layout }
+import ./columns { Column, Layout, is_heading, read_heading, usual_layout }
 import ./money { Wage }
 import ./names { Words, name_key, words_in }
-import ./quotes { is_half_quoted, misplaced_quote, without_quotes }
+import ./quotes { is_half_quoted, misplaced_quote, split_at }
 import ./rota { Rota, Shift }
-import ./rows { Row, Separator, rows_in, separator_of, split_cells }
+import ./rows { Row, Separator, rows_in, separator_of, split_cells, splits_as_shift }
 
 pub data Worker { key name: Text, rota: Rota }
 
@@ -39,18 +39,30 @@ pub fn Timesheet.weeks(self) -> List<Int> {
   weeks.sorted()
 }
 
-data Refusal { message: Text }
+// Why a row is left out, and whether it was meant as a heading.
+data Refusal { message: Text, is_heading: Bool = false }
 
-// The worker's name is kept as `words_in` gives it, since each refused line looks for them all.
+// The heading in force is the last one above. Until there's one, columns are in the usual order.
+// `separator` is from the last one that was followed, since a refused heading isn't trusted.
+data Heading { verdict: Verdict = :followed(usual_layout()), separator: Separator = :tab }
+
+type Verdict = followed(Layout) | refused(line: Int)
+
+// The rows under a refused heading are refused too, since their columns could be in any order.
+fn Heading.layout(self) -> Layout {
+  match @verdict {
+    :followed(layout) => layout
+    :refused(line) => fail Refusal { message: "The heading on line {line} has to be mended first." }
+  }
+}
+
+// The worker's name is kept as `words_in` gives it, since each refused row looks for them all.
 data LastWage { wage: Wage, name: Words }
 
 // The maps' keys come from `name_key`, so that "ana" and "Ana" are one worker.
 type Reader {
   order: DateOrder?,
-  layout: Layout = usual_layout(),
-  separator: Separator = :tab,
-  untitled: List<Int> = [],
-  unclear_heading_line: Int? = none,
+  heading: Heading = Heading {},
   workers: Map<Text, Worker> = Map(),
   last_wages: Map<Text, LastWage> = Map(),
   sheet: Timesheet = Timesheet {},
@@ -60,183 +72,182 @@ spec fn shifts_from(line: Int, workers: [Worker]) -> Int {
   workers.sum(worker => worker.rota.shifts.count(shift => shift.line == line))
 }
 
-// A heading that's unclear doesn't count, since it's listed as a problem.
-spec fn is_blank_or_heading(text: Str, separator: Separator) -> Bool {
-  cells = split_cells(text, headings_separator: separator) else return false
+spec fn problems_on(line: Int, problems: [Problem]) -> Int {
+  problems.count(problem => problem.line == line)
+}
+
+// A heading that's refused doesn't count, since it's listed as a problem.
+spec fn is_blank_or_heading(text: Str) -> Bool {
+  if splits_as_shift(text) { return false }
+  cells = split_at(text, separator_of(text)) else return false
   if cells.all(cell => cell.is_empty()) { return true }
   layout = read_heading(cells) catch _ { return false }
   layout is not none
 }
 
-// Lines count from 1. One that's only a part of a row is neither blank nor a heading.
-spec fn is_entry(line: Int, lines: [Str], separator: Separator) -> Bool {
-  is_part = any row in rows_in(lines) { row.has(line) and row.first_line < row.last_line }
-  1 <= line <= lines.size and (is_part or not is_blank_or_heading(lines[line - 1], separator))
+// An entry is a row that has to become a shift or a problem. A broken row always is one.
+spec fn is_entry(row: Row) -> Bool {
+  row.broken_cells is not none or not is_blank_or_heading(row.text)
+}
+
+// Lines count from 1.
+spec fn is_entry_line(line: Int, lines: [Str]) -> Bool {
+  is_broken = any row in rows_in(lines) { row.has(line) and row.broken_cells is not none }
+  1 <= line <= lines.size and (is_broken or not is_blank_or_heading(lines[line - 1]))
 }
 
 pub fn read_timesheet(text: Str, order: DateOrder?) -> Timesheet {
-  // Each line that isn't blank or a heading is one shift or one problem, and nothing else is
-  // either. By `split_cells`' claim, it makes no difference which separator the heading above had.
+  // Each line that isn't blank or a heading is one shift or one problem, and no other line is.
   claim every line: Int {
-    any separator: Separator {
-      shifts_from(line, result.workers) + result.problems.count(problem => problem.line == line)
-        == Int(is_entry(line, text.lines(), separator))
-    }
+    shifts_from(line, result.workers) + problems_on(line, result.problems)
+      == Int(is_entry_line(line, text.lines()))
   }
 
   var reader = Reader { order }
-  for row in rows_in(text.lines()) {
-    if row.broken_cells is some(cells) {
-      reader.leave_out_broken(row, cells)
-      continue
+  rows = rows_in(text.lines())
+  for index, row in rows {
+    invariant every line: Int {
+      shifts_from(line, reader.workers.values()) + problems_on(line, reader.sheet.problems)
+        == rows[..index].count(done => done.has(line) and is_entry(done))
     }
 
-    reader.read_line(row.first_line, row.text) catch refusal {
-      reader.sheet.problems.push(Problem { line: row.first_line, message: refusal.message })
-    }
+    reader.read_row(row)
   }
 
   Timesheet { ..reader.sheet, workers: reader.workers.values() }
 }
 
-fn Reader.leave_out_broken(edit self, row: Row, cells: [Text]) {
-  // As with any line that's left out, the row may have raised anyone that it names.
-  claim every id, last in @last_wages {
-    (old @last_wages).get(id) == last and not words_in(row.text).contains(last.name)
+type RowKind = blank | heading(Layout) | entry(List<Text>)
+
+// Fails for a row whose quotes are at fault, or a heading that can't be followed.
+fn kind_of(row: Row, headings_separator: Separator) -> RowKind {
+  claim is_entry(row) == (fails or result is :entry(_))
+
+  cells = row.cells(headings_separator) catch fault {
+    fail Refusal { message: fault.message, is_heading: is_heading(fault.likely_cells) }
   }
 
-  @forget_wages(row.text)
-  if is_heading(cells) { @unclear_heading_line = row.first_line }
-  advice = "Take the line break out of its cell in quotes."
-  message = "Lines {row.first_line} to {row.last_line} are one row. {advice}"
-  for line in row.first_line..=row.last_line { @sheet.problems.push(Problem { line, message }) }
+  if cells.all(cell => cell.is_empty()) { return :blank }
+  heading = read_heading(cells) catch unclear {
+    fail Refusal { message: unclear.message, is_heading: true }
+  }
+
+  if heading is some(layout) { :heading(layout) } else { :entry(cells) }
 }
 
-fn Reader.read_line(edit self, line: Int, text: Str) {
-  claim @sheet.problems == old @sheet.problems
-  claim if fails { not is_blank_or_heading(text, old @separator) }
-  claim every number: Int {
-    is_added = number == line and succeeds and not is_blank_or_heading(text, old @separator)
-    shifts_from(number, @workers.values())
-      == shifts_from(number, (old @workers).values()) + Int(is_added)
+spec fn Reader.left_out_since(self, before: Reader) -> Bool {
+  @sheet.problems.size > before.sheet.problems.size
+}
+
+fn Reader.read_row(edit self, row: Row) {
+  // A row that's left out is a problem on each of its lines, and any other entry is one shift.
+  claim if @left_out_since(old self) { is_entry(row) }
+  claim every line: Int {
+    is_counted = row.has(line) and is_entry(row)
+    shifts_from(line, @workers.values())
+        == shifts_from(line, (old @workers).values())
+          + Int(is_counted and not @left_out_since(old self))
+      and problems_on(line, @sheet.problems)
+        == problems_on(line, old @sheet.problems) + Int(is_counted and @left_out_since(old self))
   }
 
   // Nothing is priced from a heading that can't be followed until one that can.
-  claim if split_cells(text, headings_separator: old @separator) is some(cells)
+  claim if row.broken_cells is none
+      and split_cells(row.text, headings_separator: old @heading.separator) is some(cells)
       and not cells.all(cell => cell.is_empty())
       and read_heading(cells) fails _ {
-    fails and @unclear_heading_line == line
+    @left_out_since(old self) and @heading.verdict == :refused(row.first_line)
   }
 
-  claim if old @unclear_heading_line is not none and not is_blank_or_heading(text, old @separator) {
-    fails and @unclear_heading_line is not none
+  claim if old @heading.verdict is :refused(_) and is_entry(row) {
+    @left_out_since(old self) and @heading.verdict is :refused(_)
   }
 
-  // Nobody is paid at a rate from a line that's left out, or at one that it may have raised.
-  claim if fails {
-    words = words_in(text)
+  // Nobody is paid at a rate from a row that's left out, or at one that it may have raised.
+  claim if @left_out_since(old self) {
+    words = words_in(row.text)
     every id, last in @last_wages {
       (old @last_wages).get(id) == last and not words.contains(last.name)
     }
   }
 
-  @split_and_read(line, text) catch refusal {
-    @forget_wages(text)
-    fail refusal
+  @accept(row) catch refusal { @leave_out(row, refusal) }
+}
+
+// Fails with a Refusal if the row has to be left out.
+fn Reader.accept(edit self, row: Row) {
+  claim @sheet.problems == old @sheet.problems
+  claim if fails { is_entry(row) and identical(@last_wages, old @last_wages) }
+  claim every line: Int {
+    is_added = row.has(line) and is_entry(row) and succeeds
+    shifts_from(line, @workers.values())
+      == shifts_from(line, (old @workers).values()) + Int(is_added)
+  }
+
+  match take kind_of(row, @heading.separator) {
+    :blank => {}
+    :heading(layout) => @follow(layout, separator_of(row.text))
+    :entry(cells) => @add_shift(Entry { row, cells, layout: @heading.layout() })
   }
 }
 
-fn Reader.split_and_read(edit self, line: Int, text: Str) {
-  cells = split_cells(text, headings_separator: @separator) else {
-    if is_heading(split_cells(without_quotes(text)) else []) { @unclear_heading_line = line }
-    fail quote_fault()
+fn Reader.leave_out(edit self, row: Row, refusal: Refusal) {
+  claim @sheet.problems.size > (old @sheet.problems).size
+  claim every line: Int {
+    problems_on(line, @sheet.problems)
+      == problems_on(line, old @sheet.problems) + Int(row.has(line))
   }
 
-  if cells.all(cell => cell.is_empty()) { return }
-  heading = read_heading(cells) catch unclear {
-    @unclear_heading_line = line
-    fail Refusal { message: unclear.message }
+  for line in row.first_line..=row.last_line {
+    @sheet.problems.push(Problem { line, message: refusal.message })
   }
 
-  if heading is some(layout) { return @use_heading(layout, separator_of(text), cells) }
-  if @unclear_heading_line is some(above) {
-    fail Refusal { message: "The heading on line {above} has to be mended first." }
-  }
+  if refusal.is_heading { @heading.verdict = :refused(row.first_line) }
 
-  if cells.size == 1 {
-    fail Refusal { message: "Put commas or tabs between its cells." }
-  }
-
-  if cells[min(@layout.columns.size, cells.size)..].any(cell => not cell.is_empty()) {
-    fail Refusal {
-      message: "It has more than {@layout.columns.size} cells. Put a name with a comma in quotes.",
-    }
-  }
-
-  if is_half_quoted(cell_in(:worker, @layout, cells), text) { fail quote_fault() }
-  @add_shift(line, cells)
-  @note_untitled(cells)
-}
-
-// Any cell of a line that's left out may be in the wrong column, so it may hold a raise for anyone
-// that it names. A blank rate below it can't stand for what they were paid above it.
-fn Reader.forget_wages(edit self, text: Str) {
-  words = words_in(text)
+  // Any of the row's cells may be in the wrong column, so it may hold a raise for anyone that it
+  // names. A blank rate below it can't stand for what they were paid above it.
+  words = words_in(row.text)
   @last_wages.retain((_, last) => not words.contains(last.name))
 }
 
-fn Reader.use_heading(edit self, layout: Layout, separator: Separator, cells: [Text]) {
-  (@layout, @separator, @untitled, @unclear_heading_line) = (layout, separator, [], none)
-  for position, cell in cells {
-    if cell.is_empty() {
-      @untitled.push(position)
-    } else if layout.columns[position] is none {
-      @sheet.note_unused(cell)
-    }
-  }
-}
-
-// A spreadsheet pads its rows with blank cells, so a column with no title only counts once a shift
-// has something in it.
-fn Reader.note_untitled(edit self, cells: [Text]) {
-  for position in @untitled {
-    if cells.get(position) is some(cell) and not cell.is_empty() {
-      @sheet.note_unused("column {position + 1} (no title)")
-    }
-  }
+fn Reader.follow(edit self, take layout: Layout, separator: Separator) {
+  for title in layout.unused_titles { @sheet.note_unused(title) }
+  @heading = Heading { verdict: :followed(layout), separator }
 }
 
 fn Timesheet.note_unused(edit self, name: Str) {
   if not @unused_columns.has(name) { @unused_columns.push(name) }
 }
 
-fn Reader.add_shift(edit self, line: Int, cells: [Text]) {
+fn Reader.add_shift(edit self, entry: Entry) {
   claim @sheet.problems == old @sheet.problems
   claim if fails { identical(@last_wages, old @last_wages) }
-  claim every number: Int {
-    shifts_from(number, @workers.values())
-      == shifts_from(number, (old @workers).values()) + Int(number == line and succeeds)
+  claim every line: Int {
+    shifts_from(line, @workers.values())
+      == shifts_from(line, (old @workers).values()) + Int(line == entry.row.first_line and succeeds)
   }
 
-  name = @filled(:worker, cells)
+  entry.check_width()
+  name = entry.name()
   id = name_key(name)
-  if @layout.date_order is none and needs_order(cell_in(:date, @layout, cells)) {
+  if entry.layout.date_order is none and needs_order(entry.cell(:date)) {
     @sheet.needs_date_order = true
   }
 
-  (start, end) = @read_span(cells)
-  wage = @wage_for(id, cell_in(:wage, @layout, cells))
-  unpaid = read_break_cell(cell_in(:unpaid, @layout, cells), @layout.break_unit)
+  (start, end) = entry.span(@order)
+  wage = @wage_for(id, entry.cell(:wage))
+  unpaid = entry.unpaid_minutes()
   if unpaid >= end - start {
     fail Refusal { message: "The break takes up the whole shift." }
   }
 
   edit worker = @workers.get_or_insert(id, Worker { name, rota: Rota() })
-  worker.rota.add(Shift(line, start, end, unpaid, wage)) catch overlap {
+  worker.rota.add(Shift(entry.row.first_line, start, end, unpaid, wage)) catch overlap {
     fail Refusal { message: "It overlaps {name}'s shift on line {overlap.line}." }
   }
 
   if @last_wages.get(id)?.wage != wage { @last_wages[id] = LastWage { wage, name: words_in(name) } }
+  @sheet.note_untitled(entry)
 }
 
 // A blank stands for the wage that this worker was last given.
@@ -245,11 +256,52 @@ fn Reader.wage_for(self, id: Str, cell: Str) -> Wage {
   read_wage(cell) else fail unreadable(cell, "an hourly rate, such as 22.50")
 }
 
+// A spreadsheet pads its rows with blank cells, so a column with no title only counts once a shift
+// has something in it.
+fn Timesheet.note_untitled(edit self, entry: Entry) {
+  for position in entry.layout.untitled_positions {
+    if entry.cells.get(position) is some(cell) and not cell.is_empty() {
+      @note_unused("column {position + 1} (no title)")
+    }
+  }
+}
+
+// An entry that has been split into cells, with the layout that it's under.
+data Entry { row: read Row, cells: List<Text>, layout: Layout }
+
+// A row that stops short has blanks in the rest of its columns.
+fn Entry.cell(self, column: Column) -> Str {
+  position = @layout.columns.find(column) else return ""
+  @cells.get(position) else ""
+}
+
+fn Entry.filled(self, column: Column) -> Str {
+  cell = @cell(column)
+  if cell.is_empty() { fail missing(column) }
+  cell
+}
+
+fn Entry.check_width(self) {
+  if @cells.size == 1 {
+    fail Refusal { message: "Put commas or tabs between its cells." }
+  }
+
+  width = @layout.columns.size
+  if @cells[min(width, @cells.size)..].any(cell => not cell.is_empty()) {
+    fail Refusal { message: "It has more than {width} cells. Put a name with a comma in quotes." }
+  }
+}
+
+fn Entry.name(self) -> Str {
+  name = @filled(:worker)
+  if is_half_quoted(name, @row.text) { fail Refusal { message: misplaced_quote } }
+  name
+}
+
 // An end that's before the start is on the next day.
-fn Reader.read_span(self, cells: [Text]) -> (Minute, Minute) {
-  midnight = @read_midnight(@filled(:date, cells))
-  start = read_clock_cell(@filled(:start, cells))
-  end = read_clock_cell(@filled(:end, cells))
+fn Entry.span(self, chosen_order: DateOrder?) -> (Minute, Minute) {
+  midnight = @midnight(chosen_order)
+  (start, end) = (@time(:start), @time(:end))
   length = if end < start { end + minutes_a_day - start } else { end - start }
   if length == 0 {
     fail Refusal { message: "It starts and ends at the same time." }
@@ -259,13 +311,14 @@ fn Reader.read_span(self, cells: [Text]) -> (Minute, Minute) {
 }
 
 // A heading's order of dates outranks the one that's chosen on the page.
-fn Reader.read_midnight(self, cell: Str) -> Minute {
-  order = if @layout.date_order is none { @order } else { @layout.date_order }
-  if order is none and needs_order(cell) {
-    fail Refusal { message: "Choose whether the day or the month comes first in “{cell}”." }
-  }
-
+fn Entry.midnight(self, chosen_order: DateOrder?) -> Minute {
+  cell = @filled(:date)
+  order = if @layout.date_order is none { chosen_order } else { @layout.date_order }
   date = read_date(cell, order) else {
+    if order is none and needs_order(cell) {
+      fail Refusal { message: "Choose whether the day or the month comes first in “{cell}”." }
+    }
+
     if not has_short_year(cell) { fail unreadable(cell, "a date, such as 2027-03-29") }
     fail Refusal { message: "“{cell.first_bytes(40)}” needs a year of four digits, such as 2027." }
   }
@@ -273,22 +326,16 @@ fn Reader.read_midnight(self, cell: Str) -> Minute {
   midnight_of(date) else fail unreadable(cell, "a date from 1970 to 2999")
 }
 
-fn read_clock_cell(cell: Str) -> Int {
+fn Entry.time(self, column: Column) -> Int {
+  cell = @filled(column)
   read_time(cell) else fail unreadable(cell, "a time, such as 22:00")
 }
 
-fn read_break_cell(cell: Str, unit: BreakUnit) -> Int {
+fn Entry.unpaid_minutes(self) -> Int {
+  (cell, unit) = (@cell(:unpaid), @layout.break_unit)
   read_break(cell, unit)
     else fail unreadable(cell, "a break in {unit.label}, such as {unit.example}")
 }
-
-fn Reader.filled(self, column: Column, cells: [Text]) -> Text {
-  cell = cell_in(column, @layout, cells)
-  if cell.is_empty() { fail missing(column) }
-  cell
-}
-
-fn quote_fault() -> Refusal { Refusal { message: misplaced_quote } }
 
 fn missing(column: Column) -> Refusal { Refusal { message: "The {column.label} is missing." } }
 
