@@ -1,5 +1,6 @@
 import ./comparison { compare }
 import ./money { Money }
+import ./reading_helpers { described }
 import ./sample { sample_plan }
 import ./timesheet { read_timesheet }
 
@@ -25,6 +26,12 @@ test "a worker whose name is spelled in two ways keeps their overtime" {
     ("山田 太郎", "山田太郎"),
   )
   expect week_under(first, second) == [(1100.00, 20.00)]
+}
+
+test "names that look the same are one worker, whose hours count toward one overtime" {
+  name = each("Ana  O'Neil", "Ana\u{a0}O'Neil", "Ana O'Neil\u{200b}", "Ana O’Neil")
+  expect described("Ana O'Neil,2027-03-29,6:00,7:00,20\n{name},2027-03-30,6:00,7:00,20")
+    == ["Ana O'Neil Mon 29 Mar 06:00–07:00 60 20.00", "Ana O'Neil Tue 30 Mar 06:00–07:00 60 20.00"]
 }
 
 test "other spaces and accents make two workers" {
@@ -117,7 +124,7 @@ test "a left-out line names a worker in any spelling, whatever cells are beside 
   }
 }
 
-test "but not one whose name is only a part of a word in it" {
+test "a left-out line doesn't name a worker whose name is only a part of a word in it" {
   (worker, other) =
     each(("王伟", "王伟明"), ("林 明", "小林 明"), ("Lina", "Li Na"), ("Li Na", "Lina"))
   expect keeps_rate(worker, "{other},2027-04-06,eight,9:00,25")
