@@ -20,7 +20,7 @@ test "Ctrl+Z after Clear leaves a rate as it was entered" {
   expect totals(tab)[1] == "$216.00"
 }
 
-test "so does Ctrl+Z in Search" {
+test "Ctrl+Z in Search leaves a rate as it was entered" {
   set_time_limit(120s)
   tab = open_tab("/")
   enter(tab, "Night rate", "35")
@@ -28,7 +28,7 @@ test "so does Ctrl+Z in Search" {
   expect tab.value("Night rate") == "35" and tab.is_focused("Search")
 }
 
-test "Ctrl+Z after the sample is removed, or a file is opened, leaves a threshold" {
+test "Ctrl+Z after the sample is removed, or a file is opened, leaves a threshold as it was entered" {
   set_time_limit(120s)
   tab = open_tab("/")
   enter(tab, weekly_field, "35")

@@ -68,7 +68,7 @@ test "a finger paints, unless it's interrupted or joined by another" {
   expect blocks(tab, 1)[1] == "+30% 10:00–14:00"
 }
 
-test "the keys paint too, and leaving the week drops an unfinished stroke" {
+test "the arrow keys and Space paint, and leaving the week drops an unfinished stroke" {
   tab = open_tab("/")
   tab.focus(css(".hours"))
   for key in ["left", "down", "space", "right", "right", "right", "space"] { tab.press(key) }

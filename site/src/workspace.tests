@@ -80,7 +80,7 @@ const ways_to_change: List<List<Text>> = [
   ["Start over", "Wipe the paint off the proposed chart"],
 ]
 
-test "nor does any other change that it makes, or undoing that" {
+test "no kind of change in a tab that slept, nor undoing it, erases another tab's work" {
   set_time_limit(5m)
   tab = open_tab("/")
   for rate in ["40", "41"] { enter(tab, "Night rate", rate) }
@@ -92,7 +92,7 @@ test "nor does any other change that it makes, or undoing that" {
   expect tab.stored(:local, "plan")?.contains("Lena Horvat") == true
 }
 
-test "if it goes back to the sample, Undo brings back the change that it had missed" {
+test "if a tab that slept goes back to the sample, Undo brings back the change that it missed" {
   tab = open_tab("/")
   enter(tab, "Night rate", "12.34")
   change_unheard(tab, "12.34", "43.21")
@@ -100,7 +100,7 @@ test "if it goes back to the sample, Undo brings back the change that it had mis
   expect tab.value("Night rate") == "43.21"
 }
 
-test "typing in such a tab is kept too, unless it's over a timesheet that has since changed" {
+test "typing in a tab that slept is kept, unless another tab has since changed the timesheet" {
   set_time_limit(120s)
   tab = open_tab("/")
   enter(tab, "Night rate", "12.34")
@@ -137,7 +137,7 @@ test "a damaged save gives way to the sample, and the page says so" {
   expect totals(tab) == sample_totals
 }
 
-test "so does a save whose rate or threshold is out of range" {
+test "a save whose rate or hours are out of range gives way to the sample" {
   set_time_limit(120s)
   tab = open_tab("/")
   (field, too_high) = each(

@@ -60,7 +60,7 @@ test "a move's change is what pricing the whole rota again gives" (
   expect_as_if_priced_again(generated_rules(given), generated_rota(shifts))
 }
 
-test "so it is where working days run from one pay week into the next" (
+test "a move's change is what pricing again gives, where working days run over a pay week's end" (
   given: SomeRules,
   seed: u32,
 ) {

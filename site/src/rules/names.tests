@@ -34,7 +34,7 @@ test "names that look the same are one worker, whose hours count toward one over
     == ["Ana O'Neil Mon 29 Mar 06:00–07:00 60 20.00", "Ana O'Neil Tue 30 Mar 06:00–07:00 60 20.00"]
 }
 
-test "other spaces and accents make two workers" {
+test "a space between letters, or an accent, makes two workers" {
   (first, second) = each(("Li Na", "Lina"), ("José", "Jose"))
   expect week_under(first, second) == [(600.00, 0.00), (400.00, 0.00)]
 }

@@ -44,7 +44,7 @@ test "a daily threshold of nothing makes every minute overtime" {
     == ["Tue 06:00–07:00 day"]
 }
 
-test "the day is the cause once both are, and the cause doesn't split a line" {
+test "overtime by both the day and the week is put down to the day, and its line isn't split" {
   (chart, shifts) = (Chart { ..daily_8, overtime_after: 6 }, [("2027-04-06 06:00", 600, 0)])
   expect overtime(chart, shifts) == ["Tue 12:00–14:00 week", "Tue 14:00–16:00 day"]
   lines = payslip(Rules { chart, holiday_days: [] }, rota_of(shifts)).lines

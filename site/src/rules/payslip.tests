@@ -108,7 +108,10 @@ test "a payslip's lines agree with pricing each minute by itself" (
   expect_as_modeled(generated_rules(given), generated_rota(shifts))
 }
 
-test "so do those of five busy weeks" (given: SomeRules, seed: u32) {
+test "the payslip for five busy weeks agrees with pricing each minute by itself" (
+  given: SomeRules,
+  seed: u32,
+) {
   set_time_limit(120s)
   for rules in [generated_rules(given), busy_rules(seed)] {
     expect_as_modeled(rules, busy_rota(rules.chart, seed))
@@ -116,7 +119,7 @@ test "so do those of five busy weeks" (given: SomeRules, seed: u32) {
 }
 
 // Generated rotas are short, so they never come near the longer thresholds.
-test "so do those of a worker who never stops, whatever the threshold" {
+test "a worker who never stops is paid as if by the minute, whatever the weekly threshold" {
   set_time_limit(120s)
   overtime_after: Threshold = each(0, 0.01, 37.33, 37.34, 167.99, 168)
   days = List.filled_by(9, day => "2027-04-{(day + 4).zero_pad(2)} 22:10")

@@ -75,7 +75,7 @@ test "the weekly count and a payslip's lines start again where the pay week does
   expect tab.texts(css(".payslip.current .paid-as small"))[0] == "40h at $20.00, week of 5 Apr"
 }
 
-test "the dates on offer still run from Monday to Sunday" {
+test "the dates on offer run from Monday to Sunday, whenever the pay week starts" {
   tab = open_with_ana([(11, "08:00, 16:00, 0, 20")])
   start_week(tab, "Sunday", "00:00")
   expect tab.texts(css(".month label")) == ["5"]

@@ -125,7 +125,7 @@ test "the page asks which way round a date is" {
   expect totals(tab)[0] == "$20.00"
 }
 
-test "it doesn't ask under a heading that spells the order out, whatever was chosen earlier" {
+test "the page asks no order of dates under a heading that gives one, whatever was chosen earlier" {
   set_time_limit(120s)
   shift = "Ana, 03/04/2027, 13:00, 17:00, 20"
   tab = open_with_shifts([shift])
@@ -197,7 +197,7 @@ test "the sample's shifts are marked as such, and can be removed from above past
   expect not tab.is_visible("Sample shifts") and totals(tab) == evening_totals
 }
 
-test "they're still marked, and can still be removed, once the sample has been edited" {
+test "the sample's shifts are still marked, and can still be removed, once they've been edited" {
   tab = open_tab("/")
   tab.click("Paste shifts")
   tab.press("backspace")

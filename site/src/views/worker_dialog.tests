@@ -108,7 +108,7 @@ test "the week's overtime belongs to the shifts in which it's worked" {
   ]
 }
 
-test "so does a working day's, when a longer rest joins two shifts" {
+test "when a longer rest joins two shifts, the day's overtime belongs to the one it's worked in" {
   set_time_limit(120s)
   tab = open_with_shifts(["Ana, 2027-04-06, 14:00, 22:00, 20", "Ana, 2027-04-07, 06:00, 14:00, 20"])
   pay_daily_overtime(tab)
