@@ -13,7 +13,7 @@ import ./timesheet { Worker }
 pub type Setting =
   | hours(Band)
   | rate(MainPremium)
-  | threshold
+  | weekly_threshold
   | pay_week
   | rest
   | daily_threshold
@@ -22,7 +22,13 @@ pub type Setting =
 
 const settings: List<Setting> = Band.all.map(band => Setting.hours(band))
   + main_premiums.map(premium => Setting.rate(premium))
-  + [Setting.threshold, Setting.pay_week, Setting.rest, Setting.daily_threshold, Setting.overtime_2]
+  + [
+    Setting.weekly_threshold,
+    Setting.pay_week,
+    Setting.rest,
+    Setting.daily_threshold,
+    Setting.overtime_2,
+  ]
   + Pair.all.map(pair => Setting.pairing(pair))
 
 pub data Change {
@@ -40,11 +46,12 @@ spec fn Setting.is_same_in(self, a: Chart, b: Chart) -> Bool {
   match self {
     :hours(band) => a.layers[Int(band)] == b.layers[Int(band)]
     :rate(premium) => a.terms.rate(premium) == b.terms.rate(premium)
-    :threshold => a.overtime_after == b.overtime_after
+    :weekly_threshold => a.weekly_after == b.weekly_after
     :pay_week => a.week_starts == b.week_starts
     :rest => a.rest == b.rest
     :daily_threshold => a.daily_after == b.daily_after
-    :overtime_2 => (a.terms.second_rate, a.second_after) == (b.terms.second_rate, b.second_after)
+    :overtime_2 =>
+      (a.terms.overtime_2_rate, a.overtime_2_after) == (b.terms.overtime_2_rate, b.overtime_2_after)
     :pairing(pair) => a.terms.competes(pair) == b.terms.competes(pair)
   }
 }
@@ -63,13 +70,13 @@ pub fn copy_setting(edit chart: Chart, setting: Setting, source: Chart) {
   match setting {
     :hours(band) => chart.layers[Int(band)] = source.layers[Int(band)]
     :rate(premium) => chart.terms.rates[Int(premium)] = source.terms.rate(premium)
-    :threshold => chart.overtime_after = source.overtime_after
+    :weekly_threshold => chart.weekly_after = source.weekly_after
     :pay_week => chart.week_starts = source.week_starts
     :rest => chart.rest = source.rest
     :daily_threshold => chart.daily_after = source.daily_after
     :overtime_2 => {
-      chart.terms.second_rate = source.terms.second_rate
-      chart.second_after = source.second_after
+      chart.terms.overtime_2_rate = source.terms.overtime_2_rate
+      chart.overtime_2_after = source.overtime_2_after
     }
     :pairing(pair) => chart.terms.is_competing[Int(pair)] = source.terms.competes(pair)
   }
@@ -124,7 +131,7 @@ fn Setting.title(self) -> Text {
   match self {
     :hours(band) => "{band.premium.label} hours"
     :rate(premium) => "{premium.label} rate"
-    :threshold => "Overtime threshold"
+    :weekly_threshold => "Overtime threshold"
     :pay_week => "Start of the pay week"
     :rest => "Rest between working days"
     :daily_threshold => "Daily overtime threshold"
@@ -138,12 +145,12 @@ fn Setting.detail(self, before: Chart, after: Chart) -> Text {
     :hours(band) => hours_detail(band, before, after)
     :rate(premium) =>
       "{percent_text(before.terms.rate(premium))} → {percent_text(after.terms.rate(premium))}"
-    :threshold =>
-      "{short_text(before.overtime_after)} → {short_text(after.overtime_after)} hours a week"
+    :weekly_threshold =>
+      "{short_text(before.weekly_after)} → {short_text(after.weekly_after)} hours a week"
     :pay_week => "{slot_text(before.week_starts)} → {slot_text(after.week_starts)}"
     :rest => "{short_text(before.rest)} → {hours_text(after.rest)}"
     :daily_threshold => "{daily_text(before)} → {daily_text(after)}"
-    :overtime_2 => "{second_text(before)} → {second_text(after)}"
+    :overtime_2 => "{overtime_2_text(before)} → {overtime_2_text(after)}"
     :pairing(pair) => if after.terms.competes(pair) {
       "Added → highest only"
     } else {
@@ -157,8 +164,8 @@ fn daily_text(chart: Chart) -> Text {
   "{hours_text(hours)} a day"
 }
 
-fn second_text(chart: Chart) -> Text {
-  match (chart.terms.second_rate, chart.second_after) {
+fn overtime_2_text(chart: Chart) -> Text {
+  match (chart.terms.overtime_2_rate, chart.overtime_2_after) {
     (none, none) => "None"
     (some(rate), none) => "{percent_text(rate)}, with no hours"
     (none, some(hours)) => "After {hours_text(hours)}, with no rate"

@@ -14,29 +14,33 @@ pub table Band | premium: Premium {
 }
 
 pub type Hours = Decimal(2)
-pub type Threshold = Hours where 0 <= it <= 168
+pub type WeekHours = Hours where 0 <= it <= 168
 pub type Rest = Hours where 0 <= it <= 12
 pub type DayHours = Hours where 0 <= it <= 24
 
 // Whether each half hour of the week is painted.
 pub type Layer = [Bool; slots_a_week]
 
-// `rest` is the least that parts two working days, and `daily_after` is the daily threshold.
-// Overtime 2 begins after `second_after` hours of overtime.
+// `weekly_after` and `daily_after` are the thresholds of overtime, and `rest` is the least that
+// parts two working days. Overtime 2 begins after `overtime_2_after` hours of overtime.
 pub data Chart {
   layers: [Layer; 3],
   terms: Terms,
-  overtime_after: Threshold,
+  weekly_after: WeekHours,
   week_starts: WeekSlot = 0,
   rest: Rest = 8,
   daily_after: DayHours? = none,
-  second_after: DayHours? = none,
+  overtime_2_after: DayHours? = none,
 }
 
-pub Chart is Json
+// Saved plans keep the names that these fields had at first.
+pub Chart is Json {
+  weekly_after as "overtime_after"
+  overtime_2_after as "second_after"
+}
 
-pub fn Chart.blank(terms: Terms, overtime_after: Threshold) -> Chart {
-  Chart { layers: [[false; slots_a_week]; 3], terms, overtime_after }
+pub fn Chart.blank(terms: Terms, weekly_after: WeekHours) -> Chart {
+  Chart { layers: [[false; slots_a_week]; 3], terms, weekly_after }
 }
 
 pub fn Chart.is_painted(self, band: Band, slot: WeekSlot) -> Bool { @layers[Int(band)][slot] }
@@ -50,17 +54,17 @@ pub fn Chart.bands_at(self, slot: WeekSlot) -> Premiums {
 }
 
 // Hours are taken to the nearest minute, so that 37.33 is 37 hours and 20 minutes.
-fn in_minutes(hours: Threshold) -> Int { (hours.units * 60 + 50) / 100 }
+fn in_minutes(hours: WeekHours) -> Int { (hours.units * 60 + 50) / 100 }
 
 // Both sides are in hundredths of a minute.
 spec fn is_nearest(minutes: Int, hours: Hours) -> Bool {
   (minutes * 100 - hours.units * 60).abs() < 50
 }
 
-pub fn Chart.overtime_minutes(self) -> Int {
-  claim is_nearest(result, @overtime_after)
+pub fn Chart.weekly_minutes(self) -> Int {
+  claim is_nearest(result, @weekly_after)
 
-  in_minutes(@overtime_after)
+  in_minutes(@weekly_after)
 }
 
 pub fn Chart.rest_minutes(self) -> Int {
@@ -77,15 +81,17 @@ pub fn Chart.daily_minutes(self) -> Int? {
 }
 
 // How much overtime a working day has before Overtime 2. It's none if Overtime 2 has no effect.
-pub fn Chart.second_minutes(self) -> Int? {
+pub fn Chart.overtime_2_minutes(self) -> Int? {
   claim (result is not none)
-    == (@second_after is not none
-      and @terms.second_rate is some(rate)
+    == (@overtime_2_after is not none
+      and @terms.overtime_2_rate is some(rate)
       and rate > @terms.rate(:overtime))
-  claim if result is some(minutes) and @second_after is some(hours) { is_nearest(minutes, hours) }
+  claim if result is some(minutes) and @overtime_2_after is some(hours) {
+    is_nearest(minutes, hours)
+  }
 
   if @terms.rate(:overtime_2) <= @terms.rate(:overtime) { return none }
-  in_minutes(try @second_after)
+  in_minutes(try @overtime_2_after)
 }
 
 // A pay week has the number of the calendar week that it starts in.

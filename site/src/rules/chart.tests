@@ -20,5 +20,5 @@ test "erasing one layer leaves the others" {
   expect chart.bands_at(241) == Premiums { weekend: true }
 }
 
-expect Chart { ..blank, overtime_after: 37.5 }.overtime_minutes() == 2250
-expect Chart { ..blank, overtime_after: 37.33 }.overtime_minutes() == 2240
+expect Chart { ..blank, weekly_after: 37.5 }.weekly_minutes() == 2250
+expect Chart { ..blank, weekly_after: 37.33 }.weekly_minutes() == 2240

@@ -50,11 +50,11 @@ pub data SomeShift {
 pub data SomeRules {
   strokes: [Stroke; 5],
   terms: Terms,
-  overtime_after: Hours where 0 <= it <= 30,
+  weekly_after: Hours where 0 <= it <= 30,
   week_starts: WeekSlot,
   rest: Rest,
   daily_after: DayHours?,
-  second_after: DayHours?,
+  overtime_2_after: DayHours?,
   is_holiday: [Bool; 21],
 }
 
@@ -77,12 +77,12 @@ pub fn generated_rota(shifts: [SomeShift]) -> Rota {
 // a busy rota passes on some days and not on others.
 pub fn busy_rules(seed: u32) -> Rules {
   var rng = random.new(seed), chart = plain_chart(Pair.all.filter(_ => rng.below(2) == 0))
-  chart.terms.second_rate = 110
-  chart.overtime_after = Hours.units(1000 + rng.below(6000))
+  chart.terms.overtime_2_rate = 110
+  chart.weekly_after = Hours.units(1000 + rng.below(6000))
   chart.week_starts = rng.below(336)
   chart.rest = Hours.units(rng.below(1201))
   chart.daily_after = if rng.below(3) == 0 { none } else { Hours.units(400 + rng.below(2001)) }
-  chart.second_after = Hours.units(rng.below(2401))
+  chart.overtime_2_after = Hours.units(rng.below(2401))
   Rules { chart, holiday_days: [] }
 }
 
@@ -106,11 +106,11 @@ pub fn generated_rules(given: SomeRules) -> Rules {
   var chart = Chart {
     ..plain_chart(),
     terms: given.terms,
-    overtime_after: given.overtime_after,
+    weekly_after: given.weekly_after,
     week_starts: given.week_starts,
     rest: given.rest,
     daily_after: given.daily_after,
-    second_after: given.second_after,
+    overtime_2_after: given.overtime_2_after,
   }
 
   for stroke in given.strokes { chart.paint(stroke) }

@@ -55,8 +55,8 @@ fn moved(shift: Shift, minutes: Int) -> Shift {
 // The other shifts that a move's price can depend on, so that the rest of a long timesheet needn't
 // be priced again.
 fn neighbors(chart: Chart, rota: Rota, shift: Shift, reach: Reach) -> Rota {
-  has_second = chart.second_minutes() is not none
-  counts_days = has_second or chart.daily_minutes() is not none
+  has_overtime_2 = chart.overtime_2_minutes() is not none
+  counts_days = has_overtime_2 or chart.daily_minutes() is not none
 
   // A move changes the working days that it joins or parts, and so the overtime and the rounding in
   // each pay week that they reach. Those weeks depend on the whole of the days at their edges.
@@ -67,7 +67,7 @@ fn neighbors(chart: Chart, rota: Rota, shift: Shift, reach: Reach) -> Rota {
 
   // Such a day carries one week's overtime into the next week's Overtime 2. It goes no further,
   // since Overtime 2 changes no count.
-  if has_second { span = span.whole_weeks(chart).whole_days(chart, rota) }
+  if has_overtime_2 { span = span.whole_weeks(chart).whole_days(chart, rota) }
   rota.keeping(other => other != shift and other.end > span.from and other.start < span.to)
 }
 

@@ -72,7 +72,7 @@ test "a move's change is what pricing again gives, where working days run over a
 
 test "a move that joins two working days changes the next pay week's overtime" {
   // Monday's 4 hours become overtime, which spares 4 of Thursday's. Only Monday's are at night.
-  var chart = Chart { ..plain_chart([:night_overtime]), overtime_after: 8, daily_after: 8 }
+  var chart = Chart { ..plain_chart([:night_overtime]), weekly_after: 8, daily_after: 8 }
   chart.layers[1].fill(false)
   rota = rota_of([
     ("2027-04-04 10:00", 480, 0), ("2027-04-05 02:00", 240, 0), ("2027-04-08 08:00", 480, 0),
@@ -83,8 +83,8 @@ test "a move that joins two working days changes the next pay week's overtime" {
 test "a move's rounding can depend on a working day that began two pay weeks before" {
   // The 5th is overtime, so the 11th isn't, so the 12th hasn't reached Overtime 2. It shares a
   // line, and its rounding, with the minutes that the last shift moves into the night.
-  var chart = Chart { ..plain_chart(), overtime_after: 8, daily_after: 8, second_after: 3 }
-  chart.terms.second_rate = 100
+  var chart = Chart { ..plain_chart(), weekly_after: 8, daily_after: 8, overtime_2_after: 3 }
+  chart.terms.overtime_2_rate = 100
   shifts = [
     ("2027-04-04 14:00", 480, 0),
     ("2027-04-05 02:00", 240, 0),
@@ -97,7 +97,7 @@ test "a move's rounding can depend on a working day that began two pay weeks bef
 
 test "the earliest and latest shifts that can be read can be moved, at the highest pay" {
   start = each("1970-01-01 00:00", "2999-12-31 24:00")
-  var chart = Chart { ..plain_chart(), overtime_after: 0 }
+  var chart = Chart { ..plain_chart(), weekly_after: 0 }
   chart.terms.rates = [1000; 4]
 
   // Both are on a weekday, and a whole day has the same eight hours of night wherever it starts.

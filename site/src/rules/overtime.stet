@@ -65,12 +65,12 @@ pub spec fn Tally.is_at(self, chart: Chart, rota: Rota, index: Int, minute: Minu
 // Why the next paid minute is overtime, if it is.
 pub fn Tally.cause(self, chart: Chart) -> Cause? {
   if chart.daily_minutes() is some(daily) and @day_paid >= daily { return :day }
-  if @week_plain >= chart.overtime_minutes() { :week } else { none }
+  if @week_plain >= chart.weekly_minutes() { :week } else { none }
 }
 
 // Whether Overtime 2 has taken Overtime's place.
-pub fn Tally.is_at_second_rate(self, chart: Chart) -> Bool {
-  chart.second_minutes() is some(second) and @day_overtime >= second
+pub fn Tally.is_overtime_2(self, chart: Chart) -> Bool {
+  chart.overtime_2_minutes() is some(after) and @day_overtime >= after
 }
 
 // How long can be worked, up to a day, before another threshold is reached.
@@ -81,9 +81,9 @@ pub fn Tally.steady_for(self, chart: Chart) -> Int {
   }
 
   if @cause(chart) is none {
-    minutes = min(minutes, chart.overtime_minutes() - @week_plain)
-  } else if chart.second_minutes() is some(second) and @day_overtime < second {
-    minutes = min(minutes, second - @day_overtime)
+    minutes = min(minutes, chart.weekly_minutes() - @week_plain)
+  } else if chart.overtime_2_minutes() is some(after) and @day_overtime < after {
+    minutes = min(minutes, after - @day_overtime)
   }
 
   minutes
@@ -159,13 +159,12 @@ pub proof fn overtime_is_by_the_rule(chart: Chart, rota: Rota, day_start: Minute
 
   spec paid = paid_in(rota, day_start, minute)
   spec by_day = chart.daily_minutes() is some(daily) and paid >= daily
-  spec by_week =
-    plain_in(chart, rota, week_start(chart, minute), minute) >= chart.overtime_minutes()
+  spec by_week = plain_in(chart, rota, week_start(chart, minute), minute) >= chart.weekly_minutes()
   claim (cause_at(chart, rota, minute) == some(:day)) == by_day
   claim (cause_at(chart, rota, minute) is not none) == (by_day or by_week)
-  claim tally_at(chart, rota, minute).is_at_second_rate(chart)
-    == (chart.second_minutes() is some(second)
-      and paid - plain_in(chart, rota, day_start, minute) >= second)
+  claim tally_at(chart, rota, minute).is_overtime_2(chart)
+    == (chart.overtime_2_minutes() is some(after)
+      and paid - plain_in(chart, rota, day_start, minute) >= after)
 
   day_is_counted(chart, rota, day_start, minute)
   week_is_counted(chart, rota, minute)
@@ -182,7 +181,7 @@ pub proof fn work_is_in_a_working_day(chart: Chart, rota: Rota, minute: Minute) 
 // Nobody works more than the weekly threshold in a pay week without overtime.
 pub proof fn plain_week_is_limited(chart: Chart, rota: Rota, last: Minute, end: Minute) {
   require end == last + 1
-  claim plain_in(chart, rota, week_start(chart, last), end) <= chart.overtime_minutes()
+  claim plain_in(chart, rota, week_start(chart, last), end) <= chart.weekly_minutes()
 
   week_is_counted(chart, rota, last)
   one_more_minute(chart, rota, week_start(chart, last), last, end)
@@ -203,8 +202,8 @@ pub proof fn weekly_alone(chart: Chart, rota: Rota, minute: Minute) {
   decreases minute
 
   spec paid = rota.paid_between(week_start(chart, minute), minute)
-  claim tally_at(chart, rota, minute).week_plain == min(paid, chart.overtime_minutes())
-  claim (cause_at(chart, rota, minute) is not none) == (paid >= chart.overtime_minutes())
+  claim tally_at(chart, rota, minute).week_plain == min(paid, chart.weekly_minutes())
+  claim (cause_at(chart, rota, minute) is not none) == (paid >= chart.weekly_minutes())
 
   if minute > 0 {
     weekly_alone(chart, rota, minute - 1)

@@ -34,7 +34,7 @@ test "a break that's longer than the rest doesn't end a working day, and isn't c
 }
 
 test "a pay week that starts in a break starts the weekly count again" {
-  chart = Chart { ..daily_8, overtime_after: 1 }
+  chart = Chart { ..daily_8, weekly_after: 1 }
   expect overtime(chart, [("2027-04-11 22:00", 240, 60)])
     == ["Sun 23:00–23:30 week", "Mon 01:30–02:00 week"]
 }
@@ -45,7 +45,7 @@ test "a daily threshold of nothing makes every minute overtime" {
 }
 
 test "overtime by both the day and the week is put down to the day, and its line isn't split" {
-  (chart, shifts) = (Chart { ..daily_8, overtime_after: 6 }, [("2027-04-06 06:00", 600, 0)])
+  (chart, shifts) = (Chart { ..daily_8, weekly_after: 6 }, [("2027-04-06 06:00", 600, 0)])
   expect overtime(chart, shifts) == ["Tue 12:00–14:00 week", "Tue 14:00–16:00 day"]
   lines = payslip(Rules { chart, holiday_days: [] }, rota_of(shifts)).lines
   expect lines.map(line => (line.heading.paid.label(), line.minutes))

@@ -1,4 +1,4 @@
-import ./chart { Band, Chart, Hours, Threshold }
+import ./chart { Band, Chart, Hours, WeekHours }
 import ./clock { day_of, week_of }
 import ./helpers {
   SomeRules, SomeShift, at, busy_rota, busy_rules, generated_rota, generated_rules, model_paid,
@@ -60,7 +60,7 @@ fn model_lines(rules: Rules, rota: Rota) -> List<ModelLine> {
   chart = rules.chart
   var plain_by_week = Map<Int, Int>(), counts = Map<(Int, Int, List<Premium>), Int>()
   var last_end = 0, paid_today = 0, overtime_today = 0
-  rates = chart.terms.rates.list() + [chart.terms.second_rate else 0]
+  rates = chart.terms.rates.list() + [chart.terms.overtime_2_rate else 0]
   for shift in rota.shifts {
     if reaches(shift.start - last_end, chart.rest) { (paid_today, overtime_today) = (0, 0) }
     last_end = shift.end
@@ -73,9 +73,9 @@ fn model_lines(rules: Rules, rota: Rota) -> List<ModelLine> {
         .map(band => band.premium)
 
       edit plain = plain_by_week.get_or_insert(week, 0)
-      if reaches(paid_today, chart.daily_after) or reaches(plain, chart.overtime_after) {
-        is_second = reaches(overtime_today, chart.second_after) and rates[4] > rates[3]
-        earned.push(if is_second { :overtime_2 } else { :overtime })
+      if reaches(paid_today, chart.daily_after) or reaches(plain, chart.weekly_after) {
+        is_overtime_2 = reaches(overtime_today, chart.overtime_2_after) and rates[4] > rates[3]
+        earned.push(if is_overtime_2 { :overtime_2 } else { :overtime })
         overtime_today += 1
       } else {
         plain += 1
@@ -121,10 +121,10 @@ test "the payslip for five busy weeks agrees with pricing each minute by itself"
 // Generated rotas are short, so they never come near the longer thresholds.
 test "a worker who never stops is paid as if by the minute, whatever the weekly threshold" {
   set_time_limit(120s)
-  overtime_after: Threshold = each(0, 0.01, 37.33, 37.34, 167.99, 168)
+  weekly_after: WeekHours = each(0, 0.01, 37.33, 37.34, 167.99, 168)
   days = List.filled_by(9, day => "2027-04-{(day + 4).zero_pad(2)} 22:10")
   rota = rota_of(days.map(start => (start[..], 1440, 0)), wage: 17.33)
-  chart = Chart { ..plain_chart([:weekend_overtime]), overtime_after }
+  chart = Chart { ..plain_chart([:weekend_overtime]), weekly_after }
   expect_as_modeled(Rules { chart, holiday_days: [day_of(at("2027-04-12 00:00"))] }, rota)
 }
 

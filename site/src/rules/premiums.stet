@@ -77,12 +77,14 @@ pub fn Premiums.plus(self, premium: Premium) -> Premiums {
 pub fn Premiums.list(self) -> List<Premium> { Premium.all.filter(premium => @has(premium)) }
 
 // What each premium is worth, and whether each pair competes or adds together. The arrays are in
-// the order of the tables above, and `second_rate` is Overtime 2's.
-pub data Terms { rates: [Rate; 4], is_competing: [Bool; 6], second_rate: Rate? = none }
-pub Terms is Json
+// the order of the tables above.
+pub data Terms { rates: [Rate; 4], is_competing: [Bool; 6], overtime_2_rate: Rate? = none }
+
+// Saved plans keep the name that the field had at first.
+pub Terms is Json { overtime_2_rate as "second_rate" }
 
 pub fn Terms.rate(self, premium: Premium) -> Rate {
-  if premium == :overtime_2 { @second_rate else 0 } else { @rates[Int(premium)] }
+  if premium == :overtime_2 { @overtime_2_rate else 0 } else { @rates[Int(premium)] }
 }
 
 pub fn Terms.competes(self, pair: Pair) -> Bool { @is_competing[Int(pair)] }

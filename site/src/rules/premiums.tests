@@ -55,10 +55,15 @@ type Step = Int where 0 <= it <= 2
 // There are few rates here, so that most sets have ties.
 test "what's paid agrees with a plain model" (
   steps: [Step; 4],
-  second: Step,
+  overtime_2: Step,
   is_competing: [Bool; 6],
 ) {
-  var terms = Terms { rates: [0; 4], is_competing, second_rate: Percent.units(second * 2500) }
+  var terms = Terms {
+    rates: [0; 4],
+    is_competing,
+    overtime_2_rate: Percent.units(overtime_2 * 2500),
+  }
+
   for index, step in steps { terms.rates[index] = Percent.units(step * 2500) }
   for earned in every_set {
     expect terms.paid(earned).list() == model_paid(terms, earned.list())

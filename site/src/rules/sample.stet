@@ -34,7 +34,7 @@ fn current() -> Chart {
 // Nights begin earlier and pay more, and overtime begins sooner. In return, Saturday morning is no
 // longer the weekend, and nights stop adding to weekends.
 fn proposed() -> Chart {
-  var chart = Chart { ..current(), overtime_after: 38 }
+  var chart = Chart { ..current(), weekly_after: 38 }
   chart.terms.rates[Int(Premium.night)] = 30
   chart.terms.is_competing[Int(Pair.night_weekend)] = true
   chart.paint(Stroke { band: :night, days: every_day, first: 40, length: 4 })

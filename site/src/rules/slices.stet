@@ -34,14 +34,14 @@ pub spec fn Slice.is_from(self, shift: Shift) -> Bool {
 pub spec fn due_at(rules: Rules, rota: Rota, minute: Minute) -> Premiums {
   slot = minute % minutes_a_week / minutes_a_slot
   is_overtime = cause_at(rules.chart, rota, minute) is not none
-  is_second = tally_at(rules.chart, rota, minute).is_at_second_rate(rules.chart)
+  is_overtime_2 = tally_at(rules.chart, rota, minute).is_overtime_2(rules.chart)
   Premiums {
     night: rules.chart.is_painted(:night, slot),
     weekend: rules.chart.is_painted(:weekend, slot),
     holiday: rules.chart.is_painted(:holiday, slot)
       and rules.holiday_days.has(minute / minutes_a_day),
-    overtime: is_overtime and not is_second,
-    overtime_2: is_overtime and is_second,
+    overtime: is_overtime and not is_overtime_2,
+    overtime_2: is_overtime and is_overtime_2,
   }
 }
 
@@ -160,7 +160,7 @@ fn first_slice(
   cause = tally.cause(chart)
   var earned = rules.bands_at(start)
   if cause is not none {
-    earned = earned.plus(if tally.is_at_second_rate(chart) { :overtime_2 } else { :overtime })
+    earned = earned.plus(if tally.is_overtime_2(chart) { :overtime_2 } else { :overtime })
   }
 
   prove every minute: Minute {

@@ -20,7 +20,7 @@ test "a shift is cut at each band's edge, at midnight and around its break" {
 }
 
 test "overtime begins at the threshold, and the count starts again on Monday" {
-  rules = Rules { chart: Chart { ..plain_chart(), overtime_after: 9 }, holiday_days: [] }
+  rules = Rules { chart: Chart { ..plain_chart(), weekly_after: 9 }, holiday_days: [] }
   rota = rota_of([("2027-03-31 08:00", 495, 30), ("2027-04-04 22:00", 240, 0)])
   expect described(rules, rota)[2..] == [
     "Sun 22:00–23:15 night weekend",
@@ -31,7 +31,7 @@ test "overtime begins at the threshold, and the count starts again on Monday" {
 
 test "a pay week that starts within a shift cuts it, and the count starts again there" {
   // It starts on Wednesday at 10:30.
-  chart = Chart { ..plain_chart(), overtime_after: 2, week_starts: 2 * 48 + 21 }
+  chart = Chart { ..plain_chart(), weekly_after: 2, week_starts: 2 * 48 + 21 }
   expect described(Rules { chart, holiday_days: [] }, rota_of([("2027-03-31 08:00", 300, 0)])) == [
     "Wed 08:00–10:00",
     "Wed 10:00–10:30 overtime",

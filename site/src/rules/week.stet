@@ -77,13 +77,13 @@ fn is_overtime_possible(chart: Chart, earned: Premiums) -> Bool {
   // Overtime 2 is only earned where it has an effect. If it begins at once, Overtime never is.
   claim result
     == (not (earned.overtime and earned.overtime_2)
-      and (not earned.overtime_2 or chart.second_minutes() is not none)
-      and (not earned.overtime or chart.second_minutes() != some(0)))
+      and (not earned.overtime_2 or chart.overtime_2_minutes() is not none)
+      and (not earned.overtime or chart.overtime_2_minutes() != some(0)))
 
   match (earned.overtime, earned.overtime_2) {
     (false, false) => true
-    (true, false) => chart.second_minutes() != some(0)
-    (false, true) => chart.second_minutes() is not none
+    (true, false) => chart.overtime_2_minutes() != some(0)
+    (false, true) => chart.overtime_2_minutes() is not none
     (true, true) => false
   }
 }

@@ -32,20 +32,20 @@ test "a setback is found under holiday hours, which don't count on every date" {
 }
 
 test "Overtime 2 is a setback where it replaces two premiums that Overtime didn't" {
-  var chart = Chart { ..plain_chart([:night_overtime, :weekend_overtime]), second_after: 3 }
-  chart.terms.second_rate = 60
+  var chart = Chart { ..plain_chart([:night_overtime, :weekend_overtime]), overtime_2_after: 3 }
+  chart.terms.overtime_2_rate = 60
   setback = find_setback(chart) else panic("Night + Weekend is 75%")
   expect setback.added == :overtime_2
   expect setback.after() == Premiums { night: true, weekend: true, overtime_2: true }
-  expect find_setback(Chart { ..chart, second_after: none }) is none
-  chart.terms.second_rate = 75
+  expect find_setback(Chart { ..chart, overtime_2_after: none }) is none
+  chart.terms.overtime_2_rate = 75
   expect find_setback(chart) is none
 }
 
 test "Overtime is no setback if Overtime 2 takes its place at once" {
-  var chart = Chart { ..plain_chart([:night_overtime, :weekend_overtime]), second_after: 0.01 }
+  var chart = Chart { ..plain_chart([:night_overtime, :weekend_overtime]), overtime_2_after: 0.01 }
   chart.terms.rates[Int(Premium.overtime)] = 60
-  chart.terms.second_rate = 100
+  chart.terms.overtime_2_rate = 100
   expect find_setback(chart)?.added == :overtime
-  expect find_setback(Chart { ..chart, second_after: 0 }) is none
+  expect find_setback(Chart { ..chart, overtime_2_after: 0 }) is none
 }

@@ -2,7 +2,7 @@
 import widgets/toasts
 import ../painter
 import ../rules/cells { read_number, read_rate }
-import ../rules/chart { DayHours, Hours, Rest, Threshold }
+import ../rules/chart { DayHours, Hours, Rest, WeekHours }
 import ../rules/clock {
   DaySlot, Weekday, every_day, full_day_names, minutes_a_slot, slots_a_day, time_text,
 }
@@ -17,7 +17,7 @@ pub view OvertimeForm() {
       <NumberField
         name="Overtime after, in hours a week"
         unit="hours a week"
-        number={chart.overtime_after}
+        number={chart.weekly_after}
         on.enter={set_weekly(value)}
       >
         "Overtime after"
@@ -46,30 +46,30 @@ pub view OvertimeForm() {
       <NumberField
         name="Overtime 2 rate"
         unit="%"
-        number={chart.terms.second_rate}
-        on.enter={set_second_rate(value)}
+        number={chart.terms.overtime_2_rate}
+        on.enter={set_overtime_2_rate(value)}
       >
         <i class="swatch premium-overtime_2"></i>"Overtime 2"
       </NumberField>
       <NumberField
         name="Overtime 2 after, in hours of overtime in a working day"
         unit="hours of overtime in a day"
-        number={chart.second_after}
-        on.enter={set_second_after(value)}
+        number={chart.overtime_2_after}
+        on.enter={set_overtime_2_after(value)}
       >
         "Overtime 2 after"
       </NumberField>
-      <IdleSecondNote/>
+      <IdleOvertime2Note/>
     </div>
   </section>
 }
 
-view IdleSecondNote() {
+view IdleOvertime2Note() {
   chart = painter.chart
 
-  if chart.second_minutes() is not none { return }
+  if chart.overtime_2_minutes() is not none { return }
 
-  until = match (chart.terms.second_rate, chart.second_after) {
+  until = match (chart.terms.overtime_2_rate, chart.overtime_2_after) {
     (none, none) => return
     (none, some(_)) => "it has a rate"
     (some(_), none) => "it has its hours"
@@ -100,7 +100,7 @@ fn refuse(advice: Str) { toasts.show(advice, kind: :error) }
 
 fn set_weekly(text: Str) {
   hours = read_threshold(text) else return refuse("Enter from 0 to 168 hours.")
-  painter.change_chart(it => it.overtime_after = hours)
+  painter.change_chart(it => it.weekly_after = hours)
 }
 
 fn set_rest(text: Str) {
@@ -114,24 +114,24 @@ fn set_daily(text: Str) {
   painter.change_chart(it => it.daily_after = hours)
 }
 
-fn set_second_rate(text: Str) {
+fn set_overtime_2_rate(text: Str) {
   rate = read_rate(text)
   if rate is none and not text.is_blank() {
     return refuse("Enter a percentage from 0 to 1000, or leave it blank for none.")
   }
 
-  painter.change_chart(it => it.terms.second_rate = rate)
+  painter.change_chart(it => it.terms.overtime_2_rate = rate)
 }
 
-fn set_second_after(text: Str) {
+fn set_overtime_2_after(text: Str) {
   hours = read_day_hours(text)
   if hours is none and not text.is_blank() { return refuse(day_hours_advice) }
-  painter.change_chart(it => it.second_after = hours)
+  painter.change_chart(it => it.overtime_2_after = hours)
 }
 
 const day_hours_advice = "Enter from 0 to 24 hours, or leave it blank for none."
 
-fn read_threshold(text: Str) -> Threshold? { Threshold.of(try read_number<Hours>(text)) }
+fn read_threshold(text: Str) -> WeekHours? { WeekHours.of(try read_number<Hours>(text)) }
 
 fn read_rest(text: Str) -> Rest? { Rest.of(try read_number<Hours>(text)) }
 

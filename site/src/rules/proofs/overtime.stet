@@ -23,7 +23,7 @@ pub proof fn work_is_counted(chart: Chart, rota: Rota, index: Int, from: Minute,
       and chart.pay_week_of(from) == chart.pay_week_of(to) {
     cause_at(chart, rota, to) == first.cause(chart)
       and (first.cause(chart) is none
-        or tally_at(chart, rota, to).is_at_second_rate(chart) == first.is_at_second_rate(chart))
+        or tally_at(chart, rota, to).is_overtime_2(chart) == first.is_overtime_2(chart))
   }
 
   if from < to { work_is_counted(chart, rota, index, from, to - 1) }
@@ -88,7 +88,7 @@ proof fn week_is_counted(chart: Chart, rota: Rota, minute: Minute) {
   decreases minute
 
   spec plain = plain_in(chart, rota, week_start(chart, minute), minute)
-  claim tally_at(chart, rota, minute).week_plain == plain and plain <= chart.overtime_minutes()
+  claim tally_at(chart, rota, minute).week_plain == plain and plain <= chart.weekly_minutes()
 
   if minute > 0 {
     week_is_counted(chart, rota, minute - 1)
