@@ -37,11 +37,11 @@ fn line_cells(worker: Worker, side: Side, chart: Chart, line: PayLine) -> List<T
   [
     worker.name,
     side.label,
-    "{date_of(chart.start_of_week(line.heading.week))}",
-    line.heading.paid.label(),
+    "{date_of(chart.start_of_week(line.basis.week))}",
+    line.basis.paid.label(),
     "{line.uplift}",
     "{line.minutes}",
-    "{line.heading.wage}",
+    "{line.basis.wage}",
     "{line.pay}",
   ]
 }

@@ -48,6 +48,6 @@ test "overtime by both the day and the week is put down to the day, and its line
   (chart, shifts) = (Chart { ..daily_8, weekly_after: 6 }, [("2027-04-06 06:00", 600, 0)])
   expect overtime(chart, shifts) == ["Tue 12:00–14:00 week", "Tue 14:00–16:00 day"]
   lines = payslip(Rules { chart, holiday_days: [] }, rota_of(shifts)).lines
-  expect lines.map(line => (line.heading.paid.label(), line.minutes))
+  expect lines.map(line => (line.basis.paid.label(), line.minutes))
     == [("Plain time", 360), ("Overtime", 240)]
 }

@@ -10,10 +10,11 @@ import ./slices { Rules, Slice, due_at, slice }
 
 part proofs/payslip
 
-// What the slices on one line have in common. `week` is one of the chart's pay weeks.
-pub data Heading { week: Int, wage: Wage, paid: Premiums }
+// What a line is paid on, which its slices all have in common. `week` is one of the chart's pay
+// weeks.
+pub data Basis { week: Int, wage: Wage, paid: Premiums }
 
-pub data PayLine { key heading: Heading, minutes: Int, uplift: Percent, pay: Money }
+pub data PayLine { key basis: Basis, minutes: Int, uplift: Percent, pay: Money }
 pub PayLine is fields.Fields
 
 pub type Payslip { pub readonly lines: List<PayLine>, pub readonly total: Money }
@@ -40,46 +41,46 @@ spec fn is_nearest_cent(pay: Money, minutes: Int, wage: Wage, uplift: Percent) -
   -300_000 < excess <= 300_000
 }
 
-spec fn Heading.first_minute(self, chart: Chart) -> Int {
+spec fn Basis.first_minute(self, chart: Chart) -> Int {
   @week * minutes_a_week + chart.week_starts * minutes_a_slot
 }
 
-spec fn Heading.spans(self, chart: Chart, minute: Int) -> Bool {
+spec fn Basis.spans(self, chart: Chart, minute: Int) -> Bool {
   @first_minute(chart) <= minute < @first_minute(chart) + minutes_a_week
 }
 
-// Whether a slice belongs under this heading. It doesn't call `heading_of`, so that a slip there
-// can't pass.
-spec fn Heading.takes(self, chart: Chart, piece: Slice) -> Bool {
+// Whether a slice is paid on this basis. It doesn't call `basis_of`, so that a slip there can't
+// pass.
+spec fn Basis.takes(self, chart: Chart, piece: Slice) -> Bool {
   @spans(chart, piece.start) and @wage == piece.wage and @paid == chart.terms.paid(piece.earned)
 }
 
-fn heading_of(chart: Chart, piece: Slice) -> Heading {
-  claim every heading: Heading { heading.takes(chart, piece) == (heading == result) }
+fn basis_of(chart: Chart, piece: Slice) -> Basis {
+  claim every basis: Basis { basis.takes(chart, piece) == (basis == result) }
 
   week = chart.pay_week_of(piece.start)
-  Heading { week, wage: piece.wage, paid: chart.terms.paid(piece.earned) }
+  Basis { week, wage: piece.wage, paid: chart.terms.paid(piece.earned) }
 }
 
-spec fn minutes_under(heading: Heading, chart: Chart, slices: [Slice]) -> Int {
-  slices.sum(piece => if heading.takes(chart, piece) { piece.end - piece.start } else { 0 })
+spec fn minutes_under(basis: Basis, chart: Chart, slices: [Slice]) -> Int {
+  slices.sum(piece => if basis.takes(chart, piece) { piece.end - piece.start } else { 0 })
 }
 
-fn minutes_by_heading(chart: Chart, slices: [Slice]) -> Map<Heading, Size> {
+fn minutes_by_basis(chart: Chart, slices: [Slice]) -> Map<Basis, Size> {
   claim result.values().sum() == slices.sum(piece => piece.minutes())
   claim every _, minutes in result { minutes > 0 }
-  claim every heading: Heading {
-    (result.get(heading) else 0) == minutes_under(heading, chart, slices)
+  claim every basis: Basis {
+    (result.get(basis) else 0) == minutes_under(basis, chart, slices)
   }
 
-  var minutes = Map<Heading, Size>()
+  var minutes = Map<Basis, Size>()
   for index, piece in slices {
     invariant minutes.values().sum() == slices[..index].sum(done => done.minutes())
-    invariant every heading: Heading {
-      (minutes.get(heading) else 0) == minutes_under(heading, chart, slices[..index])
+    invariant every basis: Basis {
+      (minutes.get(basis) else 0) == minutes_under(basis, chart, slices[..index])
     }
 
-    minutes.get_or_insert(heading_of(chart, piece), 0) += piece.minutes()
+    minutes.get_or_insert(basis_of(chart, piece), 0) += piece.minutes()
   }
 
   minutes
@@ -90,48 +91,47 @@ fn minutes_by_heading(chart: Chart, slices: [Slice]) -> Map<Heading, Size> {
 fn price(chart: Chart, slices: [Slice]) -> Payslip {
   // Each line has all the minutes that are paid its way, and no minute is left off or counted
   // twice.
-  claim every line in result.lines { line.minutes == minutes_under(line.heading, chart, slices) }
+  claim every line in result.lines { line.minutes == minutes_under(line.basis, chart, slices) }
   claim result.lines.sum(line => line.minutes) == slices.sum(piece => piece.minutes())
 
-  // There's a line for each heading that has any minutes, and for no other.
-  claim every heading: Heading {
-    (any line in result.lines { line.heading == heading })
-      == (minutes_under(heading, chart, slices) > 0)
+  // There's a line for each basis that has any minutes, and for no other.
+  claim every basis: Basis {
+    (any line in result.lines { line.basis == basis }) == (minutes_under(basis, chart, slices) > 0)
   }
 
   // Minutes that are paid alike are never split over two lines, to be rounded twice.
   claim every i, a in result.lines {
-    every j, b in result.lines { i == j or a.heading != b.heading }
+    every j, b in result.lines { i == j or a.basis != b.basis }
   }
 
   // A line's pay is its exact worth, rounded once.
   claim every line in result.lines {
-    line.uplift == chart.terms.uplift(line.heading.paid)
-      and is_nearest_cent(line.pay, line.minutes, line.heading.wage, line.uplift)
+    line.uplift == chart.terms.uplift(line.basis.paid)
+      and is_nearest_cent(line.pay, line.minutes, line.basis.wage, line.uplift)
   }
 
   // The total is also what the slices add to their lines, one after another.
   claim result.total.units == cents_added(chart, slices)
 
-  var lines = minutes_by_heading(chart, slices).map((heading, minutes) => {
-    uplift = chart.terms.uplift(heading.paid)
-    PayLine { heading, minutes, uplift, pay: rounded_pay(minutes, heading.wage, uplift) }
+  var lines = minutes_by_basis(chart, slices).map((basis, minutes) => {
+    uplift = chart.terms.uplift(basis.paid)
+    PayLine { basis, minutes, uplift, pay: rounded_pay(minutes, basis.wage, uplift) }
   })
 
-  lines.sort_by(line => (line.heading.week, line.uplift.units, line.heading.wage.units))
-  prove every line in lines { line.pay.units == cents_under(line.heading, chart, slices) }
+  lines.sort_by(line => (line.basis.week, line.uplift.units, line.basis.wage.units))
+  prove every line in lines { line.pay.units == cents_under(line.basis, chart, slices) }
   proof lines_grow_by_slices(chart, slices, lines)
 
   // Without this step, the last claim takes a long search.
-  proof sum_same(lines, line => line.pay.units, line => cents_under(line.heading, chart, slices))
+  proof sum_same(lines, line => line.pay.units, line => cents_under(line.basis, chart, slices))
 
   var total: Money = 0
   for line in lines { total += line.pay }
   Payslip { lines, total }
 }
 
-// Whether this minute is worked at the heading's wage, and is due just the heading's premiums.
-spec fn Heading.is_due(self, rules: Rules, rota: Rota, minute: Int) -> Bool {
+// Whether this minute is worked at this wage, and is due just these premiums.
+spec fn Basis.is_due(self, rules: Rules, rota: Rota, minute: Int) -> Bool {
   any shift in rota.shifts {
     shift.pays(minute)
       and shift.wage == @wage
@@ -139,17 +139,17 @@ spec fn Heading.is_due(self, rules: Rules, rota: Rota, minute: Int) -> Bool {
   }
 }
 
-// Counts the minutes of the heading's week that are due under it, with no slices.
-spec fn Heading.minutes_due(self, rules: Rules, rota: Rota) -> Int {
+// Counts the minutes of its week that are due on this basis, with no slices.
+spec fn Basis.minutes_due(self, rules: Rules, rota: Rota) -> Int {
   first = @first_minute(rules.chart)
   range_list(first, first + minutes_a_week).count(minute => @is_due(rules, rota, minute))
 }
 
 spec fn Payslip.has_line_for(self, rules: Rules, rota: Rota, shift: Shift, minute: Minute) -> Bool {
   any line in @lines {
-    line.heading.spans(rules.chart, minute)
-      and line.heading.wage == shift.wage
-      and rules.chart.terms.is_highest_only(due_at(rules, rota, minute), line.heading.paid)
+    line.basis.spans(rules.chart, minute)
+      and line.basis.wage == shift.wage
+      and rules.chart.terms.is_highest_only(due_at(rules, rota, minute), line.basis.paid)
   }
 }
 
@@ -158,21 +158,21 @@ pub fn payslip(rules: Rules, rota: Rota) -> Payslip {
 
   // Each pay week, wage and set of premiums that any minute is due has one line, with all such
   // minutes.
-  claim every line in result.lines { line.minutes == line.heading.minutes_due(rules, rota) }
-  claim every heading: Heading {
-    (any line in result.lines { line.heading == heading }) == (heading.minutes_due(rules, rota) > 0)
+  claim every line in result.lines { line.minutes == line.basis.minutes_due(rules, rota) }
+  claim every basis: Basis {
+    (any line in result.lines { line.basis == basis }) == (basis.minutes_due(rules, rota) > 0)
   }
 
   claim every i, a in result.lines {
-    every j, b in result.lines { i == j or a.heading != b.heading }
+    every j, b in result.lines { i == j or a.basis != b.basis }
   }
 
   claim result.lines.sum(line => line.minutes) == rota.paid_minutes()
 
   // A line's pay is its exact worth at this chart's rates, rounded once.
   claim every line in result.lines {
-    line.uplift == terms.uplift(line.heading.paid)
-      and is_nearest_cent(line.pay, line.minutes, line.heading.wage, line.uplift)
+    line.uplift == terms.uplift(line.basis.paid)
+      and is_nearest_cent(line.pay, line.minutes, line.basis.wage, line.uplift)
   }
 
   // No minute of work goes unpaid, or is paid at another rate, in another week, or with premiums
@@ -187,20 +187,20 @@ pub fn payslip(rules: Rules, rota: Rota) -> Payslip {
   claim every line in result.lines {
     every pair: Pair {
       not (terms.competes(pair)
-        and line.heading.paid.has(pair.first)
-        and line.heading.paid.has(pair.second))
+        and line.basis.paid.has(pair.first)
+        and line.basis.paid.has(pair.second))
     }
   }
 
   claim every line in result.lines {
-    line.pay.units * 60 + 30 > line.minutes * line.heading.wage.units
+    line.pay.units * 60 + 30 > line.minutes * line.basis.wage.units
   }
 
   slices = slice(rules, rota)
-  prove every heading: Heading {
-    minutes_under(heading, rules.chart, slices) == heading.minutes_due(rules, rota)
+  prove every basis: Basis {
+    minutes_under(basis, rules.chart, slices) == basis.minutes_due(rules, rota)
   } by {
-    slices_hold_what_is_due(rules, rota, slices, heading)
+    slices_hold_what_is_due(rules, rota, slices, basis)
   }
 
   slip = price(rules.chart, slices)
@@ -241,10 +241,10 @@ pub fn pay_by_shift(rules: Rules, rota: Rota) -> List<Money> {
   claim every pay in result { pay >= 0 }
 
   slices = slice(rules, rota)
-  var pays = List.filled(rota.shifts.size, Money.units(0)), minutes = Map<Heading, Size>()
+  var pays = List.filled(rota.shifts.size, Money.units(0)), minutes = Map<Basis, Size>()
   for done, piece in slices {
-    invariant every heading: Heading {
-      (minutes.get(heading) else 0) == minutes_under(heading, rules.chart, slices[..done])
+    invariant every basis: Basis {
+      (minutes.get(basis) else 0) == minutes_under(basis, rules.chart, slices[..done])
     }
 
     invariant every index, shift in rota.shifts {
@@ -256,7 +256,7 @@ pub fn pay_by_shift(rules: Rules, rota: Rota) -> List<Money> {
     place = rota.shifts.partition_point(shift => shift.end <= piece.start)
     prove every index, shift in rota.shifts { shift.pays(piece.start) == (index == place) }
     added = add_to_line(edit minutes, rules.chart, piece)
-    spec own = heading_of(rules.chart, piece)
+    spec own = basis_of(rules.chart, piece)
     prove minutes_under(own, rules.chart, slices[..done + 1])
       == minutes_under(own, rules.chart, slices[..done]) + piece.minutes()
     prove added.units
@@ -270,14 +270,14 @@ pub fn pay_by_shift(rules: Rules, rota: Rota) -> List<Money> {
   pays
 }
 
-// Counts a slice under its heading, and returns how much that line's pay has grown.
-fn add_to_line(edit minutes: Map<Heading, Size>, chart: Chart, piece: Slice) -> Money {
+// Counts a slice under its basis, and returns how much that line's pay has grown.
+fn add_to_line(edit minutes: Map<Basis, Size>, chart: Chart, piece: Slice) -> Money {
   claim -600_000 < result.units * 600_000 - exact_worth(chart, piece) < 600_000
 
-  heading = heading_of(chart, piece)
-  uplift = chart.terms.uplift(heading.paid)
-  before = minutes.get(heading) else 0
+  basis = basis_of(chart, piece)
+  uplift = chart.terms.uplift(basis.paid)
+  before = minutes.get(basis) else 0
   after = before + piece.minutes()
-  minutes[heading] = after
-  rounded_pay(after, heading.wage, uplift) - rounded_pay(before, heading.wage, uplift)
+  minutes[basis] = after
+  rounded_pay(after, basis.wage, uplift) - rounded_pay(before, basis.wage, uplift)
 }

@@ -41,9 +41,9 @@ fn in_order(lines: [ModelLine]) -> List<ModelLine> {
 
 fn plain_line(line: PayLine) -> ModelLine {
   ModelLine {
-    week: line.heading.week,
-    wage: line.heading.wage.units,
-    paid: line.heading.paid.list(),
+    week: line.basis.week,
+    wage: line.basis.wage.units,
+    paid: line.basis.paid.list(),
     minutes: line.minutes,
     uplift: line.uplift.units,
     pay: line.pay.units,
@@ -134,7 +134,7 @@ test "a raise or a new week starts a new line, even between shifts that touch" {
   chart = Chart.blank(plain_chart().terms, 40)
   week = week_of(at("2027-04-04 00:00"))
   lines = payslip(Rules { chart, holiday_days: [] }, rota).lines
-  expect lines.map(line => (line.heading.week - week, line.minutes, line.pay))
+  expect lines.map(line => (line.basis.week - week, line.minutes, line.pay))
     == [(0, 60, 20), (0, 60, 30), (1, 60, 30)]
 }
 

@@ -8,7 +8,7 @@ import ../rules/plan { Side }
 import ../rules/premiums { percent_text }
 
 pub view PayslipTable(side: Side, chart: Chart, slip: Payslip) {
-  live has_weeks = slip.lines.any(line => line.heading.week != slip.lines[0].heading.week)
+  live has_weeks = slip.lines.any(line => line.basis.week != slip.lines[0].basis.week)
   live columns = [
     column("paid_as", "Paid as", cell_class: "wrap", has_data: false),
     column("pay", "Pay", sortable: false, width: 110),
@@ -31,23 +31,23 @@ pub view PayslipTable(side: Side, chart: Chart, slip: Payslip) {
 }
 
 fn line_id(line: PayLine) -> Text {
-  "{line.heading.week} {line.heading.wage} {line.heading.paid.label()}"
+  "{line.basis.week} {line.basis.wage} {line.basis.paid.label()}"
 }
 
 view PaidAs(chart: Chart, line: PayLine, shows_week: Bool) {
-  paid = line.heading.paid.list()
+  paid = line.basis.paid.list()
 
   <span class="paid-as">
     <span class="premiums">
       for premium in paid key premium { <i class="swatch premium-{premium.name}"></i> }
       if paid.is_empty() { <i class="swatch"></i> }
-      <span class="label">{line.heading.paid.label()}</span>
+      <span class="label">{line.basis.paid.label()}</span>
       if not paid.is_empty() { " +{percent_text(line.uplift)}" }
     </span>
     <small class="muted">
-      "{length_text(line.minutes)} at {money_text(line.heading.wage)}"
+      "{length_text(line.minutes)} at {money_text(line.basis.wage)}"
       if shows_week {
-        ", week of {date_text(chart.start_of_week(line.heading.week))}"
+        ", week of {date_text(chart.start_of_week(line.basis.week))}"
       }
     </small>
   </span>
