@@ -1,7 +1,7 @@
 // Reads the dates, times and numbers in a timesheet's cells, as spreadsheets and people write them.
 import json { Json }
 import time
-import ./chart { Hours }
+import ./chart { Hours, in_minutes }
 import ./clock { minutes_a_day }
 import ./money { Money, Wage }
 import ./premiums { Percent, Rate }
@@ -105,10 +105,7 @@ pub fn read_break(cell: Str, unit: BreakUnit) -> Int? {
   if cell.has(':') { return read_clock(cell) }
   match unit {
     :minutes => read_digits(cell)
-    :hours => {
-      hours = try BreakHours.of(try read_number<Hours>(cell))
-      (hours.units * 60 + 50) / 100
-    }
+    :hours => in_minutes(try BreakHours.of(try read_number<Hours>(cell)))
 
     // 10 could be hours or minutes, and only zero is the same in both.
     :clock => if read_number<Hours>(cell) == 0 { 0 } else { none }

@@ -54,7 +54,11 @@ pub fn Chart.bands_at(self, slot: WeekSlot) -> Premiums {
 }
 
 // Hours are taken to the nearest minute, so that 37.33 is 37 hours and 20 minutes.
-fn in_minutes(hours: WeekHours) -> Int { (hours.units * 60 + 50) / 100 }
+pub fn in_minutes(hours: Hours) -> Int {
+  require hours >= 0
+
+  (hours.units * 60 + 50) / 100
+}
 
 // Both sides are in hundredths of a minute.
 spec fn is_nearest(minutes: Int, hours: Hours) -> Bool {

@@ -47,7 +47,8 @@ pub fn Shift.paid_between(self, from: Minute, to: Minute) -> Int {
   max(before_break, 0) + max(after_break, 0)
 }
 
-// The overtime rule rests on `paid_between`, so this pins it down a minute at a time.
+// The claims about a shift's paid minutes use `paid_between`, so this pins it down a minute at a
+// time.
 pub proof fn counts_each_paid_minute(shift: Shift, from: Minute, to: Minute, next: Minute) {
   claim shift.paid_between(from, from) == 0
   claim if from <= to and next == to + 1 {
@@ -107,7 +108,8 @@ pub fn Rota.paid_between(self, from: Minute, to: Minute) -> Int {
   @shifts.sum(shift => shift.paid_between(from, to))
 }
 
-// The count toward overtime goes up by one for each minute that any of the shifts pays.
+// A rota's `paid_between` goes up by one for each minute that any of the shifts pays. That's only
+// the count toward weekly overtime on a chart with no daily threshold.
 pub proof fn counts_each_minute_once(rota: Rota, from: Minute, to: Minute, next: Minute) {
   claim rota.paid_between(from, from) == 0
   claim if from <= to and next == to + 1 {
