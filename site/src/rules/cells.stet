@@ -4,7 +4,7 @@ import time
 import ./chart { Hours, in_minutes }
 import ./clock { minutes_a_day }
 import ./money { Money, Wage }
-import ./premiums { Percent, Rate }
+import ./numbers { read_number }
 
 pub table DateOrder | label: Str {
   day_first         | "Day first"
@@ -72,19 +72,6 @@ fn read_clock(text: Str) -> Int? {
   if minutes.size != 2 or (seconds else "00") != "00" { return none }
   (hour, minute) = (try read_digits(hours), try read_digits(minutes))
   if minute < 60 and hour * 60 + minute <= minutes_a_day { hour * 60 + minute } else { none }
-}
-
-// Reads 22.50 or 22,50.
-pub fn read_number<D: Decimal>(text: Str) -> D? {
-  number = text.trim().replace(",", ".")
-
-  // 1,200 could be twelve hundred, so it mustn't pass as 1.20.
-  if (number.cut('.').1 else "").size > 2 { return none }
-  D.read(number)
-}
-
-pub fn read_rate(text: Str) -> Rate? {
-  Rate.of(try read_number<Percent>(text.trim().strip_suffix("%") else text))
 }
 
 pub fn read_wage(cell: Str) -> Wage? {

@@ -4,8 +4,9 @@ import fields
 import ./chart { Band, Chart, Hours }
 import ./clock { length_text, minutes_a_slot, slot_text, slots_a_week }
 import ./money { Money }
+import ./numbers { short_text }
 import ./payslip { payslip }
-import ./premiums { MainPremium, Pair, main_premiums, percent_text, short_text }
+import ./premiums { MainPremium, Pair, main_premiums, percent_text }
 import ./slices { Rules }
 import ./timesheet { Worker }
 

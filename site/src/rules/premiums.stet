@@ -1,5 +1,6 @@
 // The five premiums, and which of them are paid when a minute earns several.
 import json { Json }
+import ./numbers { short_text }
 
 pub table Premium | label: Str {
   night           | "Night"
@@ -225,12 +226,6 @@ pub proof fn unrivaled_is_paid(terms: Terms, earned: Premiums, premium: Premium)
 
 // For example, "25%" or "12.5%".
 pub fn percent_text(percent: Percent) -> Text { "{short_text(percent)}%" }
-
-// Leaves off the zeros that end a number of two places, such as 37.50.
-pub fn short_text<D: Decimal>(number: D) -> Text {
-  text = number.text()
-  text.strip_suffix(".00") else text.strip_suffix("0") else text
-}
 
 // For example, "Night + Weekend".
 pub fn Premiums.label(self) -> Text {

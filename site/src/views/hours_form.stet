@@ -3,7 +3,8 @@ import icons { Icon }
 import widgets/menus { Popover, close_popover }
 import ../painter
 import ../rules/chart { Stroke }
-import ../rules/clock { DaySlot, day_names, every_day, minutes_a_slot, slots_a_day, time_text }
+import ../rules/clock { DaySlot, day_names, every_day, slots_a_day }
+import ./parts { HalfHourOptions }
 
 pub view HoursButton() {
   <Popover popup_label="Set hours" class="ghost end">
@@ -57,9 +58,7 @@ view TimeChoice(label: Str, edit slot: DaySlot) {
   <label>
     {label}
     <select aria-label={label} value={edit @slot}>
-      for choice in 0..slots_a_day {
-        <option value={choice}>{time_text(choice * minutes_a_slot)}</option>
-      }
+      <HalfHourOptions/>
     </select>
   </label>
 }

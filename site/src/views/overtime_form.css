@@ -2,9 +2,7 @@
 h3 { grid-column: 1 / -1; margin-bottom: -0.5rem; font-size: 0.9375rem }
 .fields { display: grid; grid-template-columns: minmax(0, 1fr); align-content: start; gap: 0.5rem }
 .both { display: grid; grid-template-columns: repeat(2, minmax(0, 1fr)); align-items: end; gap: 0.75rem }
-.name { display: flex; align-items: center; gap: 0.375rem }
-.input { white-space: nowrap }
-input, select { width: 100%; min-width: 0 }
+select { width: 100%; min-width: 0 }
 .idle { font-size: 0.8125rem }
 
 @media (width >= 58rem) {

@@ -267,6 +267,8 @@ test "every overtime setting is saved under the name that old saves have for it"
   expect totals(tab) == overtime_2_totals and tab.stored(:local, "plan") == plan_with_overtime_2
 }
 
+const day_hours_advice = "Enter from 0 to 24 hours, or leave it blank for none."
+
 test "a bad entry is refused with a message, and changes nothing" {
   set_time_limit(5m)
   tab = open_tab("/")

@@ -1,5 +1,6 @@
 // Small pieces that several views draw.
 import ../results
+import ../rules/clock { minutes_a_slot, slots_a_day, time_text }
 import ../rules/money { Money, change_text }
 import ../rules/premiums { Premiums }
 
@@ -25,4 +26,11 @@ pub view Stripes(earned: Premiums, paid: Premiums) {
 // Opens a worker's payslips. In a table, it takes a click anywhere on its row.
 pub view WorkerButton(name: Str) {
   <button class="link row-link" on.click={results.open_worker(name)}>{name}</button>
+}
+
+// The options of a list whose value is a DaySlot.
+pub view HalfHourOptions() {
+  for slot in 0..slots_a_day {
+    <option value={slot}>{time_text(slot * minutes_a_slot)}</option>
+  }
 }

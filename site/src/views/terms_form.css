@@ -5,6 +5,4 @@ h3 { font-size: 0.9375rem }
 .name { display: flex; align-items: center; gap: 0.375rem }
 .swatches { display: flex; gap: 2px }
 .pair { display: flex; align-items: center; justify-content: space-between; gap: 0.5rem; font-size: 0.8125rem }
-.input { white-space: nowrap }
-input { width: 100%; min-width: 0 }
 .setback { font-size: 0.8125rem }

@@ -1,9 +1,9 @@
 // The chart's rates, and which premiums add together.
-import widgets/toasts
 import ../painter
-import ../rules/cells { read_rate }
-import ../rules/premiums { MainPremium, Pair, Percent, main_premiums, percent_text, short_text }
+import ../rules/premiums { MainPremium, Pair, main_premiums, percent_text }
+import ../rules/setting_text { read_rate }
 import ../rules/week { find_setback }
+import ./number_field { NumberField, set_from }
 
 pub view TermsForm() {
   <div class="terms">
@@ -22,25 +22,14 @@ pub view TermsForm() {
 }
 
 view RateField(premium: MainPremium) {
-  fn set_rate(text: Str) {
-    rate =
-      read_rate(text) else return toasts.show("Enter a percentage from 0 to 1000.", kind: :error)
-    index = Int(premium)
-    painter.change_chart(it => it.terms.rates[index] = rate)
-  }
-
-  <label>
-    <span class="name"><i class="swatch premium-{premium.name}"></i>{premium.label}</span>
-    <span class="input">
-      <input
-        inputmode="decimal"
-        aria-label="{premium.label} rate"
-        value={short_text<Percent>(painter.chart.terms.rate(premium))}
-        on.change={set_rate(value)}
-      />
-      <span>"%"</span>
-    </span>
-  </label>
+  <NumberField
+    name="{premium.label} rate"
+    unit="%"
+    number={painter.chart.terms.rate(premium)}
+    on.enter={set_from(value, read_rate, (it, rate) => it.terms.rates[Int(premium)] = rate)}
+  >
+    <i class="swatch premium-{premium.name}"></i>{premium.label}
+  </NumberField>
 }
 
 view PairChoice(pair: Pair) {
