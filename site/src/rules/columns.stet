@@ -103,16 +103,14 @@ pub fn read_heading(cells: [Text]) -> Layout? {
   }
 
   (break_unit, date_order) = read_remarks(cells)
-  var layout = Layout { columns, break_unit, date_order }
-  for position, cell in cells {
-    if cell.is_empty() {
-      layout.untitled_positions.push(position)
-    } else if layout.columns[position] is none {
-      layout.unused_titles.push(cell)
-    }
+  unnamed = List.filled_by(cells.size, at => at).filter(at => columns[at] is none)
+  Layout {
+    columns,
+    break_unit,
+    date_order,
+    unused_titles: unnamed.map(at => cells[at]).filter(title => not title.is_empty()),
+    untitled_positions: unnamed.filter(at => cells[at].is_empty()),
   }
-
-  layout
 }
 
 // Returns the unit of breaks and the order of dates, which are all that a remark may change.

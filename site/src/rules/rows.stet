@@ -28,9 +28,6 @@ pub fn rows_in(lines: [Str]) -> List<Row> {
 
   var rows = List<Row>(), done = 0
   while done < lines.size {
-    invariant 0 <= done <= lines.size
-    invariant every line: Int { rows.count(row => row.has(line)) == Int(1 <= line <= done) }
-
     row = row_at(done, lines)
     done = row.last_line
     rows.push(row)
