@@ -163,6 +163,11 @@ fn Reader.read_row(edit self, row: Row) {
     @left_out_since(old self) and @heading.verdict is :refused(_)
   }
 
+  claim if old @heading.verdict is :refused(_) and @heading.verdict is :followed(_) {
+    split_cells(row.text, headings_separator: old @heading.separator) is some(cells)
+      and read_heading(cells) returns some(_)
+  }
+
   // Nobody is paid at a rate from a row that's left out, or at one that it may have raised.
   claim if @left_out_since(old self) {
     words = words_in(row.text)
