@@ -106,6 +106,8 @@ decimals, and are taken to the nearest minute. A bad entry is refused, and chang
   of either kind, even where a rival replaced it. It adds or competes by Overtime's three choices, at
   its own rate. It has no effect while its rate or its hours are blank, or its rate isn't above
   Overtime's, and the page says so.
+- **Each slice of overtime** in a worker's dialog says whether the day or the week made it overtime,
+  and names the day if both did. A slice ends where that reason changes, but a payslip's line doesn't.
 
 For overtime after eight hours, and double time after three hours of that, enter 8 hours a day, and
 Overtime 2 at 100% after 3 hours.
@@ -118,8 +120,6 @@ difference. A *slice* is a stretch of a shift in which every minute is paid alik
 - **A shift's pay** is what its slices come to, in dollars and cents. Overtime belongs to the shift in
   which it's worked, and a shift that crosses midnight or the start of a pay week has one amount for
   each chart.
-- **An overtime slice** says whether the day or the week made it overtime, and names the day if both
-  did. A slice ends where that reason changes, but a payslip's line doesn't.
 - **A worker's shifts add up to their payslip, to the cent,** so the ledger agrees with what's paid. A
   shift gets what it adds to its payslip lines, after the shifts before it. So three shifts that are
   each worth $174.375 on one line show $174.38, $174.37 and $174.38, and adding a later shift never
@@ -301,7 +301,8 @@ out the page stopping with an error in place of an answer.
   pay, that amounts fit a phone, and that undo and redo keys in one field leave the others alone. The
   largest timesheet in the tests has 5,000 shifts.
 - **Old figures.** Tests check that the sample and an old save of it have the totals and the two
-  downloads that they had before there was overtime by the day.
+  downloads that they had before there was overtime by the day. They also check that an old save with
+  every overtime setting opens with those settings and its totals, and that the example above is right.
 
 ### Checked as the page runs
 
@@ -314,6 +315,11 @@ and not give a wrong figure.
 
 site/src/rules has no vars or views. workspace.stet, painter.stet and results.stet hold the state, and
 site/src/views draws it. field_undo.stet keeps the browser's own undo within one field.
+
+To read a timesheet, rows.stet gathers its lines into rows and splits them into cells, by the rules for
+quotation marks in quotes.stet. columns.stet understands headings, cells.stet reads a date, a time, a
+rate or a break, and timesheet.stet turns each row into a shift or a problem. What's typed in a chart's
+settings is read by setting_text.stet.
 
 The page uses Stet's look, data table, code field, tabs, dialog, menus, toasts, shortcuts, uploads,
 icons and undo. It leaves four parts that might have fitted:
