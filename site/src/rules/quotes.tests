@@ -1,4 +1,4 @@
-import ./reading_helpers { described, lines_left_out }
+import ./reading_helpers { described, lines_left_out, problems }
 
 // Quotes that are read
 
@@ -37,4 +37,16 @@ test "a quote that's never closed doesn't take the next good line with it" {
 test "a line with a quote too many or too few isn't priced, as for half of a name" {
   start = each(`""Lee, Jr"`, `Lee, Jr"`, `""Press",Lee`, `"Out , "late, Lee`)
   expect described("Dept,Name,Date,In,Out,Rate\n{start},2027-04-06,8:00,9:00,20").is_empty()
+}
+
+test "a quote that's left open doesn't hide a row below it that has a line break" {
+  lines = [
+    "Name,Date,In,Out,Rate,Note",
+    `Bo,2027-04-06,8:00,9:00,20,"late`,
+    `Ana,2027-04-06,8:00,9:00,20,"late`,
+    `called"`,
+  ]
+  message = "Lines 3 to 4 are one row. Take the line break out of its cell in quotes."
+  expect problems(lines.join("\n"))
+    == ["2: A quotation mark is out of place.", "3: {message}", "4: {message}"]
 }
