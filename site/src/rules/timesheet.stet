@@ -197,10 +197,16 @@ fn Reader.accept(edit self, row: Row) {
 }
 
 fn Reader.leave_out(edit self, row: Row, refusal: Refusal) {
+  claim @heading.verdict
+    == if refusal.is_heading { :refused(row.first_line) } else { old @heading.verdict }
   claim @sheet.problems.size > (old @sheet.problems).size
   claim every line: Int {
     problems_on(line, @sheet.problems)
       == problems_on(line, old @sheet.problems) + Int(row.has(line))
+  }
+
+  claim every id, last in @last_wages {
+    (old @last_wages).get(id) == last and not words_in(row.text).contains(last.name)
   }
 
   for line in row.first_line..=row.last_line {
